@@ -1,0 +1,81 @@
+// Sets of process numbers, kept as runs, which print as "0-16,18,20-3999".
+
+pub const max_processes = 1 << 31  // MPI numbers its processes with a C int.
+
+pub type Process = Int where 0 <= it < max_processes
+pub type ProcessCount = Int where 0 <= it <= max_processes
+
+pub data Run { first: Process, last: Process } where first <= last
+
+pub type ProcessSet { pub readonly runs: List<Run> }
+  // The runs are in order and never touch, so no process is listed twice, and no list is shorter.
+  claim are_apart(@runs)
+
+spec fn are_apart(runs: [Run]) -> Bool {
+  every j in 0..runs.size {
+    every i in 0..j { runs[i].last + 1 < runs[j].first }
+  }
+}
+
+spec fn covers(runs: [Run], process: Int) -> Bool {
+  any run in runs { run.first <= process <= run.last }
+}
+
+pub spec fn ProcessSet.lists(self, process: Int) -> Bool { covers(@runs, process) }
+
+pub fn ProcessSet.new() -> ProcessSet { ProcessSet { runs: [] } }
+
+pub fn ProcessSet.of(processes: [Process]) -> ProcessSet {
+  claim every process: Process { result.lists(process) == processes.has(process) }
+
+  ProcessSet.of_runs(processes.map(process => Run { first: process, last: process }))
+}
+
+// The runs may overlap, and come in any order.
+pub fn ProcessSet.of_runs(take runs: List<Run>) -> ProcessSet {
+  claim every process: Process { result.lists(process) == covers(old runs, process) }
+
+  runs.sort_by_int(run => run.first)
+  var joined = List<Run>()
+  for at, run in runs {
+    invariant are_apart(joined)
+    invariant every done in joined {
+      every later in runs[at..] { done.first <= later.first }
+    }
+
+    invariant every process: Process { covers(joined, process) == covers(runs[..at], process) }
+
+    if joined.last() is some(previous) and run.first <= previous.last + 1 {
+      joined[joined.size - 1] = Run { first: previous.first, last: max(previous.last, run.last) }
+    } else {
+      joined.push(run)
+    }
+  }
+
+  ProcessSet { runs: joined }
+}
+
+pub fn ProcessSet.union(self, other: ProcessSet) -> ProcessSet {
+  claim every process: Process {
+    result.lists(process) == (@lists(process) or other.lists(process))
+  }
+
+  ProcessSet.of_runs(@runs + other.runs)
+}
+
+pub fn ProcessSet.has(self, process: Process) -> Bool {
+  claim result == @lists(process)
+
+  at = @runs.partition_point(run => run.last < process)
+  at < @runs.size and @runs[at].first <= process
+}
+
+pub fn ProcessSet.size(self) -> Int { @runs.sum(run => run.last - run.first + 1) }
+
+pub ProcessSet is Shown {
+  fn text(self) -> Text {
+    @runs
+      .map(run => if run.first == run.last { "{run.first}" } else { "{run.first}-{run.last}" })
+      .join(",")
+  }
+}
