@@ -1,0 +1,116 @@
+// The numbers that C and Fortran programs print, valid or not.
+
+const digits = ascii_set("0123456789")
+const letters = ascii_set_where(c => c is 'a'..='z' | 'A'..='Z')
+const min_stars = 3            // Two are more often a power, as in m**2.
+const max_exponent_digits = 4  // That's enough for quadruple precision.
+
+// A number keeps its text, so that the output only has digits that some process printed.
+pub data Valid { text: [u8], value: F64 }
+pub type Number = valid(Valid) | invalid([u8])
+
+// Reads a text that `decimal_end`, `invalid_word_end` or `stars_end` found.
+pub fn read(text: [u8]) -> Number {
+  value = text.to_float() else fortran_double(text) else return :invalid(text)
+  :valid(Valid { text, value })
+}
+
+fn fortran_double(text: [u8]) -> F64? { text.lower_ascii().replace("d", "e").to_float() }
+
+pub fn is_digit_at(text: [u8], at: Int) -> Bool { text.get(at) is some('0'..='9') }
+
+fn after_sign(text: [u8], at: Int) -> Int {
+  if text.get(at) is some('+' | '-') { at + 1 } else { at }
+}
+
+// Returns where a number such as 12, -.5 or 1.5D+03 ends, if one begins at `start`.
+pub fn decimal_end(text: [u8], start: Int) -> Int? {
+  first_digit = after_sign(text, start)
+  var end = text.skip(first_digit, digits)
+  if text.get(end) is some('.') {
+    // A point that ends a sentence isn't part of the number.
+    if is_digit_at(text, end + 1)
+        or (end > first_digit and exponent_end(text, end + 1) is not none) {
+      end = text.skip(end + 1, digits)
+    }
+  }
+
+  if end == first_digit { return none }
+  exponent_end(text, end) else end
+}
+
+fn exponent_end(text: [u8], start: Int) -> Int? {
+  if text.get(start) is not some('e' | 'E' | 'd' | 'D') { return none }
+  first_digit = after_sign(text, start + 1)
+  end = text.skip(first_digit, digits)
+  if 1 <= end - first_digit <= max_exponent_digits { end } else { none }
+}
+
+// Returns where a word such as NaN, -nan or +Infinity ends, if one begins at `start`.
+pub fn invalid_word_end(text: [u8], start: Int) -> Int? {
+  first_letter = after_sign(text, start)
+  end = text.skip(first_letter, letters)
+  word = text[first_letter..end]
+  is_invalid = word.equals_no_case_ascii("nan")
+    or word.equals_no_case_ascii("nanq")
+    or word.equals_no_case_ascii("inf")
+    or word.equals_no_case_ascii("infinity")
+  if is_invalid { end } else { none }
+}
+
+// Fortran fills a field with stars when its number doesn't fit.
+pub fn stars_end(text: [u8], start: Int) -> Int? {
+  end = text.skip(start, "*")
+  if end - start >= min_stars { end } else { none }
+}
+
+// A number's digits without its point, which stand for 0.DIGITS times ten to the `magnitude`.
+data Digits { is_negative: Bool, digits: List<u8>, magnitude: Int }
+
+fn Valid.digits(self) -> Digits {
+  mantissa_end = @text.find_where(c => c.is_letter()) else @text.size
+  exponent = if mantissa_end == @text.size {
+    0
+  } else {
+    @text[mantissa_end + 1..].to_int() else panic("an exponent has at most four digits")
+  }
+
+  (whole, fraction) = @text[after_sign(@text, 0)..mantissa_end].cut('.')
+  Digits {
+    is_negative: @text.starts_with("-"),
+    digits: concat([whole, fraction else ""]),
+    magnitude: whole.size + exponent,
+  }
+}
+
+// What the last printed digit is worth, such as 0.01 for 2.50.
+pub fn Valid.resolution(self) -> F64 {
+  printed = @digits()
+  F64.from_decimal(1, printed.magnitude - printed.digits.size)
+}
+
+// Compares the printed digits, since two long checksums can round to the same float.
+pub fn Valid.is_below(self, other: Valid) -> Bool {
+  claim if @value < other.value { result }
+  claim if other.value < @value { not result }
+
+  if @value != other.value { return @value < other.value }
+  if @text == other.text { return false }
+
+  (sign, size) = @digits().sign_and_size()
+  (other_sign, other_size) = other.digits().sign_and_size()
+  if sign != other_sign {
+    sign < other_sign
+  } else if sign < 0 {
+    other_size < size
+  } else {
+    size < other_size
+  }
+}
+
+// The second part sorts numbers by their absolute values.
+fn Digits.sign_and_size(self) -> (Int, (Int, List<u8>)) {
+  significant = @digits.trim_chars("0")
+  if significant.is_empty() { return (0, (0, [])) }
+  (if @is_negative { -1 } else { 1 }, (@magnitude - @digits.skip(0, "0"), copy significant))
+}
