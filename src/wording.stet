@@ -1,0 +1,119 @@
+// Takes a line's text apart into its wording, its numbers and the model step that it names.
+import ./numbers
+
+const letters = ascii_set_where(c => c is 'a'..='z' | 'A'..='Z')
+const alphanumerics = ascii_set_where(c => c is 'a'..='z' | 'A'..='Z' | '0'..='9')
+const digits = ascii_set("0123456789")
+const after_step_word = ascii_set(" \t=:#")
+const number_mark = '\n'  // No line has one, so no text can be taken for a number.
+
+pub const usual_step_words: List<Text> = ["step", "timestep", "time-step", "nstep", "istep"]
+
+// A whole number with no leading zeros, or a stamp such as 2027-01-08_06:00.
+pub type Step = Text
+
+// There's one more piece than there are numbers, and each number goes between two pieces.
+pub data Parts { pieces: List<[u8]>, numbers: List<[u8]>, step: Step? }
+
+pub fn split(text: [u8], step_words: [Text]) -> Parts {
+  var parts = Parts { pieces: [], numbers: [], step: none }, piece_start = 0, at = 0
+  while at < text.size {
+    if number_end(text, at) is some(end) {
+      parts.pieces.push(text[piece_start..at])
+      parts.numbers.push(text[at..end])
+      piece_start = end
+      at = end
+    } else if not text[at].is_letter() {
+      at += 1
+    } else if parts.step is none and named_step(text, at, step_words) is some((step, start)) {
+      parts.step = step
+      at = start
+    } else {
+      at = word_end(text, at)
+    }
+  }
+
+  parts.pieces.push(text[piece_start..])
+  parts
+}
+
+// Two lines have the same wording if they differ only in their numbers and their padding. Fortran
+// pads a number to its field, so the space before one depends on its value.
+pub fn Parts.wording(self) -> List<u8> {
+  var wording = List<u8>()
+  for at, piece in @pieces {
+    if at > 0 { wording.push(number_mark) }
+    for byte in piece.trim() {
+      if not byte.is_space() {
+        wording.push(byte)
+      } else if wording.last() != ' ' {
+        wording.push(' ')
+      }
+    }
+  }
+
+  wording
+}
+
+// A word keeps its digits, since no2 and no3 are different things, but out_17 ends with a number.
+fn word_end(text: [u8], start: Int) -> Int {
+  var end = text.skip(start, alphanumerics)
+  while text.get(end) is some('_' | '-') and text.get(end + 1) is some(next) and next.is_letter() {
+    end = text.skip(end + 1, alphanumerics)
+  }
+
+  end
+}
+
+fn number_end(text: [u8], start: Int) -> Int? {
+  // In 1-5 or 1.2.3, the mark is a separator, and not the start of a number.
+  is_attached = start > 0 and (alphanumerics.has(text[start - 1]) or text[start - 1] == '.')
+  match text[start] {
+    '0'..='9' => numbers.decimal_end(text, start)
+    '+' | '-' | '.' if not is_attached =>
+      numbers.decimal_end(text, start) else invalid_word_end(text, start)
+    'n' | 'N' | 'i' | 'I' => invalid_word_end(text, start)
+    '*' if text[0] != '*' => numbers.stars_end(text, start)  // In "*** NOTE ***" they're a banner.
+    else => none
+  }
+}
+
+// Only a whole word counts, so that inf_norm isn't taken for an infinity.
+fn invalid_word_end(text: [u8], start: Int) -> Int? {
+  end = try numbers.invalid_word_end(text, start)
+  if word_end(text, end) == end { end } else { none }
+}
+
+// Returns the step and where it begins, if the word at `start` names one.
+fn named_step(text: [u8], start: Int, step_words: [Text]) -> (Step, Int)? {
+  // The number may touch the word, as in step10000, once it has filled its field.
+  word = step_words.first_where(word => {
+    end = start + word.size
+    end < text.size and not letters.has(text[end]) and text[start..end].equals_no_case_ascii(word)
+  }) else return none
+
+  // These give a rate, as in "ms/step: 12".
+  if text[..start].ends_with("/") or text[..start].ends_with(" per ") { return none }
+
+  step_start = text.skip(start + word.size, after_step_word)
+  (try step_at(text, step_start), step_start)
+}
+
+fn step_at(text: [u8], start: Int) -> Step? {
+  if start == text.size { return none }
+  var end = try number_end(text, start)
+  if text[start] == '*' { return text[start..end].utf8_lossy() }
+
+  // A fraction, as in "time step 0.5", is a length of time.
+  is_negative = text[start] == '-'
+  first_digit = if is_negative { start + 1 } else { start }
+  if text.skip(first_digit, digits) != end { return none }
+
+  first_significant = min(text.skip(first_digit, "0"), end - 1)
+  while text.get(end) is some('-' | '_' | ':' | 'T') and numbers.is_digit_at(text, end + 1) {
+    end = text.skip(end + 1, digits)
+  }
+
+  step = text[first_significant..end].utf8_lossy()
+  if is_negative { "-{step}" } else { step }
+}

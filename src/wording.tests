@@ -1,0 +1,67 @@
+fn numbers_in(text: Str) -> Text {
+  split(text, usual_step_words).numbers.map(number => number.utf8_lossy()).join(" ")
+}
+
+fn step_of(text: Str) -> Step? { split(text, usual_step_words).step }
+fn wording_of(text: Str) -> List<u8> { split(text, usual_step_words).wording() }
+
+expect numbers_in("T=-1.5e3, dt 12ms (.5)") == "-1.5e3 12 .5"
+expect numbers_in("no2 u10 out_0017.nc") == "0017"
+expect numbers_in("2027-01-08 v 1.2.3") == "2027 01 08 1.2 3"
+expect numbers_in("a=NaN b=-nan(ind) c=+Inf d=1.0***** e=1e999") == "NaN -nan +Inf 1.0 ***** 1e999"
+expect numbers_in("info inf_norm L-inf check_nan nano m**2") == "2"
+expect numbers_in("*** NOTE 5 ***") == "5"
+
+test "numbers and their padding aren't part of the wording" {
+  other = each("T=100.5 K", "T=  -9.5 K", "T= NaN K", "T=***** K", "T=\t1e3  K")
+  expect wording_of(other) == wording_of("T= 10.5 K")
+}
+
+test "anything else is" {
+  other = each("no3 at 1", "NO2 at 1", "no2 at", "no2 at 1 2", "no2at 1", "no2 at 1.", "no2 at #")
+  expect wording_of(other) != wording_of("no2 at 1")
+}
+
+test "a step is the whole number after a step word" {
+  expect step_of(each("step 12", "Step=0012, dt 3", "a NSTEP: 12.", "step12", "step #12/90"))
+    == "12"
+  expect step_of("time-step 12 restarts from step 7") == "12"
+  expect step_of("step 000") == "0"
+  expect step_of("step -1") == "-1"
+  expect step_of("step ****") == "****"
+  expect step_of("step 99999999999999999999") == "99999999999999999999"
+  expect step_of("step 2027-01-08_06:00:30: done") == "2027-01-08_06:00:30"
+  expect split("cycle 4 step 9", ["cycle"]).step == "4"
+}
+
+test "other uses of the word name no step" {
+  expect step_of(
+    each(
+      "step",
+      "step ",
+      "step took 12",
+      "steps 12",
+      "substep 3",
+      "sub-step 3",
+      "time_step 30",
+      "time step 0.5",
+      "step NaN",
+      "ms/step: 12",
+      "ms per step 12",
+    )
+  ) is none
+}
+
+const alphabet = ["step", " ", "1", "0", ".", "-", "e", "*", "***", "nan", "_", ":", "x", "é"]
+
+test "the pieces and the numbers make up the text" (choices: List<u8>) {
+  text = choices.map(choice => alphabet[Int(choice) % alphabet.size]).join("")
+  parts = split(text, usual_step_words)
+  var rebuilt = copy parts.pieces[0]
+  for at, number in parts.numbers {
+    rebuilt.extend(number)
+    rebuilt.extend(parts.pieces[at + 1])
+  }
+
+  expect rebuilt == text.bytes
+}
