@@ -1,0 +1,58 @@
+// Holds the lines that will be written as one message: the wording once, and each line's numbers.
+import ./numbers
+import ./processes { Process, ProcessSet }
+import ./summary { Field, Saying }
+import ./wording { Parts }
+
+// `numbers` has the speakers' numbers in order, with a space after each. Millions of lines may be
+// waiting, and this takes a fraction of the memory that a list for each would.
+pub type Batch { pieces: List<List<u8>>, pub readonly speakers: Set<Process>, numbers: List<u8> }
+
+// Makes an empty batch, which is spaced as this line is.
+pub fn Batch.new(parts: Parts) -> Batch {
+  var pieces = parts.pieces.map(piece => copy piece)
+
+  // A number that filled its field touches what's before it. The others mustn't, or 1 and 2 would
+  // read as 12.
+  for at in 0..parts.numbers.size {
+    touches = if pieces[at].last() is some(c) { c.is_letter() or c.is_digit() } else { at > 0 }
+    if touches { pieces[at].push(' ') }
+  }
+
+  Batch { pieces, speakers: Set(), numbers: [] }
+}
+
+pub fn Batch.add(edit self, process: Process, printed: [[u8]]) {
+  require not @speakers.has(process), printed.size == @pieces.size - 1
+
+  @speakers.add(process)
+  for number in printed {
+    @numbers.extend(number)
+    @numbers.push(' ')
+  }
+}
+
+pub fn Batch.processes(self) -> ProcessSet { ProcessSet.of(@speakers.keys()) }
+
+pub fn Batch.sayings(self) -> List<Saying> {
+  printed = @numbers.words().list()
+  width = @pieces.size - 1
+  speakers = @speakers.keys()
+  List.filled_by(speakers.size, at => Saying {
+    process: speakers[at],
+    numbers: printed[at * width..][..width].map(text => numbers.read(text)),
+  })
+}
+
+// Puts the fields where the lines had their numbers.
+pub fn Batch.text_with(self, fields: [Field]) -> List<u8> {
+  require fields.size == @pieces.size - 1
+
+  var text = copy @pieces[0]
+  for at, field in fields {
+    text.append(field.text())
+    text.extend(@pieces[at + 1])
+  }
+
+  text
+}
