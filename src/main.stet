@@ -1,29 +1,41 @@
 // chorus [OPTIONS] [FILE]
 import cli
 import io
-import ./merger { Merger }
-import ./report
+import ./filter
+import ./merger { Merger, Settings }
+import ./processes { ProcessCount }
 import ./wording
 
 type StepWord = Text
   where it.first_bytes(1).bytes.any(c => c.is_letter()), "must begin with a letter"
 
+type JobSize = ProcessCount where it > 0, "must be at least 1"
+type Wait = Duration where it >= 0s, "can't be negative"
+
 // Merges the output of many numbered processes, and writes each message once.
 data Options {
   file: cli.FileOrDash?,  // read this, and not standard input
+  processes: JobSize?,    // how many processes there are, numbered from 0
+  wait: Wait = 5s,        // how long a message waits for stragglers
   // the word before a step's number, in place of step, nstep and the like
   step_words: List<StepWord>,
 }
 
-Options is cli.Cli { file as "FILE", step_words as "-s --step-word WORD" }
+Options is cli.Cli {
+  file as "FILE",
+  processes as "-n --processes N",
+  wait as "-w --wait TIME",
+  step_words as "-s --step-word WORD"
+}
 
 fn run(options: Options) {
-  var merger = Merger.new(step_words(options))
-  io.reader_or_stdin(options.file?.path()).each_line(line => merger.add(line))
+  settings = Settings {
+    step_words: step_words(options),
+    process_count: options.processes,
+    wait: options.wait,
+  }
 
-  var out = List<u8>()
-  while merger.take_oldest() is some(output) { report.write(edit out, output) }
-  io.write_stdout(out)
+  filter.run(io.reader_or_stdin(options.file?.path()), Merger.new(settings))
 }
 
 fn step_words(options: Options) -> List<Text> {
@@ -36,6 +48,13 @@ fn step_words(options: Options) -> List<Text> {
 
 fn main() -> u8 {
   options = cli.read<Options>("chorus") catch e { return cli.report(e) }
-  run(options) catch e { return io.report(2, "chorus: {e}") }
+  run(options) catch e {
+    return match e {
+      io.Error(cause) => io.report(2, "chorus: {cause}")
+      filter.OutputLost(lost) if lost.cause.reason is :closed => 141  // As for `| head`.
+      filter.OutputLost(lost) => io.report(3, "chorus: output was lost: {lost.cause}")
+    }
+  }
+
   0
 }

@@ -1,5 +1,6 @@
 // These tests run the real main on a simulated machine.
-import server/scenarios { CommandResult, run_command }
+import tasks
+import server/scenarios { CommandResult, HostProcess, run_command, start_command }
 
 fn with_tool(scene: fn()) {
   scenarios.run(main, autostart: false, files: [("log", "0: hello\n1: hello")], scene)
@@ -78,7 +79,47 @@ test "a file, no input, and mistakes in the command line" with scenarios {
     expect run_command("") == CommandResult {}
     expect run_command("x")
       == CommandResult { exit_code: 2, stderr: "chorus: \"x\": no such file or folder\n" }
-    expect run_command("--step-word ''").exit_code == 2
+    for mistake in ["--step-word ''", "-n 0", "-n 2147483649", "--wait=-1s"] {
+      expect run_command(mistake).exit_code == 2
+    }
+
     expect run_command("--help").stdout.contains("usage")
+  })
+}
+
+// Types the input, lets the time pass, and returns the lines that were written meanwhile.
+fn after(tool: HostProcess, input: Str, time: Duration) -> List<Text> {
+  before = tool.stdout().size
+  tool.type_text(input)
+  _ = tasks.sleep(time)
+  tool.stdout()[before..].lines().map(line => Text(line))
+}
+
+test "a message is written as soon as everyone has said it" with scenarios {
+  with_tool(() => {
+    tool = start_command("-n 2")
+    expect after(tool, "0: step 1\n1: st", 1s) == []
+    expect after(tool, "ep 1\n", 100ms) == ["step 1  said       2  0-1: step 1"]
+    expect after(tool, "2: step 1\n", 100ms) == ["step -  other      1  -: 2: step 1"]
+  })
+}
+
+test "the wait runs from a message's first line, and a straggler's line is late" with scenarios {
+  with_tool(() => {
+    tool = start_command("-n 3 --wait 10s")
+    expect after(tool, "0: step 1 t=5\n", 6s) == []
+    expect after(tool, "1: step 1 t=6\n", 3900ms) == []
+    expect after(tool, "", 200ms) == ["step 1  said       2  0-1: step 1 t=[5..6]"]
+    expect after(tool, "2: step 1 t=NaN\n", 100ms) == ["step 1  LATE,INVALID    1  2: step 1 t=NaN"]
+    tool.close_input()
+    expect tool.wait_for_exit(1s) == 0
+  })
+}
+
+test "a reader that goes away ends the tool with 141" with scenarios {
+  with_tool(() => {
+    tool = start_command("log")
+    tool.close_output()
+    expect tool.wait_for_exit(1m) == 141
   })
 }

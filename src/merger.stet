@@ -1,41 +1,55 @@
-// Aligns lines by model step and wording.
+// Aligns lines by model step and wording, and decides when each message has waited long enough.
 import ./batch { Batch }
 import ./labels { Labeled }
-import ./processes { Process }
+import ./processes { Process, ProcessCount, ProcessSet }
 import ./wording { Parts, Step }
 
 // Lines can only merge if they have the same topic. There's no step before a process names one.
 data Topic { step: Step?, wording: List<u8> }
 
 // A process may say the same thing several times in a step, as a solver does. Its first line goes
-// in the topic's first round, its second in the second, and so on.
-type Round { held: Batch? = none }
+// in the topic's first round, its second in the second, and so on. A round remembers whose lines
+// it has written, so that a straggler's line can't slip into the next one.
+type Round { written: ProcessSet = ProcessSet.new(), held: Batch? = none }
 
-type Waiting = round(Topic, position: Int) | unlabeled(List<u8>)
+type Item = round(Topic, position: Int) | unlabeled(List<u8>)
+type Waiting { item: Item, deadline: Duration }
 
-pub data Message { step: Step?, batch: Batch }
+// A message is late if the same one was already written for other processes.
+pub data Message { step: Step?, batch: Batch, is_late: Bool }
 pub type Output = message(Message) | unlabeled(List<u8>)
 
+// With no `process_count`, nothing shows that a message is complete, so each takes the whole wait.
+pub data Settings { step_words: List<Text>, process_count: ProcessCount?, wait: Duration }
+
+// Its times are measured from any one start, and never go back.
 pub type Merger {
-  step_words: List<Text>,
+  settings: Settings,
   steps: Map<Process, Step> = Map(),
   topics: Map<Topic, List<Round>> = Map(),
   queue: Deque<Waiting> = Deque(),  // This is in the order of each message's first line.
 }
 
-pub fn Merger.new(take step_words: List<Text>) -> Merger { Merger { step_words } }
+pub fn Merger.new(take settings: Settings) -> Merger { Merger { settings } }
 
-pub fn Merger.add(edit self, line: [u8]) {
-  Labeled { process, text } = labels.read(line) else {
-    @queue.push_back(:unlabeled(copy line))
-    return
+pub fn Merger.add(edit self, line: [u8], now: Duration) {
+  if labels.read(line) is some(labeled) and @is_in_job(labeled.process) {
+    @add_labeled(labeled, now)
+  } else {
+    @queue.push_back(Waiting { item: :unlabeled(copy line), deadline: now })
   }
+}
 
-  parts = wording.split(text, @step_words)
-  if parts.step is some(named) { @steps[process] = named }
-  topic = Topic { step: @steps.get(process), wording: parts.wording() }
-  if hold(edit @topics.get_or_insert(topic, []), process, parts) is some(position) {
-    @queue.push_back(:round(topic, position))
+fn Merger.is_in_job(self, process: Process) -> Bool {
+  process < (@settings.process_count else processes.max_processes)
+}
+
+fn Merger.add_labeled(edit self, line: Labeled, now: Duration) {
+  parts = wording.split(line.text, @settings.step_words)
+  if parts.step is some(named) { @steps[line.process] = named }
+  topic = Topic { step: @steps.get(line.process), wording: parts.wording() }
+  if hold(edit @topics.get_or_insert(topic, []), line.process, parts) is some(position) {
+    @queue.push_back(Waiting { item: :round(topic, position), deadline: now + @settings.wait })
   }
 }
 
@@ -52,15 +66,45 @@ fn hold(edit rounds: List<Round>, process: Process, parts: Parts) -> Int? {
 }
 
 fn Round.has(self, process: Process) -> Bool {
-  @held is some(batch) and batch.speakers.has(process)
+  @written.has(process) or (@held is some(batch) and batch.speakers.has(process))
+}
+
+fn Round.speaker_count(self) -> Int { @written.size() + (@held?.speakers.size else 0) }
+
+// Returns when `take_ready` will have something, if no more lines come.
+pub fn Merger.deadline(self) -> Duration? { @queue.first()?.deadline }
+
+// Returns the oldest output, if everyone has said it or its wait is over. A newer one stays behind
+// it, to keep the log in order.
+pub fn Merger.take_ready(edit self, now: Duration) -> Output? {
+  oldest = try @queue.first()
+  is_complete = oldest.item is :round(topic, position)
+    and @topics[topic][position].speaker_count() == @settings.process_count
+  if is_complete or oldest.deadline <= now { @take_oldest() } else { none }
 }
 
 pub fn Merger.take_oldest(edit self) -> Output? {
-  match try @queue.pop_front() {
+  match (try @queue.pop_front()).item {
     :unlabeled(line) => :unlabeled(line)
-    :round(topic, position) => {
-      batch = @topics[topic][position].held.take() else panic("a queued round holds lines")
-      :message(Message { step: topic.step, batch })
-    }
+    :round(topic, position) => :message(@take_message(topic, position))
   }
+}
+
+fn Merger.take_message(edit self, topic: Topic, position: Int) -> Message {
+  edit round = @topics[topic][position]
+  batch = round.held.take() else panic("a queued round holds lines")
+  is_late = not round.written.is_empty()
+  round.written = round.written.union(batch.processes())
+
+  @forget_if_finished(topic)
+  Message { step: topic.step, batch, is_late }
+}
+
+// Once every process's lines are written in every round, a topic is as good as new.
+fn Merger.forget_if_finished(edit self, topic: Topic) {
+  for round in reverse @topics[topic] {
+    if round.written.size() != @settings.process_count { return }
+  }
+
+  _ = @topics.swap_remove(topic)
 }

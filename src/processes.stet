@@ -55,9 +55,9 @@ pub fn ProcessSet.of_runs(take runs: List<Run>) -> ProcessSet {
   ProcessSet { runs: joined }
 }
 
-pub fn ProcessSet.union(self, other: ProcessSet) -> ProcessSet {
+pub fn ProcessSet.union(take self, other: ProcessSet) -> ProcessSet {
   claim every process: Process {
-    result.lists(process) == (@lists(process) or other.lists(process))
+    result.lists(process) == ((old self).lists(process) or other.lists(process))
   }
 
   ProcessSet.of_runs(@runs + other.runs)
@@ -70,6 +70,7 @@ pub fn ProcessSet.has(self, process: Process) -> Bool {
   at < @runs.size and @runs[at].first <= process
 }
 
+pub fn ProcessSet.is_empty(self) -> Bool { @runs.is_empty() }
 pub fn ProcessSet.size(self) -> Int { @runs.sum(run => run.last - run.first + 1) }
 
 pub ProcessSet is Shown {

@@ -13,13 +13,24 @@ pub fn write(edit out: List<u8>, output: Output) {
 fn write_message(edit out: List<u8>, message: Message) {
   for row in summary.summarize(message.batch.sayings()) {
     text = message.batch.text_with(row.fields)
-    write_line(edit out, message.step, kind_of(row), row.count, "{row.processes}", text)
+    write_line(
+      edit out,
+      message.step,
+      kind_of(row, message.is_late),
+      row.count,
+      "{row.processes}",
+      text,
+    )
   }
 }
 
 // What needs attention is in capitals.
-fn kind_of(row: Row) -> Str {
-  if row.is_invalid() { "INVALID" } else if row.is_outlier { "OUTLIER" } else { "said" }
+fn kind_of(row: Row, is_late: Bool) -> Text {
+  var kinds = List<Str>()
+  if is_late { kinds.push("LATE") }
+  if row.is_invalid() { kinds.push("INVALID") }
+  if row.is_outlier { kinds.push("OUTLIER") }
+  if kinds.is_empty() { "said" } else { kinds.join(",") }
 }
 
 fn write_line(edit out: List<u8>, step: Step?, kind: Str, count: Int, who: Str, text: [u8]) {
