@@ -73,6 +73,61 @@ test "the step word can be chosen" with scenarios {
   )
 }
 
+test "silent processes are named once in a step, and again when they change" with scenarios {
+  expect_output(
+    "-n 4",
+    ["0: step 1", "1: step 1", "2: step 1", "0: a", "1: a", "2: a", "0: b", "2: b"],
+    [
+      "step 1  said       3  0-2: step 1",
+      "step 1  SILENT     0  3: 1 process",
+      "step 1  said       3  0-2: a",
+      "step 1  said       2  0,2: b",
+      "step 1  SILENT     0  1,3: 2 processes",
+    ],
+  )
+}
+
+test "a rare message only shows up those that haven't reached its step" with scenarios {
+  expect_output(
+    "",
+    ["0: step 1", "1: step 1", "2: step 1", "0: saving", "2: step 2 begins"],
+    [
+      "step 1  said       3  0-2: step 1",
+      "step 1  said       1  0: saving",
+      "step 2  said       1  2: step 2 begins",
+      "step 2  SILENT     0  0-1: 2 processes",
+    ],
+  )
+}
+
+test "most can be silent for a message that most have said before" with scenarios {
+  expect_output(
+    "",
+    [
+      "0: step 1", "1: step 1", "2: step 1", "0: ok", "1: ok", "2: ok", "0: step 2", "1: step 2",
+      "2: step 2", "1: ok",
+    ],
+    [
+      "step 1  said       3  0-2: step 1",
+      "step 1  said       3  0-2: ok",
+      "step 2  said       3  0-2: step 2",
+      "step 2  said       1  1: ok",
+      "step 2  SILENT     0  0,2: 2 processes",
+    ],
+  )
+}
+
+test "with no count, the job ends at the highest process that has spoken" with scenarios {
+  expect_output(
+    "",
+    ["2147483647: hello"],
+    [
+      "step -  said       1  2147483647: hello",
+      "step -  SILENT     0  0-2147483646: 2,147,483,647 processes",
+    ],
+  )
+}
+
 test "a file, no input, and mistakes in the command line" with scenarios {
   with_tool(() => {
     expect run_command("log") == CommandResult { stdout: "step -  said       2  0-1: hello\n" }
@@ -109,7 +164,8 @@ test "the wait runs from a message's first line, and a straggler's line is late"
     tool = start_command("-n 3 --wait 10s")
     expect after(tool, "0: step 1 t=5\n", 6s) == []
     expect after(tool, "1: step 1 t=6\n", 3900ms) == []
-    expect after(tool, "", 200ms) == ["step 1  said       2  0-1: step 1 t=[5..6]"]
+    expect after(tool, "", 200ms)
+      == ["step 1  said       2  0-1: step 1 t=[5..6]", "step 1  SILENT     0  2: 1 process"]
     expect after(tool, "2: step 1 t=NaN\n", 100ms) == ["step 1  LATE,INVALID    1  2: step 1 t=NaN"]
     tool.close_input()
     expect tool.wait_for_exit(1s) == 0

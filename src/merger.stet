@@ -2,6 +2,7 @@
 import ./batch { Batch }
 import ./labels { Labeled }
 import ./processes { Process, ProcessCount, ProcessSet }
+import ./progress { Progress }
 import ./wording { Parts, Step }
 
 // Lines can only merge if they have the same topic. There's no step before a process names one.
@@ -16,7 +17,7 @@ type Item = round(Topic, position: Int) | unlabeled(List<u8>)
 type Waiting { item: Item, deadline: Duration }
 
 // A message is late if the same one was already written for other processes.
-pub data Message { step: Step?, batch: Batch, is_late: Bool }
+pub data Message { step: Step?, batch: Batch, is_late: Bool, silent: ProcessSet }
 pub type Output = message(Message) | unlabeled(List<u8>)
 
 // With no `process_count`, nothing shows that a message is complete, so each takes the whole wait.
@@ -25,9 +26,12 @@ pub data Settings { step_words: List<Text>, process_count: ProcessCount?, wait: 
 // Its times are measured from any one start, and never go back.
 pub type Merger {
   settings: Settings,
-  steps: Map<Process, Step> = Map(),
+  progress: Progress = Progress.new(),
   topics: Map<Topic, List<Round>> = Map(),
   queue: Deque<Waiting> = Deque(),  // This is in the order of each message's first line.
+  // At least half of the processes have said each of these wordings.
+  routine: Set<List<u8>> = Set(),
+  last_named: (Step?, ProcessSet)? = none,
 }
 
 pub fn Merger.new(take settings: Settings) -> Merger { Merger { settings } }
@@ -46,8 +50,7 @@ fn Merger.is_in_job(self, process: Process) -> Bool {
 
 fn Merger.add_labeled(edit self, line: Labeled, now: Duration) {
   parts = wording.split(line.text, @settings.step_words)
-  if parts.step is some(named) { @steps[line.process] = named }
-  topic = Topic { step: @steps.get(line.process), wording: parts.wording() }
+  topic = Topic { step: @progress.hear(line.process, parts.step), wording: parts.wording() }
   if hold(edit @topics.get_or_insert(topic, []), line.process, parts) is some(position) {
     @queue.push_back(Waiting { item: :round(topic, position), deadline: now + @settings.wait })
   }
@@ -96,8 +99,25 @@ fn Merger.take_message(edit self, topic: Topic, position: Int) -> Message {
   is_late = not round.written.is_empty()
   round.written = round.written.union(batch.processes())
 
+  silent = @silent_for(topic, copy round.written)
   @forget_if_finished(topic)
-  Message { step: topic.step, batch, is_late }
+  Message { step: topic.step, batch, is_late, silent: @unless_just_named(topic.step, silent) }
+}
+
+// Everyone is expected to say a routine message. A rare one, such as a warning, only shows up those
+// that haven't reached its step.
+fn Merger.silent_for(edit self, topic: Topic, take speakers: ProcessSet) -> ProcessSet {
+  count = @settings.process_count else @progress.count_seen
+  if 2 * speakers.size() >= count { @routine.add(topic.wording) }
+  if @routine.has(topic.wording) { return speakers.others(count) }
+  speakers.union(@progress.reached(topic.step)).others(count)
+}
+
+// A dead machine is named once in each step, and not after each of the step's messages.
+fn Merger.unless_just_named(edit self, step: Step?, take silent: ProcessSet) -> ProcessSet {
+  if silent.is_empty() or @last_named == (step, silent) { return ProcessSet.new() }
+  @last_named = (step, silent)
+  silent
 }
 
 // Once every process's lines are written in every round, a topic is as good as new.

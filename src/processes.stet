@@ -63,6 +63,23 @@ pub fn ProcessSet.union(take self, other: ProcessSet) -> ProcessSet {
   ProcessSet.of_runs(@runs + other.runs)
 }
 
+// Returns the processes below `count` that aren't in this set.
+pub fn ProcessSet.others(self, count: ProcessCount) -> ProcessSet {
+  claim every process: Process {
+    result.lists(process) == (process < count and not @lists(process))
+  }
+
+  var gaps = List<Run>(), next = 0
+  for run in @runs {
+    end = min(run.first, count)
+    if next < end { gaps.push(Run { first: next, last: end - 1 }) }
+    next = run.last + 1
+  }
+
+  if next < count { gaps.push(Run { first: next, last: count - 1 }) }
+  ProcessSet { runs: gaps }
+}
+
 pub fn ProcessSet.has(self, process: Process) -> Bool {
   claim result == @lists(process)
 
@@ -72,6 +89,8 @@ pub fn ProcessSet.has(self, process: Process) -> Bool {
 
 pub fn ProcessSet.is_empty(self) -> Bool { @runs.is_empty() }
 pub fn ProcessSet.size(self) -> Int { @runs.sum(run => run.last - run.first + 1) }
+
+pub ProcessSet is Equal
 
 pub ProcessSet is Shown {
   fn text(self) -> Text {

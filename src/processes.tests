@@ -16,6 +16,8 @@ fn read_back(text: Str) -> List<Int> {
 
 expect "{ProcessSet.of([7, 1, 0, 2, 5, 8, 1])}" == "0-2,5,7-8"
 expect "{ProcessSet.of([max_processes - 1, 0])}" == "0,2147483647"
+expect "{ProcessSet.of([0, 3, 4, 9]).others(7)}" == "1-2,5-6"
+expect "{ProcessSet.new().others(max_processes)}" == "0-2147483647"
 
 test "a printed union reads back as its members" (left: List<Small>, right: List<Small>) {
   set = ProcessSet.of(left.map(n => Process(n))).union(ProcessSet.of(right.map(n => Process(n))))

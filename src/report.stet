@@ -22,6 +22,12 @@ fn write_message(edit out: List<u8>, message: Message) {
       text,
     )
   }
+
+  // Its count is 0, since it stands for no input line.
+  if not message.silent.is_empty() {
+    text = message.silent.size().with_noun("process", "processes")
+    write_line(edit out, message.step, "SILENT", 0, "{message.silent}", text)
+  }
 }
 
 // What needs attention is in capitals.

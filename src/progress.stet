@@ -1,0 +1,73 @@
+// Follows which model step each process is in.
+import ./processes { Process, ProcessCount, ProcessSet }
+import ./wording { Step }
+
+// They differ after a line that names an earlier step, as in "wrote step 10".
+data Place { current: Step?, furthest: Step? }
+
+pub type Progress {
+  places: Map<Process, Place> = Map(),
+  pub readonly count_seen: ProcessCount = 0,  // This is one more than the highest process number.
+  last_answer: (Step?, ProcessSet)? = none,   // Thousands of rare messages may ask about one step.
+}
+
+pub fn Progress.new() -> Progress { Progress {} }
+
+// Records that the process printed a line, and returns the step that the line is in.
+pub fn Progress.hear(edit self, process: Process, named: Step?) -> Step? {
+  if not @places.has(process) {
+    @places[process] = Place { current: none, furthest: none }
+    @count_seen = max(@count_seen, process + 1)
+    @last_answer = none
+  }
+
+  edit place = @places[process]
+  if named is not none { place.current = named }
+  if is_before(place.furthest, named) {
+    place.furthest = named
+    @last_answer = none
+  }
+
+  place.current
+}
+
+// Returns the processes that have got as far as this step. With none, that's all who have spoken.
+pub fn Progress.reached(edit self, step: Step?) -> ProcessSet {
+  if @last_answer is some((asked, answer)) and asked == step { return answer }
+
+  answer = ProcessSet.of(@places.filter_map((process, place) => if is_before(place.furthest, step) {
+    none
+  } else {
+    process
+  }))
+
+  @last_answer = (step, answer)
+  answer
+}
+
+fn is_before(step: Step?, other: Step?) -> Bool {
+  later = other else return false
+  earlier = step else return true
+  match (earlier.starts_with("-"), later.starts_with("-")) {
+    (false, false) => (earlier.size, earlier[..]) < (later.size, later[..])
+    (true, true) => (later.size, later[..]) < (earlier.size, earlier[..])
+    (is_negative, _) => is_negative
+  }
+}
+
+test "steps are ordered as numbers" {
+  rising: List<Step?> = [none, "-10", "-9", "-1", "0", "9", "10", "11"]
+  for i, left in rising {
+    for j, right in rising { expect is_before(left, right) == (i < j) }
+  }
+}
+
+test "a process that names an earlier step has still reached the later one" {
+  var progress = Progress.new()
+  expect progress.hear(3, none) is none
+  expect progress.reached("9").is_empty()
+  expect progress.hear(3, "10") == "10"
+  expect progress.hear(3, "2") == "2"
+  expect progress.hear(3, none) == "2"
+  expect progress.reached("9").has(3)
+}
