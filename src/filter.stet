@@ -1,6 +1,7 @@
 // Feeds the input to a Merger as it arrives, and writes each message when it's ready.
 import io
 import tasks
+import ./machines { Machines }
 import ./merger { Merger, Output }
 import ./report
 
@@ -10,7 +11,7 @@ pub data OutputLost { cause: io.Error }
 
 type Reading = go_on | ended | failed(io.Error)
 
-pub fn run(take input: io.Reader, take merger: Merger) {
+pub fn run(take input: io.Reader, take merger: Merger, machines: Machines?) {
   // This clock stops while we write. Otherwise a slow reader of the output, such as a pager, would
   // make stragglers of processes whose lines are only waiting in the pipe.
   var now = 0s, reading = Reading.go_on
@@ -24,11 +25,11 @@ pub fn run(take input: io.Reader, take merger: Merger) {
     add_whole_lines(edit merger, edit input, searched, now + (Clock.monotonic() - started))
     now += Clock.monotonic() - started
 
-    write_all(() => merger.take_ready(now))
+    write_all(machines, () => merger.take_ready(now))
   }
 
   if not input.buffered().is_empty() { merger.add(input.buffered(), now) }
-  write_all(() => merger.take_oldest())
+  write_all(machines, () => merger.take_oldest())
   if reading is :failed(cause) { fail cause }
 }
 
@@ -52,10 +53,10 @@ fn add_whole_lines(edit merger: Merger, edit input: io.Reader, searched: Int, no
   input.skip(end + 1)
 }
 
-fn write_all(next: fn() -> Output?) {
+fn write_all(machines: Machines?, next: fn() -> Output?) {
   var out = List<u8>()
   while next() is some(output) {
-    report.write(edit out, output)
+    report.write(edit out, output, machines)
     if out.size >= write_size { flush(edit out) }
   }
 

@@ -2,6 +2,7 @@
 import cli
 import io
 import ./filter
+import ./machines { BadFile, Machines }
 import ./merger { Merger, Settings }
 import ./processes { ProcessCount }
 import ./wording
@@ -16,6 +17,7 @@ type Wait = Duration where it >= 0s, "can't be negative"
 data Options {
   file: cli.FileOrDash?,  // read this, and not standard input
   processes: JobSize?,    // how many processes there are, numbered from 0
+  machines: cli.File?,    // the job's host file, with a line NAME or NAME:COUNT for each machine
   wait: Wait = 5s,        // how long a message waits for stragglers
   // the word before a step's number, in place of step, nstep and the like
   step_words: List<StepWord>,
@@ -24,18 +26,27 @@ data Options {
 Options is cli.Cli {
   file as "FILE",
   processes as "-n --processes N",
+  machines as "-m --machines FILE",
   wait as "-w --wait TIME",
   step_words as "-s --step-word WORD"
 }
 
+type CountsDiffer { listed: Int, given: Int }
+
 fn run(options: Options) {
+  machines = options.machines.map(file => Machines.parse(io.read_text(file.path())))
+  listed = machines?.process_count
+  if (listed, options.processes) is (some(in_file), some(given)) and in_file != given {
+    fail CountsDiffer { listed: in_file, given }
+  }
+
   settings = Settings {
     step_words: step_words(options),
-    process_count: options.processes,
+    process_count: listed else options.processes,
     wait: options.wait,
   }
 
-  filter.run(io.reader_or_stdin(options.file?.path()), Merger.new(settings))
+  filter.run(io.reader_or_stdin(options.file?.path()), Merger.new(settings), machines)
 }
 
 fn step_words(options: Options) -> List<Text> {
@@ -51,6 +62,11 @@ fn main() -> u8 {
   run(options) catch e {
     return match e {
       io.Error(cause) => io.report(2, "chorus: {cause}")
+      BadFile(problem) => io.report(2, "chorus: --machines: {problem}")
+      CountsDiffer(counts) => io.report(
+        2,
+        "chorus: --machines has {counts.listed} processes, but --processes is {counts.given}",
+      )
       filter.OutputLost(lost) if lost.cause.reason is :closed => 141  // As for `| head`.
       filter.OutputLost(lost) => io.report(3, "chorus: output was lost: {lost.cause}")
     }

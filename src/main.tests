@@ -3,7 +3,12 @@ import tasks
 import server/scenarios { CommandResult, HostProcess, run_command, start_command }
 
 fn with_tool(scene: fn()) {
-  scenarios.run(main, autostart: false, files: [("log", "0: hello\n1: hello")], scene)
+  scenarios.run(
+    main,
+    autostart: false,
+    files: [("log", "0: hello\n1: hello"), ("hosts", "a:3\nb:3\nc:3\nd:3\ne:3\n")],
+    scene,
+  )
 }
 
 fn expect_output(arguments: Str, input: [Str], output: [Str]) {
@@ -126,6 +131,34 @@ test "with no count, the job ends at the highest process that has spoken" with s
       "step -  SILENT     0  0-2147483646: 2,147,483,647 processes",
     ],
   )
+}
+
+test "silent processes are named by machine" with scenarios {
+  expect_output(
+    "-m hosts",
+    ["0: up", "1: up", "7: up", "9: up", "11: up"],
+    [
+      "step -  said       5  0-1,7,9,11: up",
+      "step -  SILENT     0  3-5,12-14: 6 processes, all of b, e",
+      "step -  SILENT     0  6,8: 2 processes of 3 on c",
+      "step -  SILENT     0  2,10: 2 processes, one each on a, d",
+    ],
+  )
+}
+
+test "a host file has to be well formed, and agree with the count" with scenarios {
+  with_tool(() => {
+    expect run_command("-m hosts -n 15") == CommandResult {}
+    expect run_command("-m hosts -n 16") == CommandResult {
+      exit_code: 2,
+      stderr: "chorus: --machines has 15 processes, but --processes is 16\n",
+    }
+
+    expect run_command("-m log") == CommandResult {
+      exit_code: 2,
+      stderr: "chorus: --machines: line 1 should be NAME, NAME:COUNT or NAME slots=COUNT\n",
+    }
+  })
 }
 
 test "a file, no input, and mistakes in the command line" with scenarios {

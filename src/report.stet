@@ -1,11 +1,18 @@
 // Writes output lines, which all have the form "step STEP KIND COUNT PROCESSES: TEXT".
+import ./machines { Machines, Share }
 import ./merger { Message, Output }
+import ./processes { ProcessSet }
 import ./summary { Row }
 import ./wording { Step }
 
-pub fn write(edit out: List<u8>, output: Output) {
+pub fn write(edit out: List<u8>, output: Output, machines: Machines?) {
   match output {
-    :message(message) => write_message(edit out, message)
+    :message(message) => {
+      write_message(edit out, message)
+      for (who, text) in describe_silent(message.silent, machines) {
+        write_line(edit out, message.step, "SILENT", 0, "{who}", text)  // It counts no input line.
+      }
+    }
     :unlabeled(line) => write_line(edit out, none, "other", 1, "-", line)
   }
 }
@@ -22,13 +29,42 @@ fn write_message(edit out: List<u8>, message: Message) {
       text,
     )
   }
-
-  // Its count is 0, since it stands for no input line.
-  if not message.silent.is_empty() {
-    text = message.silent.size().with_noun("process", "processes")
-    write_line(edit out, message.step, "SILENT", 0, "{message.silent}", text)
-  }
 }
+
+// Whole machines share one line, and so do processes that are the only silent one on theirs. Any
+// other machine gets a line of its own.
+fn describe_silent(silent: ProcessSet, machines: Machines?) -> List<(ProcessSet, Text)> {
+  if silent.is_empty() { return [] }
+  known = machines else return [(silent, count_of(silent))]
+
+  var whole = List<Share>(), single = List<Share>(), lines = List<(ProcessSet, Text)>()
+  for share in known.shares(silent) {
+    size = share.processes.size()
+    if size == share.machine_size {
+      whole.push(share)
+    } else if size == 1 {
+      single.push(share)
+    } else {
+      lines.push(
+        (share.processes, "{count_of(share.processes)} of {share.machine_size} on {share.name}")
+      )
+    }
+  }
+
+  if not whole.is_empty() { lines.insert(0, together(whole, ", all of")) }
+  if not single.is_empty() {
+    lines.push(together(single, if single.size == 1 { " on" } else { ", one each on" }))
+  }
+
+  lines
+}
+
+fn together(shares: [Share], link: Str) -> (ProcessSet, Text) {
+  all = ProcessSet.of_runs(shares.flat_map(share => share.processes.runs))
+  (all, "{count_of(all)}{link} {shares.map(share => share.name).join(", ")}")
+}
+
+fn count_of(set: ProcessSet) -> Text { set.size().with_noun("process", "processes") }
 
 // What needs attention is in capitals.
 fn kind_of(row: Row, is_late: Bool) -> Text {
