@@ -11,11 +11,12 @@ pub data OutputLost { cause: io.Error }
 
 type Reading = go_on | ended | failed(io.Error)
 
+// If it's canceled, or the input can't be read, it still writes all that it holds.
 pub fn run(take input: io.Reader, take merger: Merger, machines: Machines?) {
   // This clock stops while we write. Otherwise a slow reader of the output, such as a pager, would
   // make stragglers of processes whose lines are only waiting in the pipe.
   var now = 0s, reading = Reading.go_on
-  while reading is :go_on {
+  while reading is :go_on and not tasks.is_canceled() {
     started = Clock.monotonic()
     searched = input.buffered().size
     reading = read_more(
@@ -64,6 +65,6 @@ fn write_all(machines: Machines?, next: fn() -> Output?) {
 }
 
 fn flush(edit out: List<u8>) {
-  io.write_stdout(out) catch cause { fail OutputLost { cause } }
+  tasks.uncanceled(forever, () => io.write_stdout(out)) catch cause { fail OutputLost { cause } }
   out.clear()
 }

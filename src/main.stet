@@ -1,6 +1,7 @@
 // chorus [OPTIONS] [FILE]
 import cli
 import io
+import sockets
 import ./filter
 import ./machines { BadFile, Machines }
 import ./merger { Merger, Settings }
@@ -57,8 +58,7 @@ fn step_words(options: Options) -> List<Text> {
   }
 }
 
-fn main() -> u8 {
-  options = cli.read<Options>("chorus") catch e { return cli.report(e) }
+fn run_and_report(options: Options) -> u8 {
   run(options) catch e {
     return match e {
       io.Error(cause) => io.report(2, "chorus: {cause}")
@@ -73,4 +73,14 @@ fn main() -> u8 {
   }
 
   0
+}
+
+fn main() -> u8 {
+  options = cli.read<Options>("chorus") catch e { return cli.report(e) }
+
+  // The last lines before a hung job is stopped matter most, so they're written first.
+  (exit_code, received) =
+    sockets.until_signal([:int, :term, :hup], 30s, () => run_and_report(options))
+  if received is some(signal) { Signals.exit_with_signal(signal) }
+  exit_code
 }

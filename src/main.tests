@@ -212,3 +212,17 @@ test "a reader that goes away ends the tool with 141" with scenarios {
     expect tool.wait_for_exit(1m) == 141
   })
 }
+
+test "a signal ends the wait, and loses no line that was read" with scenarios {
+  with_tool(() => {
+    tool = start_command("-n 2 --wait 1h")
+    expect after(tool, "0: step 1\n0: cut sh", 1s) == []
+    tool.signal(:term)
+    expect tool.wait_for_exit(1s) == 143
+    expect tool.stdout().lines() == [
+      "step 1  said       1  0: step 1",
+      "step 1  SILENT     0  1: 1 process",
+      "step 1  said       1  0: cut sh",
+    ]
+  })
+}
