@@ -8,9 +8,10 @@ import ./wording { Parts }
 // waiting, and this takes a fraction of the memory that a list for each would.
 pub type Batch { pieces: List<List<u8>>, pub readonly speakers: Set<Process>, numbers: List<u8> }
 
-// Makes an empty batch, which is spaced as this line is.
+// Makes an empty batch, which has a space wherever this line has padding.
 pub fn Batch.new(parts: Parts) -> Batch {
-  var pieces = parts.pieces.map(piece => copy piece)
+  var pieces = List.filled(parts.pieces.size, List<u8>())
+  for at, piece in parts.pieces { wording.add_squeezed(edit pieces[at], piece) }
 
   // A number that filled its field touches what's before it. The others mustn't, or 1 and 2 would
   // read as 12.

@@ -5,13 +5,13 @@ import sockets
 import ./filter
 import ./machines { BadFile, Machines }
 import ./merger { Merger, Settings }
-import ./processes { ProcessCount }
+import ./processes { max_processes }
 import ./wording
 
 type StepWord = Text
   where it.first_bytes(1).bytes.any(c => c.is_letter()), "must begin with a letter"
 
-type JobSize = ProcessCount where it > 0, "must be at least 1"
+type JobSize = Int where 1 <= it <= max_processes
 type Wait = Duration where it >= 0s, "can't be negative"
 
 // Merges the output of many numbered processes, and writes each message once.

@@ -22,7 +22,7 @@ test "each message is written once, with its ranges, outliers and invalid values
   expect_output(
     "",
     [
-      "2: step 1 T= 281.5 K",
+      "2: step    1 T=  281.5 K",
       "0: step 1 T= 280.0 K",
       "srun: a warning",
       "4: step 1 T=   NaN K",

@@ -43,16 +43,17 @@ pub fn Parts.wording(self) -> List<u8> {
   var wording = List<u8>()
   for at, piece in @pieces {
     if at > 0 { wording.push(number_mark) }
-    for byte in piece.trim() {
-      if not byte.is_space() {
-        wording.push(byte)
-      } else if wording.last() != ' ' {
-        wording.push(' ')
-      }
-    }
+    add_squeezed(edit wording, piece.trim())
   }
 
   wording
+}
+
+// Adds the text with one space for each run of whitespace.
+pub fn add_squeezed(edit out: List<u8>, text: [u8]) {
+  for byte in text {
+    if not byte.is_space() { out.push(byte) } else if out.last() != ' ' { out.push(' ') }
+  }
 }
 
 // A word keeps its digits, since no2 and no3 are different things, but out_17 ends with a number.
