@@ -226,3 +226,32 @@ test "a signal ends the wait, and loses no line that was read" with scenarios {
     ]
   })
 }
+
+const fragments: List<Text> = [
+  "\n0: ", "\n1: ", "\n2: ", "\n[3] ", "\n", "step ", " ", "\r", "1", "0", "-", ".", "e", "D+9999",
+  "e-999", "e308", "***", "NaN", "x", ":",
+]
+
+test "the counts add up to the input's lines, whatever they hold" (choices: List<u8>)
+    with scenarios {
+  var input = List<u8>()
+  for choice in choices {
+    if choice < 240 {
+      input.extend(fragments[Int(choice) % fragments.size])
+    } else {
+      input.push(choice)
+    }
+  }
+
+  input.push('\n')
+  with_tool(() => {
+    result = run_command("", input: input)
+    expect result.exit_code == 0
+    var total = 0
+    for line in result.stdout.lines() {
+      total += line.words().get(3)?.to_int() else panic("no count in {line}")
+    }
+
+    expect total == input.count(byte => byte == '\n')
+  })
+}
