@@ -169,3 +169,12 @@ test "a topic is forgotten once everyone has said it" {
   expect merger.take_ready(2s) is not none
   expect merger.topics.is_empty()
 }
+
+test "a topic is kept while an earlier round still holds a late line" {
+  var merger = Merger.new(Settings { step_words: ["step"], process_count: 2, wait: 1s })
+  merger.add("0: again", 0s)
+  expect merger.take_ready(1s) is not none
+  for line in ["0: again", "1: again", "1: again"] { merger.add(line, 2s) }
+  expect merger.take_ready(2s) is some(:message(Message { is_late: false, .. }))
+  expect merger.take_ready(2s) is some(:message(Message { is_late: true, .. }))
+}
