@@ -6,7 +6,7 @@ const min_stars = 3            // Two are more often a power, as in m**2.
 const max_exponent_digits = 4  // That's enough for quadruple precision.
 
 // A number keeps its text, so that the output only has digits that some process printed.
-pub data Valid { text: [u8], value: F64 }
+pub data Valid { text: [u8], value: F64 } where value.is_finite()
 pub type Number = valid(Valid) | invalid([u8])
 
 // Reads a text that `decimal_end`, `invalid_word_end` or `stars_end` found.

@@ -14,15 +14,105 @@ pub data Row { count: Int, processes: ProcessSet, fields: List<Field>, is_outlie
 
 // Sayings share a row if their numbers have the same classes.
 type Class = valid(distance: Int) | invalid([u8])
+type Groups = Map<List<Class>, List<Saying>>
+
+spec fn shows(field: Field, number: Number) -> Bool {
+  match number {
+    :valid(valid) => field is :range(low, high) and low.value <= valid.value <= high.value
+    :invalid(text) => field is :invalid(shown) and shown == text
+  }
+}
+
+spec fn stands_for(row: Row, saying: Saying) -> Bool {
+  row.processes.lists(saying.process)
+    and row.fields.size == saying.numbers.size
+    and every at in 0..row.fields.size { shows(row.fields[at], saying.numbers[at]) }
+}
+
+spec fn has_classes(saying: Saying, classes: [Class]) -> Bool {
+  saying.numbers.size == classes.size and every at in 0..classes.size {
+    match saying.numbers[at] {
+      :valid(_) => classes[at] is :valid(_)
+      :invalid(text) => classes[at] is :invalid(same) and same == text
+    }
+  }
+}
+
+spec fn are_groups_of(groups: Groups, sayings: [Saying]) -> Bool {
+  groups.entry_list().sum(entry => entry.value.size) == sayings.size
+    and every saying in sayings {
+      any _, group in groups {
+        any member in group { identical(member, saying) }
+      }
+    }
+    and every classes, group in groups {
+      group.size > 0 and every member in group {
+        has_classes(member, classes) and any saying in sayings { identical(member, saying) }
+      }
+    }
+}
+
+// Each saying has a row that stands for it, and a row only lists a process for such a saying.
+spec fn sums_up(rows: [Row], sayings: [Saying]) -> Bool {
+  every saying in sayings {
+    any row in rows { stands_for(row, saying) }
+  } and every row in rows { lists_only_speakers(row, sayings) }
+}
+
+spec fn lists_only_speakers(row: Row, sayings: [Saying]) -> Bool {
+  every process: Process {
+    if row.processes.lists(process) {
+      any saying in sayings { saying.process == process and stands_for(row, saying) }
+    }
+  }
+}
 
 // The usual row comes first, and then the others, by their first processes.
 pub fn summarize(sayings: [Saying]) -> List<Row> {
+  require sayings.all(saying => saying.numbers.size == sayings[0].numbers.size)
+
+  claim result.sum(row => row.count) == sayings.size
+  claim sums_up(result, sayings)
+
   first = sayings.first() else return []
-  columns = List.filled_by(first.numbers.size, at => bands_of(sayings, at))
-  groups = sayings.group_by(saying => classes_of(saying, columns))
-  var rows = groups.map((classes, group) => row_of(classes, group))
+  var rows = rows_by_class(sayings, List.filled_by(first.numbers.size, at => bands_of(sayings, at)))
   rows.sort_by(row => (row.is_outlier or row.is_invalid(), row.processes.runs[0].first))
   rows
+}
+
+fn rows_by_class(sayings: [Saying], columns: [Bands?]) -> List<Row> {
+  claim result.sum(row => row.count) == sayings.size
+  claim sums_up(result, sayings)
+
+  var rows = List<Row>()
+  groups = group_by_class(sayings, columns).entry_list()
+  for at, group in groups {
+    invariant rows.sum(row => row.count) == groups[..at].sum(done => done.value.size)
+    invariant every done in groups[..at] {
+      every saying in done.value {
+        any row in rows { stands_for(row, saying) }
+      }
+    }
+
+    invariant every row in rows { lists_only_speakers(row, sayings) }
+
+    rows.push(row_of(group.key, group.value))
+  }
+
+  rows
+}
+
+fn group_by_class(sayings: [Saying], columns: [Bands?]) -> Groups {
+  claim are_groups_of(result, sayings)
+
+  var groups: Groups = Map()
+  for at, saying in sayings {
+    invariant are_groups_of(groups, sayings[..at])
+
+    groups.get_or_insert(classes_of(saying, columns), []).push(saying)
+  }
+
+  groups
 }
 
 // Returns none if no saying has a valid number there.
@@ -39,6 +129,10 @@ fn bands_of(sayings: [Saying], at: Int) -> Bands? {
 }
 
 fn classes_of(saying: Saying, columns: [Bands?]) -> List<Class> {
+  require saying.numbers.size == columns.size
+
+  claim has_classes(saying, result)
+
   List.filled_by(columns.size, at => match saying.numbers[at] {
     :valid(number) => {
       bands = columns[at] else panic("a column with a valid number has bands")
@@ -49,28 +143,65 @@ fn classes_of(saying: Saying, columns: [Bands?]) -> List<Class> {
 }
 
 fn row_of(classes: [Class], group: [Saying]) -> Row {
+  proved require group.size > 0, every saying in group { has_classes(saying, classes) }
+
+  claim result.count == group.size
+  claim every saying in group { stands_for(result, saying) }
+  claim every process: Process {
+    if result.processes.lists(process) {
+      any saying in group { saying.process == process }
+    }
+  }
+
+  var fields = List<Field>()
+  for at, class in classes {
+    invariant fields.size == at
+    invariant every saying in group {
+      every i in 0..at { shows(fields[i], saying.numbers[i]) }
+    }
+
+    fields.push(match class {
+      :valid(_) => range_of(group, at)
+      :invalid(text) => :invalid(text)
+    })
+  }
+
   Row {
     count: group.size,
     processes: ProcessSet.of(group.map(saying => saying.process)),
-    fields: List.filled_by(classes.size, at => field_of(group, at)),
+    fields,
     is_outlier: classes.any(class => class is :valid(distance) and distance != 0),
   }
 }
 
-fn field_of(group: [Saying], at: Int) -> Field {
-  match group[0].numbers[at] {
-    :invalid(text) => :invalid(text)
-    :valid(first) => {
-      var low = first, high = first
-      for saying in group {
-        :valid(number) = saying.numbers[at] else panic("a group's numbers have the same class")
-        if number.is_below(low) { low = number }
-        if high.is_below(number) { high = number }
-      }
-
-      :range(low, high)
-    }
+fn range_of(group: [Saying], at: Size) -> Field {
+  proved require every saying in group {
+    at < saying.numbers.size and saying.numbers[at] is :valid(_)
   }
+
+  claim every saying in group { shows(result, saying.numbers[at]) }
+
+  var low = valid_at(group[0], at), high = low
+  for done, saying in group {
+    invariant every earlier in group[..done] {
+      at < earlier.numbers.size
+        and earlier.numbers[at] is :valid(seen)
+        and low.value <= seen.value <= high.value
+    }
+
+    number = valid_at(saying, at)
+    if number.is_below(low) { low = number }
+    if high.is_below(number) { high = number }
+  }
+
+  :range(low, high)
+}
+
+fn valid_at(saying: Saying, at: Size) -> Valid {
+  proved require at < saying.numbers.size and saying.numbers[at] is :valid(_)
+
+  :valid(number) = saying.numbers[at] else panic("the number is valid")
+  number
 }
 
 pub fn Row.is_invalid(self) -> Bool { @fields.any(field => field is :invalid(_)) }
