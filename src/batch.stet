@@ -10,6 +10,8 @@ pub type Batch { pieces: List<List<u8>>, pub readonly speakers: Set<Process>, nu
 
 // Makes an empty batch, which has a space wherever this line has padding.
 pub fn Batch.new(parts: Parts) -> Batch {
+  claim result.speakers.is_empty()
+
   var pieces = List.filled(parts.pieces.size, List<u8>())
   for at, piece in parts.pieces { wording.add_squeezed(edit pieces[at], piece) }
 
@@ -26,6 +28,11 @@ pub fn Batch.new(parts: Parts) -> Batch {
 pub fn Batch.add(edit self, process: Process, printed: [[u8]]) {
   require not @speakers.has(process), printed.size == @pieces.size - 1
 
+  claim @speakers.size == old @speakers.size + 1
+  claim every other: Process {
+    @speakers.has(other) == (other == process or (old @speakers).has(other))
+  }
+
   @speakers.add(process)
   for number in printed {
     @numbers.extend(number)
@@ -36,6 +43,8 @@ pub fn Batch.add(edit self, process: Process, printed: [[u8]]) {
 pub fn Batch.processes(self) -> ProcessSet { ProcessSet.of(@speakers.keys()) }
 
 pub fn Batch.sayings(self) -> List<Saying> {
+  claim result.map(saying => saying.process) == @speakers.keys()
+
   printed = @numbers.words().list()
   width = @pieces.size - 1
   speakers = @speakers.keys()

@@ -34,9 +34,25 @@ pub type Merger {
   last_named: (Step?, ProcessSet)? = none,
 }
 
+spec fn lines_in(rounds: [Round]) -> Int { rounds.sum(round => round.held?.speakers.size else 0) }
+
+pub spec fn Merger.lines_held(self) -> Int {
+  @topics.entry_list().sum(entry => lines_in(entry.value))
+    + @queue.items().count(waiting => waiting.item is :unlabeled(_))
+}
+
+pub spec fn Output.line_count(self) -> Int {
+  match self {
+    :message(message) => message.batch.speakers.size
+    :unlabeled(_) => 1
+  }
+}
+
 pub fn Merger.new(take settings: Settings) -> Merger { Merger { settings } }
 
 pub fn Merger.add(edit self, line: [u8], now: Duration) {
+  claim @lines_held() == (old self).lines_held() + 1
+
   if labels.read(line) is some(labeled) and @is_in_job(labeled.process) {
     @add_labeled(labeled, now)
   } else {
@@ -49,6 +65,14 @@ fn Merger.is_in_job(self, process: Process) -> Bool {
 }
 
 fn Merger.add_labeled(edit self, line: Labeled, now: Duration) {
+  claim @lines_held() == (old self).lines_held() + 1
+
+  // The line changes nothing that's held for any other step.
+  claim every topic: Topic {
+    topic.step == @progress.step_of(line.process)
+      or identical(@topics.get(topic), (old @topics).get(topic))
+  }
+
   parts = wording.split(line.text, @settings.step_words)
   topic = Topic { step: @progress.hear(line.process, parts.step), wording: parts.wording() }
   if hold(edit @topics.get_or_insert(topic, []), line.process, parts) is some(position) {
@@ -58,6 +82,8 @@ fn Merger.add_labeled(edit self, line: Labeled, now: Duration) {
 
 // Puts the line in its round, and returns the round's position if it held nothing before.
 fn hold(edit rounds: List<Round>, process: Process, parts: Parts) -> Int? {
+  claim lines_in(rounds) == lines_in(old rounds) + 1
+
   position = rounds.partition_point(round => round.has(process))
   if position == rounds.size { rounds.push(Round {}) }
 
@@ -80,6 +106,8 @@ pub fn Merger.deadline(self) -> Duration? { @queue.first()?.deadline }
 // Returns the oldest output, if everyone has said it or its wait is over. A newer one stays behind
 // it, to keep the log in order.
 pub fn Merger.take_ready(edit self, now: Duration) -> Output? {
+  claim @lines_held() == (old self).lines_held() - (result?.line_count() else 0)
+
   oldest = try @queue.first()
   is_complete = oldest.item is :round(topic, position)
     and @topics[topic][position].speaker_count() == @settings.process_count
@@ -87,6 +115,8 @@ pub fn Merger.take_ready(edit self, now: Duration) -> Output? {
 }
 
 pub fn Merger.take_oldest(edit self) -> Output? {
+  claim @lines_held() == (old self).lines_held() - (result?.line_count() else 0)
+
   match (try @queue.pop_front()).item {
     :unlabeled(line) => :unlabeled(line)
     :round(topic, position) => :message(@take_message(topic, position))
@@ -94,6 +124,17 @@ pub fn Merger.take_oldest(edit self) -> Output? {
 }
 
 fn Merger.take_message(edit self, topic: Topic, position: Int) -> Message {
+  claim @lines_held() == (old self).lines_held() - result.batch.speakers.size
+  claim result.step == topic.step
+
+  // Nobody is called silent for a message that they said, whether now or before.
+  claim every process: Process {
+    if result.silent.lists(process) {
+      not result.batch.speakers.has(process)
+        and not (old @topics)[topic][position].written.lists(process)
+    }
+  }
+
   edit round = @topics[topic][position]
   batch = round.held.take() else panic("a queued round holds lines")
   is_late = not round.written.is_empty()
@@ -123,7 +164,7 @@ fn Merger.unless_just_named(edit self, step: Step?, take silent: ProcessSet) -> 
 // Once every process's lines are written in every round, a topic is as good as new.
 fn Merger.forget_if_finished(edit self, topic: Topic) {
   for round in reverse @topics[topic] {
-    if round.written.size() != @settings.process_count { return }
+    if round.held is not none or round.written.size() != @settings.process_count { return }
   }
 
   _ = @topics.swap_remove(topic)

@@ -13,8 +13,16 @@ pub type Progress {
 
 pub fn Progress.new() -> Progress { Progress {} }
 
+pub spec fn Progress.step_of(self, process: Process) -> Step? { @places.get(process)?.current }
+
 // Records that the process printed a line, and returns the step that the line is in.
 pub fn Progress.hear(edit self, process: Process, named: Step?) -> Step? {
+  claim result == (named else (old self).step_of(process))
+  claim @step_of(process) == result
+  claim every other: Process {
+    other == process or @step_of(other) == (old self).step_of(other)
+  }
+
   if not @places.has(process) {
     @places[process] = Place { current: none, furthest: none }
     @count_seen = max(@count_seen, process + 1)
