@@ -57,11 +57,25 @@ fn bulk(sorted: [F64], resolution: F64) -> (Int, Int) {
   }
 
   // Where most agree exactly, a change of a few units in the last digit still isn't distant.
-  var to = from + core_size
-  wide_gap = gap_in_widths * max(width(sorted[from..to]), resolution)
-  while from > 0 and sorted[from] - sorted[from - 1] <= wide_gap { from -= 1 }
-  while to < sorted.size and sorted[to] - sorted[to - 1] <= wide_gap { to += 1 }
-  (from, to)
+  core_end = from + core_size
+  scale = max(width(sorted[from..core_end]), resolution)
+
+  var low = from, high = core_end
+  while low > 0 and not is_wide(sorted[low] - sorted[low - 1], scale, sorted[low..core_end]) {
+    low -= 1
+  }
+
+  while high < sorted.size
+      and not is_wide(sorted[high] - sorted[high - 1], scale, sorted[from..high]) {
+    high += 1
+  }
+
+  (low, high)
+}
+
+// A long tail thins out as it goes, so a gap is also measured against the values before it.
+fn is_wide(gap: F64, scale: F64, passed: [F64]) -> Bool {
+  gap > gap_in_widths * scale and gap > width(passed) / 2.0
 }
 
 fn width(sorted: [F64]) -> F64 { sorted[sorted.size - 1] - sorted[0] }

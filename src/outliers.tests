@@ -34,6 +34,12 @@ test "a crowd of outliers shares a band, apart from its own outliers" {
   expect distances(healthy + slow + [1e6]) == List.filled(3871, 0) + List.filled(128, 1) + [2]
 }
 
+test "the tail of a quantity that's mostly zero stays in its range" {
+  rain = List.filled(3000, 0.0) + List.filled_by(1000, i => F64(i * i) / 10_000.0)
+  expect distances(rain + [9999.0], resolution: 0.01) == List.filled(4000, 0) + [1]
+  expect distances(rain.map(mm => -mm), resolution: 0.01) == List.filled(4000, 0)
+}
+
 test "a bell curve has no outliers, and a value planted far from it is found" (seed: u8) {
   var rng = random.new(seed)
   var values = List<F64>()
