@@ -229,7 +229,8 @@ test "a signal ends the wait, and loses no line that was read" with scenarios {
 
 const fragments: List<Text> = [
   "\n0: ", "\n1: ", "\n2: ", "\n[3] ", "\n", "step ", " ", "\r", "1", "0", "-", ".", "e", "D+9999",
-  "e-999", "e308", "***", "NaN", "x", ":",
+  "e-999", "e308",
+  "1.0+105", "***", "NaN", "x", ":",
 ]
 
 test "the counts add up to the input's lines, whatever they hold" (choices: List<u8>)

@@ -1,6 +1,7 @@
 // The numbers that C and Fortran programs print, valid or not.
 
 const digits = ascii_set("0123456789")
+const mantissa_bytes = ascii_set("0123456789.")
 const letters = ascii_set_where(c => c is 'a'..='z' | 'A'..='Z')
 const min_stars = 3            // Two are more often a power, as in m**2.
 const max_exponent_digits = 4  // That's enough for quadruple precision.
@@ -11,11 +12,21 @@ pub type Number = valid(Valid) | invalid([u8])
 
 // Reads a text that `decimal_end`, `invalid_word_end` or `stars_end` found.
 pub fn read(text: [u8]) -> Number {
-  value = text.to_float() else fortran_double(text) else return :invalid(text)
+  value = text.to_float() else fortran_float(text) else return :invalid(text)
   :valid(Valid { text, value })
 }
 
-fn fortran_double(text: [u8]) -> F64? { text.lower_ascii().replace("d", "e").to_float() }
+fn fortran_float(text: [u8]) -> F64? {
+  (mantissa, exponent) = cut_exponent(text)
+  concat([mantissa, "e", exponent]).to_float()
+}
+
+// The exponent comes without its letter, and is 0 if there's none.
+fn cut_exponent(text: [u8]) -> ([u8], [u8]) {
+  end = text.skip(after_sign(text, 0), mantissa_bytes)
+  if end == text.size { return (text, "0") }
+  (text[..end], text[if text[end].is_letter() { end + 1 } else { end }..])
+}
 
 pub fn is_digit_at(text: [u8], at: Int) -> Bool { text.get(at) is some('0'..='9') }
 
@@ -36,7 +47,15 @@ pub fn decimal_end(text: [u8], start: Int) -> Int? {
   }
 
   if end == first_digit { return none }
+  if text[first_digit..end].find('.') == 1 and has_bare_exponent(text, end) { return end + 4 }
   exponent_end(text, end) else end
+}
+
+// Fortran drops the E to make room for a third digit, as in 0.1234+105.
+fn has_bare_exponent(text: [u8], start: Int) -> Bool {
+  text.get(start) is some('+' | '-')
+    and text.skip(start + 1, digits) == start + 4
+    and not (text.get(start + 4) == '.' and is_digit_at(text, start + 5))
 }
 
 fn exponent_end(text: [u8], start: Int) -> Int? {
@@ -68,18 +87,12 @@ pub fn stars_end(text: [u8], start: Int) -> Int? {
 data Digits { is_negative: Bool, digits: List<u8>, magnitude: Int }
 
 fn Valid.digits(self) -> Digits {
-  mantissa_end = @text.find_where(c => c.is_letter()) else @text.size
-  exponent = if mantissa_end == @text.size {
-    0
-  } else {
-    @text[mantissa_end + 1..].to_int() else panic("an exponent has at most four digits")
-  }
-
-  (whole, fraction) = @text[after_sign(@text, 0)..mantissa_end].cut('.')
+  (mantissa, exponent) = cut_exponent(@text)
+  (whole, fraction) = mantissa[after_sign(mantissa, 0)..].cut('.')
   Digits {
     is_negative: @text.starts_with("-"),
     digits: concat([whole, fraction else ""]),
-    magnitude: whole.size + exponent,
+    magnitude: whole.size + (exponent.to_int() else panic("an exponent has at most four digits")),
   }
 }
 

@@ -12,6 +12,9 @@ test "a decimal ends where its digits do" {
     ("5. Next", 1),
     ("3days", 1),
     ("1.2.3", 3),
+    ("0.1234+105.", 10),
+    ("1.5-100.5", 3),
+    ("20.5-100", 4),
     ("7e-", 1),
     ("1e12345", 1),
   ] {
@@ -25,10 +28,12 @@ test "Fortran's forms have their values" {
   expect valid("1.5D+03").value == 1500.0
   expect valid("-.25d0").value == -0.25
   expect valid("0.1E-2").value == 0.001
+  expect valid("-0.25+105").value == -0.25e105
+  expect valid("2.5-100").resolution() == 1e-101
 }
 
 test "what isn't a finite number is invalid" {
-  text = each("NaN", "-nan", "NaNQ", "Inf", "+Infinity", "*****", "1e999", "-1D+400")
+  text = each("NaN", "-nan", "NaNQ", "Inf", "+Infinity", "*****", "1e999", "-1D+400", "0.1+999")
   expect read(text) is :invalid(_)
   expect (decimal_end(text, 0) else invalid_word_end(text, 0) else stars_end(text, 0)) == text.size
 }
