@@ -18,5 +18,25 @@
 3. Messages from different model steps never merge.
 4. An invalid number is never hidden inside a range.
 5. A range holds every number that it stands for, and a distant outlier stays out of it.
-6. No line is held for longer than the wait.
+6. No line is held for longer than the wait, apart from time spent writing earlier output.
 7. A process that said a message is never called silent for it.
+
+## Other rules
+
+- A step is a whole number, or a stamp such as `2027-01-08_06:00`, after the line's first step word
+  that has one. Case and leading zeros don't matter. `step 0.5`, `per step 12` and `ms/step 12` name
+  no step, but `time step 30` does. All steps that Fortran prints as stars are one step.
+- Digits that follow a letter, as in `no2` or `node17`, are wording. After `_`, they're a number.
+- It takes three stars to make an invalid number, and in a line that begins with one they're a banner.
+- An invalid number in a form that we don't know, such as `1.#INF`, is wording. So it's shown in a
+  line of its own, but isn't marked.
+- Lines with the same invalid text in the same place merge, so a NaN on every process is one line.
+- Fewer than three values have no outlier. Where most agree exactly, their spread counts as one unit
+  of the finest printed digit.
+- Up to eight different outliers on each side get a line each. More are grouped by the same gap rule.
+- A late line's values are compared only with those of lines that are written with it.
+- Machines that are wholly silent share a line, and so do those with one silent process. Any other
+  machine with silent processes gets its own.
+- Padding is written as one space. Other bytes pass through, even if they aren't UTF-8.
+- A last line with no newline is counted, even if a signal or a read error cut it short.
+- `--processes` and `--machines` have to agree, if both are given.
