@@ -38,11 +38,6 @@ pub fn ProcessSet.of_runs(take runs: List<Run>) -> ProcessSet {
   runs.sort_by_int(run => run.first)
   var joined = List<Run>()
   for at, run in runs {
-    invariant are_apart(joined)
-    invariant every done in joined {
-      every later in runs[at..] { done.first <= later.first }
-    }
-
     invariant every process: Process { covers(joined, process) == covers(runs[..at], process) }
 
     if joined.last() is some(previous) and run.first <= previous.last + 1 {

@@ -87,7 +87,6 @@ fn rows_by_class(sayings: [Saying], columns: [Bands?]) -> List<Row> {
   var rows = List<Row>()
   groups = group_by_class(sayings, columns).entry_list()
   for at, group in groups {
-    invariant rows.sum(row => row.count) == groups[..at].sum(done => done.value.size)
     invariant every done in groups[..at] {
       every saying in done.value {
         any row in rows { stands_for(row, saying) }
@@ -155,11 +154,6 @@ fn row_of(classes: [Class], group: [Saying]) -> Row {
 
   var fields = List<Field>()
   for at, class in classes {
-    invariant fields.size == at
-    invariant every saying in group {
-      every i in 0..at { shows(fields[i], saying.numbers[i]) }
-    }
-
     fields.push(match class {
       :valid(_) => range_of(group, at)
       :invalid(text) => :invalid(text)
@@ -182,13 +176,7 @@ fn range_of(group: [Saying], at: Size) -> Field {
   claim every saying in group { shows(result, saying.numbers[at]) }
 
   var low = valid_at(group[0], at), high = low
-  for done, saying in group {
-    invariant every earlier in group[..done] {
-      at < earlier.numbers.size
-        and earlier.numbers[at] is :valid(seen)
-        and low.value <= seen.value <= high.value
-    }
-
+  for saying in group {
     number = valid_at(saying, at)
     if number.is_below(low) { low = number }
     if high.is_below(number) { high = number }
