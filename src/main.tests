@@ -70,6 +70,81 @@ test "numbers don't run together after a line in which they touch" with scenario
   )
 }
 
+test "a negative number that fills its field is an outlier, and not silence" with scenarios {
+  expect_output(
+    "-n 4",
+    [
+      "0: step 1 q= 0.12000E-01 0.10000E-06",
+      "1: step 1 q= 0.13000E-01 0.12000E-06",
+      "2: step 1 q= 0.14000E-01-0.32000E-01",
+      "3: step 1 q= 0.15000E-01 0.11000E-06",
+    ],
+    [
+      "step 1  said       3  0-1,3: step 1 q= [0.12000E-01..0.15000E-01] [0.10000E-06..0.12000E-06]",
+      "step 1  OUTLIER    1  2: step 1 q= 0.14000E-01 -0.32000E-01",
+    ],
+  )
+}
+
+test "packed numbers make one message, whatever their signs" with scenarios {
+  expect_output(
+    "-n 4",
+    [
+      "0: step 2 u,v,w= 0.31000E+01-0.42000E+01-0.10000E+00",
+      "1: step 2 u,v,w=-0.25000E+01 0.18000E+01-0.30000E+00",
+      "2: step 2 u,v,w= 0.12000E+01-0.15000E+01 0.20000E+00",
+      "3: step 2 u,v,w=-0.50000E+00 0.36000E+01 0.10000E+00",
+    ],
+    [
+      "step 2  said       4  0-3: step 2 u,v,w= [-0.25000E+01..0.31000E+01] [-0.42000E+01..0.36000E+01] [-0.30000E+00..0.20000E+00]",
+    ],
+  )
+}
+
+test "a sign may touch an invalid number, or begin one" with scenarios {
+  expect_output(
+    "-n 4",
+    [
+      "0: step 3 flux 1.000 0.250",
+      "1: step 3 flux 1.000-Infinity",
+      "2: step 3 flux   NaN-.500",
+      "3: step 3 flux 1.000-0.750",
+    ],
+    [
+      "step 3  said       2  0,3: step 3 flux 1.000 [-0.750..0.250]",
+      "step 3  INVALID    1  1: step 3 flux 1.000 -Infinity",
+      "step 3  INVALID    1  2: step 3 flux NaN -.500",
+    ],
+  )
+}
+
+test "a negative number that touches the step isn't part of it" with scenarios {
+  expect_output(
+    "-n 2",
+    [
+      "0: step    12-0.50000E+01",
+      "1: step    12 0.40000E+01",
+      "1: step    13-0.30000E+01",
+      "0: step    13-0.20000E+01",
+    ],
+    [
+      "step 12  said       2  0-1: step 12 [-0.50000E+01..0.40000E+01]",
+      "step 13  said       2  0-1: step 13 [-0.30000E+01..-0.20000E+01]",
+    ],
+  )
+}
+
+test "a negative number that touches a word keeps its sign" with scenarios {
+  expect_output(
+    "-n 4",
+    ["0: step 4 qmin-0.32", "1: step 4 qmin 9.50", "2: step 4 qmin-0.30", "3: step 4 qmin-0.31"],
+    [
+      "step 4  said       3  0,2-3: step 4 qmin [-0.32..-0.30]",
+      "step 4  OUTLIER    1  1: step 4 qmin 9.50",
+    ],
+  )
+}
+
 test "the step word can be chosen" with scenarios {
   expect_output(
     "--step-word cycle",
