@@ -54,8 +54,12 @@ test "other uses of the word name no step" {
 
 const alphabet = ["step", " ", "1", "0", ".", "-", "e", "*", "***", "nan", "_", ":", "x", "é"]
 
+fn text_of(choices: [u8]) -> Text {
+  choices.map(choice => alphabet[Int(choice) % alphabet.size]).join("")
+}
+
 test "the pieces and the numbers make up the text" (choices: List<u8>) {
-  text = choices.map(choice => alphabet[Int(choice) % alphabet.size]).join("")
+  text = text_of(choices)
   parts = split(text, usual_step_words)
   var rebuilt = copy parts.pieces[0]
   for at, number in parts.numbers {
@@ -64,4 +68,83 @@ test "the pieces and the numbers make up the text" (choices: List<u8>) {
   }
 
   expect rebuilt == text.bytes
+}
+
+// What a Fortran program may print before a field, and the step that it names.
+const labels: List<(Text, Step?)> = [
+  ("", none),
+  ("qmin", none),
+  ("no2", none),
+  ("u,v=", none),
+  ("max.", none),
+  ("L-inf", none),
+  ("step 12", "12"),
+  ("step12", "12"),
+  ("step -3", "-3"),
+  ("step ****", "****"),
+  ("step 2027-01-08", "2027-01-08"),
+  ("step 7 lon 12.5E", "7"),
+  ("day 3d", none),
+]
+
+const decimals = [
+  "0.32", ".500", "105.5", "1234.5", "0.12000E-01", ".5D+03", "0.1234-105", "2.5+100", "1.0e999",
+]
+
+const invalid_words = ["Infinity", "Inf", "NaN", "nan"]
+
+table Sign | text: Str {
+  unsigned | ""
+  minus    | "-"
+  plus     | "+"
+}
+
+type Value = decimal(Sign, u8) | invalid(Sign, u8) | whole(u8) | stars
+
+fn Value.text(self) -> Text {
+  match self {
+    :decimal(sign, choice) => "{sign.text}{decimals[Int(choice) % decimals.size]}"
+    :invalid(sign, choice) => "{sign.text}{invalid_words[Int(choice) % invalid_words.size]}"
+    :whole(number) => "{number}"
+    :stars => "*****"
+  }
+}
+
+// Leaves out each space that README.md says isn't needed.
+fn packed(label: Str, values: [Value]) -> Text {
+  var line = "at {label}"
+  for at, value in values {
+    touches =
+      value is :decimal(:minus | :plus, _) or (at > 0 and value is :invalid(:minus | :plus, _))
+    line.add("{if touches { "" } else { " " }}{value.text()}")
+  }
+
+  line
+}
+
+test "packed values are read as they were printed, in the same step and wording as any others" (
+  values: List<Value>,
+) {
+  for (label, step) in labels {
+    line = packed(label, values)
+    in_label = split(label, usual_step_words).numbers.map(number => number.utf8_lossy())
+    expect numbers_in(line) == (in_label + values.map(value => value.text())).join(" ")
+    expect step_of(line) == step
+    expect wording_of(line) == wording_of("at {label}{" 1.0".repeat(values.size)}")
+  }
+}
+
+test "whatever a signed decimal touches, the line reads as if it had a space there" (
+  before: List<u8>,
+  after: List<u8>,
+) {
+  for decimal in decimals {
+    for sign in ["-", "+"] {
+      tight = "x {text_of(before)}{sign}{decimal}{text_of(after)}"
+      spaced = "x {text_of(before)} {sign}{decimal}{text_of(after)}"
+      expect numbers_in(tight) == numbers_in(spaced)
+      expect step_of(tight) == step_of(spaced)
+      expect wording_of(tight) == wording_of(spaced)
+    }
+  }
 }
