@@ -6,7 +6,12 @@ import ./wording { Parts }
 
 // `numbers` has the speakers' numbers in order, with a space after each. Millions of lines may be
 // waiting, and this takes a fraction of the memory that a list for each would.
-pub type Batch { pieces: List<List<u8>>, pub readonly speakers: Set<Process>, numbers: List<u8> }
+pub type Batch {
+  pieces: List<List<u8>>,
+  sign_touches: List<Bool>,  // For each number, whether only its sign parted it from what's before.
+  pub readonly speakers: Set<Process>,
+  numbers: List<u8>,
+}
 
 // Makes an empty batch, which has a space wherever this line has padding.
 pub fn Batch.new(parts: Parts) -> Batch {
@@ -16,13 +21,19 @@ pub fn Batch.new(parts: Parts) -> Batch {
   for at, piece in parts.pieces { wording.add_squeezed(edit pieces[at], piece) }
 
   // A number that filled its field touches what's before it. The others mustn't, or 1 and 2 would
-  // read as 12.
-  for at in 0..parts.numbers.size {
-    touches = if pieces[at].last() is some(c) { c.is_letter() or c.is_digit() } else { at > 0 }
-    if touches { pieces[at].push(' ') }
+  // read as 12. If it has a sign, that can stand in for the space, so `text_with` decides.
+  var sign_touches = List.filled(parts.numbers.size, false)
+  for at, number in parts.numbers {
+    last = pieces[at].last()
+    touches = if last is some(c) { c.is_letter() or c.is_digit() } else { at > 0 }
+    if numbers.has_sign(number) {
+      sign_touches[at] = touches or last == '.'  // A point may end a word or a number, as in 12.
+    } else if touches {
+      pieces[at].push(' ')
+    }
   }
 
-  Batch { pieces, speakers: Set(), numbers: [] }
+  Batch { pieces, sign_touches, speakers: Set(), numbers: [] }
 }
 
 pub fn Batch.add(edit self, process: Process, printed: [[u8]]) {
@@ -60,7 +71,9 @@ pub fn Batch.text_with(self, fields: [Field]) -> List<u8> {
 
   var text = copy @pieces[0]
   for at, field in fields {
-    text.append(field.text())
+    shown = field.text()
+    if @sign_touches[at] and not numbers.has_sign(shown) { text.push(' ') }
+    text.append(shown)
     text.extend(@pieces[at + 1])
   }
 

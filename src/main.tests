@@ -145,6 +145,39 @@ test "a negative number that touches a word keeps its sign" with scenarios {
   )
 }
 
+test "versions, dates and spans come out as they were printed" with scenarios {
+  expect_output(
+    "-n 2",
+    [
+      "0: step 5 netcdf-4.9.2 on 2027-01-08, levels 1-5 at 0.5-1.5 km, L-inf 0.1234-105",
+      "1: step 5 netcdf-4.9.2 on 2027-01-08, levels 1-7 at 0.5-1.5 km, L-inf 0.5678-105",
+    ],
+    [
+      "step 5  said       2  0-1: step 5 netcdf-4.9.2 on 2027-01-08, levels 1-[5..7] at 0.5-1.5 km, L-inf [0.1234-105..0.5678-105]",
+    ],
+  )
+}
+
+test "a sign that touched still does, but a range gets a space" with scenarios {
+  expect_output(
+    "-n 2",
+    ["0: step 6 tend+1.50+2.25-3.00", "1: step 6 tend+1.50-2.25-3.00"],
+    ["step 6  said       2  0-1: step 6 tend+1.50 [-2.25..+2.25]-3.00"],
+  )
+}
+
+test "the first line decides where a sign may touch, and any other value gets a space"
+    with scenarios {
+  expect_output(
+    "",
+    ["0: q-1.5 2.-0.5 t=-1.5 u -1.5", "1: q -Inf 2. 0.5 t= 1.5 u-1.5"],
+    [
+      "step -  said       1  0: q-1.5 2.-0.5 t=-1.5 u -1.5",
+      "step -  INVALID    1  1: q-Inf 2. 0.5 t=1.5 u -1.5",
+    ],
+  )
+}
+
 test "the step word can be chosen" with scenarios {
   expect_output(
     "--step-word cycle",

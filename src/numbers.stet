@@ -30,8 +30,18 @@ fn cut_exponent(text: [u8]) -> ([u8], [u8]) {
 
 pub fn is_digit_at(text: [u8], at: Int) -> Bool { text.get(at) is some('0'..='9') }
 
+pub fn has_sign(text: [u8]) -> Bool { text.first() is some('+' | '-') }
+
 fn after_sign(text: [u8], at: Int) -> Int {
   if text.get(at) is some('+' | '-') { at + 1 } else { at }
+}
+
+// A hyphen can't always be told from a minus. Before a number that has a point and then a digit, we
+// take it for a sign, whatever it touches.
+pub fn is_decimal_sign_at(text: [u8], at: Int) -> Bool {
+  if text.get(at) is not some('+' | '-') { return false }
+  point = text.skip(at + 1, digits)
+  text.get(point) == '.' and is_digit_at(text, point + 1)
 }
 
 // Returns where a number such as 12, -.5 or 1.5D+03 ends, if one begins at `start`.
@@ -55,11 +65,12 @@ pub fn decimal_end(text: [u8], start: Int) -> Int? {
 fn has_bare_exponent(text: [u8], start: Int) -> Bool {
   text.get(start) is some('+' | '-')
     and text.skip(start + 1, digits) == start + 4
-    and not (text.get(start + 4) == '.' and is_digit_at(text, start + 5))
+    and not is_decimal_sign_at(text, start)
 }
 
 fn exponent_end(text: [u8], start: Int) -> Int? {
   if text.get(start) is not some('e' | 'E' | 'd' | 'D') { return none }
+  if is_decimal_sign_at(text, start + 1) { return none }  // As in the longitude 12.5E-0.32.
   first_digit = after_sign(text, start + 1)
   end = text.skip(first_digit, digits)
   if 1 <= end - first_digit <= max_exponent_digits { end } else { none }

@@ -18,7 +18,7 @@ pub data Parts { pieces: List<[u8]>, numbers: List<[u8]>, step: Step? }
 pub fn split(text: [u8], step_words: [Text]) -> Parts {
   var parts = Parts { pieces: [], numbers: [], step: none }, piece_start = 0, at = 0
   while at < text.size {
-    if number_end(text, at) is some(end) {
+    if number_end(text, at, follows_number: at > 0 and at == piece_start) is some(end) {
       parts.pieces.push(text[piece_start..at])
       parts.numbers.push(text[at..end])
       piece_start = end
@@ -66,23 +66,33 @@ fn word_end(text: [u8], start: Int) -> Int {
   end
 }
 
-fn number_end(text: [u8], start: Int) -> Int? {
+fn number_end(text: [u8], start: Int, follows_number: Bool) -> Int? {
   // In 1-5 or 1.2.3, the mark is a separator, and not the start of a number.
   is_attached = start > 0 and (alphanumerics.has(text[start - 1]) or text[start - 1] == '.')
   match text[start] {
     '0'..='9' => numbers.decimal_end(text, start)
     '+' | '-' | '.' if not is_attached =>
       numbers.decimal_end(text, start) else invalid_word_end(text, start)
+    '+' | '-' if numbers.is_decimal_sign_at(text, start) => numbers.decimal_end(text, start)
+    // In NaN-Inf-Inf, the whole word was checked at NaN. To do that for each would be quadratic.
+    '-' if follows_number and text[start - 1].is_letter() => numbers.invalid_word_end(text, start)
+    '+' | '-' if follows_number => invalid_word_end(text, start)
     'n' | 'N' | 'i' | 'I' => invalid_word_end(text, start)
     '*' if text[0] != '*' => numbers.stars_end(text, start)  // In "*** NOTE ***" they're a banner.
     else => none
   }
 }
 
-// Only a whole word counts, so that inf_norm isn't taken for an infinity.
+// Only a whole word counts, so that inf_norm isn't taken for an infinity. But the word may be made
+// of several invalid numbers, as NaN-Infinity is.
 fn invalid_word_end(text: [u8], start: Int) -> Int? {
   end = try numbers.invalid_word_end(text, start)
-  if word_end(text, end) == end { end } else { none }
+  var last_end = end
+  while text.get(last_end) == '-' and numbers.invalid_word_end(text, last_end) is some(next_end) {
+    last_end = next_end
+  }
+
+  if word_end(text, last_end) == last_end { end } else { none }
 }
 
 // Returns the step and where it begins, if the word at `start` names one.
@@ -102,7 +112,7 @@ fn named_step(text: [u8], start: Int, step_words: [Text]) -> (Step, Int)? {
 
 fn step_at(text: [u8], start: Int) -> Step? {
   if start == text.size { return none }
-  var end = try number_end(text, start)
+  var end = try number_end(text, start, follows_number: false)
   if text[start] == '*' { return text[start..end].utf8_lossy() }
 
   // A fraction, as in "time step 0.5", is a length of time.
@@ -111,7 +121,9 @@ fn step_at(text: [u8], start: Int) -> Step? {
   if text.skip(first_digit, digits) != end { return none }
 
   first_significant = min(text.skip(first_digit, "0"), end - 1)
-  while text.get(end) is some('-' | '_' | ':' | 'T') and numbers.is_digit_at(text, end + 1) {
+  while text.get(end) is some('-' | '_' | ':' | 'T')
+      and numbers.is_digit_at(text, end + 1)
+      and not numbers.is_decimal_sign_at(text, end) {
     end = text.skip(end + 1, digits)
   }
 

@@ -11,6 +11,10 @@ expect numbers_in("2027-01-08 v 1.2.3") == "2027 01 08 1.2 3"
 expect numbers_in("a=NaN b=-nan(ind) c=+Inf d=1.0***** e=1e999") == "NaN -nan +Inf 1.0 ***** 1e999"
 expect numbers_in("info inf_norm L-inf check_nan nano m**2") == "2"
 expect numbers_in("*** NOTE 5 ***") == "5"
+expect numbers_in("1-5 0.5-1.5 7-8. 12.5E-0.32 1e-5.") == "1 5 0.5 -1.5 7 8 12.5 -0.32 1e-5"
+expect numbers_in("0.1234-105-0.5-105.5") == "0.1234-105 -0.5 -105.5"
+expect numbers_in("1-Inf+NaN-nan-Infinity-.5") == "1 -Inf +NaN -nan -Infinity -.5"
+expect numbers_in("nan-inf-check nan-inf_norm 1.0-info no2-inf") == "1.0"
 
 test "numbers and their padding aren't part of the wording" {
   other = each("T=100.5 K", "T=  -9.5 K", "T= NaN K", "T=***** K", "T=\t1e3  K")
@@ -31,6 +35,8 @@ test "a step is the whole number after a step word" {
   expect step_of("step ****") == "****"
   expect step_of("step 99999999999999999999") == "99999999999999999999"
   expect step_of("step 2027-01-08_06:00:30: done") == "2027-01-08_06:00:30"
+  expect step_of("step 12-5") == "12-5"
+  expect step_of("step 2027-01-08_06:00:30.5") == "2027-01-08_06:00:30"
   expect split("cycle 4 step 9", ["cycle"]).step == "4"
 }
 
