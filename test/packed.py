@@ -28,3 +28,9 @@ for step in range(1, STEPS + 1):
 command = [os.environ["PROGRAM"], "-n", str(PROCESSES), "--wait", "1h"]
 output = subprocess.run(command, input="".join(lines), capture_output=True, text=True, check=True).stdout
 assert output.splitlines() == expected, f"{len(output.splitlines())} lines, from {output[:200]}"
+
+# One line may hold a whole array. If each value were checked against the rest, this would time out.
+for ending, kind in [("", "INVALID"), ("-check", "said   ")]:
+    text = "q -Infinity" + "-Infinity" * 300_000 + ending
+    output = subprocess.run(command[:1], input=f"0: {text}\n", capture_output=True, text=True, check=True, timeout=60).stdout
+    assert output == f"step -  {kind}    1  0: {text}\n", output[:200]
