@@ -2,14 +2,13 @@
 
 ## Open questions about the spec
 
-- **What does the input look like?** The spec doesn't say. We read the labels that MPI launchers put
-  before each line, and number the processes from 0.
-- **Which step is a line in, if it names none?** We take the step that its own process named last.
-  So every process has to print the step. If only process 0 does, its lines stay apart from the rest.
-- **Who is silent, when a message is only meant for a few?** Naming 3,999 processes each time that
-  process 0 writes a file would bury the real stragglers. So for a message that most never say, we
-  name only the processes that haven't reached its step.
-- **How distant is an outlier, and how long is the wait?** README.md gives what we chose.
+- **Should rule 7 reach numbers that the sign rule doesn't part?** A positive number that fills its
+  field has no sign, as in `1.0001234.567`, and only the format could tell where it begins. `1.-2.`
+  and `qmin-Infinity` have a sign that the rule takes for a hyphen. For now each is another wording,
+  so its process can be called silent.
+- **May a step's stamp end with a hyphen and a decimal?** We follow the sign rule, so
+  `step 2027-01-08.5` is step `2027-01` with the value -8.5, and merges with `step 2027-01-09.5`.
+  If a model prints such stamps, rule 3 needs an exception to the sign rule.
 
 ## Rules that must always hold
 
@@ -17,16 +16,22 @@
 2. A list of processes names exactly those that said the message.
 3. Messages from different model steps never merge.
 4. An invalid number is never hidden inside a range.
-5. A range holds every number that it stands for, and a distant outlier stays out of it.
+5. A range holds every number that it stands for, with its sign, and a distant outlier stays out of it.
 6. No line is held for longer than the wait, apart from time spent writing earlier output.
-7. A process that said a message is never called silent for it.
+7. A process that said a message is never called silent for it, however tightly its decimals are
+   packed.
 
 ## Other rules
 
 - A step is a whole number, or a stamp such as `2027-01-08_06:00`, after the line's first step word
   that has one. Case and leading zeros don't matter. `step 0.5`, `per step 12` and `ms/step 12` name
   no step, but `time step 30` does. All steps that Fortran prints as stars are one step.
+- Every process has to print the step. If only process 0 does, its lines stay apart from the rest.
 - Digits that follow a letter, as in `no2` or `node17`, are wording. After `_`, they're a number.
+- The sign rule comes before an exponent, so `12.5E-0.32` is 12.5 and -0.32.
+- An invalid number counts as a number for the sign rule, so `NaN-Infinity` is two. `nan-inf-check`
+  is a word.
+- For spacing, a sign that touches a point, as in `max.-0.5` or `12.-0.5`, touches a word or number.
 - It takes three stars to make an invalid number, and in a line that begins with one they're a banner.
 - An invalid number in a form that we don't know, such as `1.#INF`, is wording. So it's shown in a
   line of its own, but isn't marked.

@@ -38,10 +38,23 @@ labels them. A line that names no step is in the one that its process named last
 same wording if only their numbers and padding differ. If a process repeats a message within a step,
 its second line merges with the others' second, and so on.
 
+Fortran leaves no space before a negative number that fills its field. So a `-` or `+` is the sign of
+the number after it, whatever it touches, if that number has a decimal point followed by a digit.
+That covers `qmin-0.32`, `NaN-.500` and `step 12-0.5E+01`, which is in step 12. So is the sign of an
+infinity or NaN that directly follows a number, as in `1.0-Infinity`. `1-5`, `2027-01-08` and `L-inf`
+have hyphens, and `0.1234-105` is one number.
+
+A hyphen can't always be told from a minus: in `0.5-1.5`, the second number counts as negative. And
+numbers that touch with no sign between them, as in `1.0001234.567`, can't be told apart.
+
 ## Output
 
 Each line is `step STEP KIND COUNT PROCESSES: TEXT`, and the counts add up to the input's lines.
 Messages come in the order of their first lines.
+
+Spacing follows a message's first line. Where a sign touched a word or number there, a value shown
+with a sign still touches, and a range or any other value gets a space. So `0.5-1.5 km` and
+`netcdf-4.9.2` come out as printed when all agree.
 
 | Kind | Meaning |
 |-|-|
@@ -75,11 +88,12 @@ Proved, for every input:
 - A line changes nothing that's held for any step but its process's current one.
 - Nobody in a message's silent list has a line in it, or is on record as having said it earlier.
 
-Only tested: finding the label, step, wording and numbers in a line, and so which numbers are invalid;
-packing the numbers while they wait; that everything held comes out, on time and under its own step;
-that no process is in two rows; choosing outliers; the record of earlier speakers; that the silent
-list is complete, and its split by machine; and printing. The tests compare the output with a plain
-model's, and check nearly half a million lines from 4,000 processes one by one.
+Only tested: finding the label, step, wording and numbers in a line, and so their signs and which are
+invalid; packing the numbers while they wait; that everything held comes out, on time and under its
+own step; that no process is in two rows; choosing outliers; the record of earlier speakers; that the
+silent list is complete, and its split by machine; and printing. The tests compare the output with a
+plain model's, check nearly half a million lines from 4,000 processes one by one, and read generated
+lines with and without the spaces before their signs.
 
 Checked at run time: a process is in a message only once, and a message's lines have equally many
 numbers.
