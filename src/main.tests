@@ -54,6 +54,14 @@ test "a line with no step is in the one that its process named last" with scenar
   )
 }
 
+test "steps that are printed with a plus sign stay apart" with scenarios {
+  expect_output(
+    "-n 2",
+    ["0: step +12", "0: step +13", "1: step +13", "1: step +12"],
+    ["step 12  said       2  0-1: step +12", "step 13  said       2  0-1: step +13"],
+  )
+}
+
 test "a repeated message is matched with the others' same repeat" with scenarios {
   expect_output(
     "",

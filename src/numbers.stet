@@ -32,7 +32,7 @@ pub fn is_digit_at(text: [u8], at: Int) -> Bool { text.get(at) is some('0'..='9'
 
 pub fn has_sign(text: [u8]) -> Bool { text.first() is some('+' | '-') }
 
-fn after_sign(text: [u8], at: Int) -> Int {
+pub fn after_sign(text: [u8], at: Int) -> Int {
   if text.get(at) is some('+' | '-') { at + 1 } else { at }
 }
 

@@ -117,7 +117,7 @@ fn step_at(text: [u8], start: Int) -> Step? {
 
   // A fraction, as in "time step 0.5", is a length of time.
   is_negative = text[start] == '-'
-  first_digit = if is_negative { start + 1 } else { start }
+  first_digit = numbers.after_sign(text, start)
   if text.skip(first_digit, digits) != end { return none }
 
   first_significant = min(text.skip(first_digit, "0"), end - 1)

@@ -27,8 +27,9 @@ test "anything else is" {
 }
 
 test "a step is the whole number after a step word" {
-  expect step_of(each("step 12", "Step=0012, dt 3", "a NSTEP: 12.", "step12", "step #12/90"))
-    == "12"
+  expect step_of(
+    each("step 12", "Step=0012, dt 3", "a NSTEP: 12.", "step12", "step #12/90", "step +012")
+  ) == "12"
   expect step_of("time-step 12 restarts from step 7") == "12"
   expect step_of("step 000") == "0"
   expect step_of("step -1") == "-1"
@@ -51,6 +52,7 @@ test "other uses of the word name no step" {
       "sub-step 3",
       "time_step 30",
       "time step 0.5",
+      "time step +0.5",
       "step NaN",
       "ms/step: 12",
       "ms per step 12",
