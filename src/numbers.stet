@@ -1,4 +1,5 @@
 // The numbers that C and Fortran programs print, valid or not.
+import ./formats { is_signed_decimal_at, is_unbroken, may_end_field }
 
 const digits = ascii_set("0123456789")
 const mantissa_bytes = ascii_set("0123456789.")
@@ -39,6 +40,8 @@ pub fn after_sign(text: [u8], at: Int) -> Int {
 // A hyphen can't always be told from a minus. Before a number that has a point and then a digit, we
 // take it for a sign, whatever it touches.
 pub fn is_decimal_sign_at(text: [u8], at: Int) -> Bool {
+  claim result == is_signed_decimal_at(text, at)
+
   if text.get(at) is not some('+' | '-') { return false }
   point = text.skip(at + 1, digits)
   text.get(point) == '.' and is_digit_at(text, point + 1)
@@ -46,6 +49,16 @@ pub fn is_decimal_sign_at(text: [u8], at: Int) -> Bool {
 
 // Returns where a number such as 12, -.5 or 1.5D+03 ends, if one begins at `start`.
 pub fn decimal_end(text: [u8], start: Int) -> Int? {
+  claim if result is some(end) { is_unbroken(text, start, end) }
+  claim if is_digit_at(text, start) or is_signed_decimal_at(text, start) { result is not none }
+  claim if text.get(after_sign(text, start)) is not some('0'..='9' | '.') { result is none }
+  claim every end: Size {
+    if may_end_field(text, end)
+        and (formats.is_whole(text, start, end) or formats.is_decimal(text, start, end)) {
+      result == end
+    }
+  }
+
   first_digit = after_sign(text, start)
   var end = text.skip(first_digit, digits)
   if text.get(end) is some('.') {
@@ -69,6 +82,8 @@ fn has_bare_exponent(text: [u8], start: Int) -> Bool {
 }
 
 fn exponent_end(text: [u8], start: Int) -> Int? {
+  claim if result is some(end) { text[start].is_letter() and is_unbroken(text, start, end) }
+
   if text.get(start) is not some('e' | 'E' | 'd' | 'D') { return none }
   if is_decimal_sign_at(text, start + 1) { return none }  // As in the longitude 12.5E-0.32.
   first_digit = after_sign(text, start + 1)
@@ -78,6 +93,13 @@ fn exponent_end(text: [u8], start: Int) -> Int? {
 
 // Returns where a word such as NaN, -nan or +Infinity ends, if one begins at `start`.
 pub fn invalid_word_end(text: [u8], start: Int) -> Int? {
+  claim if is_signed_decimal_at(text, start) { result is none }
+  claim every end: Size {
+    if may_end_field(text, end) and formats.is_invalid_word(text, start, end) { result == end }
+  }
+
+  claim if result is some(end) { is_unbroken(text, start, end) }
+
   first_letter = after_sign(text, start)
   end = text.skip(first_letter, letters)
   word = text[first_letter..end]
@@ -90,6 +112,12 @@ pub fn invalid_word_end(text: [u8], start: Int) -> Int? {
 
 // Fortran fills a field with stars when its number doesn't fit.
 pub fn stars_end(text: [u8], start: Int) -> Int? {
+  claim every end: Size {
+    if may_end_field(text, end) and formats.is_stars(text, start, end) { result == end }
+  }
+
+  claim if result is some(end) { is_unbroken(text, start, end) }
+
   end = text.skip(start, "*")
   if end - start >= min_stars { end } else { none }
 }

@@ -1,4 +1,5 @@
 // Takes a line's text apart into its wording, its numbers and the model step that it names.
+import ./formats { is_field, is_signed_decimal_at, is_unbroken, is_unspaced }
 import ./numbers
 
 const letters = ascii_set_where(c => c is 'a'..='z' | 'A'..='Z')
@@ -13,14 +14,74 @@ pub const usual_step_words: List<Text> = ["step", "timestep", "time-step", "nste
 pub type Step = Text
 
 // There's one more piece than there are numbers, and each number goes between two pieces.
-pub data Parts { pieces: List<[u8]>, numbers: List<[u8]>, step: Step? }
+pub data Parts {
+  pieces: List<[u8]>,
+  numbers: List<[u8]>,
+  step: Step?,
+  spans: ProofOnly<List<Span>> = proof_only([]),  // Where each number is in the text.
+}
+
+pub data Span { start: Int, end: Int }
+
+spec fn end_before(spans: [Span], index: Int) -> Int {
+  if 0 < index <= spans.size { spans[index - 1].end } else { 0 }
+}
+
+// Each number and the piece before it are the next bytes of the text.
+spec fn are_cut_from(parts: Parts, text: [u8]) -> Bool {
+  parts.numbers.size == parts.spans.size <= parts.pieces.size and every index, span in parts.spans {
+    0 <= end_before(parts.spans, index) <= span.start < span.end <= text.size
+      and parts.pieces[index] == text[end_before(parts.spans, index)..span.start]
+      and parts.numbers[index] == text[span.start..span.end]
+  }
+}
+
+// They're made of letters, which - or _ may join. Any other step word could swallow a number.
+spec fn are_plain(step_words: [Text]) -> Bool {
+  every word in step_words {
+    every at in 0..word.size {
+      word[at].is_letter()
+        or (word[at] is '-' | '_' and at + 1 < word.size and word[at + 1].is_letter())
+    }
+  }
+}
+
+pub proof fn usual_step_words_are_plain() { claim are_plain(usual_step_words) }
+
+// Up to `limit`, each field is one of the numbers, and each decimal's sign begins one.
+spec fn has_every_field(spans: [Span], text: [u8], limit: Int) -> Bool {
+  every start in 0..limit {
+    (not is_signed_decimal_at(text, start) or any span in spans { span.start == start })
+      and every end in 0..=text.size {
+        if is_field(text, start, end) {
+          any span in spans { span.start == start and span.end == end }
+        }
+      }
+  }
+}
 
 pub fn split(text: [u8], step_words: [Text]) -> Parts {
+  claim result.pieces.size == result.numbers.size + 1
+  claim every number in result.numbers { is_unspaced(number) }
+
+  // No byte is lost, added or moved.
+  claim are_cut_from(result, text)
+  claim result.pieces.last() == text[end_before(result.spans, result.spans.size)..]
+
+  // However tightly its decimals are packed, each field is read whole, with its sign.
+  claim if are_plain(step_words) { has_every_field(result.spans, text, text.size) }
+
   var parts = Parts { pieces: [], numbers: [], step: none }, piece_start = 0, at = 0
   while at < text.size {
+    invariant parts.pieces.size == parts.numbers.size and are_cut_from(parts, text)
+    invariant piece_start == end_before(parts.spans, parts.spans.size)
+      and 0 <= piece_start <= at <= text.size
+    invariant if are_plain(step_words) { has_every_field(parts.spans, text, at) }
+
     if number_end(text, at, follows_number: at > 0 and at == piece_start) is some(end) {
       parts.pieces.push(text[piece_start..at])
       parts.numbers.push(text[at..end])
+      parts.spans = proof_only(parts.spans + [Span { start: at, end }])
       piece_start = end
       at = end
     } else if not text[at].is_letter() {
@@ -58,6 +119,9 @@ pub fn add_squeezed(edit out: List<u8>, text: [u8]) {
 
 // A word keeps its digits, since no2 and no3 are different things, but out_17 ends with a number.
 fn word_end(text: [u8], start: Int) -> Int {
+  claim if start < text.size and text[start].is_letter() { is_unbroken(text, start, result) }
+  claim if formats.may_end_field(text, start) { result == start }
+
   var end = text.skip(start, alphanumerics)
   while text.get(end) is some('_' | '-') and text.get(end + 1) is some(next) and next.is_letter() {
     end = text.skip(end + 1, alphanumerics)
@@ -67,6 +131,12 @@ fn word_end(text: [u8], start: Int) -> Int {
 }
 
 fn number_end(text: [u8], start: Int, follows_number: Bool) -> Int? {
+  claim if result is some(end) { is_unbroken(text, start, end) }
+  claim if is_signed_decimal_at(text, start) { result is not none }
+  claim every end: Size {
+    if is_field(text, start, end) { result == end }
+  }
+
   // In 1-5 or 1.2.3, the mark is a separator, and not the start of a number.
   is_attached = start > 0 and (alphanumerics.has(text[start - 1]) or text[start - 1] == '.')
   match text[start] {
@@ -86,9 +156,18 @@ fn number_end(text: [u8], start: Int, follows_number: Bool) -> Int? {
 // Only a whole word counts, so that inf_norm isn't taken for an infinity. But the word may be made
 // of several invalid numbers, as NaN-Infinity is.
 fn invalid_word_end(text: [u8], start: Int) -> Int? {
+  claim if result is some(end) { is_unbroken(text, start, end) }
+  claim every end: Size {
+    if formats.may_end_field(text, end) and formats.is_invalid_word(text, start, end) {
+      result == end
+    }
+  }
+
   end = try numbers.invalid_word_end(text, start)
   var last_end = end
   while text.get(last_end) == '-' and numbers.invalid_word_end(text, last_end) is some(next_end) {
+    invariant if formats.may_end_field(text, end) { last_end == end }
+
     last_end = next_end
   }
 
@@ -97,6 +176,13 @@ fn invalid_word_end(text: [u8], start: Int) -> Int? {
 
 // Returns the step and where it begins, if the word at `start` names one.
 fn named_step(text: [u8], start: Int, step_words: [Text]) -> (Step, Int)? {
+  claim if result is some((_, step_start)) { start <= step_start < text.size }
+  claim if result is some((_, step_start)) and are_plain(step_words) {
+    every at in start + 1..step_start {
+      not is_signed_decimal_at(text, at) and every end: Size { not is_field(text, at, end) }
+    }
+  }
+
   // The number may touch the word, as in step10000, once it has filled its field.
   word = step_words.first_where(word => {
     end = start + word.size

@@ -1,0 +1,92 @@
+// Says what a printed number looks like, for the claims about splitting a line. It's written from
+// README.md, and shares no code with the scanner that it judges.
+
+spec fn has_at(text: [u8], at: Int, bytes: [u8]) -> Bool {
+  0 <= at < text.size and bytes.has(text[at])
+}
+
+spec fn are_digits(text: [u8], start: Int, end: Int) -> Bool {
+  0 <= start <= end <= text.size and every at in start..end { text[at].is_digit() }
+}
+
+spec fn past_sign(text: [u8], at: Int) -> Int {
+  if has_at(text, at, "+-") { at + 1 } else { at }
+}
+
+// A sign, any digits, a point and a digit, as in -0.32 or +.5.
+pub spec fn is_signed_decimal_at(text: [u8], at: Int) -> Bool {
+  has_at(text, at, "+-") and any point in at + 1..text.size - 1 {
+    are_digits(text, at + 1, point) and text[point] == '.' and text[point + 1].is_digit()
+  }
+}
+
+// As in 12 or -3.
+pub spec fn is_whole(text: [u8], start: Int, end: Int) -> Bool {
+  past_sign(text, start) < end and are_digits(text, past_sign(text, start), end)
+}
+
+// As in 1.50, -.5, 0.12E-01 or 0.1234-105.
+pub spec fn is_decimal(text: [u8], start: Int, end: Int) -> Bool {
+  any point in start..end {
+    are_digits(text, past_sign(text, start), point)
+      and has_at(text, point, ".")
+      and any stop in point + 2..end + 1 {
+        are_digits(text, point + 1, stop)
+          and (stop == end
+            or is_exponent(text, stop, end)
+            or (point == past_sign(text, start) + 1 and is_bare_exponent(text, stop, end)))
+      }
+  }
+}
+
+spec fn is_exponent(text: [u8], start: Int, end: Int) -> Bool {
+  has_at(text, start, "eEdD")
+    and is_whole(text, start + 1, end)
+    and end - past_sign(text, start + 1) <= 4
+}
+
+spec fn is_bare_exponent(text: [u8], start: Int, end: Int) -> Bool {
+  has_at(text, start, "+-") and are_digits(text, start + 1, end) and end == start + 4
+}
+
+pub spec fn is_invalid_word(text: [u8], start: Int, end: Int) -> Bool {
+  first = past_sign(text, start)
+  0 <= first <= end <= text.size
+    and (text[first..end].equals_no_case_ascii("nan")
+      or text[first..end].equals_no_case_ascii("inf")
+      or text[first..end].equals_no_case_ascii("infinity"))
+}
+
+pub spec fn is_stars(text: [u8], start: Int, end: Int) -> Bool {
+  0 <= start and start + 3 <= end <= text.size and every at in start..end { text[at] == '*' }
+}
+
+pub spec fn may_begin_field(text: [u8], at: Int) -> Bool {
+  at == 0 or has_at(text, at - 1, " \t=") or is_signed_decimal_at(text, at)
+}
+
+pub spec fn may_end_field(text: [u8], at: Int) -> Bool {
+  at == text.size or has_at(text, at, " \t,") or is_signed_decimal_at(text, at)
+}
+
+// A number in a usual format, which nothing touches but a decimal's sign.
+pub spec fn is_field(text: [u8], start: Int, end: Int) -> Bool {
+  0 <= start < end <= text.size
+    and may_begin_field(text, start)
+    and may_end_field(text, end)
+    and (is_whole(text, start, end)
+      or is_decimal(text, start, end)
+      or is_invalid_word(text, start, end)
+      or (is_stars(text, start, end) and text[0] != '*'))
+}
+
+// No field can begin inside these bytes, so a scanner may pass over them.
+pub spec fn is_unbroken(text: [u8], start: Int, end: Int) -> Bool {
+  0 <= start < end <= text.size
+    and every at in start..end { not text[at].is_space() and text[at] != '=' }
+    and every at in start + 1..end { not is_signed_decimal_at(text, at) }
+}
+
+pub spec fn is_unspaced(number: [u8]) -> Bool {
+  number.size > 0 and every byte in number { not byte.is_space() }
+}
