@@ -90,3 +90,18 @@ pub spec fn is_unbroken(text: [u8], start: Int, end: Int) -> Bool {
 pub spec fn is_unspaced(number: [u8]) -> Bool {
   number.size > 0 and every byte in number { not byte.is_space() }
 }
+
+pub spec fn has_word_at(text: [u8], at: Int, word: [u8]) -> Bool {
+  0 <= at and at + word.size <= text.size and text[at..at + word.size].equals_no_case_ascii(word)
+}
+
+// The word at `at` stands alone, and leads to the whole number in `start..end`, as in "Step = 12".
+pub spec fn names_step(text: [u8], at: Int, word: [u8], start: Int, end: Int) -> Bool {
+  has_word_at(text, at, word)
+    and (at == 0 or text[at - 1] == ' ')
+    and not text[..at].ends_with(" per ")
+    and at + word.size < start
+    and every between in at + word.size..start { has_at(text, between, " \t=:#") }
+    and is_whole(text, start, end)
+    and may_end_field(text, end)
+}

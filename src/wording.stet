@@ -60,6 +60,33 @@ spec fn has_every_field(spans: [Span], text: [u8], limit: Int) -> Bool {
   }
 }
 
+spec fn is_step_of(step: Step?, number: [u8]) -> Bool {
+  step is some(name) and parsed_int(name) == parsed_int(number)
+}
+
+// If the first step word comes before `limit` and leads to a whole number, that's the step.
+spec fn follows_first_step_word(step: Step?, text: [u8], limit: Int) -> Bool {
+  every at in 0..limit {
+    if not has_step_word_before(text, at) { follows_step_word(step, text, at) }
+  }
+}
+
+spec fn has_step_word_before(text: [u8], limit: Int) -> Bool {
+  any at in 0..limit {
+    any word in usual_step_words { formats.has_word_at(text, at, word) }
+  }
+}
+
+spec fn follows_step_word(step: Step?, text: [u8], at: Int) -> Bool {
+  every word in usual_step_words {
+    every start in 0..text.size {
+      every end in start..=text.size {
+        if formats.names_step(text, at, word, start, end) { is_step_of(step, text[start..end]) }
+      }
+    }
+  }
+}
+
 pub fn split(text: [u8], step_words: [Text]) -> Parts {
   claim result.pieces.size == result.numbers.size + 1
   claim every number in result.numbers { is_unspaced(number) }
@@ -71,13 +98,21 @@ pub fn split(text: [u8], step_words: [Text]) -> Parts {
   // However tightly its decimals are packed, each field is read whole, with its sign.
   claim if are_plain(step_words) { has_every_field(result.spans, text, text.size) }
 
+  // The step has the value that was printed, so two different numbers never name the same one.
+  claim if step_words == usual_step_words { follows_first_step_word(result.step, text, text.size) }
+
   var parts = Parts { pieces: [], numbers: [], step: none }, piece_start = 0, at = 0
   while at < text.size {
     invariant parts.pieces.size == parts.numbers.size and are_cut_from(parts, text)
     invariant piece_start == end_before(parts.spans, parts.spans.size)
       and 0 <= piece_start <= at <= text.size
     invariant if are_plain(step_words) { has_every_field(parts.spans, text, at) }
+    invariant if step_words == usual_step_words { follows_first_step_word(parts.step, text, at) }
+    invariant if step_words == usual_step_words and parts.step is not none {
+      has_step_word_before(text, at)
+    }
 
+    spec before = at
     if number_end(text, at, follows_number: at > 0 and at == piece_start) is some(end) {
       parts.pieces.push(text[piece_start..at])
       parts.numbers.push(text[at..end])
@@ -91,6 +126,10 @@ pub fn split(text: [u8], step_words: [Text]) -> Parts {
       at = start
     } else {
       at = word_end(text, at)
+    }
+
+    prove if step_words == usual_step_words {
+      follows_first_step_word(parts.step, text, before + 1)
     }
   }
 
@@ -131,6 +170,10 @@ fn word_end(text: [u8], start: Int) -> Int {
 }
 
 fn number_end(text: [u8], start: Int, follows_number: Bool) -> Int? {
+  claim if any word in usual_step_words { formats.has_word_at(text, start, word) } {
+    result is none
+  }
+
   claim if result is some(end) { is_unbroken(text, start, end) }
   claim if is_signed_decimal_at(text, start) { result is not none }
   claim every end: Size {
@@ -177,6 +220,16 @@ fn invalid_word_end(text: [u8], start: Int) -> Int? {
 // Returns the step and where it begins, if the word at `start` names one.
 fn named_step(text: [u8], start: Int, step_words: [Text]) -> (Step, Int)? {
   claim if result is some((_, step_start)) { start <= step_start < text.size }
+  claim if result is some((_, step_start)) {
+    any word in step_words {
+      formats.has_word_at(text, start, word) and start + word.size <= step_start
+    }
+  }
+
+  claim if step_words == usual_step_words {
+    follows_step_word(if result is some((step, _)) { step } else { none }, text, start)
+  }
+
   claim if result is some((_, step_start)) and are_plain(step_words) {
     every at in start + 1..step_start {
       not is_signed_decimal_at(text, at) and every end: Size { not is_field(text, at, end) }
@@ -197,22 +250,56 @@ fn named_step(text: [u8], start: Int, step_words: [Text]) -> (Step, Int)? {
 }
 
 fn step_at(text: [u8], start: Int) -> Step? {
+  claim if result is not none { start < text.size }
+  claim every end: Size {
+    if formats.is_whole(text, start, end)
+        and formats.may_end_field(text, end)
+        and 0 < start
+        and after_step_word.has(text[start - 1]) {
+      is_step_of(result, text[start..end])
+    }
+  }
+
   if start == text.size { return none }
   var end = try number_end(text, start, follows_number: false)
   if text[start] == '*' { return text[start..end].utf8_lossy() }
 
   // A fraction, as in "time step 0.5", is a length of time.
-  is_negative = text[start] == '-'
-  first_digit = numbers.after_sign(text, start)
-  if text.skip(first_digit, digits) != end { return none }
+  if text.skip(numbers.after_sign(text, start), digits) != end { return none }
 
-  first_significant = min(text.skip(first_digit, "0"), end - 1)
+  spec digits_end = end
   while text.get(end) is some('-' | '_' | ':' | 'T')
       and numbers.is_digit_at(text, end + 1)
       and not numbers.is_decimal_sign_at(text, end) {
+    invariant if formats.may_end_field(text, digits_end) { end == digits_end }
+
     end = text.skip(end + 1, digits)
   }
 
-  step = text[first_significant..end].utf8_lossy()
-  if is_negative { "-{step}" } else { step }
+  prove if formats.is_whole(text, start, end) { formats.is_whole(text[start..end], 0, end - start) }
+  step_named(text[start..end])
+}
+
+// Leaves out a plus sign and leading zeros.
+fn step_named(printed: [u8]) -> Step {
+  claim if formats.is_whole(printed, 0, printed.size) { is_step_of(result, printed) }
+
+  first_digit = numbers.after_sign(printed, 0)
+  last_digit = printed.skip(first_digit, digits) - 1
+  first_significant = min(printed.skip(first_digit, "0"), last_digit)
+  proof if first_digit <= last_digit {
+    leading_zeros_add_nothing(printed[first_digit..], first_significant - first_digit)
+  }
+
+  step = printed[first_significant..].utf8_lossy()
+  if printed.starts_with("-") { "-{step}" } else { step }
+}
+
+proof fn leading_zeros_add_nothing(number: [u8], zeros: Int) {
+  require 0 <= zeros <= number.size, every at in 0..zeros { number[at] == '0' }
+  claim value_of_digits(number, 10) == value_of_digits(number[zeros..], 10)
+
+  if number.size > 0 {
+    leading_zeros_add_nothing(number[..number.size - 1], min(zeros, number.size - 1))
+  }
 }
