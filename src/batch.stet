@@ -1,8 +1,18 @@
 // Holds the lines that will be written as one message: the wording once, and each line's numbers.
+import ./formats { is_unspaced }
 import ./numbers
 import ./processes { Process, ProcessSet }
 import ./summary { Field, Saying }
 import ./wording { Parts }
+
+// One line, as its process printed it. Only proofs keep these.
+pub spec data Line { process: Process, printed: List<List<u8>> }
+
+pub spec fn is_saying_of(saying: Saying, line: Line) -> Bool {
+  saying.process == line.process
+    and saying.numbers.size == line.printed.size
+    and every at, number in saying.numbers { numbers.is_read_from(number, line.printed[at]) }
+}
 
 // `numbers` has the speakers' numbers in order, with a space after each. Millions of lines may be
 // waiting, and this takes a fraction of the memory that a list for each would.
@@ -11,11 +21,19 @@ pub type Batch {
   sign_touches: List<Bool>,  // For each number, whether only its sign parted it from what's before.
   pub readonly speakers: Set<Process>,
   numbers: List<u8>,
+  pub readonly lines: ProofOnly<List<Line>> = proof_only([]),
 }
+  claim @lines.map(line => line.process) == @speakers.keys()
+  claim every line in @lines { line.printed.size == @pieces.size - 1 }
+  claim @numbers.is_empty() or @numbers[@numbers.size - 1] == ' '
+  claim @numbers.word_list() == @lines.flat_map(line => line.printed)
+
+// How many numbers each line has.
+pub spec fn Batch.width(self) -> Int { @pieces.size - 1 }
 
 // Makes an empty batch, which has a space wherever this line has padding.
 pub fn Batch.new(parts: Parts) -> Batch {
-  claim result.speakers.is_empty()
+  claim result.speakers.is_empty(), result.lines == [], result.width() == parts.pieces.size - 1
 
   var pieces = List.filled(parts.pieces.size, List<u8>())
   for at, piece in parts.pieces { wording.add_squeezed(edit pieces[at], piece) }
@@ -38,14 +56,22 @@ pub fn Batch.new(parts: Parts) -> Batch {
 
 pub fn Batch.add(edit self, process: Process, printed: [[u8]]) {
   require not @speakers.has(process), printed.size == @pieces.size - 1
+  proved require every number in printed { is_unspaced(number) }
 
+  claim @lines == old @lines + [Line { process, printed }]
+  claim @width() == (old self).width()
   claim @speakers.size == old @speakers.size + 1
   claim every other: Process {
     @speakers.has(other) == (other == process or (old @speakers).has(other))
   }
 
   @speakers.add(process)
-  for number in printed {
+  @lines = proof_only(@lines + [Line { process, printed }])
+  for at, number in printed {
+    invariant @numbers.is_empty() or @numbers[@numbers.size - 1] == ' '
+    invariant @numbers.word_list() == (old @numbers).word_list() + printed[..at]
+
+    proof one_more_word(@numbers, number)
     @numbers.extend(number)
     @numbers.push(' ')
   }
@@ -56,9 +82,20 @@ pub fn Batch.processes(self) -> ProcessSet { ProcessSet.of(@speakers.keys()) }
 pub fn Batch.sayings(self) -> List<Saying> {
   claim result.map(saying => saying.process) == @speakers.keys()
 
+  // Each process gets back the numbers that it printed, in their order.
+  claim result.size == @lines.size and every at, line in @lines { is_saying_of(result[at], line) }
+
   printed = @numbers.words().list()
   width = @pieces.size - 1
   speakers = @speakers.keys()
+  prove every at, line in @lines {
+    0 <= at * width
+      and at * width + width <= printed.size
+      and printed[at * width..][..width] == line.printed
+  } by {
+    slice_is_line(@lines, width, at)
+  }
+
   List.filled_by(speakers.size, at => Saying {
     process: speakers[at],
     numbers: printed[at * width..][..width].map(text => numbers.read(text)),
@@ -78,4 +115,37 @@ pub fn Batch.text_with(self, fields: [Field]) -> List<u8> {
   }
 
   text
+}
+
+proof fn one_more_word(text: [u8], word: [u8]) {
+  require text.is_empty() or text[text.size - 1] == ' ', is_unspaced(word)
+  decreases text.size
+  claim (text + word + [' ']).word_list() == text.word_list() + [word]
+
+  longer = text + word + [' ']
+  start = text.word_start(0)
+  unfold longer.word_list()
+  unfold text.word_list()
+  if start == text.size {
+    prove longer.word_start(0) == start
+    prove longer.word_end(start + 1) == text.size + word.size
+    prove longer[text.size + word.size..].word_list() == []
+  } else {
+    end = text.word_end(start + 1)
+    prove longer.word_start(0) == start
+    prove longer.word_end(start + 1) == end
+    prove longer[end..] == text[end..] + word + [' ']
+    one_more_word(text[end..], word)
+  }
+}
+
+proof fn slice_is_line(lines: [Line], width: Int, at: Int) {
+  require 0 <= at < lines.size, every line in lines { line.printed.size == width }
+  claim lines.flat_map(line => line.printed).size == lines.size * width
+  claim 0 <= at * width and at * width + width <= lines.size * width
+  claim lines.flat_map(line => line.printed)[at * width..][..width] == lines[at].printed
+
+  if lines.size > 1 {
+    slice_is_line(lines[..lines.size - 1], width, min(at, lines.size - 2))
+  }
 }

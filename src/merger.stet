@@ -1,5 +1,6 @@
 // Aligns lines by model step and wording, and decides when each message has waited long enough.
 import ./batch { Batch }
+import ./formats { is_unspaced }
 import ./labels { Labeled }
 import ./processes { Process, ProcessCount, ProcessSet }
 import ./progress { Progress }
@@ -82,6 +83,8 @@ fn Merger.add_labeled(edit self, line: Labeled, now: Duration) {
 
 // Puts the line in its round, and returns the round's position if it held nothing before.
 fn hold(edit rounds: List<Round>, process: Process, parts: Parts) -> Int? {
+  proved require every number in parts.numbers { is_unspaced(number) }
+
   claim lines_in(rounds) == lines_in(old rounds) + 1
 
   position = rounds.partition_point(round => round.has(process))

@@ -11,11 +11,23 @@ const max_exponent_digits = 4  // That's enough for quadruple precision.
 pub data Valid { text: [u8], value: F64 } where value.is_finite()
 pub type Number = valid(Valid) | invalid([u8])
 
+pub spec fn is_read_from(number: Number, text: [u8]) -> Bool {
+  match number {
+    :valid(valid) => valid.text == text and identical(value_of(text), some(valid.value))
+    :invalid(kept) => kept == text and value_of(text) is none
+  }
+}
+
 // Reads a text that `decimal_end`, `invalid_word_end` or `stars_end` found.
 pub fn read(text: [u8]) -> Number {
-  value = text.to_float() else fortran_float(text) else return :invalid(text)
+  claim is_read_from(result, text)
+
+  value = value_of(text) else return :invalid(text)
   :valid(Valid { text, value })
 }
+
+// Returns none for an invalid number.
+pub fn value_of(text: [u8]) -> F64? { text.to_float() else fortran_float(text) }
 
 fn fortran_float(text: [u8]) -> F64? {
   (mantissa, exponent) = cut_exponent(text)
