@@ -23,12 +23,39 @@ spec fn covers(runs: [Run], process: Int) -> Bool {
 
 pub spec fn ProcessSet.lists(self, process: Int) -> Bool { covers(@runs, process) }
 
+spec fn members_of(runs: [Run]) -> [Int] {
+  claim result.size == runs.sum(run => run.last - run.first + 1)
+  claim every process in result { covers(runs, process) }
+  claim every process: Process {
+    if covers(runs, process) { result.has(process) }
+  }
+
+  run = runs.last() else return []
+  prove every process in run.first..run.last + 1 {
+    range_list(run.first, run.last + 1)[process - run.first] == process
+  }
+
+  prove every process in run.first..run.last + 1 {
+    range_list(run.first, run.last + 1).has(process)
+  }
+
+  members_of(runs[..runs.size - 1]) + range_list(run.first, run.last + 1)
+}
+
+pub spec fn ProcessSet.member_count(self) -> Int { @runs.sum(run => run.last - run.first + 1) }
+
 pub fn ProcessSet.new() -> ProcessSet { ProcessSet { runs: [] } }
 
 pub fn ProcessSet.of(processes: [Process]) -> ProcessSet {
   claim every process: Process { result.lists(process) == processes.has(process) }
+  claim if processes.all_distinct(process => process) { result.member_count() == processes.size }
 
-  ProcessSet.of_runs(processes.map(process => Run { first: process, last: process }))
+  set = ProcessSet.of_runs(processes.map(process => Run { first: process, last: process }))
+  proof if processes.all_distinct(process => process) {
+    count_is_of_listed(set, processes.map(process => Int(process)))
+  }
+
+  set
 }
 
 // The runs may overlap, and come in any order.
@@ -82,8 +109,18 @@ pub fn ProcessSet.has(self, process: Process) -> Bool {
   at < @runs.size and @runs[at].first <= process
 }
 
-pub fn ProcessSet.is_empty(self) -> Bool { @runs.is_empty() }
-pub fn ProcessSet.size(self) -> Int { @runs.sum(run => run.last - run.first + 1) }
+pub fn ProcessSet.is_empty(self) -> Bool {
+  claim result == every process: Process { not @lists(process) }
+
+  prove @runs.is_empty() or @lists(@runs[0].first)
+  @runs.is_empty()
+}
+
+pub fn ProcessSet.size(self) -> Int {
+  claim result == @member_count()
+
+  @runs.sum(run => run.last - run.first + 1)
+}
 
 pub ProcessSet is Equal
 
@@ -92,5 +129,46 @@ pub ProcessSet is Shown {
     @runs
       .map(run => if run.first == run.last { "{run.first}" } else { "{run.first}-{run.last}" })
       .join(",")
+  }
+}
+
+proof fn members_are_distinct(runs: [Run]) {
+  require are_apart(runs)
+  claim members_of(runs).all_distinct(process => process)
+
+  if runs.size > 0 { members_are_distinct(runs[..runs.size - 1]) }
+}
+
+// A set's size is how many processes it lists.
+pub proof fn count_is_of_listed(set: ProcessSet, listed: [Int]) {
+  require listed.all_distinct(process => process)
+  require every process in listed { set.lists(process) }
+  claim listed.size <= set.member_count()
+  claim (listed.size == set.member_count()) == every process: Process {
+    if set.lists(process) { listed.has(process) }
+  }
+
+  members_are_distinct(set.runs)
+  pigeonhole(listed, process => process, members_of(set.runs))
+  if (every process: Process {
+    if set.lists(process) { listed.has(process) }
+  }) {
+    pigeonhole(members_of(set.runs), process => process, listed)
+  }
+}
+
+// So a set of processes below `count` has them all if it's that large.
+pub proof fn full_set_has_all(set: ProcessSet, count: ProcessCount) {
+  require every process: Process {
+    if set.lists(process) { process < count }
+  }
+
+  claim set.member_count() <= count
+  claim (set.member_count() == count) == every process in 0..count { set.lists(process) }
+
+  members_are_distinct(set.runs)
+  pigeonhole_in_range(members_of(set.runs), process => process, 0, count)
+  if (every process in 0..count { set.lists(process) }) {
+    count_is_of_listed(set, range_list(0, count))
   }
 }

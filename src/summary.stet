@@ -52,6 +52,58 @@ spec fn are_groups_of(groups: Groups, sayings: [Saying]) -> Bool {
     }
 }
 
+// No process is in two groups, or twice in one.
+spec fn are_disjoint(groups: Groups) -> Bool {
+  every classes, group in groups {
+    group.all_distinct(member => member.process) and every other_classes, other in groups {
+      classes == other_classes or every member in group {
+        every rival in other { member.process != rival.process }
+      }
+    }
+  }
+}
+
+pub spec fn share_no_process(row: Row, other: Row) -> Bool {
+  every process: Process {
+    not (row.processes.lists(process) and other.processes.lists(process))
+  }
+}
+
+spec fn lists_nobody_twice(rows: [Row]) -> Bool {
+  every j in 0..rows.size {
+    every i in 0..j { share_no_process(rows[i], rows[j]) }
+  }
+}
+
+// One of the row's own processes printed this number in this place.
+spec fn was_printed(number: Valid, at: Int, row: Row, sayings: [Saying]) -> Bool {
+  any saying in sayings {
+    row.processes.lists(saying.process) and has_at(saying, at, number)
+  }
+}
+
+spec fn has_at(saying: Saying, at: Int, number: Valid) -> Bool {
+  saying.numbers.get(at) is some(:valid(own)) and identical(own, number)
+}
+
+spec fn ends_were_printed(field: Field, at: Int, group: [Saying]) -> Bool {
+  if field is :range(low, high) {
+    (any saying in group { has_at(saying, at, low) })
+      and (any saying in group { has_at(saying, at, high) })
+  } else {
+    true
+  }
+}
+
+// The row counts the processes that it lists, and its ranges end at numbers that they printed.
+spec fn is_exact(row: Row, sayings: [Saying]) -> Bool {
+  0 < row.count == row.processes.member_count() and every at, field in row.fields {
+    if field is :range(low, high) {
+      was_printed(low, at, row, sayings) and was_printed(high, at, row, sayings)
+    }
+  }
+}
+
 // Each saying has a row that stands for it, and a row only lists a process for such a saying.
 spec fn sums_up(rows: [Row], sayings: [Saying]) -> Bool {
   every saying in sayings {
@@ -70,9 +122,12 @@ spec fn lists_only_speakers(row: Row, sayings: [Saying]) -> Bool {
 // The usual row comes first, and then the others, by their first processes.
 pub fn summarize(sayings: [Saying]) -> List<Row> {
   require sayings.all(saying => saying.numbers.size == sayings[0].numbers.size)
+  proved require sayings.all_distinct(saying => saying.process)
 
   claim result.sum(row => row.count) == sayings.size
   claim sums_up(result, sayings)
+  claim lists_nobody_twice(result)
+  claim every row in result { is_exact(row, sayings) }
 
   first = sayings.first() else return []
   var rows = rows_by_class(sayings, List.filled_by(first.numbers.size, at => bands_of(sayings, at)))
@@ -81,8 +136,12 @@ pub fn summarize(sayings: [Saying]) -> List<Row> {
 }
 
 fn rows_by_class(sayings: [Saying], columns: [Bands?]) -> List<Row> {
+  proved require sayings.all_distinct(saying => saying.process)
+
   claim result.sum(row => row.count) == sayings.size
   claim sums_up(result, sayings)
+  claim lists_nobody_twice(result)
+  claim every row in result { is_exact(row, sayings) }
 
   var rows = List<Row>()
   groups = group_by_class(sayings, columns).entry_list()
@@ -94,6 +153,10 @@ fn rows_by_class(sayings: [Saying], columns: [Bands?]) -> List<Row> {
     }
 
     invariant every row in rows { lists_only_speakers(row, sayings) }
+    invariant every row in rows { is_exact(row, sayings) }
+    invariant rows.size == at
+      and every done in 0..at { lists_only_speakers(rows[done], groups[done].value) }
+    invariant lists_nobody_twice(rows)
 
     rows.push(row_of(group.key, group.value))
   }
@@ -102,11 +165,15 @@ fn rows_by_class(sayings: [Saying], columns: [Bands?]) -> List<Row> {
 }
 
 fn group_by_class(sayings: [Saying], columns: [Bands?]) -> Groups {
+  proved require sayings.all_distinct(saying => saying.process)
+
   claim are_groups_of(result, sayings)
+  claim are_disjoint(result)
 
   var groups: Groups = Map()
   for at, saying in sayings {
     invariant are_groups_of(groups, sayings[..at])
+    invariant are_disjoint(groups)
 
     groups.get_or_insert(classes_of(saying, columns), []).push(saying)
   }
@@ -143,8 +210,10 @@ fn classes_of(saying: Saying, columns: [Bands?]) -> List<Class> {
 
 fn row_of(classes: [Class], group: [Saying]) -> Row {
   proved require group.size > 0, every saying in group { has_classes(saying, classes) }
+  proved require group.all_distinct(saying => saying.process)
 
   claim result.count == group.size
+  claim is_exact(result, group)
   claim every saying in group { stands_for(result, saying) }
   claim every process: Process {
     if result.processes.lists(process) {
@@ -154,6 +223,9 @@ fn row_of(classes: [Class], group: [Saying]) -> Row {
 
   var fields = List<Field>()
   for at, class in classes {
+    invariant fields.size == at
+      and every done, field in fields { ends_were_printed(field, done, group) }
+
     fields.push(match class {
       :valid(_) => range_of(group, at)
       :invalid(text) => :invalid(text)
@@ -174,6 +246,7 @@ fn range_of(group: [Saying], at: Size) -> Field {
   }
 
   claim every saying in group { shows(result, saying.numbers[at]) }
+  claim result is :range(_, _) and ends_were_printed(result, at, group)
 
   var low = valid_at(group[0], at), high = low
   for saying in group {
