@@ -3,6 +3,8 @@
 // A mean and a deviation won't do, since one fill value of 1e36 would hide every other outlier. A
 // fence won't either, since it would cut off the tail of a skewed quantity such as rainfall. So a
 // value is an outlier only if a wide gap lies between it and the bulk.
+part proofs/outliers
+
 import sorted/numbers { sort_floats }
 
 const gap_in_widths = 3.0
@@ -10,24 +12,129 @@ const max_listed_singly = 8
 
 // Cuts the number line into the usual band, and a band for each outlier or cluster of outliers.
 pub type Bands { starts: List<F64>, usual: Int }
+  claim 0 <= @usual < @starts.size and is_rising(@starts)
+
+spec fn is_rising(values: [F64]) -> Bool {
+  every j in 0..values.size {
+    values[j].is_finite() and every i in 0..j { values[i] <= values[j] }
+  }
+}
+
+pub spec fn Bands.is_usual(self, value: F64) -> Bool {
+  @starts[@usual] <= value and (@usual + 1 == @starts.size or value < @starts[@usual + 1])
+}
+
+// The next few functions are README.md's rule, on values in any order.
+spec fn has_two_thirds(values: [F64], low: F64, high: F64) -> Bool {
+  3 * values.count(value => low <= value <= high) >= 2 * values.size
+}
+
+// No narrower span has two thirds of the values.
+spec fn is_core(values: [F64], low: F64, high: F64) -> Bool {
+  has_two_thirds(values, low, high) and every from in values {
+    every to in values {
+      if has_two_thirds(values, from, to) { high - low <= to - from }
+    }
+  }
+}
+
+spec fn is_gap(values: [F64], below: F64, above: F64) -> Bool {
+  below < above and every value in values { value <= below or above <= value }
+}
+
+// The gap lies between the core and the value. It's over three times the core's spread, and over
+// half the range that leads up to it.
+spec fn cuts_off(below: F64, above: F64, resolution: F64, low: F64, high: F64, value: F64) -> Bool {
+  above - below > 3.0 * max(high - low, resolution)
+    and ((high <= below and above <= value and above - below > (below - low) / 2.0)
+      or (value <= below and above <= low and above - below > (high - above) / 2.0))
+}
+
+spec fn is_cut_off(values: [F64], resolution: F64, low: F64, high: F64, value: F64) -> Bool {
+  any below in values {
+    any above in values {
+      is_gap(values, below, above) and cuts_off(below, above, resolution, low, high, value)
+    }
+  }
+}
+
+// The rule agrees that the value is an outlier, or that it isn't. If cores tie, any may be used.
+pub spec fn is_fair(values: [F64], resolution: F64, value: F64, is_outlier: Bool) -> Bool {
+  opaque
+  any low in values {
+    any high in values {
+      is_core(values, low, high) and is_cut_off(values, resolution, low, high, value) == is_outlier
+    }
+  }
+}
+
+// However the core is chosen, a lone stray, such as a fill value, can't pass for a usual one.
+pub proof fn stray_is_never_usual(values: [F64], resolution: F64, low: F64, high: F64, stray: F64) {
+  require values.size >= 3, values.all(value => value.is_finite())
+  require values.count_of(low) > 0,
+    values.count_of(high) > 0,
+    values.count_of(stray) > 0,
+    low <= high
+  require values.count(value => low <= value <= high) == values.size - 1
+  require stray - high > 3.0 * max(high - low, resolution)
+    or low - stray > 3.0 * max(high - low, resolution)
+
+  claim not is_fair(values, resolution, stray, false)
+
+  stray_is_cut_off(values, resolution, low, high, stray)
+}
 
 // The values are finite. `resolution` is what their finest printed digit is worth.
 pub fn Bands.of(take values: List<F64>, resolution: F64) -> Bands {
   require not values.is_empty()
+  proved require every value in values { value.is_finite() }
+
+  claim every value in old values {
+    is_fair(old values, resolution, value, not result.is_usual(value))
+  }
 
   sort_floats(edit values)
+  prove is_permutation(values, old values)
+  prove every value in values { value.is_finite() }
+  prove is_rising(values)
   var starts = List<F64>()
   usual = cut_around_bulk(values, resolution, edit starts)
-  Bands { starts, usual }
+  bands = Bands { starts, usual }
+  prove every value in values {
+    is_fair(values, resolution, value, not bands.is_usual(value))
+  }
+
+  prove every value in values {
+    is_fair(old values, resolution, value, not bands.is_usual(value))
+  } by {
+    order_is_ignored(values, old values, resolution, value, not bands.is_usual(value))
+  }
+
+  bands
 }
 
 // Returns 0 for a usual value, and for an outlier, how many bands it is above or below those.
 pub fn Bands.distance(self, value: F64) -> Int {
+  claim if value.is_finite() { (result == 0) == @is_usual(value) }
+
   @starts.partition_point(start => start <= value) - 1 - @usual
 }
 
 // Adds the start of each band, in order, and returns the position of the bulk's.
 fn cut_around_bulk(sorted: [F64], resolution: F64, edit starts: List<F64>) -> Int {
+  proved require sorted.size > 0, is_rising(sorted)
+
+  claim adds_starts(old starts, starts, sorted)
+  claim old starts.size <= result < starts.size
+  claim every value in sorted {
+    is_fair(
+      sorted,
+      resolution,
+      value,
+      not (starts[result] <= value and (result + 1 == starts.size or value < starts[result + 1])),
+    )
+  }
+
   (from, to) = bulk(sorted, resolution)
   cut_outliers(sorted[..from], resolution, edit starts)
   position = starts.size
@@ -39,6 +146,10 @@ fn cut_around_bulk(sorted: [F64], resolution: F64, edit starts: List<F64>) -> In
 // A few outliers get a band each. A crowd, such as a slow machine's timings, is cut as the whole
 // was. Each level leaves at most a third of its values to the next.
 fn cut_outliers(sorted: [F64], resolution: F64, edit starts: List<F64>) {
+  proved require is_rising(sorted)
+
+  claim adds_starts(old starts, starts, sorted)
+
   var distinct = copy sorted
   distinct.dedup()
   if distinct.size <= max_listed_singly {
@@ -50,11 +161,27 @@ fn cut_outliers(sorted: [F64], resolution: F64, edit starts: List<F64>) {
 
 // Starts from the closest two thirds of the values, and grows each way until it meets a wide gap.
 fn bulk(sorted: [F64], resolution: F64) -> (Int, Int) {
+  proved require sorted.size > 0, is_rising(sorted)
+
+  claim 0 <= result.0 < result.1 <= sorted.size
+  claim result.0 == 0 or sorted[result.0 - 1] < sorted[result.0]
+  claim result.1 == sorted.size or sorted[result.1 - 1] < sorted[result.1]
+  claim every at, value in sorted {
+    is_fair(sorted, resolution, value, not result.0 <= at < result.1)
+  }
+
   core_size = (2 * sorted.size).ceil_div(3)
   var from = 0
   for start in 1..=sorted.size - core_size {
+    invariant 0 <= from <= sorted.size - core_size
+    invariant every earlier in 0..start {
+      span_at(sorted, from, core_size) <= span_at(sorted, earlier, core_size)
+    }
+
     if width(sorted[start..][..core_size]) < width(sorted[from..][..core_size]) { from = start }
   }
+
+  proof narrowest_is_core(sorted, from, core_size)
 
   // Where most agree exactly, a change of a few units in the last digit still isn't distant.
   core_end = from + core_size
@@ -62,12 +189,34 @@ fn bulk(sorted: [F64], resolution: F64) -> (Int, Int) {
 
   var low = from, high = core_end
   while low > 0 and not is_wide(sorted[low] - sorted[low - 1], scale, sorted[low..core_end]) {
+    invariant 0 <= low <= from
+    invariant every at in low + 1..from + 1 {
+      not is_wide_gap(sorted[at] - sorted[at - 1], scale, sorted[core_end - 1] - sorted[at])
+    }
+
     low -= 1
   }
 
   while high < sorted.size
       and not is_wide(sorted[high] - sorted[high - 1], scale, sorted[from..high]) {
+    invariant core_end <= high <= sorted.size
+    invariant every at in core_end..high {
+      not is_wide_gap(sorted[at] - sorted[at - 1], scale, sorted[at - 1] - sorted[from])
+    }
+
     high += 1
+  }
+
+  proof if low > 0 {
+    wide_gap_is_real(sorted[low - 1], sorted[low], sorted[from], sorted[core_end - 1], resolution)
+  }
+
+  proof if high < sorted.size {
+    wide_gap_is_real(sorted[high - 1], sorted[high], sorted[from], sorted[core_end - 1], resolution)
+  }
+
+  prove every at, value in sorted { is_fair(sorted, resolution, value, not low <= at < high) } by {
+    bulk_is_fair(sorted, resolution, from, core_end, low, high, at)
   }
 
   (low, high)
