@@ -1,6 +1,8 @@
 // Sums up what many processes said in the same words, as a few rows.
+part summary_rules, proofs/summary
+
 import ./numbers { Number, Valid }
-import ./outliers { Bands }
+import ./outliers { Bands, is_fair }
 import ./processes { Process, ProcessSet }
 
 // One input line, without its wording.
@@ -16,109 +18,6 @@ pub data Row { count: Int, processes: ProcessSet, fields: List<Field>, is_outlie
 type Class = valid(distance: Int) | invalid([u8])
 type Groups = Map<List<Class>, List<Saying>>
 
-spec fn shows(field: Field, number: Number) -> Bool {
-  match number {
-    :valid(valid) => field is :range(low, high) and low.value <= valid.value <= high.value
-    :invalid(text) => field is :invalid(shown) and shown == text
-  }
-}
-
-spec fn stands_for(row: Row, saying: Saying) -> Bool {
-  row.processes.lists(saying.process)
-    and row.fields.size == saying.numbers.size
-    and every at in 0..row.fields.size { shows(row.fields[at], saying.numbers[at]) }
-}
-
-spec fn has_classes(saying: Saying, classes: [Class]) -> Bool {
-  saying.numbers.size == classes.size and every at in 0..classes.size {
-    match saying.numbers[at] {
-      :valid(_) => classes[at] is :valid(_)
-      :invalid(text) => classes[at] is :invalid(same) and same == text
-    }
-  }
-}
-
-spec fn are_groups_of(groups: Groups, sayings: [Saying]) -> Bool {
-  groups.entry_list().sum(entry => entry.value.size) == sayings.size
-    and every saying in sayings {
-      any _, group in groups {
-        any member in group { identical(member, saying) }
-      }
-    }
-    and every classes, group in groups {
-      group.size > 0 and every member in group {
-        has_classes(member, classes) and any saying in sayings { identical(member, saying) }
-      }
-    }
-}
-
-// No process is in two groups, or twice in one.
-spec fn are_disjoint(groups: Groups) -> Bool {
-  every classes, group in groups {
-    group.all_distinct(member => member.process) and every other_classes, other in groups {
-      classes == other_classes or every member in group {
-        every rival in other { member.process != rival.process }
-      }
-    }
-  }
-}
-
-pub spec fn share_no_process(row: Row, other: Row) -> Bool {
-  every process: Process {
-    not (row.processes.lists(process) and other.processes.lists(process))
-  }
-}
-
-spec fn lists_nobody_twice(rows: [Row]) -> Bool {
-  every j in 0..rows.size {
-    every i in 0..j { share_no_process(rows[i], rows[j]) }
-  }
-}
-
-// One of the row's own processes printed this number in this place.
-spec fn was_printed(number: Valid, at: Int, row: Row, sayings: [Saying]) -> Bool {
-  any saying in sayings {
-    row.processes.lists(saying.process) and has_at(saying, at, number)
-  }
-}
-
-spec fn has_at(saying: Saying, at: Int, number: Valid) -> Bool {
-  saying.numbers.get(at) is some(:valid(own)) and identical(own, number)
-}
-
-spec fn ends_were_printed(field: Field, at: Int, group: [Saying]) -> Bool {
-  if field is :range(low, high) {
-    (any saying in group { has_at(saying, at, low) })
-      and (any saying in group { has_at(saying, at, high) })
-  } else {
-    true
-  }
-}
-
-// The row counts the processes that it lists, and its ranges end at numbers that they printed.
-spec fn is_exact(row: Row, sayings: [Saying]) -> Bool {
-  0 < row.count == row.processes.member_count() and every at, field in row.fields {
-    if field is :range(low, high) {
-      was_printed(low, at, row, sayings) and was_printed(high, at, row, sayings)
-    }
-  }
-}
-
-// Each saying has a row that stands for it, and a row only lists a process for such a saying.
-spec fn sums_up(rows: [Row], sayings: [Saying]) -> Bool {
-  every saying in sayings {
-    any row in rows { stands_for(row, saying) }
-  } and every row in rows { lists_only_speakers(row, sayings) }
-}
-
-spec fn lists_only_speakers(row: Row, sayings: [Saying]) -> Bool {
-  every process: Process {
-    if row.processes.lists(process) {
-      any saying in sayings { saying.process == process and stands_for(row, saying) }
-    }
-  }
-}
-
 // The usual row comes first, and then the others, by their first processes.
 pub fn summarize(sayings: [Saying]) -> List<Row> {
   require sayings.all(saying => saying.numbers.size == sayings[0].numbers.size)
@@ -128,6 +27,8 @@ pub fn summarize(sayings: [Saying]) -> List<Row> {
   claim sums_up(result, sayings)
   claim lists_nobody_twice(result)
   claim every row in result { is_exact(row, sayings) }
+  claim every row in result { keeps_outliers_apart(row, sayings) }
+  claim has_one_usual_row(result)
 
   first = sayings.first() else return []
   var rows = rows_by_class(sayings, List.filled_by(first.numbers.size, at => bands_of(sayings, at)))
@@ -136,12 +37,15 @@ pub fn summarize(sayings: [Saying]) -> List<Row> {
 }
 
 fn rows_by_class(sayings: [Saying], columns: [Bands?]) -> List<Row> {
+  proved require every at, bands in columns { are_bands_for(bands, sayings, at) }
   proved require sayings.all_distinct(saying => saying.process)
 
   claim result.sum(row => row.count) == sayings.size
   claim sums_up(result, sayings)
   claim lists_nobody_twice(result)
   claim every row in result { is_exact(row, sayings) }
+  claim every row in result { keeps_outliers_apart(row, sayings) }
+  claim has_one_usual_row(result)
 
   var rows = List<Row>()
   groups = group_by_class(sayings, columns).entry_list()
@@ -157,25 +61,50 @@ fn rows_by_class(sayings: [Saying], columns: [Bands?]) -> List<Row> {
     invariant rows.size == at
       and every done in 0..at { lists_only_speakers(rows[done], groups[done].value) }
     invariant lists_nobody_twice(rows)
+    invariant every done in 0..at {
+      if is_usual(rows[done]) { groups[done].key == usual_classes(columns.size) }
+    }
 
-    rows.push(row_of(group.key, group.value))
+    invariant every row in rows { keeps_outliers_apart(row, sayings) }
+
+    row = row_of(group.key, group.value)
+    prove every saying in sayings {
+      if row.processes.lists(saying.process) { is_classed_fairly(saying, group.key, sayings) }
+    }
+
+    prove every place, class in group.key {
+      if class is :valid(distance) { range_is_judged(row, place, sayings, distance != 0) }
+    }
+
+    prove keeps_outliers_apart(row, sayings)
+    rows.push(row)
   }
 
   rows
 }
 
 fn group_by_class(sayings: [Saying], columns: [Bands?]) -> Groups {
+  proved require every at, bands in columns { are_bands_for(bands, sayings, at) }
   proved require sayings.all_distinct(saying => saying.process)
 
   claim are_groups_of(result, sayings)
   claim are_disjoint(result)
+  claim every classes, _ in result { classes.size == columns.size }
+  claim every classes, group in result {
+    every member in group { is_classed_fairly(member, classes, sayings) }
+  }
 
   var groups: Groups = Map()
   for at, saying in sayings {
     invariant are_groups_of(groups, sayings[..at])
     invariant are_disjoint(groups)
+    invariant every classes, group in groups {
+      every member in group { is_classed_fairly(member, classes, sayings) }
+    }
 
-    groups.get_or_insert(classes_of(saying, columns), []).push(saying)
+    classes = classes_of(saying, columns)
+    prove is_classed_fairly(saying, classes, sayings)
+    groups.get_or_insert(classes, []).push(saying)
   }
 
   groups
@@ -183,8 +112,13 @@ fn group_by_class(sayings: [Saying], columns: [Bands?]) -> Groups {
 
 // Returns none if no saying has a valid number there.
 fn bands_of(sayings: [Saying], at: Int) -> Bands? {
+  claim are_bands_for(result, sayings, at)
+
   var values = List<F64>(), resolution = F64.infinity()
-  for saying in sayings {
+  for done, saying in sayings {
+    invariant identical(values, column(sayings[..done], at))
+      and identical(resolution, finest(sayings[..done], at))
+
     if saying.numbers[at] is :valid(number) {
       values.push(number.value)
       resolution = min(resolution, number.resolution())
@@ -198,6 +132,13 @@ fn classes_of(saying: Saying, columns: [Bands?]) -> List<Class> {
   require saying.numbers.size == columns.size
 
   claim has_classes(saying, result)
+  claim every at, class in result {
+    if class is :valid(distance) {
+      columns[at] is some(bands)
+        and saying.numbers[at] is :valid(number)
+        and (distance == 0) == bands.is_usual(number.value)
+    }
+  }
 
   List.filled_by(columns.size, at => match saying.numbers[at] {
     :valid(number) => {
@@ -214,6 +155,8 @@ fn row_of(classes: [Class], group: [Saying]) -> Row {
 
   claim result.count == group.size
   claim is_exact(result, group)
+  claim if is_usual(result) { classes == usual_classes(classes.size) }
+  claim result.is_outlier == any class in classes { class is :valid(distance) and distance != 0 }
   claim every saying in group { stands_for(result, saying) }
   claim every process: Process {
     if result.processes.lists(process) {

@@ -1,0 +1,61 @@
+// What the steps of `summarize` know about their groups.
+part of summary
+
+spec fn has_classes(saying: Saying, classes: [Class]) -> Bool {
+  saying.numbers.size == classes.size and every at in 0..classes.size {
+    match saying.numbers[at] {
+      :valid(_) => classes[at] is :valid(_)
+      :invalid(text) => classes[at] is :invalid(same) and same == text
+    }
+  }
+}
+
+spec fn are_groups_of(groups: Groups, sayings: [Saying]) -> Bool {
+  groups.entry_list().sum(entry => entry.value.size) == sayings.size
+    and every saying in sayings {
+      any _, group in groups {
+        any member in group { identical(member, saying) }
+      }
+    }
+    and every classes, group in groups {
+      group.size > 0 and every member in group {
+        has_classes(member, classes) and any saying in sayings { identical(member, saying) }
+      }
+    }
+}
+
+// No process is in two groups, or twice in one.
+spec fn are_disjoint(groups: Groups) -> Bool {
+  every classes, group in groups {
+    group.all_distinct(member => member.process) and every other_classes, other in groups {
+      classes == other_classes or every member in group {
+        every rival in other { member.process != rival.process }
+      }
+    }
+  }
+}
+
+spec fn ends_were_printed(field: Field, at: Int, group: [Saying]) -> Bool {
+  if field is :range(low, high) {
+    (any saying in group { has_at(saying, at, low) })
+      and (any saying in group { has_at(saying, at, high) })
+  } else {
+    true
+  }
+}
+
+spec fn usual_classes(size: Int) -> [Class] { range_list(0, size).map(_ => Class.valid(0)) }
+
+spec fn are_bands_for(bands: Bands?, sayings: [Saying], at: Int) -> Bool {
+  every saying in sayings {
+    if saying.numbers.get(at) is some(:valid(number)) {
+      bands is some(known) and is_judged(saying, at, sayings, not known.is_usual(number.value))
+    }
+  }
+}
+
+spec fn is_classed_fairly(saying: Saying, classes: [Class], sayings: [Saying]) -> Bool {
+  every at, class in classes {
+    if class is :valid(distance) { is_judged(saying, at, sayings, distance != 0) }
+  }
+}

@@ -1,0 +1,120 @@
+// What the claims on `summarize` ask of its rows.
+part of summary
+
+spec fn shows(field: Field, number: Number) -> Bool {
+  match number {
+    :valid(valid) => field is :range(low, high) and low.value <= valid.value <= high.value
+    :invalid(text) => field is :invalid(shown) and shown == text
+  }
+}
+
+spec fn stands_for(row: Row, saying: Saying) -> Bool {
+  row.processes.lists(saying.process)
+    and row.fields.size == saying.numbers.size
+    and every at in 0..row.fields.size { shows(row.fields[at], saying.numbers[at]) }
+}
+
+// Each saying has a row that stands for it, and a row only lists a process for such a saying.
+spec fn sums_up(rows: [Row], sayings: [Saying]) -> Bool {
+  every saying in sayings {
+    any row in rows { stands_for(row, saying) }
+  } and every row in rows { lists_only_speakers(row, sayings) }
+}
+
+spec fn lists_only_speakers(row: Row, sayings: [Saying]) -> Bool {
+  every process: Process {
+    if row.processes.lists(process) {
+      any saying in sayings { saying.process == process and stands_for(row, saying) }
+    }
+  }
+}
+
+pub spec fn share_no_process(row: Row, other: Row) -> Bool {
+  every process: Process {
+    not (row.processes.lists(process) and other.processes.lists(process))
+  }
+}
+
+spec fn lists_nobody_twice(rows: [Row]) -> Bool {
+  every j in 0..rows.size {
+    every i in 0..j { share_no_process(rows[i], rows[j]) }
+  }
+}
+
+spec fn has_at(saying: Saying, at: Int, number: Valid) -> Bool {
+  saying.numbers.get(at) is some(:valid(own)) and identical(own, number)
+}
+
+// One of the row's own processes printed this number in this place.
+spec fn was_printed(number: Valid, at: Int, row: Row, sayings: [Saying]) -> Bool {
+  any saying in sayings {
+    row.processes.lists(saying.process) and has_at(saying, at, number)
+  }
+}
+
+// The row counts the processes that it lists, and its ranges end at numbers that they printed.
+spec fn is_exact(row: Row, sayings: [Saying]) -> Bool {
+  0 < row.count == row.processes.member_count() and every at, field in row.fields {
+    if field is :range(low, high) {
+      was_printed(low, at, row, sayings) and was_printed(high, at, row, sayings)
+    }
+  }
+}
+
+// The valid numbers in one place of the message.
+spec fn column(sayings: [Saying], at: Int) -> [F64] {
+  claim every value in result { value.is_finite() }
+  claim every saying in sayings {
+    if saying.numbers.get(at) is some(:valid(number)) {
+      any value in result { identical(value, number.value) }
+    }
+  }
+
+  last = sayings.last() else return []
+  before = column(sayings[..sayings.size - 1], at)
+  if last.numbers.get(at) is some(:valid(number)) { before + [number.value] } else { before }
+}
+
+// What the finest digit that's printed there is worth.
+spec fn finest(sayings: [Saying], at: Int) -> F64 {
+  last = sayings.last() else return F64.infinity()
+  before = finest(sayings[..sayings.size - 1], at)
+  if last.numbers.get(at) is some(:valid(number)) {
+    min(before, number.resolution())
+  } else {
+    before
+  }
+}
+
+spec fn is_judged(saying: Saying, at: Int, sayings: [Saying], is_outlier: Bool) -> Bool {
+  saying.numbers.get(at) is some(:valid(number))
+    and is_fair(column(sayings, at), finest(sayings, at), number.value, is_outlier)
+}
+
+spec fn range_is_judged(row: Row, at: Int, sayings: [Saying], is_outlier: Bool) -> Bool {
+  every saying in sayings {
+    if row.processes.lists(saying.process) { is_judged(saying, at, sayings, is_outlier) }
+  }
+}
+
+// No range mixes outliers with usual values, and a row is marked if and only if it has outliers.
+spec fn keeps_outliers_apart(row: Row, sayings: [Saying]) -> Bool {
+  (every at, field in row.fields {
+    field is :invalid(_)
+      or range_is_judged(row, at, sayings, false)
+      or (row.is_outlier and range_is_judged(row, at, sayings, true))
+  })
+    and (not row.is_outlier
+      or any at in 0..row.fields.size { range_is_judged(row, at, sayings, true) })
+}
+
+spec fn is_usual(row: Row) -> Bool {
+  not row.is_outlier and every field in row.fields { field is :range(_, _) }
+}
+
+// Lines with nothing unusual all share a row.
+spec fn has_one_usual_row(rows: [Row]) -> Bool {
+  every j in 0..rows.size {
+    every i in 0..j { not (is_usual(rows[i]) and is_usual(rows[j])) }
+  }
+}
