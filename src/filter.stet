@@ -13,6 +13,12 @@ type Reading = go_on | ended | failed(io.Error)
 
 // If it's canceled, or the input can't be read, it still writes all that it holds.
 pub fn run(take input: io.Reader, take merger: Merger, machines: Machines?) {
+  // Unless output is lost, it ends by emptying the merger.
+  claim if succeeds or fails io.Error(_) { last Merger.take_oldest returned none }
+  claim if succeeds or fails io.Error(_) {
+    after Merger.add(_, _, _) returned _ { Merger.take_oldest returned none }
+  }
+
   // This clock stops while we write. Otherwise a slow reader of the output, such as a pager, would
   // make stragglers of processes whose lines are only waiting in the pipe.
   var now = 0s, reading = Reading.go_on
@@ -31,6 +37,7 @@ pub fn run(take input: io.Reader, take merger: Merger, machines: Machines?) {
 
   if not input.buffered().is_empty() { merger.add(input.buffered(), now) }
   write_all(machines, () => merger.take_oldest())
+
   if reading is :failed(cause) { fail cause }
 }
 

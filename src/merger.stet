@@ -1,4 +1,6 @@
 // Aligns lines by model step and wording, and decides when each message has waited long enough.
+part merger_rules
+
 import ./batch { Batch }
 import ./formats { is_unspaced }
 import ./labels { Labeled }
@@ -34,22 +36,14 @@ pub type Merger {
   routine: Set<List<u8>> = Set(),
   last_named: (Step?, ProcessSet)? = none,
 }
+  // Each round that holds lines is in the queue, once, so it comes out.
+  claim is_queue_of(@queue.items(), @topics)
 
-spec fn lines_in(rounds: [Round]) -> Int { rounds.sum(round => round.held?.speakers.size else 0) }
+pub fn Merger.new(take settings: Settings) -> Merger {
+  claim result.lines_held() == 0
 
-pub spec fn Merger.lines_held(self) -> Int {
-  @topics.entry_list().sum(entry => lines_in(entry.value))
-    + @queue.items().count(waiting => waiting.item is :unlabeled(_))
+  Merger { settings }
 }
-
-pub spec fn Output.line_count(self) -> Int {
-  match self {
-    :message(message) => message.batch.speakers.size
-    :unlabeled(_) => 1
-  }
-}
-
-pub fn Merger.new(take settings: Settings) -> Merger { Merger { settings } }
 
 pub fn Merger.add(edit self, line: [u8], now: Duration) {
   claim @lines_held() == (old self).lines_held() + 1
@@ -86,6 +80,11 @@ fn hold(edit rounds: List<Round>, process: Process, parts: Parts) -> Int? {
   proved require every number in parts.numbers { is_unspaced(number) }
 
   claim lines_in(rounds) == lines_in(old rounds) + 1
+  claim every at: Int {
+    is_holding(rounds, at) == (is_holding(old rounds, at) or result == at)
+  }
+
+  claim if result is some(at) { not is_holding(old rounds, at) }
 
   position = rounds.partition_point(round => round.has(process))
   if position == rounds.size { rounds.push(Round {}) }
@@ -120,32 +119,47 @@ pub fn Merger.take_ready(edit self, now: Duration) -> Output? {
 pub fn Merger.take_oldest(edit self) -> Output? {
   claim @lines_held() == (old self).lines_held() - (result?.line_count() else 0)
 
-  match (try @queue.pop_front()).item {
-    :unlabeled(line) => :unlabeled(line)
-    :round(topic, position) => :message(@take_message(topic, position))
+  // So calling it until it returns none gives out every line.
+  claim if result is none {
+    @lines_held() == 0
+  } else {
+    @queue.items() == (old @queue).items()[1..]
   }
-}
-
-fn Merger.take_message(edit self, topic: Topic, position: Int) -> Message {
-  claim @lines_held() == (old self).lines_held() - result.batch.speakers.size
-  claim result.step == topic.step
 
   // Nobody is called silent for a message that they said, whether now or before.
-  claim every process: Process {
-    if result.silent.lists(process) {
-      not result.batch.speakers.has(process)
-        and not (old @topics)[topic][position].written.lists(process)
+  claim if (old @queue).items().first()?.item is some(:round(topic, position)) {
+    result is some(:message(message)) and message.step == topic.step and every process: Process {
+      if message.silent.lists(process) {
+        not message.batch.speakers.has(process)
+          and not (old @topics)[topic][position].written.lists(process)
+      }
     }
   }
 
-  edit round = @topics[topic][position]
-  batch = round.held.take() else panic("a queued round holds lines")
-  is_late = not round.written.is_empty()
-  round.written = round.written.union(batch.processes())
+  match (try @queue.pop_front()).item {
+    :unlabeled(line) => :unlabeled(line)
+    :round(topic, position) => {
+      edit round = @topics[topic][position]
+      is_late = not round.written.is_empty()
+      batch = round.take_held()
+      silent = @silent_for(topic, copy round.written)
+      @forget_if_finished(topic)
+      :message(Message {
+        step: topic.step,
+        batch,
+        is_late,
+        silent: @unless_just_named(topic.step, silent),
+      })
+    }
+  }
+}
 
-  silent = @silent_for(topic, copy round.written)
-  @forget_if_finished(topic)
-  Message { step: topic.step, batch, is_late, silent: @unless_just_named(topic.step, silent) }
+fn Round.take_held(edit self) -> Batch {
+  proved require @held is not none
+
+  batch = @held.take() else panic("a queued round holds lines")
+  @written = @written.union(batch.processes())
+  batch
 }
 
 // Everyone is expected to say a routine message. A rare one, such as a warning, only shows up those
@@ -166,6 +180,8 @@ fn Merger.unless_just_named(edit self, step: Step?, take silent: ProcessSet) -> 
 
 // Once every process's lines are written in every round, a topic is as good as new.
 fn Merger.forget_if_finished(edit self, topic: Topic) {
+  claim @lines_held() == (old self).lines_held()
+
   for round in reverse @topics[topic] {
     if round.held is not none or round.written.size() != @settings.process_count { return }
   }
