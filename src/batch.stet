@@ -6,9 +6,9 @@ import ./summary { Field, Saying }
 import ./wording { Parts }
 
 // One line, as its process printed it. Only proofs keep these.
-pub spec data Line { process: Process, printed: List<List<u8>> }
+pub spec data PrintedLine { process: Process, printed: List<List<u8>> }
 
-pub spec fn is_saying_of(saying: Saying, line: Line) -> Bool {
+pub spec fn is_saying_of(saying: Saying, line: PrintedLine) -> Bool {
   saying.process == line.process
     and saying.numbers.size == line.printed.size
     and every at, number in saying.numbers { numbers.is_read_from(number, line.printed[at]) }
@@ -21,7 +21,7 @@ pub type Batch {
   sign_touches: List<Bool>,  // For each number, whether only its sign parted it from what's before.
   pub readonly speakers: Set<Process>,
   numbers: List<u8>,
-  pub readonly lines: ProofOnly<List<Line>> = proof_only([]),
+  pub readonly lines: ProofOnly<List<PrintedLine>> = proof_only([]),
 }
   claim @lines.map(line => line.process) == @speakers.keys()
   claim every line in @lines { line.printed.size == @pieces.size - 1 }
@@ -58,7 +58,7 @@ pub fn Batch.add(edit self, process: Process, printed: [[u8]]) {
   require not @speakers.has(process), printed.size == @pieces.size - 1
   proved require every number in printed { is_unspaced(number) }
 
-  claim @lines == old @lines + [Line { process, printed }]
+  claim @lines == old @lines + [PrintedLine { process, printed }]
   claim @width() == (old self).width()
   claim @speakers.size == old @speakers.size + 1
   claim every other: Process {
@@ -66,7 +66,7 @@ pub fn Batch.add(edit self, process: Process, printed: [[u8]]) {
   }
 
   @speakers.add(process)
-  @lines = proof_only(@lines + [Line { process, printed }])
+  @lines = proof_only(@lines + [PrintedLine { process, printed }])
   for at, number in printed {
     invariant @numbers.is_empty() or @numbers[@numbers.size - 1] == ' '
     invariant @numbers.word_list() == (old @numbers).word_list() + printed[..at]
@@ -139,7 +139,7 @@ proof fn one_more_word(text: [u8], word: [u8]) {
   }
 }
 
-proof fn slice_is_line(lines: [Line], width: Int, at: Int) {
+proof fn slice_is_line(lines: [PrintedLine], width: Int, at: Int) {
   require 0 <= at < lines.size, every line in lines { line.printed.size == width }
   claim lines.flat_map(line => line.printed).size == lines.size * width
   claim 0 <= at * width and at * width + width <= lines.size * width

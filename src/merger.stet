@@ -1,7 +1,7 @@
 // Aligns lines by model step and wording, and decides when each message has waited long enough.
-part merger_rules
+part merger_rules, proofs/merger
 
-import ./batch { Batch }
+import ./batch { Batch, PrintedLine }
 import ./formats { is_unspaced }
 import ./labels { Labeled }
 import ./processes { Process, ProcessCount, ProcessSet }
@@ -38,6 +38,7 @@ pub type Merger {
 }
   // Each round that holds lines is in the queue, once, so it comes out.
   claim is_queue_of(@queue.items(), @topics)
+  claim every _, rounds in @topics { are_in_order(rounds, @limit()) }
 
 pub fn Merger.new(take settings: Settings) -> Merger {
   claim result.lines_held() == 0
@@ -47,6 +48,23 @@ pub fn Merger.new(take settings: Settings) -> Merger {
 
 pub fn Merger.add(edit self, line: [u8], now: Duration) {
   claim @lines_held() == (old self).lines_held() + 1
+
+  // The line is held, with its numbers, under its wording and the step that it names. If it names
+  // none, that's the one that its process named last.
+  claim if labels.read(line) is some(labeled) and labeled.process < @limit() {
+    if wording.split(labeled.text, @settings.step_words) returns parts {
+      step = parts.step else (old @progress).step_of(labeled.process)
+      @progress.step_of(labeled.process) == step
+        and @has_added(old self, step, parts.wording(), labeled.process, parts.numbers)
+    }
+  } else {
+    identical(@topics, old @topics) and @queue.items().last()?.item == :unlabeled(line)
+  }
+
+  claim every process: Process {
+    labels.read(line)?.process == process
+      or @progress.step_of(process) == (old @progress).step_of(process)
+  }
 
   if labels.read(line) is some(labeled) and @is_in_job(labeled.process) {
     @add_labeled(labeled, now)
@@ -60,6 +78,18 @@ fn Merger.is_in_job(self, process: Process) -> Bool {
 }
 
 fn Merger.add_labeled(edit self, line: Labeled, now: Duration) {
+  proved require line.process < @limit()
+
+  claim if wording.split(line.text, @settings.step_words) returns parts {
+    step = parts.step else (old @progress).step_of(line.process)
+    @progress.step_of(line.process) == step
+      and @has_added(old self, step, parts.wording(), line.process, parts.numbers)
+  }
+
+  claim every process: Process {
+    line.process == process or @progress.step_of(process) == (old @progress).step_of(process)
+  }
+
   claim @lines_held() == (old self).lines_held() + 1
 
   // The line changes nothing that's held for any other step.
@@ -78,6 +108,13 @@ fn Merger.add_labeled(edit self, line: Labeled, now: Duration) {
 // Puts the line in its round, and returns the round's position if it held nothing before.
 fn hold(edit rounds: List<Round>, process: Process, parts: Parts) -> Int? {
   proved require every number in parts.numbers { is_unspaced(number) }
+  proved require are_in_order(rounds, processes.max_processes)
+
+  claim adds_line(old rounds, rounds, process, parts.numbers)
+  claim are_in_order(rounds, processes.max_processes)
+  claim every limit: Int {
+    if process < limit and are_in_order(old rounds, limit) { are_in_order(rounds, limit) }
+  }
 
   claim lines_in(rounds) == lines_in(old rounds) + 1
   claim every at: Int {
@@ -87,6 +124,8 @@ fn hold(edit rounds: List<Round>, process: Process, parts: Parts) -> Int? {
   claim if result is some(at) { not is_holding(old rounds, at) }
 
   position = rounds.partition_point(round => round.has(process))
+  prove every at, round in rounds { round.records(process) == (at < position) }
+  prove position == rounds.count(round => round.records(process))
   if position == rounds.size { rounds.push(Round {}) }
 
   edit round = rounds[position]
@@ -97,6 +136,8 @@ fn hold(edit rounds: List<Round>, process: Process, parts: Parts) -> Int? {
 }
 
 fn Round.has(self, process: Process) -> Bool {
+  claim result == @records(process)
+
   @written.has(process) or (@held is some(batch) and batch.speakers.has(process))
 }
 
@@ -136,6 +177,22 @@ pub fn Merger.take_oldest(edit self) -> Output? {
     }
   }
 
+  // The message has the round's lines. Its speakers stay on record, until every process has said
+  // every round of the topic.
+  claim if (old @queue).items().first()?.item is some(:round(topic, position)) {
+    before = (old self).rounds_of(topic)
+    result is some(:message(message))
+      and message.batch.lines == held_in(before, position)
+      and message.is_late == (any process: Process { is_written_in(before, position, process) })
+      and (records_speakers(before, @rounds_of(topic), position)
+        or (not @topics.has(topic) and is_finished(before, position, @settings.process_count)))
+      and every other: Topic {
+        other == topic or identical(@topics.get(other), (old @topics).get(other))
+      }
+  } else {
+    identical(@topics, old @topics)
+  }
+
   match (try @queue.pop_front()).item {
     :unlabeled(line) => :unlabeled(line)
     :round(topic, position) => {
@@ -156,6 +213,9 @@ pub fn Merger.take_oldest(edit self) -> Output? {
 
 fn Round.take_held(edit self) -> Batch {
   proved require @held is not none
+
+  claim @held is none and identical(some(result), old @held)
+  claim every process: Process { @written.lists(process) == (old self).records(process) }
 
   batch = @held.take() else panic("a queued round holds lines")
   @written = @written.union(batch.processes())
@@ -181,10 +241,17 @@ fn Merger.unless_just_named(edit self, step: Step?, take silent: ProcessSet) -> 
 // Once every process's lines are written in every round, a topic is as good as new.
 fn Merger.forget_if_finished(edit self, topic: Topic) {
   claim @lines_held() == (old self).lines_held()
+  claim identical(@topics, old @topics)
+    or (not @topics.has(topic)
+      and is_finished((old self).rounds_of(topic), -1, @settings.process_count))
+  claim every other: Topic {
+    other == topic or identical(@topics.get(other), (old @topics).get(other))
+  }
 
   for round in reverse @topics[topic] {
     if round.held is not none or round.written.size() != @settings.process_count { return }
   }
 
+  proof full_rounds_are_finished(@topics[topic], @settings.process_count)
   _ = @topics.swap_remove(topic)
 }

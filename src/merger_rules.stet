@@ -37,3 +37,86 @@ spec fn is_queue_of(queue: [Waiting], topics: Map<Topic, List<Round>>) -> Bool {
       }
     }
 }
+
+spec fn Round.records(self, process: Process) -> Bool {
+  @written.lists(process) or (@held is some(batch) and batch.speakers.has(process))
+}
+
+// A process is in its first few rounds, and in each it's either held or written.
+spec fn are_in_order(rounds: [Round], limit: Int) -> Bool {
+  every at, round in rounds {
+    (round.held is none or round.held?.speakers.size != 0) and every process: Process {
+      if round.records(process) {
+        process < limit
+          and not (round.written.lists(process)
+            and round.held is some(batch)
+            and batch.speakers.has(process))
+          and every earlier in 0..at { rounds[earlier].records(process) }
+      }
+    }
+  }
+}
+
+spec fn Merger.limit(self) -> Int { @settings.process_count else processes.max_processes }
+
+spec fn Merger.rounds_of(self, topic: Topic) -> [Round] { @topics.get(topic) else [] }
+
+spec fn held_in(rounds: [Round], position: Int) -> [PrintedLine] {
+  if rounds.get(position) is some(round) and round.held is some(batch) { batch.lines } else { [] }
+}
+
+spec fn is_written_in(rounds: [Round], position: Int, process: Process) -> Bool {
+  rounds.get(position) is some(round) and round.written.lists(process)
+}
+
+// The line joins the round after those that have its process, and nothing else changes.
+spec fn adds_line(before: [Round], after: [Round], process: Process, printed: [[u8]]) -> Bool {
+  repeats = before.count(round => round.records(process))
+  held_in(after, repeats) == held_in(before, repeats) + [PrintedLine { process, printed }]
+    and every position: Int {
+      (position == repeats or held_in(after, position) == held_in(before, position))
+        and every other: Process {
+          is_written_in(after, position, other) == is_written_in(before, position, other)
+        }
+    }
+}
+
+// The line is held under this topic, and under no other.
+spec fn Merger.has_added(
+  self,
+  before: Merger,
+  step: Step?,
+  words: [u8],
+  process: Process,
+  printed: [[u8]],
+) -> Bool {
+  every topic: Topic {
+    if topic.step == step and topic.wording == words {
+      adds_line(before.rounds_of(topic), @rounds_of(topic), process, printed)
+    } else {
+      identical(@topics.get(topic), before.topics.get(topic))
+    }
+  }
+}
+
+// The round's speakers go on record, and nobody comes off it.
+spec fn records_speakers(before: [Round], after: [Round], taken: Int) -> Bool {
+  after.size == before.size and every position, round in before {
+    if position == taken {
+      after[position].held is none and every process: Process {
+        after[position].written.lists(process) == round.records(process)
+      }
+    } else {
+      identical(after[position], round)
+    }
+  }
+}
+
+// Every process has said each round, and only the one at `taken` is still to be written.
+spec fn is_finished(rounds: [Round], taken: Int, count: Int?) -> Bool {
+  every position, round in rounds {
+    count is some(known)
+      and (position == taken or round.held is none)
+      and every process: Process { process >= known or round.records(process) }
+  }
+}
