@@ -77,7 +77,12 @@ pub fn Batch.add(edit self, process: Process, printed: [[u8]]) {
   }
 }
 
-pub fn Batch.processes(self) -> ProcessSet { ProcessSet.of(@speakers.keys()) }
+pub fn Batch.processes(self) -> ProcessSet {
+  claim every process: Process { result.lists(process) == @speakers.has(process) }
+  claim result.member_count() == @speakers.size
+
+  ProcessSet.of(@speakers.keys())
+}
 
 pub fn Batch.sayings(self) -> List<Saying> {
   claim result.map(saying => saying.process) == @speakers.keys()

@@ -41,7 +41,7 @@ pub type Merger {
   claim every _, rounds in @topics { are_in_order(rounds, @limit()) }
 
 pub fn Merger.new(take settings: Settings) -> Merger {
-  claim result.lines_held() == 0
+  claim result.lines_held() == 0, result.routine.is_empty(), result.last_named is none
 
   Merger { settings }
 }
@@ -54,17 +54,16 @@ pub fn Merger.add(edit self, line: [u8], now: Duration) {
   claim if labels.read(line) is some(labeled) and labeled.process < @limit() {
     if wording.split(labeled.text, @settings.step_words) returns parts {
       step = parts.step else (old @progress).step_of(labeled.process)
-      @progress.step_of(labeled.process) == step
+      @progress.has_heard(old @progress, labeled.process, parts.step)
         and @has_added(old self, step, parts.wording(), labeled.process, parts.numbers)
     }
   } else {
-    identical(@topics, old @topics) and @queue.items().last()?.item == :unlabeled(line)
+    identical(@topics, old @topics)
+      and identical(@progress, old @progress)
+      and @queue.items().last()?.item == :unlabeled(line)
   }
 
-  claim every process: Process {
-    labels.read(line)?.process == process
-      or @progress.step_of(process) == (old @progress).step_of(process)
-  }
+  claim identical(@routine, old @routine), @last_named == old @last_named
 
   if labels.read(line) is some(labeled) and @is_in_job(labeled.process) {
     @add_labeled(labeled, now)
@@ -82,12 +81,8 @@ fn Merger.add_labeled(edit self, line: Labeled, now: Duration) {
 
   claim if wording.split(line.text, @settings.step_words) returns parts {
     step = parts.step else (old @progress).step_of(line.process)
-    @progress.step_of(line.process) == step
+    @progress.has_heard(old @progress, line.process, parts.step)
       and @has_added(old self, step, parts.wording(), line.process, parts.numbers)
-  }
-
-  claim every process: Process {
-    line.process == process or @progress.step_of(process) == (old @progress).step_of(process)
   }
 
   claim @lines_held() == (old self).lines_held() + 1
@@ -193,6 +188,28 @@ pub fn Merger.take_oldest(edit self) -> Output? {
     identical(@topics, old @topics)
   }
 
+  // Everyone who is silent is named, now or in the last list that was given out.
+  claim if (old @queue).items().first()?.item is some(:round(topic, position)) {
+    round = (old @topics)[topic][position]
+    result is some(:message(message))
+      and (old self).names_the_silent(message, topic, round)
+      and every words: List<u8> {
+        @routine.has(words)
+          == ((old @routine).has(words)
+            or (words == topic.wording and (old self).is_routine(topic, round)))
+      }
+  } else {
+    identical(@routine, old @routine)
+  }
+
+  claim if result is some(:message(message)) and not message.silent.is_empty() {
+    @last_named == (message.step, message.silent)
+  } else {
+    @last_named == old @last_named
+  }
+
+  claim @has_progress_of(old self)
+
   match (try @queue.pop_front()).item {
     :unlabeled(line) => :unlabeled(line)
     :round(topic, position) => {
@@ -216,6 +233,11 @@ fn Round.take_held(edit self) -> Batch {
 
   claim @held is none and identical(some(result), old @held)
   claim every process: Process { @written.lists(process) == (old self).records(process) }
+  claim if (every process: Process {
+    not (result.speakers.has(process) and (old @written).lists(process))
+  }) {
+    @written.member_count() == (old self).said_by()
+  }
 
   batch = @held.take() else panic("a queued round holds lines")
   @written = @written.union(batch.processes())
@@ -225,6 +247,20 @@ fn Round.take_held(edit self) -> Batch {
 // Everyone is expected to say a routine message. A rare one, such as a warning, only shows up those
 // that haven't reached its step.
 fn Merger.silent_for(edit self, topic: Topic, take speakers: ProcessSet) -> ProcessSet {
+  claim @has_progress_of(old self)
+  claim every words: List<u8> {
+    @routine.has(words)
+      == ((old @routine).has(words)
+        or (words == topic.wording and 2 * (old speakers).member_count() >= @job_size()))
+  }
+
+  claim every process: Process {
+    result.lists(process)
+      == (process < @job_size()
+        and not (old speakers).lists(process)
+        and (@routine.has(topic.wording) or not @progress.has_reached(process, topic.step)))
+  }
+
   count = @settings.process_count else @progress.count_seen
   if 2 * speakers.size() >= count { @routine.add(topic.wording) }
   if @routine.has(topic.wording) { return speakers.others(count) }

@@ -120,3 +120,41 @@ spec fn is_finished(rounds: [Round], taken: Int, count: Int?) -> Bool {
       and every process: Process { process >= known or round.records(process) }
   }
 }
+
+// Without a count, the job ends at the highest process heard so far.
+spec fn Merger.job_size(self) -> Int { @settings.process_count else @progress.count_seen }
+
+spec fn Round.said_by(self) -> Int { @written.member_count() + (@held?.speakers.size else 0) }
+
+// Half of the job has said this round, or an earlier message in the same words.
+spec fn Merger.is_routine(self, topic: Topic, round: Round) -> Bool {
+  @routine.has(topic.wording) or 2 * round.said_by() >= @job_size()
+}
+
+spec fn Merger.is_silent(self, process: Process, topic: Topic, round: Round) -> Bool {
+  process < @job_size()
+    and not round.records(process)
+    and (@is_routine(topic, round) or not @progress.has_reached(process, topic.step))
+}
+
+spec fn Merger.are_the_silent(self, named: ProcessSet, topic: Topic, round: Round) -> Bool {
+  every process: Process { named.lists(process) == @is_silent(process, topic, round) }
+}
+
+// The message names all who are silent, unless the last list that was given out is the same one.
+spec fn Merger.names_the_silent(self, message: Message, topic: Topic, round: Round) -> Bool {
+  @are_the_silent(message.silent, topic, round)
+    or (message.silent.runs.is_empty()
+      and @last_named is some((step, named))
+      and step == topic.step
+      and @are_the_silent(named, topic, round))
+}
+
+// What decides who is silent is the same in both.
+spec fn Merger.has_progress_of(self, other: Merger) -> Bool {
+  @progress.count_seen == other.progress.count_seen and every process: Process {
+    @progress.step_of(process) == other.progress.step_of(process) and every step: Step? {
+      @progress.has_reached(process, step) == other.progress.has_reached(process, step)
+    }
+  }
+}

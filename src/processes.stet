@@ -82,7 +82,13 @@ pub fn ProcessSet.union(take self, other: ProcessSet) -> ProcessSet {
     result.lists(process) == ((old self).lists(process) or other.lists(process))
   }
 
-  ProcessSet.of_runs(@runs + other.runs)
+  claim if (every process: Process { not ((old self).lists(process) and other.lists(process)) }) {
+    result.member_count() == (old self).member_count() + other.member_count()
+  }
+
+  both = ProcessSet.of_runs(@runs + other.runs)
+  proof counts_add_up(old self, other, both)
+  both
 }
 
 // Returns the processes below `count` that aren't in this set.
@@ -170,5 +176,21 @@ pub proof fn full_set_has_all(set: ProcessSet, count: ProcessCount) {
   pigeonhole_in_range(members_of(set.runs), process => process, 0, count)
   if (every process in 0..count { set.lists(process) }) {
     count_is_of_listed(set, range_list(0, count))
+  }
+}
+
+proof fn counts_add_up(left: ProcessSet, right: ProcessSet, both: ProcessSet) {
+  require every process: Process {
+    both.lists(process) == (left.lists(process) or right.lists(process))
+  }
+
+  claim if (every process: Process { not (left.lists(process) and right.lists(process)) }) {
+    both.member_count() == left.member_count() + right.member_count()
+  }
+
+  if (every process: Process { not (left.lists(process) and right.lists(process)) }) {
+    members_are_distinct(left.runs)
+    members_are_distinct(right.runs)
+    count_is_of_listed(both, members_of(left.runs) + members_of(right.runs))
   }
 }

@@ -10,10 +10,38 @@ pub type Progress {
   pub readonly count_seen: ProcessCount = 0,  // This is one more than the highest process number.
   last_answer: (Step?, ProcessSet)? = none,   // Thousands of rare messages may ask about one step.
 }
+  claim every process, _ in @places { process < @count_seen }
+  claim @count_seen == 0 or any process, _ in @places { process + 1 == @count_seen }
+  claim every _, place in @places { not is_before(place.furthest, place.current) }
+  // The saved answer is never out of date.
+  claim if @last_answer is some((step, answer)) {
+    every process: Process { answer.lists(process) == @has_reached(process, step) }
+  }
 
-pub fn Progress.new() -> Progress { Progress {} }
+pub fn Progress.new() -> Progress {
+  claim result.count_seen == 0
+
+  Progress {}
+}
 
 pub spec fn Progress.step_of(self, process: Process) -> Step? { @places.get(process)?.current }
+
+pub spec fn Progress.has_reached(self, process: Process, step: Step?) -> Bool {
+  @places.get(process) is some(place) and not is_before(place.furthest, step)
+}
+
+// A process is in the step that it named last, and has reached all up to the furthest that it
+// named.
+pub spec fn Progress.has_heard(self, before: Progress, process: Process, named: Step?) -> Bool {
+  @count_seen == max(before.count_seen, process + 1) and every other: Process {
+    @step_of(other)
+        == (if other == process and named is not none { named } else { before.step_of(other) })
+      and every step: Step? {
+        @has_reached(other, step)
+          == (before.has_reached(other, step) or (other == process and not is_before(named, step)))
+      }
+  }
+}
 
 // Records that the process printed a line, and returns the step that the line is in.
 pub fn Progress.hear(edit self, process: Process, named: Step?) -> Step? {
@@ -22,6 +50,8 @@ pub fn Progress.hear(edit self, process: Process, named: Step?) -> Step? {
   claim every other: Process {
     other == process or @step_of(other) == (old self).step_of(other)
   }
+
+  claim @has_heard(old self, process, named)
 
   if not @places.has(process) {
     @places[process] = Place { current: none, furthest: none }
@@ -41,6 +71,9 @@ pub fn Progress.hear(edit self, process: Process, named: Step?) -> Step? {
 
 // Returns the processes that have got as far as this step. With none, that's all who have spoken.
 pub fn Progress.reached(edit self, step: Step?) -> ProcessSet {
+  claim every process: Process { result.lists(process) == @has_reached(process, step) }
+  claim identical(@places, old @places), @count_seen == old @count_seen
+
   if @last_answer is some((asked, answer)) and asked == step { return answer }
 
   answer = ProcessSet.of(@places.filter_map((process, place) => if is_before(place.furthest, step) {
