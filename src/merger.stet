@@ -65,6 +65,9 @@ pub fn Merger.add(edit self, line: [u8], now: Duration) {
 
   claim identical(@routine, old @routine), @last_named == old @last_named
 
+  // The wait runs from a message's first line, and no later line extends it.
+  claim @queue.items() == (old @queue).items() or @has_queued(old self, now)
+
   if labels.read(line) is some(labeled) and @is_in_job(labeled.process) {
     @add_labeled(labeled, now)
   } else {
@@ -86,6 +89,7 @@ fn Merger.add_labeled(edit self, line: Labeled, now: Duration) {
   }
 
   claim @lines_held() == (old self).lines_held() + 1
+  claim @queue.items() == (old @queue).items() or @has_queued(old self, now)
 
   // The line changes nothing that's held for any other step.
   claim every topic: Topic {
@@ -139,14 +143,33 @@ fn Round.has(self, process: Process) -> Bool {
 fn Round.speaker_count(self) -> Int { @written.size() + (@held?.speakers.size else 0) }
 
 // Returns when `take_ready` will have something, if no more lines come.
-pub fn Merger.deadline(self) -> Duration? { @queue.first()?.deadline }
+pub fn Merger.deadline(self) -> Duration? {
+  claim if result is some(due) { @is_ready(due) } else { @lines_held() == 0 }
+  claim every time: Duration {
+    if @is_overdue(time) { result is some(due) and due <= time }
+  }
+
+  @queue.first()?.deadline
+}
 
 // Returns the oldest output, if everyone has said it or its wait is over. A newer one stays behind
 // it, to keep the log in order.
 pub fn Merger.take_ready(edit self, now: Duration) -> Output? {
   claim @lines_held() == (old self).lines_held() - (result?.line_count() else 0)
 
+  // It comes out neither early nor late.
+  claim (result is not none) == (old self).is_ready(now)
+  claim if result is some(output) {
+    @has_given(old self, output)
+  } else {
+    identical(self, old self)
+  }
+
   oldest = try @queue.first()
+  proof if oldest.item is :round(topic, position) {
+    complete_round_has_all(@topics[topic], position, @settings.process_count)
+  }
+
   is_complete = oldest.item is :round(topic, position)
     and @topics[topic][position].speaker_count() == @settings.process_count
   if is_complete or oldest.deadline <= now { @take_oldest() } else { none }
@@ -156,11 +179,8 @@ pub fn Merger.take_oldest(edit self) -> Output? {
   claim @lines_held() == (old self).lines_held() - (result?.line_count() else 0)
 
   // So calling it until it returns none gives out every line.
-  claim if result is none {
-    @lines_held() == 0
-  } else {
-    @queue.items() == (old @queue).items()[1..]
-  }
+  claim (result is none) == (old @queue).is_empty()
+  claim if result is none { @lines_held() == 0 }
 
   // Nobody is called silent for a message that they said, whether now or before.
   claim if (old @queue).items().first()?.item is some(:round(topic, position)) {
@@ -172,43 +192,7 @@ pub fn Merger.take_oldest(edit self) -> Output? {
     }
   }
 
-  // The message has the round's lines. Its speakers stay on record, until every process has said
-  // every round of the topic.
-  claim if (old @queue).items().first()?.item is some(:round(topic, position)) {
-    before = (old self).rounds_of(topic)
-    result is some(:message(message))
-      and message.batch.lines == held_in(before, position)
-      and message.is_late == (any process: Process { is_written_in(before, position, process) })
-      and (records_speakers(before, @rounds_of(topic), position)
-        or (not @topics.has(topic) and is_finished(before, position, @settings.process_count)))
-      and every other: Topic {
-        other == topic or identical(@topics.get(other), (old @topics).get(other))
-      }
-  } else {
-    identical(@topics, old @topics)
-  }
-
-  // Everyone who is silent is named, now or in the last list that was given out.
-  claim if (old @queue).items().first()?.item is some(:round(topic, position)) {
-    round = (old @topics)[topic][position]
-    result is some(:message(message))
-      and (old self).names_the_silent(message, topic, round)
-      and every words: List<u8> {
-        @routine.has(words)
-          == ((old @routine).has(words)
-            or (words == topic.wording and (old self).is_routine(topic, round)))
-      }
-  } else {
-    identical(@routine, old @routine)
-  }
-
-  claim if result is some(:message(message)) and not message.silent.is_empty() {
-    @last_named == (message.step, message.silent)
-  } else {
-    @last_named == old @last_named
-  }
-
-  claim @has_progress_of(old self)
+  claim if result is some(output) { @has_given(old self, output) }
 
   match (try @queue.pop_front()).item {
     :unlabeled(line) => :unlabeled(line)

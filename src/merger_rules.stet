@@ -158,3 +158,84 @@ spec fn Merger.has_progress_of(self, other: Merger) -> Bool {
     }
   }
 }
+
+// The output is the oldest that was waiting, and the rest wait as they did.
+spec fn Merger.has_given(self, before: Merger, output: Output) -> Bool {
+  oldest = before.queue.items().first() else return false
+  @queue.items() == before.queue.items()[1..] and @has_progress_of(before) and match oldest.item {
+    :unlabeled(line) => output is :unlabeled(given)
+      and given == line
+      and identical(@topics, before.topics)
+      and identical(@routine, before.routine)
+      and @last_named == before.last_named
+    :round(topic, position) => output is :message(message)
+      and @has_given_round(before, message, topic, position)
+      and before.rounds_of(topic).get(position) is some(round)
+      and @has_named_silent(before, message, topic, round)
+  }
+}
+
+// The message has the round's lines. Its speakers stay on record, until every process has said
+// every round of the topic.
+spec fn Merger.has_given_round(
+  self,
+  before: Merger,
+  message: Message,
+  topic: Topic,
+  position: Int,
+) -> Bool {
+  rounds = before.rounds_of(topic)
+  message.step == topic.step
+    and message.batch.lines == held_in(rounds, position)
+    and message.is_late == (any process: Process { is_written_in(rounds, position, process) })
+    and (records_speakers(rounds, @rounds_of(topic), position)
+      or (not @topics.has(topic) and is_finished(rounds, position, @settings.process_count)))
+    and every other: Topic {
+      other == topic or identical(@topics.get(other), before.topics.get(other))
+    }
+}
+
+// The silent are named, and the merger remembers just that list, and whether the wording is
+// routine.
+spec fn Merger.has_named_silent(
+  self,
+  before: Merger,
+  message: Message,
+  topic: Topic,
+  round: Round,
+) -> Bool {
+  before.names_the_silent(message, topic, round)
+    and (if message.silent.runs.is_empty() {
+      @last_named == before.last_named
+    } else {
+      @last_named == (message.step, message.silent)
+    })
+    and every words: List<u8> {
+      @routine.has(words)
+        == (before.routine.has(words)
+          or (words == topic.wording and before.is_routine(topic, round)))
+    }
+}
+
+// One more item waits, at the back. An unlabeled line is due at once.
+spec fn Merger.has_queued(self, before: Merger, now: Duration) -> Bool {
+  newest = @queue.items().last() else return false
+  @queue.items() == before.queue.items() + [newest]
+    and newest.deadline == if newest.item is :unlabeled(_) { now } else { now + @settings.wait }
+}
+
+spec fn Merger.is_overdue(self, now: Duration) -> Bool {
+  @queue.items().first() is some(oldest) and oldest.deadline <= now
+}
+
+spec fn has_everyone(round: Round, count: Int?) -> Bool {
+  count is some(known) and every process: Process { process >= known or round.records(process) }
+}
+
+// The oldest item's wait is over, or every process has said it.
+spec fn Merger.is_ready(self, now: Duration) -> Bool {
+  @is_overdue(now)
+    or (@queue.items().first()?.item is some(:round(topic, position))
+      and @rounds_of(topic).get(position) is some(round)
+      and has_everyone(round, @settings.process_count))
+}

@@ -194,3 +194,22 @@ proof fn counts_add_up(left: ProcessSet, right: ProcessSet, both: ProcessSet) {
     count_is_of_listed(both, members_of(left.runs) + members_of(right.runs))
   }
 }
+
+// The same, for a set and a list of other processes.
+pub proof fn full_pair_has_all(set: ProcessSet, others: [Int], count: ProcessCount) {
+  require every process: Process {
+    if set.lists(process) { process < count }
+  }
+
+  require others.all_distinct(process => process)
+  require every process in others { 0 <= process < count and not set.lists(process) }
+  claim (set.member_count() + others.size == count)
+    == every process in 0..count { set.lists(process) or others.has(process) }
+
+  members_are_distinct(set.runs)
+  all = members_of(set.runs) + others
+  pigeonhole_in_range(all, process => process, 0, count)
+  if (every process in 0..count { set.lists(process) or others.has(process) }) {
+    pigeonhole(range_list(0, count), process => process, all)
+  }
+}

@@ -17,3 +17,24 @@ proof fn full_rounds_are_finished(rounds: [Round], count: ProcessCount?) {
     }
   }
 }
+
+proof fn complete_round_has_all(rounds: [Round], position: Int, count: ProcessCount?) {
+  require are_in_order(rounds, count else processes.max_processes), 0 <= position < rounds.size
+  claim has_everyone(rounds[position], count)
+    == (count is some(known) and rounds[position].said_by() == known)
+
+  if count is some(known) {
+    round = rounds[position]
+    held = if round.held is some(batch) {
+      batch.speakers.keys().map(process => Int(process))
+    } else {
+      []
+    }
+
+    prove every process: Process {
+      round.records(process) == (round.written.lists(process) or held.has(process))
+    }
+
+    processes.full_pair_has_all(round.written, held, known)
+  }
+}
