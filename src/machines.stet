@@ -1,5 +1,5 @@
 // Knows which machine each process runs on, from a launcher's host file.
-import ./processes { ProcessCount, ProcessSet, Run }
+import ./processes { Process, ProcessCount, ProcessSet, Run }
 
 // The processes of one line of the file. A machine may have several lines.
 data Block { name: Text, run: Run }
@@ -8,6 +8,35 @@ pub type Machines {
   blocks: List<Block>,
   sizes: Map<Text, Int>,
   pub readonly process_count: ProcessCount,
+}
+  claim are_end_to_end(@blocks, @process_count)
+  claim are_sizes_of(@sizes, @blocks)
+
+// The blocks take the processes below `count` in order, so each process is in exactly one.
+spec fn are_end_to_end(blocks: [Block], count: Int) -> Bool {
+  count == (if blocks.last() is some(last) { last.run.last + 1 } else { 0 })
+    and every at, block in blocks {
+      block.run.first == (if at == 0 { 0 } else { blocks[at - 1].run.last + 1 })
+        and every earlier in 0..at { blocks[earlier].run.last < block.run.first }
+    }
+}
+
+spec fn size_of(name: Text, blocks: [Block]) -> Int {
+  blocks.sum(block => if block.name == name { block.run.last - block.run.first + 1 } else { 0 })
+}
+
+spec fn are_sizes_of(sizes: Map<Text, Int>, blocks: [Block]) -> Bool {
+  every name: Text { (sizes.get(name) else 0) == size_of(name, blocks) }
+}
+
+spec fn is_on(process: Int, name: Text, blocks: [Block]) -> Bool {
+  any block in blocks {
+    block.name == name and block.run.first <= process <= block.run.last
+  }
+}
+
+spec fn has_run_for(runs_by_name: Map<Text, List<Run>>, name: Text, process: Int) -> Bool {
+  runs_by_name.get(name) is some(runs) and processes.covers(runs, process)
 }
 
 // Some of one machine's processes, out of the `machine_size` that it has.
@@ -29,6 +58,8 @@ pub BadFile is Shown {
 pub fn Machines.parse(text: Str) -> Machines {
   var blocks = List<Block>(), sizes = Map<Text, Int>(), total: ProcessCount = 0
   for index, line in text.lines() {
+    invariant are_end_to_end(blocks, total) and are_sizes_of(sizes, blocks)
+
     entry = line.cut('#').0
     if entry.is_blank() { continue }
     (name, count) = parse_entry(entry) else fail BadFile.bad_line(index + 1)
@@ -58,18 +89,97 @@ fn parse_entry(entry: Str) -> (Str, Int)? {
 pub fn Machines.shares(self, set: ProcessSet) -> List<Share> {
   require set.runs.all(run => run.last < @process_count)
 
-  var runs_by_name = Map<Text, List<Run>>()
-  for run in set.runs {
-    for block in @blocks[@blocks.partition_point(block => block.run.last < run.first)..] {
-      if block.run.first > run.last { break }
-      overlap = Run { first: max(run.first, block.run.first), last: min(run.last, block.run.last) }
-      runs_by_name.get_or_insert(block.name, []).push(overlap)
+  // Each process of the set is in exactly one share, which is its own machine's.
+  claim every process: Process {
+    result.count(share => share.processes.lists(process)) == Int(set.lists(process))
+  }
+
+  claim every share in result {
+    share.machine_size == size_of(share.name, @blocks) and every process: Process {
+      share.processes.lists(process) == (set.lists(process) and is_on(process, share.name, @blocks))
     }
   }
 
-  runs_by_name.map((name, runs) => Share {
+  var runs_by_name = Map<Text, List<Run>>()
+  for at, run in set.runs {
+    invariant every name: Text {
+      every process: Process {
+        has_run_for(runs_by_name, name, process)
+          == (processes.covers(set.runs[..at], process) and is_on(process, name, @blocks))
+      }
+    }
+
+    @share_out(run, edit runs_by_name)
+  }
+
+  shares = runs_by_name.map((name, runs) => Share {
     name,
     processes: ProcessSet.of_runs(runs),
     machine_size: @sizes[name],
   })
+
+  prove shares.size == runs_by_name.size
+  prove every at, share in shares { share.name == runs_by_name.entry_list()[at].key }
+  prove every share in shares {
+    every process: Process {
+      share.processes.lists(process) == (set.lists(process) and is_on(process, share.name, @blocks))
+    }
+  }
+
+  prove every process: Process {
+    shares.count(share => share.processes.lists(process)) == Int(set.lists(process))
+  } by {
+    if set.lists(process) {
+      owner = @blocks[block_of(process, @blocks, @process_count)].name
+      prove has_run_for(runs_by_name, owner, process)
+      prove any share in shares { share.name == owner }
+      in_one_share(shares, process, owner)
+    }
+  }
+
+  shares
+}
+
+fn Machines.share_out(self, run: Run, edit runs_by_name: Map<Text, List<Run>>) {
+  claim every name: Text {
+    every process: Process {
+      has_run_for(runs_by_name, name, process)
+        == (has_run_for(old runs_by_name, name, process)
+          or (run.first <= process <= run.last and is_on(process, name, @blocks)))
+    }
+  }
+
+  for at in @blocks.partition_point(block => block.run.last < run.first)..@blocks.size {
+    invariant every name: Text {
+      every process: Process {
+        has_run_for(runs_by_name, name, process)
+          == (has_run_for(old runs_by_name, name, process)
+            or (run.first <= process <= run.last and is_on(process, name, @blocks[..at])))
+      }
+    }
+
+    block = @blocks[at]
+    if block.run.first > run.last { break }
+    overlap = Run { first: max(run.first, block.run.first), last: min(run.last, block.run.last) }
+    runs_by_name.get_or_insert(block.name, []).push(overlap)
+  }
+}
+
+spec fn block_of(process: Int, blocks: [Block], count: Int) -> Int {
+  require are_end_to_end(blocks, count), 0 <= process < count
+  claim 0 <= result < blocks.size and blocks[result].run.first <= process <= blocks[result].run.last
+
+  first = blocks[blocks.size - 1].run.first
+  if first <= process {
+    blocks.size - 1
+  } else {
+    block_of(process, blocks[..blocks.size - 1], first)
+  }
+}
+
+proof fn in_one_share(shares: [Share], process: Process, owner: Text) {
+  require shares.all_distinct(share => share.name)
+  require every share in shares { share.processes.lists(process) == (share.name == owner) }
+  claim shares.count(share => share.processes.lists(process))
+    == Int(any share in shares { share.name == owner })
 }

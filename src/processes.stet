@@ -17,7 +17,7 @@ spec fn are_apart(runs: [Run]) -> Bool {
   }
 }
 
-spec fn covers(runs: [Run], process: Int) -> Bool {
+pub spec fn covers(runs: [Run], process: Int) -> Bool {
   any run in runs { run.first <= process <= run.last }
 }
 

@@ -1,7 +1,7 @@
 // Writes output lines, which all have the form "step STEP KIND COUNT PROCESSES: TEXT".
 import ./machines { Machines, Share }
 import ./merger { Message, Output }
-import ./processes { ProcessSet }
+import ./processes { Process, ProcessSet }
 import ./summary { Row }
 import ./wording { Step }
 
@@ -34,11 +34,24 @@ fn write_message(edit out: List<u8>, message: Message) {
 // Whole machines share one line, and so do processes that are the only silent one on theirs. Any
 // other machine gets a line of its own.
 fn describe_silent(silent: ProcessSet, machines: Machines?) -> List<(ProcessSet, Text)> {
+  // Each silent process is named once, and no other is.
+  claim every process: Process {
+    result.count(line => line.0.lists(process)) == Int(silent.lists(process))
+  }
+
   if silent.is_empty() { return [] }
   known = machines else return [(silent, count_of(silent))]
 
   var whole = List<Share>(), single = List<Share>(), lines = List<(ProcessSet, Text)>()
-  for share in known.shares(silent) {
+  shares = known.shares(silent)
+  for at, share in shares {
+    invariant every process: Process {
+      times_in(whole, process)
+          + times_in(single, process)
+          + lines.count(line => line.0.lists(process))
+        == times_in(shares[..at], process)
+    }
+
     size = share.processes.size()
     if size == share.machine_size {
       whole.push(share)
@@ -59,7 +72,13 @@ fn describe_silent(silent: ProcessSet, machines: Machines?) -> List<(ProcessSet,
   lines
 }
 
+spec fn times_in(shares: [Share], process: Process) -> Int {
+  shares.count(share => share.processes.lists(process))
+}
+
 fn together(shares: [Share], link: Str) -> (ProcessSet, Text) {
+  claim every process: Process { result.0.lists(process) == (times_in(shares, process) > 0) }
+
   all = ProcessSet.of_runs(shares.flat_map(share => share.processes.runs))
   (all, "{count_of(all)}{link} {shares.map(share => share.name).join(", ")}")
 }
