@@ -111,8 +111,16 @@ pub fn Batch.sayings(self) -> List<Saying> {
 pub fn Batch.text_with(self, fields: [Field]) -> List<u8> {
   require fields.size == @pieces.size - 1
 
+  claim every field in fields {
+    if field is :invalid(printed) { result.contains(printed) }
+  }
+
   var text = copy @pieces[0]
   for at, field in fields {
+    invariant every done in fields[..at] {
+      if done is :invalid(printed) { text.contains(printed) }
+    }
+
     shown = field.text()
     if @sign_touches[at] and not numbers.has_sign(shown) { text.push(' ') }
     text.append(shown)

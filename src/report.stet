@@ -1,14 +1,22 @@
 // Writes output lines, which all have the form "step STEP KIND COUNT PROCESSES: TEXT".
+import ./batch { PrintedLine }
 import ./machines { Machines, Share }
 import ./merger { Message, Output }
+import ./numbers
 import ./processes { Process, ProcessSet }
 import ./summary { Row }
 import ./wording { Step }
 
+// An output line that stands for `count` input lines.
+data Line { kind: Text, count: Int, who: ProcessSet, text: List<u8> }
+
 pub fn write(edit out: List<u8>, output: Output, machines: Machines?) {
   match output {
     :message(message) => {
-      write_message(edit out, message)
+      for line in lines_of(message) {
+        write_line(edit out, message.step, line.kind, line.count, "{line.who}", line.text)
+      }
+
       for (who, text) in describe_silent(message.silent, machines) {
         write_line(edit out, message.step, "SILENT", 0, "{who}", text)  // It counts no input line.
       }
@@ -17,17 +25,71 @@ pub fn write(edit out: List<u8>, output: Output, machines: Machines?) {
   }
 }
 
-fn write_message(edit out: List<u8>, message: Message) {
-  for row in summary.summarize(message.batch.sayings()) {
-    text = message.batch.text_with(row.fields)
-    write_line(
-      edit out,
-      message.step,
-      kind_of(row, message.is_late),
-      row.count,
-      "{row.processes}",
-      text,
-    )
+// The line is marked if and only if the process printed an invalid number, and shows each one.
+spec fn flags_invalid(line: Line, said: PrintedLine) -> Bool {
+  line.kind.contains("INVALID") == (any text in said.printed { numbers.value_of(text) is none })
+    and every text in said.printed {
+      numbers.value_of(text) is not none or line.text.contains(text)
+    }
+}
+
+fn lines_of(message: Message) -> List<Line> {
+  // Each speaker is listed in exactly one line, and nobody else is in any.
+  claim every process: Process {
+    result.count(line => line.who.lists(process)) == Int(message.batch.speakers.has(process))
+  }
+
+  claim every line in result { 0 < line.count == line.who.member_count() }
+  claim result.sum(line => line.count) == message.batch.speakers.size
+  claim every line in result {
+    every said in message.batch.lines {
+      if line.who.lists(said.process) { flags_invalid(line, said) }
+    }
+  }
+
+  sayings = message.batch.sayings()
+  rows = summary.summarize(sayings)
+  lines = rows.map(row => line_of(row, message))
+  prove every process: Process {
+    lines.count(line => line.who.lists(process)) == Int(message.batch.speakers.has(process))
+  } by {
+    in_one_row(rows, process)
+    prove lines.count(line => line.who.lists(process))
+      == rows.count(row => row.processes.lists(process))
+    prove message.batch.speakers.has(process) == any saying in sayings { saying.process == process }
+  }
+
+  prove every index, line in lines {
+    every at, said in message.batch.lines {
+      if line.who.lists(said.process) { flags_invalid(line, said) }
+    }
+  } by {
+    prove summary.stands_for(rows[index], sayings[at])
+    row_shows_invalid(rows[index], sayings[at], said, line)
+  }
+
+  lines
+}
+
+spec fn is_line_of(line: Line, row: Row) -> Bool {
+  line.count == row.count
+    and identical(line.who, row.processes)
+    and line.kind.contains("INVALID") == (any field in row.fields { field is :invalid(_) })
+    and line.kind.contains("OUTLIER") == row.is_outlier
+    and every field in row.fields {
+      if field is :invalid(text) { line.text.contains(text) }
+    }
+}
+
+fn line_of(row: Row, message: Message) -> Line {
+  claim is_line_of(result, row)
+  claim result.kind.contains("LATE") == message.is_late
+
+  Line {
+    kind: kind_of(row, message.is_late),
+    count: row.count,
+    who: row.processes,
+    text: message.batch.text_with(row.fields),
   }
 }
 
@@ -87,6 +149,10 @@ fn count_of(set: ProcessSet) -> Text { set.size().with_noun("process", "processe
 
 // What needs attention is in capitals.
 fn kind_of(row: Row, is_late: Bool) -> Text {
+  claim result.contains("LATE") == is_late
+  claim result.contains("INVALID") == any field in row.fields { field is :invalid(_) }
+  claim result.contains("OUTLIER") == row.is_outlier
+
   var kinds = List<Str>()
   if is_late { kinds.push("LATE") }
   if row.is_invalid() { kinds.push("INVALID") }
@@ -99,4 +165,23 @@ fn write_line(edit out: List<u8>, step: Step?, kind: Str, count: Int, who: Str, 
   if not text.is_empty() { out.push(' ') }
   out.extend(text)
   out.push('\n')
+}
+
+proof fn in_one_row(rows: [Row], process: Process) {
+  require summary.lists_nobody_twice(rows)
+  claim rows.count(row => row.processes.lists(process))
+    == Int(any row in rows { row.processes.lists(process) })
+}
+
+proof fn row_shows_invalid(row: Row, saying: summary.Saying, said: PrintedLine, line: Line) {
+  require summary.stands_for(row, saying), batch.is_saying_of(saying, said), is_line_of(line, row)
+  claim flags_invalid(line, said)
+
+  prove every at, text in said.printed {
+    if numbers.value_of(text) is none {
+      row.fields[at] is :invalid(shown) and shown == text
+    } else {
+      row.fields[at] is :range(_, _)
+    }
+  }
 }

@@ -211,6 +211,13 @@ fn valid_at(saying: Saying, at: Size) -> Valid {
 pub fn Row.is_invalid(self) -> Bool { @fields.any(field => field is :invalid(_)) }
 
 pub fn Field.text(self) -> List<u8> {
+  // A range is only shown as one number if its ends are equal.
+  claim match self {
+    :range(low, high) => result == "[" + low.text + ".." + high.text + "]"
+      or (high.value <= low.value and result == low.text)
+    :invalid(text) => result == text
+  }
+
   match self {
     :range(low, high) if low.is_below(high) => concat(["[", low.text, "..", high.text, "]"])
     :range(only, _) => copy only.text

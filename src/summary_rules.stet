@@ -8,7 +8,7 @@ spec fn shows(field: Field, number: Number) -> Bool {
   }
 }
 
-spec fn stands_for(row: Row, saying: Saying) -> Bool {
+pub spec fn stands_for(row: Row, saying: Saying) -> Bool {
   row.processes.lists(saying.process)
     and row.fields.size == saying.numbers.size
     and every at in 0..row.fields.size { shows(row.fields[at], saying.numbers[at]) }
@@ -29,13 +29,13 @@ spec fn lists_only_speakers(row: Row, sayings: [Saying]) -> Bool {
   }
 }
 
-pub spec fn share_no_process(row: Row, other: Row) -> Bool {
+spec fn share_no_process(row: Row, other: Row) -> Bool {
   every process: Process {
     not (row.processes.lists(process) and other.processes.lists(process))
   }
 }
 
-spec fn lists_nobody_twice(rows: [Row]) -> Bool {
+pub spec fn lists_nobody_twice(rows: [Row]) -> Bool {
   every j in 0..rows.size {
     every i in 0..j { share_no_process(rows[i], rows[j]) }
   }
