@@ -262,6 +262,14 @@ test "silent processes are named by machine" with scenarios {
   )
 }
 
+test "one silent process is named with its machine" with scenarios {
+  expect_output(
+    "-m hosts",
+    [[0, 1, 2, 3, 5, 6, 7, 8, 9, 10, 11, 12, 13, 14].map(process => "{process}: up").join("\n")],
+    ["step -  said      14  0-3,5-14: up", "step -  SILENT     0  4: 1 process on b"],
+  )
+}
+
 test "a host file has to be well formed, and agree with the count" with scenarios {
   with_tool(() => {
     expect run_command("-m hosts -n 15") == CommandResult {}
@@ -321,6 +329,26 @@ test "the wait runs from a message's first line, and a straggler's line is late"
   })
 }
 
+test "the wait is five seconds, however long the input was quiet before" with scenarios {
+  with_tool(() => {
+    tool = start_command("")
+    expect after(tool, "", 1m) == []
+    expect after(tool, "0: up\n", 4900ms) == []
+    expect after(tool, "", 200ms) == ["step -  said       1  0: up"]
+  })
+}
+
+test "a late line can be both invalid and an outlier" with scenarios {
+  with_tool(() => {
+    tool = start_command("-n 4")
+    expect after(tool, "0: q 1 1\n", 6s).size == 2
+    expect after(tool, "1: q 1 1\n2: q 2 1\n3: q 900 NaN\n", 100ms) == [
+      "step -  LATE       2  1-2: q [1..2] 1",
+      "step -  LATE,INVALID,OUTLIER    1  3: q 900 NaN",
+    ]
+  })
+}
+
 test "a reader that goes away ends the tool with 141" with scenarios {
   with_tool(() => {
     tool = start_command("log")
@@ -333,8 +361,14 @@ test "a signal ends the wait, and loses no line that was read" with scenarios {
   with_tool(() => {
     tool = start_command("-n 2 --wait 1h")
     expect after(tool, "0: step 1\n0: cut sh", 1s) == []
-    tool.signal(:term)
-    expect tool.wait_for_exit(1s) == 143
+    number = each(1, 2, 15)
+    tool.signal(match number {
+      1 => :hup
+      2 => :int
+      else => :term
+    })
+
+    expect tool.wait_for_exit(1s) == 128 + number
     expect tool.stdout().lines() == [
       "step 1  said       1  0: step 1",
       "step 1  SILENT     0  1: 1 process",
@@ -370,5 +404,15 @@ test "the counts add up to the input's lines, whatever they hold" (choices: List
     }
 
     expect total == input.count(byte => byte == '\n')
+  })
+}
+
+test "a lone line comes out as it was printed, apart from its spaces" (choices: List<u8>)
+    with scenarios {
+  in_line = fragments.filter(fragment => not fragment.contains("\n"))
+  text = choices.map(choice => in_line[Int(choice) % in_line.size]).join("")
+  with_tool(() => {
+    shown = run_command("", input: "0: {text}\n").stdout.cut_text("  0:").1 else panic("no list")
+    expect shown.words().list().join("") == text.words().list().join("")
   })
 }

@@ -34,6 +34,13 @@ test "a crowd of outliers shares a band, apart from its own outliers" {
   expect distances(healthy + slow + [1e6]) == List.filled(3871, 0) + List.filled(128, 1) + [2]
 }
 
+test "eight different outliers get a band each, and nine share one" {
+  usual = List.filled(20, 0.0)
+  eight = List.filled_by(8, i => 100.0 + F64(i))
+  expect distances(usual + eight + [100.0])[20..] == [1, 2, 3, 4, 5, 6, 7, 8, 1]
+  expect distances(usual + eight + [108.0])[20..] == List.filled(9, 1)
+}
+
 test "the tail of a quantity that's mostly zero stays in its range" {
   rain = List.filled(3000, 0.0) + List.filled_by(1000, i => F64(i * i) / 10_000.0)
   expect distances(rain + [9999.0], resolution: 0.01) == List.filled(4000, 0) + [1]

@@ -30,12 +30,14 @@ test "a step is the whole number after a step word" {
   expect step_of(
     each("step 12", "Step=0012, dt 3", "a NSTEP: 12.", "step12", "step #12/90", "step +012")
   ) == "12"
+  expect step_of("{each("timestep", "time-step", "nstep", "istep")} 12") == "12"
   expect step_of("time-step 12 restarts from step 7") == "12"
   expect step_of("step 000") == "0"
   expect step_of("step -1") == "-1"
   expect step_of("step ****") == "****"
   expect step_of("step 99999999999999999999") == "99999999999999999999"
   expect step_of("step 2027-01-08_06:00:30: done") == "2027-01-08_06:00:30"
+  expect step_of("step 2027-01-08T06:00") == "2027-01-08T06:00"
   expect step_of("step 12-5") == "12-5"
   expect step_of("step 2027-01-08_06:00:30.5") == "2027-01-08_06:00:30"
   expect split("cycle 4 step 9", ["cycle"]).step == "4"

@@ -26,5 +26,13 @@ diff expected out
 expect_exit 2 "$PROGRAM" missing
 expect_text err 'no such file or folder'
 
+# A folder can be opened, but not read.
+expect_exit 2 "$PROGRAM" < .
+
+if [ -w /dev/full ]; then
+  expect_exit 3 sh -c '"$PROGRAM" in > /dev/full'
+  expect_text err 'output was lost'
+fi
+
 expect_exit 0 "$PROGRAM" --help
 expect_text out usage
