@@ -68,7 +68,6 @@ pub fn Batch.add(edit self, process: Process, printed: [[u8]]) {
   @speakers.add(process)
   @lines = proof_only(@lines + [PrintedLine { process, printed }])
   for at, number in printed {
-    invariant @numbers.is_empty() or @numbers[@numbers.size - 1] == ' '
     invariant @numbers.word_list() == (old @numbers).word_list() + printed[..at]
 
     proof one_more_word(@numbers, number)
@@ -117,10 +116,6 @@ pub fn Batch.text_with(self, fields: [Field]) -> List<u8> {
 
   var text = copy @pieces[0]
   for at, field in fields {
-    invariant every done in fields[..at] {
-      if done is :invalid(printed) { text.contains(printed) }
-    }
-
     shown = field.text()
     if @sign_touches[at] and not numbers.has_sign(shown) { text.push(' ') }
     text.append(shown)
@@ -135,19 +130,9 @@ proof fn one_more_word(text: [u8], word: [u8]) {
   decreases text.size
   claim (text + word + [' ']).word_list() == text.word_list() + [word]
 
-  longer = text + word + [' ']
   start = text.word_start(0)
-  unfold longer.word_list()
-  unfold text.word_list()
-  if start == text.size {
-    prove longer.word_start(0) == start
-    prove longer.word_end(start + 1) == text.size + word.size
-    prove longer[text.size + word.size..].word_list() == []
-  } else {
+  if start < text.size {
     end = text.word_end(start + 1)
-    prove longer.word_start(0) == start
-    prove longer.word_end(start + 1) == end
-    prove longer[end..] == text[end..] + word + [' ']
     one_more_word(text[end..], word)
   }
 }

@@ -118,8 +118,6 @@ pub fn Machines.shares(self, set: ProcessSet) -> List<Share> {
     machine_size: @sizes[name],
   })
 
-  prove shares.size == runs_by_name.size
-  prove every at, share in shares { share.name == runs_by_name.entry_list()[at].key }
   prove every share in shares {
     every process: Process {
       share.processes.lists(process) == (set.lists(process) and is_on(process, share.name, @blocks))

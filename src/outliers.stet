@@ -95,14 +95,9 @@ pub fn Bands.of(take values: List<F64>, resolution: F64) -> Bands {
 
   sort_floats(edit values)
   prove is_permutation(values, old values)
-  prove every value in values { value.is_finite() }
-  prove is_rising(values)
   var starts = List<F64>()
   usual = cut_around_bulk(values, resolution, edit starts)
   bands = Bands { starts, usual }
-  prove every value in values {
-    is_fair(values, resolution, value, not bands.is_usual(value))
-  }
 
   prove every value in values {
     is_fair(old values, resolution, value, not bands.is_usual(value))
@@ -173,7 +168,6 @@ fn bulk(sorted: [F64], resolution: F64) -> (Int, Int) {
   core_size = (2 * sorted.size).ceil_div(3)
   var from = 0
   for start in 1..=sorted.size - core_size {
-    invariant 0 <= from <= sorted.size - core_size
     invariant every earlier in 0..start {
       span_at(sorted, from, core_size) <= span_at(sorted, earlier, core_size)
     }
@@ -189,21 +183,11 @@ fn bulk(sorted: [F64], resolution: F64) -> (Int, Int) {
 
   var low = from, high = core_end
   while low > 0 and not is_wide(sorted[low] - sorted[low - 1], scale, sorted[low..core_end]) {
-    invariant 0 <= low <= from
-    invariant every at in low + 1..from + 1 {
-      not is_wide_gap(sorted[at] - sorted[at - 1], scale, sorted[core_end - 1] - sorted[at])
-    }
-
     low -= 1
   }
 
   while high < sorted.size
       and not is_wide(sorted[high] - sorted[high - 1], scale, sorted[from..high]) {
-    invariant core_end <= high <= sorted.size
-    invariant every at in core_end..high {
-      not is_wide_gap(sorted[at] - sorted[at - 1], scale, sorted[at - 1] - sorted[from])
-    }
-
     high += 1
   }
 

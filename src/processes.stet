@@ -118,7 +118,6 @@ pub fn ProcessSet.has(self, process: Process) -> Bool {
 pub fn ProcessSet.is_empty(self) -> Bool {
   claim result == every process: Process { not @lists(process) }
 
-  prove @runs.is_empty() or @lists(@runs[0].first)
   @runs.is_empty()
 }
 
@@ -190,7 +189,6 @@ proof fn counts_add_up(left: ProcessSet, right: ProcessSet, both: ProcessSet) {
 
   if (every process: Process { not (left.lists(process) and right.lists(process)) }) {
     members_are_distinct(left.runs)
-    members_are_distinct(right.runs)
     count_is_of_listed(both, members_of(left.runs) + members_of(right.runs))
   }
 }

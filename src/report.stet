@@ -176,12 +176,4 @@ proof fn in_one_row(rows: [Row], process: Process) {
 proof fn row_shows_invalid(row: Row, saying: summary.Saying, said: PrintedLine, line: Line) {
   require summary.stands_for(row, saying), batch.is_saying_of(saying, said), is_line_of(line, row)
   claim flags_invalid(line, said)
-
-  prove every at, text in said.printed {
-    if numbers.value_of(text) is none {
-      row.fields[at] is :invalid(shown) and shown == text
-    } else {
-      row.fields[at] is :range(_, _)
-    }
-  }
 }

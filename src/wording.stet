@@ -103,7 +103,6 @@ pub fn split(text: [u8], step_words: [Text]) -> Parts {
 
   var parts = Parts { pieces: [], numbers: [], step: none }, piece_start = 0, at = 0
   while at < text.size {
-    invariant parts.pieces.size == parts.numbers.size and are_cut_from(parts, text)
     invariant piece_start == end_before(parts.spans, parts.spans.size)
       and 0 <= piece_start <= at <= text.size
     invariant if are_plain(step_words) { has_every_field(parts.spans, text, at) }
@@ -276,7 +275,6 @@ fn step_at(text: [u8], start: Int) -> Step? {
     end = text.skip(end + 1, digits)
   }
 
-  prove if formats.is_whole(text, start, end) { formats.is_whole(text[start..end], 0, end - start) }
   step_named(text[start..end])
 }
 

@@ -133,8 +133,6 @@ proof fn order_is_ignored(
   require is_permutation(sorted, values), is_fair(sorted, resolution, value, is_outlier)
   claim is_fair(values, resolution, value, is_outlier)
 
-  unfold is_fair(sorted, resolution, value, is_outlier)
-  unfold is_fair(values, resolution, value, is_outlier)
   prove every low in sorted {
     every high in sorted {
       if is_core(sorted, low, high)
@@ -178,8 +176,6 @@ proof fn stays_cut_off(
     }
   } by {
     prove is_gap(reordered, below, above)
-    prove any same in reordered { identical(same, below) }
-    prove any same in reordered { identical(same, above) }
   }
 }
 
@@ -202,30 +198,20 @@ proof fn stray_is_cut_off(values: [F64], resolution: F64, low: F64, high: F64, s
   count_of_identical(values, low)
   count_of_identical(values, high)
   count_of_identical(values, stray)
-  prove low.is_finite() and high.is_finite() and stray.is_finite()
   wide_gap_is_real(high, stray, low, high, resolution)
   wide_gap_is_real(stray, low, low, high, resolution)
   only_one_is_outside(values, low, high)
   prove every value in values { low <= value <= high or value == stray }
-  prove has_two_thirds(values, low, high)
   prove every from in values {
     every to in values {
       if is_core(values, from, to) { is_cut_off(values, resolution, from, to, stray) }
     }
   } by {
     prove to - from <= high - low
-    prove values.count(value => from <= value <= to) + values.count(value => low <= value <= high)
-      > values.size
-    prove any value in values { from <= value <= to and low <= value <= high } by {
-      counts_overlap(values, value => from <= value <= to, value => low <= value <= high)
-    }
 
-    prove from <= high and low <= to
     core_leaves_stray_out(resolution, low, high, stray, from, to)
     if high < stray { prove is_gap(values, high, stray) } else { prove is_gap(values, stray, low) }
   }
-
-  unfold is_fair(values, resolution, stray, false)
 }
 
 proof fn only_one_is_outside(values: [F64], low: F64, high: F64) {
