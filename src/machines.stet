@@ -1,4 +1,6 @@
 // Knows which machine each process runs on, from a launcher's host file.
+part proofs/machines
+
 import ./processes { Process, ProcessCount, ProcessSet, Run }
 
 // The processes of one line of the file. A machine may have several lines.
@@ -33,10 +35,6 @@ spec fn is_on(process: Int, name: Text, blocks: [Block]) -> Bool {
   any block in blocks {
     block.name == name and block.run.first <= process <= block.run.last
   }
-}
-
-spec fn has_run_for(runs_by_name: Map<Text, List<Run>>, name: Text, process: Int) -> Bool {
-  runs_by_name.get(name) is some(runs) and processes.covers(runs, process)
 }
 
 // Some of one machine's processes, out of the `machine_size` that it has.
@@ -161,23 +159,4 @@ fn Machines.share_out(self, run: Run, edit runs_by_name: Map<Text, List<Run>>) {
     overlap = Run { first: max(run.first, block.run.first), last: min(run.last, block.run.last) }
     runs_by_name.get_or_insert(block.name, []).push(overlap)
   }
-}
-
-spec fn block_of(process: Int, blocks: [Block], count: Int) -> Int {
-  require are_end_to_end(blocks, count), 0 <= process < count
-  claim 0 <= result < blocks.size and blocks[result].run.first <= process <= blocks[result].run.last
-
-  first = blocks[blocks.size - 1].run.first
-  if first <= process {
-    blocks.size - 1
-  } else {
-    block_of(process, blocks[..blocks.size - 1], first)
-  }
-}
-
-proof fn in_one_share(shares: [Share], process: Process, owner: Text) {
-  require shares.all_distinct(share => share.name)
-  require every share in shares { share.processes.lists(process) == (share.name == owner) }
-  claim shares.count(share => share.processes.lists(process))
-    == Int(any share in shares { share.name == owner })
 }

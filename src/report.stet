@@ -1,4 +1,6 @@
 // Writes output lines, which all have the form "step STEP KIND COUNT PROCESSES: TEXT".
+part proofs/report
+
 import ./batch { PrintedLine }
 import ./machines { Machines, Share }
 import ./merger { Message, Output }
@@ -134,10 +136,6 @@ fn describe_silent(silent: ProcessSet, machines: Machines?) -> List<(ProcessSet,
   lines
 }
 
-spec fn times_in(shares: [Share], process: Process) -> Int {
-  shares.count(share => share.processes.lists(process))
-}
-
 fn together(shares: [Share], link: Str) -> (ProcessSet, Text) {
   claim every process: Process { result.0.lists(process) == (times_in(shares, process) > 0) }
 
@@ -165,15 +163,4 @@ fn write_line(edit out: List<u8>, step: Step?, kind: Str, count: Int, who: Str, 
   if not text.is_empty() { out.push(' ') }
   out.extend(text)
   out.push('\n')
-}
-
-proof fn in_one_row(rows: [Row], process: Process) {
-  require summary.lists_nobody_twice(rows)
-  claim rows.count(row => row.processes.lists(process))
-    == Int(any row in rows { row.processes.lists(process) })
-}
-
-proof fn row_shows_invalid(row: Row, saying: summary.Saying, said: PrintedLine, line: Line) {
-  require summary.stands_for(row, saying), batch.is_saying_of(saying, said), is_line_of(line, row)
-  claim flags_invalid(line, said)
 }

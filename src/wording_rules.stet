@@ -1,0 +1,75 @@
+// What the claims on `split` ask of its parts.
+part of wording
+
+spec fn end_before(spans: [Span], index: Int) -> Int {
+  if 0 < index <= spans.size { spans[index - 1].end } else { 0 }
+}
+
+// Each number and the piece before it are the next bytes of the text.
+spec fn are_cut_from(parts: Parts, text: [u8]) -> Bool {
+  parts.numbers.size == parts.spans.size <= parts.pieces.size and every index, span in parts.spans {
+    0 <= end_before(parts.spans, index) <= span.start < span.end <= text.size
+      and parts.pieces[index] == text[end_before(parts.spans, index)..span.start]
+      and parts.numbers[index] == text[span.start..span.end]
+  }
+}
+
+// They're made of letters, which - or _ may join. Any other step word could swallow a number.
+spec fn are_plain(step_words: [Text]) -> Bool {
+  every word in step_words {
+    every at in 0..word.size {
+      word[at].is_letter()
+        or (word[at] is '-' | '_' and at + 1 < word.size and word[at + 1].is_letter())
+    }
+  }
+}
+
+pub proof fn usual_step_words_are_plain() { claim are_plain(usual_step_words) }
+
+// Up to `limit`, each field is one of the numbers, and each decimal's sign begins one.
+spec fn has_every_field(spans: [Span], text: [u8], limit: Int) -> Bool {
+  every start in 0..limit {
+    (not is_signed_decimal_at(text, start) or any span in spans { span.start == start })
+      and every end in 0..=text.size {
+        if is_field(text, start, end) {
+          any span in spans { span.start == start and span.end == end }
+        }
+      }
+  }
+}
+
+spec fn is_step_of(step: Step?, number: [u8]) -> Bool {
+  step is some(name) and parsed_int(name) == parsed_int(number)
+}
+
+// If the first step word comes before `limit` and leads to a whole number, that's the step.
+spec fn follows_first_step_word(step: Step?, text: [u8], limit: Int) -> Bool {
+  every at in 0..limit {
+    if not has_step_word_before(text, at) { follows_step_word(step, text, at) }
+  }
+}
+
+spec fn has_step_word_before(text: [u8], limit: Int) -> Bool {
+  any at in 0..limit {
+    any word in usual_step_words { formats.has_word_at(text, at, word) }
+  }
+}
+
+spec fn follows_step_word(step: Step?, text: [u8], at: Int) -> Bool {
+  every word in usual_step_words {
+    every start in 0..text.size {
+      every end in start..=text.size {
+        if formats.names_step(text, at, word, start, end) { is_step_of(step, text[start..end]) }
+      }
+    }
+  }
+}
+
+proof fn leading_zeros_add_nothing(number: [u8], zeros: Int) {
+  require 0 <= zeros <= number.size, every at in 0..zeros { number[at] == '0' }
+  claim value_of_digits(number, 10) == value_of_digits(number[zeros..], 10)
+
+  if number.size > 0 {
+    leading_zeros_add_nothing(number[..number.size - 1], min(zeros, number.size - 1))
+  }
+}
