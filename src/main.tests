@@ -221,6 +221,18 @@ test "a rare message only shows up those that haven't reached its step" with sce
   )
 }
 
+test "a step that has overflowed its field comes after those that fit" with scenarios {
+  expect_output(
+    "",
+    ["0: step 999", "1: step 999", "2: step 999", "0: step *** begins"],
+    [
+      "step 999  said       3  0-2: step 999",
+      "step ***  INVALID    1  0: step *** begins",
+      "step ***  SILENT     0  1-2: 2 processes",
+    ],
+  )
+}
+
 test "most can be silent for a message that most have said before" with scenarios {
   expect_output(
     "",

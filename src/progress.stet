@@ -90,14 +90,16 @@ fn is_before(step: Step?, other: Step?) -> Bool {
   later = other else return false
   earlier = step else return true
   match (earlier.starts_with("-"), later.starts_with("-")) {
-    (false, false) => (earlier.size, earlier[..]) < (later.size, later[..])
+    // Fortran prints stars once the step has passed every number of that width.
+    (false, false) => (earlier.size, earlier.starts_with("*"), earlier[..])
+      < (later.size, later.starts_with("*"), later[..])
     (true, true) => (later.size, later[..]) < (earlier.size, earlier[..])
     (is_negative, _) => is_negative
   }
 }
 
 test "steps are ordered as numbers" {
-  rising: List<Step?> = [none, "-10", "-9", "-1", "0", "9", "10", "11"]
+  rising: List<Step?> = [none, "-10", "-9", "-1", "0", "9", "10", "11", "999", "***", "1000"]
   for i, left in rising {
     for j, right in rising { expect is_before(left, right) == (i < j) }
   }
