@@ -9,6 +9,9 @@
 - **May a step's stamp end with a hyphen and a decimal?** We follow the sign rule, so
   `step 2027-01-08.5` is step `2027-01` with the value -8.5, and merges with `step 2027-01-09.5`.
   If a model prints such stamps, rule 3 needs an exception to the sign rule.
+- **Should rule 3 reach steps that are printed as `step 1,000` or `step-3`?** A comma may also part
+  two numbers, and a hyphen may be a minus. For now `step 1,000` and `step 1,001` are both step 1, and
+  `step-3` names no step, so each can merge with the next.
 
 ## Rules that must always hold
 

@@ -77,23 +77,55 @@ files too, so give a long one for a large log that's sorted by process.
 
 ## What's proved, and what's tested
 
-Proved, for every input:
+These are proved for every input, of each call that returns.
 
-- The merger gives out as many lines as it took in, less those that it still holds, and a message's
-  rows count as many lines as it has.
-- Each line of a message has a row that lists its process, and a row lists no process but for a line
-  that it stands for. Such a row holds each valid number within its range, compared as doubles, and
-  shows each invalid one as it was printed, never as a range.
-- A list of ranges holds exactly the processes that it was made from, each once.
-- A line changes nothing that's held for any step but its process's current one.
-- Nobody in a message's silent list has a line in it, or is on record as having said it earlier.
+**Splitting a line**
 
-Only tested: finding the label, step, wording and numbers in a line, and so their signs and which are
-invalid; packing the numbers while they wait; that everything held comes out, on time and under its
-own step; that no process is in two rows; choosing outliers; the record of earlier speakers; that the
-silent list is complete, and its split by machine; and printing. The tests compare the output with a
-plain model's, check nearly half a million lines from 4,000 processes one by one, and read generated
-lines with and without the spaces before their signs.
+- No byte is lost, added or moved. A decimal's sign always begins a number. A whole number, a decimal
+  such as `-0.12E-01`, NaN, an infinity or a field of stars (outside a banner) is read whole, if it
+  comes first, follows a space or `=`, or is a signed decimal, and is followed by a space, a comma, a
+  signed decimal or the end. The last two sentences need step words of letters, which `-` or `_` may
+  join.
+- If the first of the usual step words stands alone, and a space, `=`, `:` or `#` parts it from such a
+  whole number, the step has that number's value. That leaves out `per step`.
+- Only tested: the label, numbers in other places, other steps and step words, comparing wordings,
+  and a number's value, and so which numbers are invalid.
 
-Checked at run time: a process is in a message only once, and a message's lines have equally many
-numbers.
+**Merging**
+
+- A line is held with its process and numbers, under its wording and the step that it names, or else
+  the one that its process named last. It joins the others' same repeat, and changes no other message.
+- The merger gives out as many lines as it took in, less those that it still holds. Each message has
+  its own step and lines, and unless output is lost, the merger is emptied before the tool ends.
+- When the merger is asked, the oldest message comes out if and only if everyone has said it or the
+  wait from its first line is over.
+- A speaker stays on record until every process has said every repeat of that message. It's never
+  called silent for it, and the message is late if and only if it was written for others before.
+- A silent list has exactly those who are expected and haven't spoken. It's only left out if it's the
+  same as the last one, in the same step.
+- Only tested: the order of steps, which decides who has reached one; cutting the input into lines;
+  and that the merger is asked on time, and all that it gives out is written.
+
+**Output lines**
+
+- Each of a message's speakers is listed in exactly one line, and nobody else is. A line's count is the
+  size of its list, which has no process twice, and the counts add up to the message's lines.
+- A line is marked INVALID if and only if its processes printed an invalid number, and it has the text
+  of each.
+- A range holds the numbers of the line's processes, compared as doubles, and both of its ends are
+  among them. No range mixes outliers with usual values, and a line is marked OUTLIER if and only if
+  it has one, by the rule above. If two cores of two thirds are equally close, either may be used.
+  Lines with nothing unusual all share one output line.
+- A message's SILENT lines name each process in its silent list once, and no other. Each process is
+  counted under its own machine.
+- Only tested: what the last printed digit is worth, which is the least spread that the outlier rule
+  uses; how outliers are grouped; reading the host file; the words after a silent list; putting ranges
+  back into the wording; and turning lines and lists into text.
+
+The tests compare the output with a plain model's, check nearly half a million lines from 4,000
+processes one by one, and read generated lines with and without the spaces before their signs.
+
+Checked at run time: a message's lines have equally many numbers, a valid number is finite, and a
+silent process is in the host file. It isn't proved that the tool never panics.
+
+src/formats.stet and src/*_rules.stet define the terms that the claims use, and src/proofs/ has lemmas.
