@@ -141,17 +141,9 @@ proof fn order_is_ignored(
       }
     }
   } by {
-    prove every from: F64 {
-      every to: F64 {
-        has_two_thirds(sorted, from, to) == has_two_thirds(values, from, to)
-      }
-    }
-
     prove is_core(values, low, high)
     stays_cut_off(sorted, values, resolution, low, high, value)
     stays_cut_off(values, sorted, resolution, low, high, value)
-    prove any same in values { identical(same, low) }
-    prove any same in values { identical(same, high) }
   }
 }
 
