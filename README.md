@@ -86,8 +86,9 @@ These are proved for every input, of each call that returns.
   comes first, follows a space or `=`, or is a signed decimal, and is followed by a space, a comma, a
   signed decimal or the end. The last two sentences need step words of letters, which `-` or `_` may
   join.
-- If the first of the usual step words stands alone, and a space, `=`, `:` or `#` parts it from such a
-  whole number, the step has that number's value. That leaves out `per step`.
+- With the usual step words, if a line's first one begins the line or follows a space, and a space,
+  `=`, `:` or `#` parts it from such a whole number, the step has that number's value. That leaves out
+  `per step`.
 - Only tested: the label, numbers in other places, other steps and step words, comparing wordings,
   and a number's value, and so which numbers are invalid.
 
@@ -116,8 +117,8 @@ These are proved for every input, of each call that returns.
   among them. No range mixes outliers with usual values, and a line is marked OUTLIER if and only if
   it has one, by the rule above. If two cores of two thirds are equally close, either may be used.
   Lines with nothing unusual all share one output line.
-- A message's SILENT lines name each process in its silent list once, and no other. Each process is
-  counted under its own machine.
+- A message's SILENT lines name each process in its silent list once, and no other. The split by
+  machine gives each process to its own.
 - Only tested: what the last printed digit is worth, which is the least spread that the outlier rule
   uses; how outliers are grouped; reading the host file; the words after a silent list; putting ranges
   back into the wording; and turning lines and lists into text.

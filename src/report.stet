@@ -49,6 +49,11 @@ fn lines_of(message: Message) -> List<Line> {
     }
   }
 
+  // So what's proved of the rows' outliers holds for the lines too.
+  claim if summary.summarize(message.batch.sayings()) returns summed {
+    result.size == summed.size and every at, row in summed { is_line_of(result[at], row) }
+  }
+
   sayings = message.batch.sayings()
   rows = summary.summarize(sayings)
   lines = rows.map(row => line_of(row, message))
