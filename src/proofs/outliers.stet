@@ -88,9 +88,13 @@ proof fn bulk_is_fair(
   claim is_fair(sorted, resolution, sorted[at], not low <= at < high)
 
   if at < low {
+    // A wide gap is between two different values. Saying so shortens the search.
+    wide_gap_is_real(sorted[low - 1], sorted[low], sorted[from], sorted[to - 1], resolution)
     prove is_gap(sorted, sorted[low - 1], sorted[low])
     prove is_cut_off(sorted, resolution, sorted[from], sorted[to - 1], sorted[at])
   } else if at >= high {
+    // The same, above the core.
+    wide_gap_is_real(sorted[high - 1], sorted[high], sorted[from], sorted[to - 1], resolution)
     prove is_gap(sorted, sorted[high - 1], sorted[high])
     prove is_cut_off(sorted, resolution, sorted[from], sorted[to - 1], sorted[at])
   } else {
