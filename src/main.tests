@@ -341,6 +341,18 @@ test "the wait runs from a message's first line, and a straggler's line is late"
   })
 }
 
+test "a process that catches up and then hangs is named again" with scenarios {
+  with_tool(() => {
+    tool = start_command("-n 3")
+    expect after(tool, "0: read\n1: read\n", 6s)
+      == ["step -  said       2  0-1: read", "step -  SILENT     0  2: 1 process"]
+    expect after(tool, "2: read\n0: solved\n1: solved\n2: solved\n", 1s)
+      == ["step -  LATE       1  2: read", "step -  said       3  0-2: solved"]
+    expect after(tool, "0: saved\n1: saved\n", 6s)
+      == ["step -  said       2  0-1: saved", "step -  SILENT     0  2: 1 process"]
+  })
+}
+
 test "the wait is five seconds, however long the input was quiet before" with scenarios {
   with_tool(() => {
     tool = start_command("")
