@@ -192,6 +192,9 @@ pub fn Merger.take_oldest(edit self) -> Output? {
     }
   }
 
+  // A process only counts as named while the last that was written of it is that it's silent.
+  claim if result is some(:message(message)) { not @has_named_any(message.batch) }
+
   claim if result is some(output) { @has_given(old self, output) }
 
   match (try @queue.pop_front()).item {

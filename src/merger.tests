@@ -27,7 +27,7 @@ type Model {
   lines: List<Line> = [],
   pending: List<Pending> = [],
   routine: List<Text> = [],
-  last_named: Text = "",
+  last_named: (Int, List<Int>) = (0, []),
   out: Text = "",
 }
 
@@ -93,9 +93,10 @@ fn Model.write_message(edit self, key: Key, lines: [Line]) {
   })
 
   named = "{step} SILENT 0 {listed(silent)}: {silent.size} process{if silent.size == 1 { "" } else { "es" }}\n"
-  if silent.size > 0 and named != @last_named {
+  if lines.any(line => @last_named.1.has(line.who)) { @last_named = (0, []) }
+  if silent.size > 0 and (key.step, silent) != @last_named {
     @out.add(named)
-    @last_named = named
+    @last_named = (key.step, silent)
   }
 }
 

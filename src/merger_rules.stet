@@ -141,13 +141,19 @@ spec fn Merger.are_the_silent(self, named: ProcessSet, topic: Topic, round: Roun
   every process: Process { named.lists(process) == @is_silent(process, topic, round) }
 }
 
-// The message names all who are silent, unless the last list that was given out is the same one.
+// The message names all who are silent, unless the same list was given out and still stands.
 spec fn Merger.names_the_silent(self, message: Message, topic: Topic, round: Round) -> Bool {
   @are_the_silent(message.silent, topic, round)
     or (message.silent.runs.is_empty()
       and @last_named is some((step, named))
       and step == topic.step
       and @are_the_silent(named, topic, round))
+}
+
+// The silent list that needn't be repeated has one of the batch's speakers.
+spec fn Merger.has_named_any(self, batch: Batch) -> Bool {
+  @last_named is some((_, named))
+    and any process: Process { named.lists(process) and batch.speakers.has(process) }
 }
 
 // What decides who is silent is the same in both.
@@ -195,8 +201,8 @@ spec fn Merger.has_given_round(
     }
 }
 
-// The silent are named, and the merger remembers just that list, and whether the wording is
-// routine.
+// The silent are named, and the merger remembers that list until one of them speaks. It also
+// remembers whether the wording is routine.
 spec fn Merger.has_named_silent(
   self,
   before: Merger,
@@ -206,7 +212,7 @@ spec fn Merger.has_named_silent(
 ) -> Bool {
   before.names_the_silent(message, topic, round)
     and (if message.silent.runs.is_empty() {
-      @last_named == before.last_named
+      @last_named == (if before.has_named_any(message.batch) { none } else { before.last_named })
     } else {
       @last_named == (message.step, message.silent)
     })
