@@ -205,6 +205,7 @@ pub fn Merger.take_oldest(edit self) -> Output? {
       batch = round.take_held()
       silent = @silent_for(topic, copy round.written)
       @forget_if_finished(topic)
+      @forget_named_if_heard(batch)
       :message(Message {
         step: topic.step,
         batch,
@@ -259,6 +260,15 @@ fn Merger.unless_just_named(edit self, step: Step?, take silent: ProcessSet) -> 
   if silent.is_empty() or @last_named == (step, silent) { return ProcessSet.new() }
   @last_named = (step, silent)
   silent
+}
+
+// A straggler that catches up and then hangs has to be named again.
+fn Merger.forget_named_if_heard(edit self, batch: Batch) {
+  claim @last_named == (if (old self).has_named_any(batch) { none } else { old @last_named })
+
+  if @last_named is some((_, named)) and batch.speakers.any(process => named.has(process)) {
+    @last_named = none
+  }
 }
 
 // Once every process's lines are written in every round, a topic is as good as new.
