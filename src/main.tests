@@ -353,6 +353,15 @@ test "a process that catches up and then hangs is named again" with scenarios {
   })
 }
 
+test "what process 0 said before the others were heard isn't expected of them" with scenarios {
+  with_tool(() => {
+    tool = start_command("")
+    expect after(tool, "0: reading file 1\n", 6s) == ["step -  said       1  0: reading file 1"]
+    expect after(tool, "0: up\n1: up\n2: up\n0: reading file 2\n", 6s)
+      == ["step -  said       3  0-2: up", "step -  said       1  0: reading file 2"]
+  })
+}
+
 test "the wait is five seconds, however long the input was quiet before" with scenarios {
   with_tool(() => {
     tool = start_command("")
