@@ -15,6 +15,7 @@ type Event =
   | all_say(Word, Value)
   | unlabeled
   | second_passes
+  | wait_passes
 
 // Step 0 is the time before any step. `repeat` counts the process's earlier lines like this one.
 data Key { step: Int, word: Text, repeat: Int }
@@ -26,7 +27,7 @@ type Model {
   now: Int = 0,
   lines: List<Line> = [],
   pending: List<Pending> = [],
-  routine: List<Text> = [],
+  turnouts: List<(Text, Int)> = [],  // Each written message's word, and how many had said it.
   last_named: (Int, List<Int>) = (0, []),
   out: Text = "",
 }
@@ -86,10 +87,11 @@ fn Model.write_message(edit self, key: Key, lines: [Line]) {
   }
 
   count = if @known_count { process_total } else { (@lines.map(line => line.who).max() else 0) + 1 }
-  if 2 * speakers.size >= count { @routine.push(key.word) }
+  @turnouts.push((key.word, speakers.size))
+  is_routine = @turnouts.any(((word, size)) => word == key.word and 2 * size >= count)
   silent = List.filled_by(count, who => Int(who)).filter(who => {
     has_reached = @lines.any(line => line.who == who and line.key.step >= key.step)
-    not speakers.has(who) and (@routine.has(key.word) or not has_reached)
+    not speakers.has(who) and (is_routine or not has_reached)
   })
 
   named = "{step} SILENT 0 {listed(silent)}: {silent.size} process{if silent.size == 1 { "" } else { "es" }}\n"
@@ -131,6 +133,7 @@ fn Both.play(edit self, event: Event) {
       @model.pending.push(Pending { key: none, due: @model.now, lines: [] })
     }
     :second_passes => @model.now += 1
+    :wait_passes => @model.now += wait_seconds
   }
 }
 
@@ -146,10 +149,7 @@ fn Both.compare(edit self, is_end: Bool) {
   expect unpadded == @model.out
 }
 
-test "the same lines come out at the same times as in the model" (
-  events: List<Event>,
-  known_count: Bool,
-) {
+fn expect_as_in_model(events: [Event], known_count: Bool) {
   process_count: ProcessCount? = if known_count { process_total } else { none }
   settings = Settings { step_words: ["step"], process_count, wait: 1s * wait_seconds }
   var both = Both { merger: Merger.new(settings), model: Model { known_count } }
@@ -159,6 +159,22 @@ test "the same lines come out at the same times as in the model" (
   }
 
   both.compare(is_end: true)
+}
+
+test "the same lines come out at the same times as in the model" (
+  events: List<Event>,
+  known_count: Bool,
+) {
+  expect_as_in_model(events, known_count)
+}
+
+test "they do too if a job of unknown size begins with one process alone" (
+  first: Who,
+  words: List<Word>,
+  events: List<Event>,
+) {
+  alone = words.map(word => Event.say(first, word, 1))
+  expect_as_in_model(alone + [:wait_passes] + events, known_count: false)
 }
 
 test "a topic is forgotten once everyone has said it" {
