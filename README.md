@@ -65,8 +65,8 @@ with a sign still touches, and a range or any other value gets a space. So `0.5-
 | `LATE` | The message had already been written when these said it. Kinds can combine, as in `LATE,INVALID`. |
 | `other` | A line with no label, or from a process beyond N, as it came. |
 
-Everyone is expected to say a message once half have used its wording. For a rarer one, only
-processes that haven't reached its step are called silent.
+Everyone is expected to say a message if half of the job has said it, or an earlier one in the same
+wording. For a rarer one, only processes that haven't reached its step are called silent.
 
 It exits with 0, with 2 for a bad option or unreadable input, and with 3 if output was lost. Ctrl-C
 writes what's held first.

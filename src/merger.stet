@@ -32,8 +32,9 @@ pub type Merger {
   progress: Progress = Progress.new(),
   topics: Map<Topic, List<Round>> = Map(),
   queue: Deque<Waiting> = Deque(),  // This is in the order of each message's first line.
-  // At least half of the processes have said each of these wordings.
-  routine: Set<List<u8>> = Set(),
+  // The most processes that have said one message in each wording, if that was half of the job. A
+  // job of unknown size grows, so it may not be half any more.
+  turnouts: Map<List<u8>, Int> = Map(),
   last_named: (Step?, ProcessSet)? = none,
 }
   // Each round that holds lines is in the queue, once, so it comes out.
@@ -41,7 +42,7 @@ pub type Merger {
   claim every _, rounds in @topics { are_in_order(rounds, @limit()) }
 
 pub fn Merger.new(take settings: Settings) -> Merger {
-  claim result.lines_held() == 0, result.routine.is_empty(), result.last_named is none
+  claim result.lines_held() == 0, result.turnouts.is_empty(), result.last_named is none
 
   Merger { settings }
 }
@@ -63,7 +64,7 @@ pub fn Merger.add(edit self, line: [u8], now: Duration) {
       and @queue.items().last()?.item == :unlabeled(line)
   }
 
-  claim identical(@routine, old @routine), @last_named == old @last_named
+  claim identical(@turnouts, old @turnouts), @last_named == old @last_named
 
   // The wait runs from a message's first line, and no later line extends it.
   claim @queue.items() == (old @queue).items() or @has_queued(old self, now)
@@ -236,23 +237,23 @@ fn Round.take_held(edit self) -> Batch {
 // that haven't reached its step.
 fn Merger.silent_for(edit self, topic: Topic, take speakers: ProcessSet) -> ProcessSet {
   claim @has_progress_of(old self)
-  claim every words: List<u8> {
-    @routine.has(words)
-      == ((old @routine).has(words)
-        or (words == topic.wording and 2 * (old speakers).member_count() >= @job_size()))
-  }
-
+  claim @has_counted(old self, topic, (old speakers).member_count())
   claim every process: Process {
     result.lists(process)
       == (process < @job_size()
         and not (old speakers).lists(process)
-        and (@routine.has(topic.wording) or not @progress.has_reached(process, topic.step)))
+        and ((old self).is_routine(topic, (old speakers).member_count())
+          or not @progress.has_reached(process, topic.step)))
   }
 
   count = @settings.process_count else @progress.count_seen
-  if 2 * speakers.size() >= count { @routine.add(topic.wording) }
-  if @routine.has(topic.wording) { return speakers.others(count) }
-  speakers.union(@progress.reached(topic.step)).others(count)
+  turnout = max(@turnouts.get(topic.wording) else 0, speakers.size())
+  if 2 * turnout < count {
+    return speakers.union(@progress.reached(topic.step)).others(count)
+  }
+
+  @turnouts[topic.wording] = turnout
+  speakers.others(count)
 }
 
 // A dead machine is named once in each step, and not after each of the step's messages.

@@ -126,15 +126,29 @@ spec fn Merger.job_size(self) -> Int { @settings.process_count else @progress.co
 
 spec fn Round.said_by(self) -> Int { @written.member_count() + (@held?.speakers.size else 0) }
 
-// Half of the job has said this round, or an earlier message in the same words.
-spec fn Merger.is_routine(self, topic: Topic, round: Round) -> Bool {
-  @routine.has(topic.wording) or 2 * round.said_by() >= @job_size()
+spec fn Merger.turnout(self, words: List<u8>) -> Int { @turnouts.get(words) else 0 }
+
+// Half of the job has said this message, or an earlier one in the same words.
+spec fn Merger.is_routine(self, topic: Topic, said_by: Int) -> Bool {
+  2 * said_by >= @job_size() or 2 * @turnout(topic.wording) >= @job_size()
+}
+
+// A routine wording's highest turnout goes on record, and no other changes.
+spec fn Merger.has_counted(self, before: Merger, topic: Topic, said_by: Int) -> Bool {
+  every words: List<u8> {
+    @turnout(words)
+      == if words == topic.wording and before.is_routine(topic, said_by) {
+        max(before.turnout(words), said_by)
+      } else {
+        before.turnout(words)
+      }
+  }
 }
 
 spec fn Merger.is_silent(self, process: Process, topic: Topic, round: Round) -> Bool {
   process < @job_size()
     and not round.records(process)
-    and (@is_routine(topic, round) or not @progress.has_reached(process, topic.step))
+    and (@is_routine(topic, round.said_by()) or not @progress.has_reached(process, topic.step))
 }
 
 spec fn Merger.are_the_silent(self, named: ProcessSet, topic: Topic, round: Round) -> Bool {
@@ -172,7 +186,7 @@ spec fn Merger.has_given(self, before: Merger, output: Output) -> Bool {
     :unlabeled(line) => output is :unlabeled(given)
       and given == line
       and identical(@topics, before.topics)
-      and identical(@routine, before.routine)
+      and identical(@turnouts, before.turnouts)
       and @last_named == before.last_named
     :round(topic, position) => output is :message(message)
       and @has_given_round(before, message, topic, position)
@@ -202,7 +216,7 @@ spec fn Merger.has_given_round(
 }
 
 // The silent are named, and the merger remembers that list until one of them speaks. It also
-// remembers whether the wording is routine.
+// remembers how many spoke.
 spec fn Merger.has_named_silent(
   self,
   before: Merger,
@@ -216,11 +230,7 @@ spec fn Merger.has_named_silent(
     } else {
       @last_named == (message.step, message.silent)
     })
-    and every words: List<u8> {
-      @routine.has(words)
-        == (before.routine.has(words)
-          or (words == topic.wording and before.is_routine(topic, round)))
-    }
+    and @has_counted(before, topic, round.said_by())
 }
 
 // One more item waits, at the back. An unlabeled line is due at once.
