@@ -1,6 +1,7 @@
 #!/usr/bin/env python3
 """Gives $PROGRAM one message, repeated so often that any work for each pair of repeats times out."""
 import collections
+import itertools
 import os
 import subprocess
 import time
@@ -33,5 +34,6 @@ def play(turns):
     assert counted == {process: times * BURST for process, times in bursts.items()}, turns
 
 
-# A straggler catches up, when half of the other's repeats are written and half are still held.
-play([0, PAUSE, 0, 1, 1])
+# Either may fall behind and catch up, while the other's repeats are written, held or half of each.
+for rest in dict.fromkeys(itertools.permutations([PAUSE, 0, 1, 1])):
+    play([0, *rest])
