@@ -205,7 +205,7 @@ pub fn Merger.take_oldest(edit self) -> Output? {
       is_late = not round.written.is_empty()
       batch = round.take_held()
       silent = @silent_for(topic, copy round.written)
-      @forget_if_finished(topic)
+      @forget_if_finished(topic, position)
       @forget_named_if_heard(batch)
       :message(Message {
         step: topic.step,
@@ -273,7 +273,7 @@ fn Merger.forget_named_if_heard(edit self, batch: Batch) {
 }
 
 // Once every process's lines are written in every round, a topic is as good as new.
-fn Merger.forget_if_finished(edit self, topic: Topic) {
+fn Merger.forget_if_finished(edit self, topic: Topic, just_written: Int) {
   claim @lines_held() == (old self).lines_held()
   claim identical(@topics, old @topics)
     or (not @topics.has(topic)
@@ -282,10 +282,16 @@ fn Merger.forget_if_finished(edit self, topic: Topic) {
     other == topic or identical(@topics.get(other), (old @topics).get(other))
   }
 
-  for round in reverse @topics[topic] {
-    if round.held is not none or round.written.size() != @settings.process_count { return }
-  }
+  // Rounds mostly finish in order, so looking on from this one soon finds any that hasn't.
+  rounds = @topics[topic]
+  count = @settings.process_count
+  if not rounds[just_written..].all(round => round.is_written_for(count)) { return }
+  if not rounds[..just_written].all(round => round.is_written_for(count)) { return }
 
-  proof full_rounds_are_finished(@topics[topic], @settings.process_count)
+  proof full_rounds_are_finished(rounds, count)
   _ = @topics.swap_remove(topic)
+}
+
+fn Round.is_written_for(self, count: ProcessCount?) -> Bool {
+  @held is none and @written.size() == count
 }
