@@ -62,6 +62,22 @@ test "steps that are printed with a plus sign stay apart" with scenarios {
   )
 }
 
+test "a time per step doesn't bring processes in different steps together" with scenarios {
+  rate = each("MS PER STEP 12", "per step 12", "ms (per step 12)", "ms per time step 12")
+  expect_output(
+    "-n 2",
+    ["0: step 1", "1: step 1", "0: {rate}", "0: step 2", "1: step 2", "1: {rate}"],
+    [
+      "step 1  said       2  0-1: step 1",
+      "step 1  said       1  0: {rate}",
+      "step 1  SILENT     0  1: 1 process",
+      "step 2  said       2  0-1: step 2",
+      "step 2  said       1  1: {rate}",
+      "step 2  SILENT     0  0: 1 process",
+    ],
+  )
+}
+
 test "a repeated message is matched with the others' same repeat" with scenarios {
   expect_output(
     "",
