@@ -95,11 +95,30 @@ pub spec fn has_word_at(text: [u8], at: Int, word: [u8]) -> Bool {
   0 <= at and at + word.size <= text.size and text[at..at + word.size].equals_no_case_ascii(word)
 }
 
+// The word begins at `start`, and only spaces lie between it and `at`.
+spec fn leads_to(text: [u8], start: Int, word: [u8], at: Int) -> Bool {
+  has_word_at(text, start, word)
+    and (start == 0 or not text[start - 1].is_letter())
+    and start + word.size < at <= text.size
+    and every between in start + word.size..at { text[between].is_space() }
+}
+
+spec fn follows_per(text: [u8], at: Int) -> Bool {
+  any start in 0..at { leads_to(text, start, "per", at) }
+}
+
+// The word at `at` is a rate's unit, as "step" is in "ms/step", "PER STEP" and "per time step".
+pub spec fn is_unit_at(text: [u8], at: Int) -> Bool {
+  has_at(text, at - 1, "/") or follows_per(text, at) or any start in 0..at {
+    leads_to(text, start, "time", at) and follows_per(text, start)
+  }
+}
+
 // The word at `at` stands alone, and leads to the whole number in `start..end`, as in "Step = 12".
 pub spec fn names_step(text: [u8], at: Int, word: [u8], start: Int, end: Int) -> Bool {
   has_word_at(text, at, word)
     and (at == 0 or text[at - 1] == ' ')
-    and not text[..at].ends_with(" per ")
+    and not is_unit_at(text, at)
     and at + word.size < start
     and every between in at + word.size..start { has_at(text, between, " \t=:#") }
     and is_whole(text, start, end)

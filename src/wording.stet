@@ -39,6 +39,9 @@ pub fn split(text: [u8], step_words: [Text]) -> Parts {
   // The step has the value that was printed, so two different numbers never name the same one.
   claim if step_words == usual_step_words { follows_first_step_word(result.step, text, text.size) }
 
+  // Only a step word names a step, and never as a rate's unit.
+  claim result.step is none or may_name_step(text, step_words)
+
   var parts = Parts { pieces: [], numbers: [], step: none }, piece_start = 0, at = 0
   while at < text.size {
     invariant piece_start == end_before(parts.spans, parts.spans.size)
@@ -157,6 +160,7 @@ fn invalid_word_end(text: [u8], start: Int) -> Int? {
 // Returns the step and where it begins, if the word at `start` names one.
 fn named_step(text: [u8], start: Int, step_words: [Text]) -> (Step, Int)? {
   claim if result is some((_, step_start)) { start <= step_start < text.size }
+  claim if formats.is_unit_at(text, start) { result is none }
   claim if result is some((_, step_start)) {
     any word in step_words {
       formats.has_word_at(text, start, word) and start + word.size <= step_start

@@ -49,6 +49,13 @@ spec fn follows_first_step_word(step: Step?, text: [u8], limit: Int) -> Bool {
   }
 }
 
+spec fn may_name_step(text: [u8], step_words: [Text]) -> Bool {
+  any at in 0..text.size {
+    not formats.is_unit_at(text, at)
+      and any word in step_words { formats.has_word_at(text, at, word) }
+  }
+}
+
 spec fn has_step_word_before(text: [u8], limit: Int) -> Bool {
   any at in 0..limit {
     any word in usual_step_words { formats.has_word_at(text, at, word) }
