@@ -27,9 +27,11 @@
 ## Other rules
 
 - A step is a whole number, or a stamp such as `2027-01-08_06:00`, after the line's first step word
-  that has one. Case, a plus sign and leading zeros don't matter. `step 0.5`, `per step 12` and
-  `ms/step 12` name no step, but `time step 30` does. All steps that Fortran prints as equally many
-  stars are one step, which comes after every number of that width.
+  that has one. Case, a plus sign and leading zeros don't matter.
+- `step 0.5`, `per step 12`, `per time step 12` and `ms/step 12` name no step, but `time step 30` and
+  `day 3 / step 12` do.
+- All steps that Fortran prints as equally many stars are one step, which comes after every number of
+  that width.
 - Every process has to print the step. If only process 0 does, its lines stay apart from the rest.
 - Digits that follow a letter, as in `no2` or `node17`, are wording. After `_`, they're a number.
 - The sign rule comes before an exponent, so `12.5E-0.32` is 12.5 and -0.32.

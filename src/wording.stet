@@ -183,11 +183,26 @@ fn named_step(text: [u8], start: Int, step_words: [Text]) -> (Step, Int)? {
     end < text.size and not letters.has(text[end]) and text[start..end].equals_no_case_ascii(word)
   }) else return none
 
-  // These give a rate, as in "ms/step: 12".
-  if text[..start].ends_with("/") or text[..start].ends_with(" per ") { return none }
+  if gives_rate(text, start) { return none }
 
   step_start = text.skip(start + word.size, after_step_word)
   (try step_at(text, step_start), step_start)
+}
+
+// The step word at `at` is a unit, as in "ms/step: 12" or "ms per time step 12".
+fn gives_rate(text: [u8], at: Int) -> Bool {
+  claim result == formats.is_unit_at(text, at)
+
+  unit_start = start_if_before(text, at, "time") else at
+  text[..at].ends_with("/") or start_if_before(text, unit_start, "per") is not none
+}
+
+// Returns where the word begins, if only spaces part it from `at`.
+fn start_if_before(text: [u8], at: Int, word: [u8]) -> Int? {
+  end = text[..at].trim_end().size
+  start = end - word.size
+  if end == at or start < 0 or (start > 0 and text[start - 1].is_letter()) { return none }
+  if text[start..end].equals_no_case_ascii(word) { start } else { none }
 }
 
 fn step_at(text: [u8], start: Int) -> Step? {

@@ -32,6 +32,8 @@ test "a step is the whole number after a step word" {
   ) == "12"
   expect step_of("{each("timestep", "time-step", "nstep", "istep")} 12") == "12"
   expect step_of("time-step 12 restarts from step 7") == "12"
+  expect step_of("{each("time", "upper", "stepper time", "cells per rank,")} step 12") == "12"
+  expect step_of("5 ms per step 30 in step 12") == "12"
   expect step_of("step 000") == "0"
   expect step_of("step -1") == "-1"
   expect step_of("step ****") == "****"
@@ -58,6 +60,8 @@ test "other uses of the word name no step" {
       "step NaN",
       "ms/step: 12",
       "ms per step 12",
+      "Per  Time\tStep 12",
+      "MS_PER TIMESTEP 12",
     )
   ) is none
 }
