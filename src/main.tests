@@ -110,6 +110,18 @@ test "a negative number that fills its field is an outlier, and not silence" wit
   )
 }
 
+test "a number that has lost both its zero and its E is still one number" with scenarios {
+  expect_output(
+    "-n 5",
+    ["0: q 0.1234E+01", "1: q 0.1235E+01", "2: q -.1234+105", "3: q -.1234+999", "4: q 0.1236E+01"],
+    [
+      "step -  said       3  0-1,4: q [0.1234E+01..0.1236E+01]",
+      "step -  OUTLIER    1  2: q -.1234+105",
+      "step -  INVALID    1  3: q -.1234+999",
+    ],
+  )
+}
+
 test "packed numbers make one message, whatever their signs" with scenarios {
   expect_output(
     "-n 4",
