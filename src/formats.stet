@@ -25,7 +25,7 @@ pub spec fn is_whole(text: [u8], start: Int, end: Int) -> Bool {
   past_sign(text, start) < end and are_digits(text, past_sign(text, start), end)
 }
 
-// As in 1.50, -.5, 0.12E-01 or 0.1234-105.
+// As in 1.50, -.5, 0.12E-01, 0.1234-105 or -.1234+105.
 pub spec fn is_decimal(text: [u8], start: Int, end: Int) -> Bool {
   any point in start..end {
     are_digits(text, past_sign(text, start), point)
@@ -34,7 +34,7 @@ pub spec fn is_decimal(text: [u8], start: Int, end: Int) -> Bool {
         are_digits(text, point + 1, stop)
           and (stop == end
             or is_exponent(text, stop, end)
-            or (point == past_sign(text, start) + 1 and is_bare_exponent(text, stop, end)))
+            or (point <= past_sign(text, start) + 1 and is_bare_exponent(text, stop, end)))
       }
   }
 }

@@ -32,6 +32,14 @@ test "Fortran's forms have their values" {
   expect valid("2.5-100").resolution() == 1e-101
 }
 
+test "an E field has its value, whatever it leaves out to fit" (fraction: u16, extra: u8) {
+  exponent = "{each("+", "-")}{100 + Int(extra) % 200}"
+  sign = each("", "-", "+")
+  text = "{sign}{each("0", "")}.{fraction}{each("E", "D", "")}{exponent}"
+  expect decimal_end(text, 0) == text.size
+  expect valid(text).value == "{sign}0.{fraction}e{exponent}".to_float()
+}
+
 test "what isn't a finite number is invalid" {
   text = each("NaN", "-nan", "NaNQ", "Inf", "+Infinity", "*****", "1e999", "-1D+400", "0.1+999")
   expect read(text) is :invalid(_)

@@ -103,6 +103,7 @@ const labels: List<(Text, Step?)> = [
 
 const decimals = [
   "0.32", ".500", "105.5", "1234.5", "0.12000E-01", ".5D+03", "0.1234-105", "2.5+100", "1.0e999",
+  ".1234+105",
 ]
 
 const invalid_words = ["Infinity", "Inf", "NaN", "nan"]
