@@ -35,6 +35,8 @@
 - Every process has to print the step. If only process 0 does, its lines stay apart from the rest.
 - Digits that follow a letter, as in `no2` or `node17`, are wording. After `_`, they're a number.
 - The sign rule comes before an exponent, so `12.5E-0.32` is 12.5 and -0.32.
+- An exponent needs no letter if it has three digits and at most one comes before the point. So
+  `-.1234+105` is one number, and `20.5-100` is two.
 - An invalid number counts as a number for the sign rule, so `NaN-Infinity` is two. `nan-inf-check`
   is a word.
 - For spacing, a sign that touches a point, as in `max.-0.5` or `12.-0.5`, touches a word or number.

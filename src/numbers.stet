@@ -82,7 +82,10 @@ pub fn decimal_end(text: [u8], start: Int) -> Int? {
   }
 
   if end == first_digit { return none }
-  if text[first_digit..end].find('.') == 1 and has_bare_exponent(text, end) { return end + 4 }
+  if text[first_digit..end].find('.') is some(0 | 1) and has_bare_exponent(text, end) {
+    return end + 4
+  }
+
   exponent_end(text, end) else end
 }
 
