@@ -261,6 +261,18 @@ test "a step that has overflowed its field comes after those that fit" with scen
   )
 }
 
+test "a later stamp comes after an earlier one that's longer" with scenarios {
+  expect_output(
+    "",
+    ["0: step 1_23:00", "1: step 1_23:00", "2: step 1_23:00", "0: step 2_0:00 begins"],
+    [
+      "step 1_23:00  said       3  0-2: step 1_23:00",
+      "step 2_0:00  said       1  0: step 2_0:00 begins",
+      "step 2_0:00  SILENT     0  1-2: 2 processes",
+    ],
+  )
+}
+
 test "most can be silent for a message that most have said before" with scenarios {
   expect_output(
     "",
