@@ -105,6 +105,14 @@ test "steps are ordered as numbers" {
   }
 }
 
+test "stamps are ordered field by field" (left: (u8, u8, u8), right: (u8, u8, u8)) {
+  mark = each("-", "_", ":", "T")
+  for other in [right, (left.0, right.1, right.2), (left.0, left.1, right.2)] {
+    stamps = [left, other].map(((first, second, third)) => "{first}{mark}{second}{mark}{third}")
+    expect is_before(stamps[0], stamps[1]) == (left < other)
+  }
+}
+
 test "a process that names an earlier step has still reached the later one" {
   var progress = Progress.new()
   expect progress.hear(3, none) is none
