@@ -2,8 +2,12 @@
 import ./processes { Process, ProcessCount, ProcessSet }
 import ./wording { Step }
 
+const between_fields = ascii_set("-_:T")
+
+type Rank = List<Int>
+
 // They differ after a line that names an earlier step, as in "wrote step 10".
-data Place { current: Step?, furthest: Step? }
+data Place { current: Step?, furthest: Rank }
 
 pub type Progress {
   places: Map<Process, Place> = Map(),
@@ -12,7 +16,7 @@ pub type Progress {
 }
   claim every process, _ in @places { process < @count_seen }
   claim @count_seen == 0 or any process, _ in @places { process + 1 == @count_seen }
-  claim every _, place in @places { not is_before(place.furthest, place.current) }
+  claim every _, place in @places { rank(place.current) <= place.furthest }
   // The saved answer is never out of date.
   claim if @last_answer is some((step, answer)) {
     every process: Process { answer.lists(process) == @has_reached(process, step) }
@@ -27,7 +31,7 @@ pub fn Progress.new() -> Progress {
 pub spec fn Progress.step_of(self, process: Process) -> Step? { @places.get(process)?.current }
 
 pub spec fn Progress.has_reached(self, process: Process, step: Step?) -> Bool {
-  @places.get(process) is some(place) and not is_before(place.furthest, step)
+  @places.get(process) is some(place) and rank(step) <= place.furthest
 }
 
 // A process is in the step that it named last, and has reached all up to the furthest that it
@@ -38,7 +42,7 @@ pub spec fn Progress.has_heard(self, before: Progress, process: Process, named: 
         == (if other == process and named is not none { named } else { before.step_of(other) })
       and every step: Step? {
         @has_reached(other, step)
-          == (before.has_reached(other, step) or (other == process and not is_before(named, step)))
+          == (before.has_reached(other, step) or (other == process and rank(step) <= rank(named)))
       }
   }
 }
@@ -54,15 +58,16 @@ pub fn Progress.hear(edit self, process: Process, named: Step?) -> Step? {
   claim @has_heard(old self, process, named)
 
   if not @places.has(process) {
-    @places[process] = Place { current: none, furthest: none }
+    @places[process] = Place { current: none, furthest: rank(none) }
     @count_seen = max(@count_seen, process + 1)
     @last_answer = none
   }
 
   edit place = @places[process]
   if named is not none { place.current = named }
-  if is_before(place.furthest, named) {
-    place.furthest = named
+  named_rank = rank(named)
+  if place.furthest < named_rank {
+    place.furthest = named_rank
     @last_answer = none
   }
 
@@ -76,7 +81,8 @@ pub fn Progress.reached(edit self, step: Step?) -> ProcessSet {
 
   if @last_answer is some((asked, answer)) and asked == step { return answer }
 
-  answer = ProcessSet.of(@places.filter_map((process, place) => if is_before(place.furthest, step) {
+  needed = rank(step)
+  answer = ProcessSet.of(@places.filter_map((process, place) => if place.furthest < needed {
     none
   } else {
     process
@@ -86,22 +92,20 @@ pub fn Progress.reached(edit self, step: Step?) -> ProcessSet {
   answer
 }
 
-fn is_before(step: Step?, other: Step?) -> Bool {
-  later = other else return false
-  earlier = step else return true
-  match (earlier.starts_with("-"), later.starts_with("-")) {
+// Steps sort by this: by each field's length, and then by its digits.
+fn rank(step: Step?) -> Rank {
+  name = step else return []
+  sign = if name.starts_with("-") { -1 } else { 1 }
+  name.split_in(between_fields).flat_map(field => {
     // Fortran prints stars once the step has passed every number of that width.
-    (false, false) => (earlier.size, earlier.starts_with("*"), earlier[..])
-      < (later.size, later.starts_with("*"), later[..])
-    (true, true) => (later.size, later[..]) < (earlier.size, earlier[..])
-    (is_negative, _) => is_negative
-  }
+    [sign * field.size] + field.bytes.map(c => sign * Int(if c == '*' { 255 } else { c }))
+  })
 }
 
 test "steps are ordered as numbers" {
   rising: List<Step?> = [none, "-10", "-9", "-1", "0", "9", "10", "11", "999", "***", "1000"]
   for i, left in rising {
-    for j, right in rising { expect is_before(left, right) == (i < j) }
+    for j, right in rising { expect (rank(left) < rank(right)) == (i < j) }
   }
 }
 
@@ -109,7 +113,7 @@ test "stamps are ordered field by field" (left: (u8, u8, u8), right: (u8, u8, u8
   mark = each("-", "_", ":", "T")
   for other in [right, (left.0, right.1, right.2), (left.0, left.1, right.2)] {
     stamps = [left, other].map(((first, second, third)) => "{first}{mark}{second}{mark}{third}")
-    expect is_before(stamps[0], stamps[1]) == (left < other)
+    expect (rank(stamps[0]) < rank(stamps[1])) == (left < other)
   }
 }
 
