@@ -61,7 +61,7 @@ with a sign still touches, and a range or any other value gets a space. So `0.5-
 | `said` | The usual values. Numbers that differ are shown as `[lowest..highest]`. |
 | `OUTLIER` | A wide gap parts this value from the rest: over three times the spread of the closest two thirds, and over half the range that leads up to it. A crowd of like outliers shares a line. |
 | `INVALID` | NaN, an infinity, Fortran's `*****`, or a number too large for a double. |
-| `SILENT` | Who hadn't said the message above when the wait or the input ended. They aren't named again until the step or the list changes, or one of them has spoken. |
+| `SILENT` | Who hadn't said the message above when the wait or the input ended. They aren't named again until the step or the list changes, or one of them has spoken in that step. |
 | `LATE` | The message had already been written when these said it. Kinds can combine, as in `LATE,INVALID`. |
 | `other` | A line with no label, or from a process beyond N, as it came. |
 
@@ -103,7 +103,7 @@ These are proved for every input, of each call that returns.
 - A speaker stays on record until every process has said every repeat of that message. It's never
   called silent for it, and the message is late if and only if it was written for others before.
 - A silent list has exactly those who are expected and haven't spoken. It's only left out if it's the
-  same as the last one, in the same step, and no line of theirs has been given out since.
+  same as the last one, in the same step, and no line of theirs in that step has been given out since.
 - Only tested: the order of steps, which decides who has reached one; cutting the input into lines;
   and that the merger is asked on time, and all that it gives out is written.
 

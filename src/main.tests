@@ -236,6 +236,19 @@ test "silent processes are named once in a step, and again when they change" wit
   )
 }
 
+test "a straggler's lines in an earlier step don't get it named again" with scenarios {
+  expect_output(
+    "-n 3",
+    ["0: step 2", "1: step 2", "2: step 1 retry", "0: a", "1: a"],
+    [
+      "step 2  said       2  0-1: step 2",
+      "step 2  SILENT     0  2: 1 process",
+      "step 1  said       1  2: step 1 retry",
+      "step 2  said       2  0-1: a",
+    ],
+  )
+}
+
 test "a rare message only shows up those that haven't reached its step" with scenarios {
   expect_output(
     "",

@@ -193,8 +193,8 @@ pub fn Merger.take_oldest(edit self) -> Output? {
     }
   }
 
-  // A process only counts as named while the last that was written of it is that it's silent.
-  claim if result is some(:message(message)) { not @has_named_any(message.batch) }
+  // A process only counts as named in a step while the last word on it there is that it's silent.
+  claim if result is some(:message(message)) { not @has_named_any(message.step, message.batch) }
 
   claim if result is some(output) { @has_given(old self, output) }
 
@@ -206,7 +206,7 @@ pub fn Merger.take_oldest(edit self) -> Output? {
       batch = round.take_held()
       silent = @silent_for(topic, copy round.written)
       @forget_if_finished(topic, position)
-      @forget_named_if_heard(batch)
+      @forget_named_if_heard(topic.step, batch)
       :message(Message {
         step: topic.step,
         batch,
@@ -264,10 +264,12 @@ fn Merger.unless_just_named(edit self, step: Step?, take silent: ProcessSet) -> 
 }
 
 // A straggler that catches up and then hangs has to be named again.
-fn Merger.forget_named_if_heard(edit self, batch: Batch) {
-  claim @last_named == (if (old self).has_named_any(batch) { none } else { old @last_named })
+fn Merger.forget_named_if_heard(edit self, step: Step?, batch: Batch) {
+  claim @last_named == (if (old self).has_named_any(step, batch) { none } else { old @last_named })
 
-  if @last_named is some((_, named)) and batch.speakers.any(process => named.has(process)) {
+  if @last_named is some((named_in, named))
+      and named_in == step
+      and batch.speakers.any(process => named.has(process)) {
     @last_named = none
   }
 }

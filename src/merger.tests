@@ -95,7 +95,10 @@ fn Model.write_message(edit self, key: Key, lines: [Line]) {
   })
 
   named = "{step} SILENT 0 {listed(silent)}: {silent.size} process{if silent.size == 1 { "" } else { "es" }}\n"
-  if lines.any(line => @last_named.1.has(line.who)) { @last_named = (0, []) }
+  if @last_named.0 == key.step and lines.any(line => @last_named.1.has(line.who)) {
+    @last_named = (0, [])
+  }
+
   if silent.size > 0 and (key.step, silent) != @last_named {
     @out.add(named)
     @last_named = (key.step, silent)

@@ -164,9 +164,10 @@ spec fn Merger.names_the_silent(self, message: Message, topic: Topic, round: Rou
       and @are_the_silent(named, topic, round))
 }
 
-// The silent list that needn't be repeated has one of the batch's speakers.
-spec fn Merger.has_named_any(self, batch: Batch) -> Bool {
-  @last_named is some((_, named))
+// The silent list that needn't be repeated is for this step, and has one of the batch's speakers.
+spec fn Merger.has_named_any(self, step: Step?, batch: Batch) -> Bool {
+  @last_named is some((named_in, named))
+    and named_in == step
     and any process: Process { named.lists(process) and batch.speakers.has(process) }
 }
 
@@ -215,8 +216,8 @@ spec fn Merger.has_given_round(
     }
 }
 
-// The silent are named, and the merger remembers that list until one of them speaks. It also
-// remembers how many spoke.
+// The silent are named, and the merger remembers that list until one of them speaks in its step.
+// It also remembers how many spoke.
 spec fn Merger.has_named_silent(
   self,
   before: Merger,
@@ -226,7 +227,12 @@ spec fn Merger.has_named_silent(
 ) -> Bool {
   before.names_the_silent(message, topic, round)
     and (if message.silent.runs.is_empty() {
-      @last_named == (if before.has_named_any(message.batch) { none } else { before.last_named })
+      @last_named
+        == (if before.has_named_any(message.step, message.batch) {
+          none
+        } else {
+          before.last_named
+        })
     } else {
       @last_named == (message.step, message.silent)
     })
