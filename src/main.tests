@@ -62,6 +62,20 @@ test "steps that are printed with a plus sign stay apart" with scenarios {
   )
 }
 
+test "steps that only differ after a comma, a space, a slash or a point stay apart" with scenarios {
+  (first, second) = each(
+    ("1,000", "1,001"),
+    ("2027-01-08 06:00", "2027-01-08 07:00"),
+    ("2027/01/08", "2027/01/09"),
+    ("06:00:30.25", "06:00:30.50"),
+  )
+  with_tool(() => {
+    lines = run_command("", input: "0: step {first}\n1: step {second}\n").stdout.lines()
+    expect lines.filter_map(line => line.cut_text("said       1  ").1)
+      == ["0: step {first}", "1: step {second}"]
+  })
+}
+
 test "a time per step doesn't bring processes in different steps together" with scenarios {
   rate = each("MS PER STEP 12", "per step 12", "ms (per step 12)", "ms per time step 12")
   expect_output(
