@@ -114,6 +114,13 @@ pub spec fn is_unit_at(text: [u8], at: Int) -> Bool {
   }
 }
 
+// A whole number that ends its field, and isn't just the start of one such as 1,000.
+pub spec fn is_whole_count(text: [u8], start: Int, end: Int) -> Bool {
+  is_whole(text, start, end)
+    and may_end_field(text, end)
+    and not (has_at(text, end, ",") and are_digits(text, end + 1, end + 4))
+}
+
 // The word at `at` stands alone, and leads to the whole number in `start..end`, as in "Step = 12".
 pub spec fn names_step(text: [u8], at: Int, word: [u8], start: Int, end: Int) -> Bool {
   has_word_at(text, at, word)
@@ -121,6 +128,5 @@ pub spec fn names_step(text: [u8], at: Int, word: [u8], start: Int, end: Int) ->
     and not is_unit_at(text, at)
     and at + word.size < start
     and every between in at + word.size..start { has_at(text, between, " \t=:#") }
-    and is_whole(text, start, end)
-    and may_end_field(text, end)
+    and is_whole_count(text, start, end)
 }

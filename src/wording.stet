@@ -208,8 +208,7 @@ fn start_if_before(text: [u8], at: Int, word: [u8]) -> Int? {
 fn step_at(text: [u8], start: Int) -> Step? {
   claim if result is not none { start < text.size }
   claim every end: Size {
-    if formats.is_whole(text, start, end)
-        and formats.may_end_field(text, end)
+    if formats.is_whole_count(text, start, end)
         and 0 < start
         and after_step_word.has(text[start - 1]) {
       is_step_of(result, text[start..end])
