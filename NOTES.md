@@ -9,9 +9,8 @@
 - **May a step's stamp end with a hyphen and a decimal?** We follow the sign rule, so
   `step 2027-01-08.5` is step `2027-01` with the value -8.5, and merges with `step 2027-01-09.5`.
   If a model prints such stamps, rule 3 needs an exception to the sign rule.
-- **Should rule 3 reach steps that are printed as `step 1,000` or `step-3`?** A comma may also part
-  two numbers, and a hyphen may be a minus. For now `step 1,000` and `step 1,001` are both step 1, and
-  `step-3` names no step, so each can merge with the next.
+- **Is `step 12,345` one number?** We take it for step 12345, since otherwise `step 1,000` would merge
+  with `step 1,001`. A model that means step 12 and the value 345 gets its step split up.
 
 ## Rules that must always hold
 
@@ -28,6 +27,8 @@
 
 - A step is a whole number, or a stamp such as `2027-01-08_06:00`, after the line's first step word
   that has one. Case, a plus sign and leading zeros don't matter.
+- A date that begins with its year may have slashes, and spaces before its time, which are shown as
+  `_`. The seconds of `06:00:30.25` keep their fraction. `step 12/90` is step 12.
 - `step 0.5`, `per step 12`, `per time step 12` and `ms/step 12` name no step, but `time step 30` and
   `day 3 / step 12` do.
 - All steps that Fortran prints as equally many stars are one step, which comes after every number of

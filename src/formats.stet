@@ -114,11 +114,13 @@ pub spec fn is_unit_at(text: [u8], at: Int) -> Bool {
   }
 }
 
+pub spec fn may_have_thousands_at(text: [u8], at: Int) -> Bool {
+  has_at(text, at, ",") and are_digits(text, at + 1, at + 4)
+}
+
 // A whole number that ends its field, and isn't just the start of one such as 1,000.
 pub spec fn is_whole_count(text: [u8], start: Int, end: Int) -> Bool {
-  is_whole(text, start, end)
-    and may_end_field(text, end)
-    and not (has_at(text, end, ",") and are_digits(text, end + 1, end + 4))
+  is_whole(text, start, end) and may_end_field(text, end) and not may_have_thousands_at(text, end)
 }
 
 // The word at `at` stands alone, and leads to the whole number in `start..end`, as in "Step = 12".

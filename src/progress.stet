@@ -2,7 +2,7 @@
 import ./processes { Process, ProcessCount, ProcessSet }
 import ./wording { Step }
 
-const between_fields = ascii_set("-_:T")
+const between_fields = ascii_set("-/_:T")
 
 type Rank = List<Int>
 
@@ -92,13 +92,14 @@ pub fn Progress.reached(edit self, step: Step?) -> ProcessSet {
   answer
 }
 
-// Steps sort by this: by each field's length, and then by its digits.
+// Steps sort by this: by each field's length up to any point, and then by its digits.
 fn rank(step: Step?) -> Rank {
   name = step else return []
   sign = if name.starts_with("-") { -1 } else { 1 }
   name.split_in(between_fields).flat_map(field => {
     // Fortran prints stars once the step has passed every number of that width.
-    [sign * field.size] + field.bytes.map(c => sign * Int(if c == '*' { 255 } else { c }))
+    [sign * field.find_or_end('.')]
+      + field.bytes.map(c => sign * Int(if c == '*' { 255 } else { c }))
   })
 }
 

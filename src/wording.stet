@@ -12,7 +12,7 @@ const number_mark = '\n'  // No line has one, so no text can be taken for a numb
 
 pub const usual_step_words: List<Text> = ["step", "timestep", "time-step", "nstep", "istep"]
 
-// A whole number with no leading zeros, or a stamp such as 2027-01-08_06:00.
+// A whole number with no leading zeros or commas, or a stamp such as 2027-01-08_06:00.
 pub type Step = Text
 
 // There's one more piece than there are numbers, and each number goes between two pieces.
@@ -216,22 +216,64 @@ fn step_at(text: [u8], start: Int) -> Step? {
   }
 
   if start == text.size { return none }
-  var end = try number_end(text, start, follows_number: false)
+  end = try number_end(text, start, follows_number: false)
   if text[start] == '*' { return text[start..end].utf8_lossy() }
 
   // A fraction, as in "time step 0.5", is a length of time.
   if text.skip(numbers.after_sign(text, start), digits) != end { return none }
 
-  spec digits_end = end
-  while text.get(end) is some('-' | '_' | ':' | 'T')
-      and numbers.is_digit_at(text, end + 1)
-      and not numbers.is_decimal_sign_at(text, end) {
-    invariant if formats.may_end_field(text, digits_end) { end == digits_end }
+  grouped_end = thousands_end(text, numbers.after_sign(text, start), end)
+  if grouped_end > end { return step_named(text[start..grouped_end].replace(",", "")) }
 
-    end = text.skip(end + 1, digits)
+  last_end = stamp_end(text, start, end)
+  if last_end > end {
+    return step_named(text[start..last_end].words().list().join("_"))
   }
 
   step_named(text[start..end])
+}
+
+// Returns where a number such as 1,000 ends, given its first digits.
+fn thousands_end(text: [u8], start: Int, first_end: Int) -> Int {
+  claim formats.may_have_thousands_at(text, first_end) or result == first_end
+
+  if first_end - start > 3 or text.get(start) == '0' { return first_end }
+  var end = first_end
+  while text.get(end) == ','
+      and text.skip(end + 1, digits) == end + 4
+      and text.skip(end + 1, alphanumerics) == end + 4
+      and field_end(text, end + 4, ".") is none {
+    end += 4
+  }
+
+  end
+}
+
+// Returns where a stamp such as 2027-01-08_06:00 ends, given its first number.
+fn stamp_end(text: [u8], start: Int, first_end: Int) -> Int {
+  claim if formats.may_end_field(text, first_end) { result == first_end }
+
+  var end = first_end
+
+  // Only a date may have slashes, or spaces after it. Elsewhere they end the step, as in 12/90.
+  if first_end - start >= 4
+      and field_end(text, first_end, "-/") is some(month_end)
+      and field_end(text, month_end, "-/") is some(day_end) {
+    hour_end = text.skip(text.skip(day_end, " "), digits)
+    has_time = text[hour_end - 1].is_digit() and field_end(text, hour_end, ":") is not none
+    end = if has_time { hour_end } else { day_end }
+  }
+
+  while field_end(text, end, "-_:T") is some(next_end) { end = next_end }
+
+  has_seconds = text[start..end].count(c => c == ':') >= 2
+  if has_seconds { field_end(text, end, ".") else end } else { end }
+}
+
+// Returns where the digits end, if some follow one of the marks at `at` and it isn't their sign.
+fn field_end(text: [u8], at: Int, marks: [u8]) -> Int? {
+  if not marks.has(try text.get(at)) or numbers.is_decimal_sign_at(text, at) { return none }
+  if numbers.is_digit_at(text, at + 1) { text.skip(at + 1, digits) } else { none }
 }
 
 // Leaves out a plus sign and leading zeros.

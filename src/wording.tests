@@ -41,7 +41,12 @@ test "a step is the whole number after a step word" {
   expect step_of("step 2027-01-08_06:00:30: done") == "2027-01-08_06:00:30"
   expect step_of("step 2027-01-08T06:00") == "2027-01-08T06:00"
   expect step_of("step 12-5") == "12-5"
-  expect step_of("step 2027-01-08_06:00:30.5") == "2027-01-08_06:00:30"
+  expect step_of("step 2027-01-08_06:00:30.5") == "2027-01-08_06:00:30.5"
+  expect step_of("step 2027/01/08  6:00 T=5") == "2027/01/08_6:00"
+  expect step_of("step 2027-01-08{each(" 5", " 5: a", " :5", " ")}") == "2027-01-08"
+  expect step_of("step 1,234,567, done") == "1234567"
+  expect step_of("step 1234{each(",567", "/5678")}") == "1234"
+  expect step_of("step 0,100") == "0"
   expect split("cycle 4 step 9", ["cycle"]).step == "4"
 }
 
