@@ -5,12 +5,27 @@
 - **Should rule 7 reach numbers that the sign rule doesn't part?** A positive number that fills its
   field has no sign, as in `1.0001234.567`, and only the format could tell where it begins. `1.-2.`
   and `qmin-Infinity` have a sign that the rule takes for a hyphen. For now each is another wording,
-  so its process can be called silent.
+  so its process can be called silent, and two such lines give `[1.0001234..1.0001299].[100..567]`.
 - **May a step's stamp end with a hyphen and a decimal?** We follow the sign rule, so
   `step 2027-01-08.5` is step `2027-01` with the value -8.5, and merges with `step 2027-01-09.5`.
   If a model prints such stamps, rule 3 needs an exception to the sign rule.
 - **Is `step 12,345` one number?** We take it for step 12345, since otherwise `step 1,000` would merge
   with `step 1,001`. A model that means step 12 and the value 345 gets its step split up.
+- **Should rule 3 reach more ways to print a step?** `step-3`, `step_3` and `step [3]` name none, so
+  they merge with the next, unless the step word includes the mark, as in `-s step-`. In
+  `timestep=60 nstep=5` the first word wins, unless `-s nstep` is given. No option helps with
+  `step 12.0`, which names none, or with `08-Jan-2027` and `08/01/2027`, which are step 8.
+- **Is `step 12:281.5` a stamp?** We take it for step `12:281`, as we would a time. If it's step 12 and
+  a value, the processes land in different steps and are called silent.
+- **Should more forms count as invalid?** `T=nanK`, `NaNS`, `1.#IND`, and stars in a line that begins
+  with one, as in `***** 2.0`, can't be told from words and banners. They're shown apart from valid
+  numbers but unmarked, and their process can be called silent. `1.#IND` and `-1.#IND` merge as
+  `[-1..1].#IND`. The other way round, a word such as `[INF]` is marked.
+- **Should a late value be judged against those already written?** For now it's only compared with the
+  lines that are written with it, and two values have no outlier. So two stragglers can give
+  `LATE 2 4-5: T [280..1e36]`, despite rule 5. The alternative keeps each unfinished message's ranges.
+- **Is a process silent if it repeats a message fewer times than another?** For now it is, even if its
+  solver just converged sooner. The alternative excuses any that has said something since.
 
 ## Rules that must always hold
 
@@ -42,13 +57,10 @@
   is a word.
 - For spacing, a sign that touches a point, as in `max.-0.5` or `12.-0.5`, touches a word or number.
 - It takes three stars to make an invalid number, and in a line that begins with one they're a banner.
-- An invalid number in a form that we don't know, such as `1.#INF`, is wording. So it's shown in a
-  line of its own, but isn't marked.
 - Lines with the same invalid text in the same place merge, so a NaN on every process is one line.
 - Fewer than three values have no outlier. Where most agree exactly, their spread counts as one unit
   of the finest printed digit.
 - Up to eight different outliers on each side get a line each. More are grouped by the same gap rule.
-- A late line's values are compared only with those of lines that are written with it.
 - Machines that are wholly silent share a line, and so do those with one silent process. Any other
   machine with silent processes gets its own.
 - Padding is written as one space. Other bytes pass through, even if they aren't UTF-8.

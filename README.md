@@ -73,7 +73,8 @@ writes what's held first.
 
 It reads about two million lines a second. It needs some 45 bytes for each short line that's waiting,
 and keeps some 350 for each message that it doesn't know everyone to have said. The wait applies to
-files too, so give a long one for a large log that's sorted by process.
+files too, so give a long one for a large log that's sorted by process. If every line has its own
+wording, as with checksums in hex, and the steps are interleaved, it slows to some 30,000 a second.
 
 ## What's proved, and what's tested
 
@@ -117,7 +118,7 @@ These are proved for every input, of each call that returns.
 - A range holds the numbers of the line's processes, compared as doubles, and both of its ends are
   among them. No range mixes outliers with usual values, and a line is marked OUTLIER if and only if
   it has one, by the rule above. If two cores of two thirds are equally close, either may be used.
-  Lines with nothing unusual all share one output line.
+  Lines with nothing unusual all share one output line. Late lines are only judged among themselves.
 - A message's SILENT lines name each process in its silent list once, and no other. The split by
   machine gives each process to its own.
 - Only tested: what the last printed digit is worth, which is the least spread that the outlier rule
