@@ -90,7 +90,8 @@ These are proved for every input, of each call that returns.
 - With the usual step words, if a line's first one begins the line or follows a space, and a space,
   `=`, `:` or `#` parts it from such a whole number, the step has that number's value. That leaves out
   a rate, such as `ms/step` or `per time step`, and a number before a comma and three digits.
-- A line never names a step if it has no step word outside a rate.
+- A line never names a step if it has no step word outside a rate. Where one is inside a longer word,
+  as in `substep` or `per timestep`, that's only tested.
 - Only tested: the label, numbers in other places, other steps and step words, comparing wordings,
   and a number's value, and so which numbers are invalid.
 
