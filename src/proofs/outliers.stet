@@ -121,10 +121,9 @@ proof fn bulk_is_fair(
       }
     }
 
+    // So no gap parts this value from the core.
     prove not is_cut_off(sorted, resolution, sorted[from], sorted[to - 1], sorted[at])
   }
-
-  unfold is_fair(sorted, resolution, sorted[at], not low <= at < high)
 }
 
 proof fn order_is_ignored(
