@@ -449,6 +449,58 @@ test "a late line can be both invalid and an outlier" with scenarios {
   })
 }
 
+// Processes 0 to 3 say 280 to 283. The next ones say each group of values, after a pause.
+fn expect_late(process_count: Int, groups: List<List<Str>>, output: [Str]) {
+  with_tool(() => {
+    tool = start_command("-n {process_count} -w 1s")
+    var process = 0
+    for values in [["280", "281", "282", "283"]] + groups {
+      _ = tasks.sleep(2s)
+      for value in values {
+        tool.type_text("{process}: step 1 T {value}\n")
+        process += 1
+      }
+    }
+
+    tool.close_input()
+    expect tool.wait_for_exit(1s) == 0
+    expect tool.stdout().lines().filter(line => line.contains("LATE")) == output
+  })
+}
+
+test "a straggler's wild value gets a line of its own" with scenarios {
+  expect_late(
+    6,
+    [["280", "1e36"]],
+    ["step 1  LATE       1  4: step 1 T 280", "step 1  LATE,OUTLIER    1  5: step 1 T 1e36"],
+  )
+}
+
+test "a late outlier is over three spreads from the range that was written" with scenarios {
+  expect_late(6, [["274", "289"]], ["step 1  LATE       2  4-5: step 1 T [274..289]"])
+  expect_late(
+    6,
+    [["273", "290"]],
+    ["step 1  LATE,OUTLIER    1  4: step 1 T 273", "step 1  LATE,OUTLIER    1  5: step 1 T 290"],
+  )
+}
+
+test "a late value doesn't widen the range for the next" with scenarios {
+  expect_late(
+    6,
+    [["289"], ["294"]],
+    ["step 1  LATE       1  4: step 1 T 289", "step 1  LATE,OUTLIER    1  5: step 1 T 294"],
+  )
+}
+
+test "a larger late batch is judged by itself" with scenarios {
+  expect_late(
+    9,
+    [["300", "301", "302", "303", "304"]],
+    ["step 1  LATE       5  4-8: step 1 T [300..304]"],
+  )
+}
+
 test "a reader that goes away ends the tool with 141" with scenarios {
   with_tool(() => {
     tool = start_command("log")
