@@ -21,9 +21,6 @@
   with one, as in `***** 2.0`, can't be told from words and banners. They're shown apart from valid
   numbers but unmarked, and their process can be called silent. `1.#IND` and `-1.#IND` merge as
   `[-1..1].#IND`. The other way round, a word such as `[INF]` is marked.
-- **Should a late value be judged against those already written?** For now it's only compared with the
-  lines that are written with it, and two values have no outlier. So two stragglers can give
-  `LATE 2 4-5: T [280..1e36]`, despite rule 5. The alternative keeps each unfinished message's ranges.
 - **Is a process silent if it repeats a message fewer times than another?** For now it is, even if its
   solver just converged sooner. The alternative excuses any that has said something since.
 
@@ -37,6 +34,8 @@
 6. No line is held for longer than the wait, apart from time spent writing earlier output.
 7. A process that said a message is never called silent for it, however tightly its decimals are
    packed.
+8. A late value that's distant from the larger batch written before it is marked, and never shares a
+   range with a usual one.
 
 ## Other rules
 

@@ -65,6 +65,11 @@ with a sign still touches, and a range or any other value gets a space. So `0.5-
 | `LATE` | The message had already been written when these said it. Kinds can combine, as in `LATE,INVALID`. |
 | `other` | A line with no label, or from a process beyond N, as it came. |
 
+Late values are judged by the largest batch of lines already written together for that message, or the
+earliest on a tie. One is an outlier if its own gap from that batch's usual range is wide, by that
+batch's spread. If that batch had no more lines than the late one, or under three valid values in that
+place, they're judged among themselves.
+
 Everyone is expected to say a message if half of the job has said it, or an earlier one in the same
 wording. For a rarer one, only processes that haven't reached its step are called silent.
 
@@ -72,9 +77,10 @@ It exits with 0, with 2 for a bad option or unreadable input, and with 3 if outp
 writes what's held first.
 
 It reads about two million lines a second. It needs some 45 bytes for each short line that's waiting,
-and keeps some 350 for each message that it doesn't know everyone to have said. The wait applies to
-files too, so give a long one for a large log that's sorted by process. If every line has its own
-wording, as with checksums in hex, and the steps are interleaved, it slows to some 30,000 a second.
+and keeps some 400 for each message that it doesn't know everyone to have said, plus 50 for each number
+in its wording. The wait applies to files too, so give a long one for a large log that's sorted by
+process. If every line has its own wording, as with checksums in hex, and the steps are interleaved, it
+slows to some 30,000 a second.
 
 ## What's proved, and what's tested
 
@@ -105,6 +111,8 @@ These are proved for every input, of each call that returns.
   wait from its first line is over.
 - A speaker stays on record until every process has said every repeat of that message. It's never
   called silent for it, and the message is late if and only if it was written for others before.
+- Until everyone has said a message, the usual range and spread of its largest batch are kept, and
+  given out with its late lines.
 - A silent list has exactly those who are expected and haven't spoken. It's only left out if it's the
   same as the last one, in the same step, and no line of theirs in that step has been given out since.
 - Only tested: the order of steps, which decides who has reached one; cutting the input into lines;
@@ -119,7 +127,8 @@ These are proved for every input, of each call that returns.
 - A range holds the numbers of the line's processes, compared as doubles, and both of its ends are
   among them. No range mixes outliers with usual values, and a line is marked OUTLIER if and only if
   it has one, by the rule above. If two cores of two thirds are equally close, either may be used.
-  Lines with nothing unusual all share one output line. Late lines are only judged among themselves.
+  Lines with nothing unusual all share one output line.
+  Late values are judged by what was kept of a larger batch, where there is one.
 - A message's SILENT lines name each process in its silent list once, and no other. The split by
   machine gives each process to its own.
 - Only tested: what the last printed digit is worth, which is the least spread that the outlier rule

@@ -501,6 +501,15 @@ test "a larger late batch is judged by itself" with scenarios {
   )
 }
 
+test "a late repeat is judged by the others' same repeat" with scenarios {
+  with_tool(() => {
+    tool = start_command("-n 4")
+    expect after(tool, "0: r 90\n1: r 91\n2: r 92\n0: r 1\n1: r 2\n2: r 3\n", 6s).size == 3
+    expect after(tool, "3: r 91\n3: r 91\n", 100ms)
+      == ["step -  LATE       1  3: r 91", "step -  LATE,OUTLIER    1  3: r 91"]
+  })
+}
+
 test "a reader that goes away ends the tool with 141" with scenarios {
   with_tool(() => {
     tool = start_command("log")

@@ -6,6 +6,7 @@ import ./formats { is_unspaced }
 import ./labels { Labeled }
 import ./processes { Process, ProcessCount, ProcessSet }
 import ./progress { Progress }
+import ./summary { Precedent }
 import ./wording { Parts, Step }
 
 // Lines can only merge if they have the same topic. There's no step before a process names one.
@@ -14,13 +15,24 @@ data Topic { step: Step?, wording: List<u8> }
 // A process may say the same thing several times in a step, as a solver does. Its first line goes
 // in the topic's first round, its second in the second, and so on. A round remembers whose lines
 // it has written, so that a straggler's line can't slip into the next one.
-type Round { written: ProcessSet = ProcessSet.new(), held: Batch? = none }
+type Round {
+  written: ProcessSet = ProcessSet.new(),
+  largest: Precedent = Precedent {},  // What's kept of the largest batch that it has written.
+  held: Batch? = none,
+}
 
 type Item = round(Topic, position: Int) | unlabeled(List<u8>)
 type Waiting { item: Item, deadline: Duration }
 
 // A message is late if the same one was already written for other processes.
-pub data Message { step: Step?, batch: Batch, is_late: Bool, silent: ProcessSet }
+pub data Message {
+  step: Step?,
+  batch: Batch,
+  is_late: Bool,
+  earlier: Precedent,  // The largest batch of those that were already written.
+  silent: ProcessSet,
+}
+
 pub type Output = message(Message) | unlabeled(List<u8>)
 
 // With no `process_count`, nothing shows that a message is complete, so each takes the whole wait.
@@ -196,6 +208,17 @@ pub fn Merger.take_oldest(edit self) -> Output? {
   // A process only counts as named in a step while the last word on it there is that it's silent.
   claim if result is some(:message(message)) { not @has_named_any(message.step, message.batch) }
 
+  // A message comes with the largest batch that was written before it. While anyone has yet to
+  // speak, the larger of the two is kept.
+  claim if (old @queue).items().first()?.item is some(:round(topic, position)) {
+    round = (old @topics)[topic][position]
+    result is some(:message(message))
+      and identical(message.earlier, round.largest)
+      and if @rounds_of(topic).get(position) is some(kept) {
+        kept.keeps_larger(round.largest, message.batch, @settings.process_count)
+      }
+  }
+
   claim if result is some(output) { @has_given(old self, output) }
 
   match (try @queue.pop_front()).item {
@@ -203,7 +226,8 @@ pub fn Merger.take_oldest(edit self) -> Output? {
     :round(topic, position) => {
       edit round = @topics[topic][position]
       is_late = not round.written.is_empty()
-      batch = round.take_held()
+      earlier = copy round.largest
+      batch = round.take_held(@settings.process_count)
       silent = @silent_for(topic, copy round.written)
       @forget_if_finished(topic, position)
       @forget_named_if_heard(topic.step, batch)
@@ -211,13 +235,14 @@ pub fn Merger.take_oldest(edit self) -> Output? {
         step: topic.step,
         batch,
         is_late,
+        earlier,
         silent: @unless_just_named(topic.step, silent),
       })
     }
   }
 }
 
-fn Round.take_held(edit self) -> Batch {
+fn Round.take_held(edit self, count: ProcessCount?) -> Batch {
   proved require @held is not none
 
   claim @held is none and identical(some(result), old @held)
@@ -228,9 +253,22 @@ fn Round.take_held(edit self) -> Batch {
     @written.member_count() == (old self).said_by()
   }
 
+  claim @keeps_larger(old @largest, result, count)
+
   batch = @held.take() else panic("a queued round holds lines")
   @written = @written.union(batch.processes())
+  if not @is_written_for(count) { keep_if_larger(edit @largest, batch) }
   batch
+}
+
+// A batch that's too small to have a norm isn't kept, since it could never judge another.
+fn keep_if_larger(edit largest: Precedent, batch: Batch) {
+  claim is_larger_of(largest, old largest, batch)
+
+  size = batch.speakers.size
+  if size > largest.line_count and size >= summary.min_values_for_norm {
+    largest = Precedent.of(batch.sayings())
+  }
 }
 
 // Everyone is expected to say a routine message. A rare one, such as a warning, only shows up those

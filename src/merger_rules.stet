@@ -69,12 +69,34 @@ spec fn is_written_in(rounds: [Round], position: Int, process: Process) -> Bool 
   rounds.get(position) is some(round) and round.written.lists(process)
 }
 
+spec fn largest_in(rounds: [Round], position: Int) -> Precedent {
+  rounds.get(position)?.largest else Precedent {}
+}
+
+// The earlier one wins a tie, and a batch of under three lines doesn't count.
+spec fn is_larger_of(kept: Precedent, earlier: Precedent, batch: Batch) -> Bool {
+  opaque
+  if batch.speakers.size > max(earlier.line_count, 2) {
+    if batch.sayings() returns sayings { summary.is_precedent_of(kept, sayings) }
+  } else {
+    identical(kept, earlier)
+  }
+}
+
+// Once everyone's line is written, no late one can come.
+spec fn Round.keeps_larger(self, earlier: Precedent, batch: Batch, count: ProcessCount?) -> Bool {
+  opaque
+  (count is some(known) and @written.member_count() == known)
+    or is_larger_of(@largest, earlier, batch)
+}
+
 // The line joins the round after those that have its process, and nothing else changes.
 spec fn adds_line(before: [Round], after: [Round], process: Process, printed: [[u8]]) -> Bool {
   repeats = before.count(round => round.records(process))
   held_in(after, repeats) == held_in(before, repeats) + [PrintedLine { process, printed }]
     and every position: Int {
       (position == repeats or held_in(after, position) == held_in(before, position))
+        and identical(largest_in(after, position), largest_in(before, position))
         and every other: Process {
           is_written_in(after, position, other) == is_written_in(before, position, other)
         }

@@ -141,19 +141,25 @@ pub fn stars_end(text: [u8], start: Int) -> Int? {
 data Digits { is_negative: Bool, digits: List<u8>, magnitude: Int }
 
 fn Valid.digits(self) -> Digits {
-  (mantissa, exponent) = cut_exponent(@text)
-  (whole, fraction) = mantissa[after_sign(mantissa, 0)..].cut('.')
+  (whole, fraction, exponent) = @parts()
   Digits {
     is_negative: @text.starts_with("-"),
-    digits: concat([whole, fraction else ""]),
-    magnitude: whole.size + (exponent.to_int() else panic("an exponent has at most four digits")),
+    digits: concat([whole, fraction]),
+    magnitude: whole.size + exponent,
   }
+}
+
+// Returns the digits before the point, those after it, and the exponent.
+fn Valid.parts(self) -> ([u8], [u8], Int) {
+  (mantissa, exponent) = cut_exponent(@text)
+  (whole, fraction) = mantissa[after_sign(mantissa, 0)..].cut('.')
+  (whole, fraction else "", exponent.to_int() else panic("an exponent has at most four digits"))
 }
 
 // What the last printed digit is worth, such as 0.01 for 2.50.
 pub fn Valid.resolution(self) -> F64 {
-  printed = @digits()
-  F64.from_decimal(1, printed.magnitude - printed.digits.size)
+  (_, fraction, exponent) = @parts()
+  F64.from_decimal(1, exponent - fraction.size)
 }
 
 // Compares the printed digits, since two long checksums can round to the same float.

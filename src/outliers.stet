@@ -14,6 +14,13 @@ const max_listed_singly = 8
 pub type Bands { starts: List<F64>, usual: Int }
   claim 0 <= @usual < @starts.size and is_rising(@starts)
 
+// All that it takes to judge a late value by earlier ones: their usual range, and its core.
+pub data Norm { low: F64, core_low: F64, core_high: F64, high: F64, resolution: F64 }
+  where low.is_finite() and high.is_finite() and low <= core_low <= core_high <= high
+
+// Positions in sorted values: the usual ones are `from..to`, and their core lies inside that.
+data Bulk { from: Int, core_from: Int, core_to: Int, to: Int }
+
 spec fn is_rising(values: [F64]) -> Bool {
   every j in 0..values.size {
     values[j].is_finite() and every i in 0..j { values[i] <= values[j] }
@@ -48,6 +55,84 @@ pub fn Bands.of(take values: List<F64>, resolution: F64) -> Bands {
   bands
 }
 
+// Judges each value by its own gap from the norm, so all of them may be outliers.
+pub fn Bands.against(norm: Norm, take values: List<F64>, resolution: F64) -> Bands {
+  proved require every value in values { value.is_finite() }
+
+  claim every value in old values { result.is_usual(value) != is_distant(norm, value) }
+
+  values.push(norm.low)  // So the usual band has a start, even if no late value is in it.
+  spec unsorted = values
+  sort_floats(edit values)
+  prove is_permutation(values, unsorted)
+  prove any value in values { identical(value, unsorted[unsorted.size - 1]) }
+  prove every at in 0..unsorted.size - 1 {
+    any value in values { identical(value, unsorted[at]) }
+  }
+
+  (from, to) = norm.usual_span(values)
+  var starts = List<F64>()
+  usual = cut_around(values, from, to, resolution, edit starts)
+  Bands { starts, usual }
+}
+
+pub fn Norm.of(take values: List<F64>, resolution: F64) -> Norm {
+  require not values.is_empty()
+  proved require every value in values { value.is_finite() }
+
+  claim is_norm_of(result, old values, resolution)
+
+  sort_floats(edit values)
+  prove is_permutation(values, old values)
+  usual = bulk(values, resolution)
+  norm = Norm {
+    low: values[usual.from],
+    core_low: values[usual.core_from],
+    core_high: values[usual.core_to - 1],
+    high: values[usual.to - 1],
+    resolution,
+  }
+
+  proof bulk_is_norm(values, old values, usual, norm)
+  norm
+}
+
+// Returns where the values that aren't distant begin and end.
+fn Norm.usual_span(self, sorted: [F64]) -> (Int, Int) {
+  proved require is_rising(sorted), any value in sorted { identical(value, @low) }
+
+  claim 0 <= result.0 < result.1 <= sorted.size
+  claim every value in sorted {
+    is_distant(self, value)
+      != (sorted[result.0] <= value and (result.1 == sorted.size or value < sorted[result.1]))
+  }
+
+  prove every j in 0..sorted.size {
+    every i in 0..sorted.size { keeps_order(self, sorted[i], sorted[j]) }
+  } by {
+    further_is_distant_too(self, sorted[i], sorted[j])
+  }
+
+  prove every value in sorted {
+    is_distant(self, value) == (@is_too_low(value) or @is_too_high(value))
+  }
+
+  (
+    sorted.partition_point(value => @is_too_low(value)),
+    sorted.partition_point(value => not @is_too_high(value)),
+  )
+}
+
+fn Norm.is_too_low(self, value: F64) -> Bool {
+  value < @low and is_wide(@low - value, @scale(), @core_high - @low)
+}
+
+fn Norm.is_too_high(self, value: F64) -> Bool {
+  @high < value and is_wide(value - @high, @scale(), @high - @core_low)
+}
+
+fn Norm.scale(self) -> F64 { max(@core_high - @core_low, @resolution) }
+
 // Returns 0 for a usual value, and for an outlier, how many bands it is above or below those.
 pub fn Bands.distance(self, value: F64) -> Int {
   claim if value.is_finite() { (result == 0) == @is_usual(value) }
@@ -70,7 +155,22 @@ fn cut_around_bulk(sorted: [F64], resolution: F64, edit starts: List<F64>) -> In
     )
   }
 
-  (from, to) = bulk(sorted, resolution)
+  usual = bulk(sorted, resolution)
+  cut_around(sorted, usual.from, usual.to, resolution, edit starts)
+}
+
+// Does the same, given that the usual values are `from..to`.
+fn cut_around(sorted: [F64], from: Int, to: Int, resolution: F64, edit starts: List<F64>) -> Int {
+  proved require 0 <= from < to <= sorted.size, is_rising(sorted)
+
+  claim adds_starts(old starts, starts, sorted)
+  claim old starts.size <= result < starts.size and starts[result] == sorted[from]
+  claim if to == sorted.size {
+    result + 1 == starts.size
+  } else {
+    result + 1 < starts.size and starts[result + 1] == sorted[to]
+  }
+
   cut_outliers(sorted[..from], resolution, edit starts)
   position = starts.size
   starts.push(sorted[from])
@@ -95,14 +195,15 @@ fn cut_outliers(sorted: [F64], resolution: F64, edit starts: List<F64>) {
 }
 
 // Starts from the closest two thirds of the values, and grows each way until it meets a wide gap.
-fn bulk(sorted: [F64], resolution: F64) -> (Int, Int) {
+fn bulk(sorted: [F64], resolution: F64) -> Bulk {
   proved require sorted.size > 0, is_rising(sorted)
 
-  claim 0 <= result.0 < result.1 <= sorted.size
-  claim result.0 == 0 or sorted[result.0 - 1] < sorted[result.0]
-  claim result.1 == sorted.size or sorted[result.1 - 1] < sorted[result.1]
+  claim 0 <= result.from <= result.core_from < result.core_to <= result.to <= sorted.size
+  claim is_core(sorted, sorted[result.core_from], sorted[result.core_to - 1])
+  claim result.from == 0 or sorted[result.from - 1] < sorted[result.from]
+  claim result.to == sorted.size or sorted[result.to - 1] < sorted[result.to]
   claim every at, value in sorted {
-    is_fair(sorted, resolution, value, not result.0 <= at < result.1)
+    is_fair(sorted, resolution, value, not result.from <= at < result.to)
   }
 
   core_size = (2 * sorted.size).ceil_div(3)
@@ -122,12 +223,13 @@ fn bulk(sorted: [F64], resolution: F64) -> (Int, Int) {
   scale = max(width(sorted[from..core_end]), resolution)
 
   var low = from, high = core_end
-  while low > 0 and not is_wide(sorted[low] - sorted[low - 1], scale, sorted[low..core_end]) {
+  while low > 0
+      and not is_wide(sorted[low] - sorted[low - 1], scale, width(sorted[low..core_end])) {
     low -= 1
   }
 
   while high < sorted.size
-      and not is_wide(sorted[high] - sorted[high - 1], scale, sorted[from..high]) {
+      and not is_wide(sorted[high] - sorted[high - 1], scale, width(sorted[from..high])) {
     high += 1
   }
 
@@ -143,12 +245,12 @@ fn bulk(sorted: [F64], resolution: F64) -> (Int, Int) {
     bulk_is_fair(sorted, resolution, from, core_end, low, high, at)
   }
 
-  (low, high)
+  Bulk { from: low, core_from: from, core_to: core_end, to: high }
 }
 
-// A long tail thins out as it goes, so a gap is also measured against the values before it.
-fn is_wide(gap: F64, scale: F64, passed: [F64]) -> Bool {
-  gap > gap_in_widths * scale and gap > width(passed) / 2.0
+// A long tail thins out as it goes, so a gap is also measured against the range before it.
+fn is_wide(gap: F64, scale: F64, passed: F64) -> Bool {
+  gap > gap_in_widths * scale and gap > passed / 2.0
 }
 
 fn width(sorted: [F64]) -> F64 { sorted[sorted.size - 1] - sorted[0] }

@@ -65,3 +65,22 @@ test "at most a third are outliers, and bands follow the values' order" (numbers
     for j, right in values { expect left > right or found[i] <= found[j] }
   }
 }
+
+fn late_distances(earlier: [F64], late: [F64]) -> List<Int> {
+  bands = Bands.against(Norm.of(copy earlier, 1.0), copy late, 1.0)
+  late.map(value => bands.distance(value))
+}
+
+test "a late value's gap is also measured against the tail that leads up to it" {
+  sign = each(1.0, -1.0)
+  rain = List.filled(300, 0.0) + List.filled_by(101, i => sign * F64(i))
+  expect late_distances(rain, [150.0, 151.0, -3.0, -4.0].map(mm => sign * mm)).map(d => d.abs())
+    == [0, 1, 0, 1]
+}
+
+test "late outliers are grouped as others are, even if no late value is usual" {
+  earlier = List.filled(20, 0.0)
+  eight = List.filled_by(8, i => 100.0 + F64(i))
+  expect late_distances(earlier, eight) == [1, 2, 3, 4, 5, 6, 7, 8]
+  expect late_distances(earlier, eight + [108.0, 1e36, -50.0]) == List.filled(9, 1) + [2, -1]
+}

@@ -44,6 +44,25 @@ pub spec fn is_fair(values: [F64], resolution: F64, value: F64, is_outlier: Bool
   }
 }
 
+// The norm runs from the lowest usual value to the highest, and has the closest two thirds.
+pub spec fn is_norm_of(norm: Norm, values: [F64], resolution: F64) -> Bool {
+  opaque
+  identical(norm.resolution, resolution)
+    and is_core(values, norm.core_low, norm.core_high)
+    and (every end in [norm.low, norm.core_low, norm.core_high, norm.high] {
+      norm.low <= end <= norm.high and any value in values { value == end }
+    })
+    and every value in values {
+      is_fair(values, resolution, value, not norm.low <= value <= norm.high)
+    }
+}
+
+// The value's own gap from the usual range is wide.
+pub spec fn is_distant(norm: Norm, value: F64) -> Bool {
+  (below, above) = if value < norm.low { (value, norm.low) } else { (norm.high, value) }
+  below < above and cuts_off(below, above, norm.resolution, norm.core_low, norm.core_high, value)
+}
+
 // However the core is chosen, a lone stray, such as a fill value, can't pass for a usual one.
 pub proof fn stray_is_never_usual(values: [F64], resolution: F64, low: F64, high: F64, stray: F64) {
   require values.size >= 3, values.all(value => value.is_finite())

@@ -50,12 +50,12 @@ fn lines_of(message: Message) -> List<Line> {
   }
 
   // So what's proved of the rows' outliers holds for the lines too.
-  claim if summary.summarize(message.batch.sayings()) returns summed {
+  claim if summary.summarize(message.batch.sayings(), message.earlier) returns summed {
     result.size == summed.size and every at, row in summed { is_line_of(result[at], row) }
   }
 
   sayings = message.batch.sayings()
-  rows = summary.summarize(sayings)
+  rows = summary.summarize(sayings, message.earlier)
   lines = rows.map(row => line_of(row, message))
   prove every process: Process {
     lines.count(line => line.who.lists(process)) == Int(message.batch.speakers.has(process))

@@ -2,8 +2,10 @@
 part summary_rules, proofs/summary
 
 import ./numbers { Number, Valid }
-import ./outliers { Bands, is_fair }
+import ./outliers { Bands, Norm, is_distant, is_fair, is_norm_of }
 import ./processes { Process, ProcessSet }
+
+pub const min_values_for_norm = 3
 
 // One input line, without its wording.
 pub data Saying { process: Process, numbers: List<Number> }
@@ -14,12 +16,30 @@ pub type Field = range(low: Valid, high: Valid) | invalid([u8])
 // One output line, which stands for `count` input lines.
 pub data Row { count: Int, processes: ProcessSet, fields: List<Field>, is_outlier: Bool }
 
+// What's kept of lines that were written together, to judge late ones by. It has a norm for each
+// place with enough valid numbers, so its size doesn't grow with the lines.
+pub data Precedent { line_count: Int = 0, norms: List<Norm?> = [] }
+
 // Sayings share a row if their numbers have the same classes.
 type Class = valid(distance: Int) | invalid([u8])
 type Groups = Map<List<Class>, List<Saying>>
 
+pub fn Precedent.of(sayings: [Saying]) -> Precedent {
+  claim is_precedent_of(result, sayings)
+
+  norms = List.filled_by(sayings.first()?.numbers.size else 0, at => norm_of(sayings, at))
+  Precedent { line_count: sayings.size, norms }
+}
+
+fn norm_of(sayings: [Saying], at: Int) -> Norm? {
+  claim is_norm_at(result, sayings, at)
+
+  (values, resolution) = values_at(sayings, at)
+  if values.size < min_values_for_norm { none } else { Norm.of(values, resolution) }
+}
+
 // The usual row comes first, and then the others, by their first processes.
-pub fn summarize(sayings: [Saying]) -> List<Row> {
+pub fn summarize(sayings: [Saying], earlier: Precedent) -> List<Row> {
   require sayings.all(saying => saying.numbers.size == sayings[0].numbers.size)
   proved require sayings.all_distinct(saying => saying.process)
 
@@ -27,28 +47,29 @@ pub fn summarize(sayings: [Saying]) -> List<Row> {
   claim sums_up(result, sayings)
   claim lists_nobody_twice(result)
   claim every row in result { is_exact(row, sayings) }
-  claim every row in result { keeps_outliers_apart(row, sayings) }
+  claim every row in result { keeps_outliers_apart(row, sayings, earlier) }
   claim has_one_usual_row(result)
 
   first = sayings.first() else return []
-  var rows = rows_by_class(sayings, List.filled_by(first.numbers.size, at => bands_of(sayings, at)))
+  columns = List.filled_by(first.numbers.size, at => bands_of(sayings, earlier, at))
+  var rows = rows_by_class(sayings, earlier, columns)
   rows.sort_by(row => (row.is_outlier or row.is_invalid(), row.processes.runs[0].first))
   rows
 }
 
-fn rows_by_class(sayings: [Saying], columns: [Bands?]) -> List<Row> {
-  proved require every at, bands in columns { are_bands_for(bands, sayings, at) }
+fn rows_by_class(sayings: [Saying], earlier: Precedent, columns: [Bands?]) -> List<Row> {
+  proved require every at, bands in columns { are_bands_for(bands, sayings, earlier, at) }
   proved require sayings.all_distinct(saying => saying.process)
 
   claim result.sum(row => row.count) == sayings.size
   claim sums_up(result, sayings)
   claim lists_nobody_twice(result)
   claim every row in result { is_exact(row, sayings) }
-  claim every row in result { keeps_outliers_apart(row, sayings) }
+  claim every row in result { keeps_outliers_apart(row, sayings, earlier) }
   claim has_one_usual_row(result)
 
   var rows = List<Row>()
-  groups = group_by_class(sayings, columns).entry_list()
+  groups = group_by_class(sayings, earlier, columns).entry_list()
   for at, group in groups {
     invariant every done in groups[..at] {
       every saying in done.value {
@@ -65,33 +86,35 @@ fn rows_by_class(sayings: [Saying], columns: [Bands?]) -> List<Row> {
       if is_usual(rows[done]) { groups[done].key == usual_classes(columns.size) }
     }
 
-    invariant every row in rows { keeps_outliers_apart(row, sayings) }
+    invariant every row in rows { keeps_outliers_apart(row, sayings, earlier) }
 
     row = row_of(group.key, group.value)
     prove every saying in sayings {
-      if row.processes.lists(saying.process) { is_classed_fairly(saying, group.key, sayings) }
+      if row.processes.lists(saying.process) {
+        is_classed_fairly(saying, group.key, sayings, earlier)
+      }
     }
 
     prove every place, class in group.key {
-      if class is :valid(distance) { range_is_judged(row, place, sayings, distance != 0) }
+      if class is :valid(distance) { range_is_judged(row, place, sayings, earlier, distance != 0) }
     }
 
-    prove keeps_outliers_apart(row, sayings)
+    prove keeps_outliers_apart(row, sayings, earlier)
     rows.push(row)
   }
 
   rows
 }
 
-fn group_by_class(sayings: [Saying], columns: [Bands?]) -> Groups {
-  proved require every at, bands in columns { are_bands_for(bands, sayings, at) }
+fn group_by_class(sayings: [Saying], earlier: Precedent, columns: [Bands?]) -> Groups {
+  proved require every at, bands in columns { are_bands_for(bands, sayings, earlier, at) }
   proved require sayings.all_distinct(saying => saying.process)
 
   claim are_groups_of(result, sayings)
   claim are_disjoint(result)
   claim every classes, _ in result { classes.size == columns.size }
   claim every classes, group in result {
-    every member in group { is_classed_fairly(member, classes, sayings) }
+    every member in group { is_classed_fairly(member, classes, sayings, earlier) }
   }
 
   var groups: Groups = Map()
@@ -99,11 +122,11 @@ fn group_by_class(sayings: [Saying], columns: [Bands?]) -> Groups {
     invariant are_groups_of(groups, sayings[..at])
     invariant are_disjoint(groups)
     invariant every classes, group in groups {
-      every member in group { is_classed_fairly(member, classes, sayings) }
+      every member in group { is_classed_fairly(member, classes, sayings, earlier) }
     }
 
     classes = classes_of(saying, columns)
-    prove is_classed_fairly(saying, classes, sayings)
+    prove is_classed_fairly(saying, classes, sayings, earlier)
     groups.get_or_insert(classes, []).push(saying)
   }
 
@@ -111,8 +134,22 @@ fn group_by_class(sayings: [Saying], columns: [Bands?]) -> Groups {
 }
 
 // Returns none if no saying has a valid number there.
-fn bands_of(sayings: [Saying], at: Int) -> Bands? {
-  claim are_bands_for(result, sayings, at)
+fn bands_of(sayings: [Saying], earlier: Precedent, at: Int) -> Bands? {
+  claim are_bands_for(result, sayings, earlier, at)
+
+  (values, resolution) = values_at(sayings, at)
+  if values.is_empty() {
+    none
+  } else if earlier.line_count > sayings.size and earlier.norms[at] is some(norm) {
+    Bands.against(norm, values, resolution)
+  } else {
+    Bands.of(values, resolution)
+  }
+}
+
+// Returns the valid numbers in one place, and what their finest printed digit is worth.
+fn values_at(sayings: [Saying], at: Int) -> (List<F64>, F64) {
+  claim identical(result.0, column(sayings, at)), identical(result.1, finest(sayings, at))
 
   var values = List<F64>(), resolution = F64.infinity()
   for done, saying in sayings {
@@ -125,7 +162,7 @@ fn bands_of(sayings: [Saying], at: Int) -> Bands? {
     }
   }
 
-  if values.is_empty() { none } else { Bands.of(values, resolution) }
+  (values, resolution)
 }
 
 fn classes_of(saying: Saying, columns: [Bands?]) -> List<Class> {

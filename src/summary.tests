@@ -5,7 +5,7 @@ fn rows_of(lines: [Str]) -> List<Text> {
     sayings.push(Saying { process, numbers: line.words().map(word => numbers.read(word)) })
   }
 
-  summarize(sayings).map(row => {
+  summarize(sayings, Precedent {}).map(row => {
     fields = row.fields.map(field => field.text().utf8_lossy()).join(" ")
     "{row.count} of {row.processes}: {fields}{if row.is_outlier { " (outlier)" } else { "" }}"
   })

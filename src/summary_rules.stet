@@ -86,26 +86,60 @@ spec fn finest(sayings: [Saying], at: Int) -> F64 {
   }
 }
 
-spec fn is_judged(saying: Saying, at: Int, sayings: [Saying], is_outlier: Bool) -> Bool {
-  saying.numbers.get(at) is some(:valid(number))
-    and is_fair(column(sayings, at), finest(sayings, at), number.value, is_outlier)
+spec fn is_norm_at(norm: Norm?, sayings: [Saying], at: Int) -> Bool {
+  values = column(sayings, at)
+  if norm is some(known) {
+    values.size >= 3 and is_norm_of(known, values, finest(sayings, at))
+  } else {
+    values.size < 3
+  }
 }
 
-spec fn range_is_judged(row: Row, at: Int, sayings: [Saying], is_outlier: Bool) -> Bool {
+pub spec fn is_precedent_of(precedent: Precedent, sayings: [Saying]) -> Bool {
+  precedent.line_count == sayings.size
+    and precedent.norms.size == (sayings.first()?.numbers.size else 0)
+    and every at, norm in precedent.norms { is_norm_at(norm, sayings, at) }
+}
+
+// A larger batch that was written earlier decides, wherever it has a norm.
+spec fn is_judged(
+  saying: Saying,
+  at: Int,
+  sayings: [Saying],
+  earlier: Precedent,
+  is_outlier: Bool,
+) -> Bool {
+  saying.numbers.get(at) is some(:valid(number))
+    and if earlier.line_count > sayings.size
+        and at < earlier.norms.size
+        and earlier.norms[at] is some(norm) {
+          is_outlier == is_distant(norm, number.value)
+        } else {
+          is_fair(column(sayings, at), finest(sayings, at), number.value, is_outlier)
+        }
+}
+
+spec fn range_is_judged(
+  row: Row,
+  at: Int,
+  sayings: [Saying],
+  earlier: Precedent,
+  is_outlier: Bool,
+) -> Bool {
   every saying in sayings {
-    if row.processes.lists(saying.process) { is_judged(saying, at, sayings, is_outlier) }
+    if row.processes.lists(saying.process) { is_judged(saying, at, sayings, earlier, is_outlier) }
   }
 }
 
 // No range mixes outliers with usual values, and a row is marked if and only if it has outliers.
-spec fn keeps_outliers_apart(row: Row, sayings: [Saying]) -> Bool {
+spec fn keeps_outliers_apart(row: Row, sayings: [Saying], earlier: Precedent) -> Bool {
   (every at, field in row.fields {
     field is :invalid(_)
-      or range_is_judged(row, at, sayings, false)
-      or (row.is_outlier and range_is_judged(row, at, sayings, true))
+      or range_is_judged(row, at, sayings, earlier, false)
+      or (row.is_outlier and range_is_judged(row, at, sayings, earlier, true))
   })
     and (not row.is_outlier
-      or any at in 0..row.fields.size { range_is_judged(row, at, sayings, true) })
+      or any at in 0..row.fields.size { range_is_judged(row, at, sayings, earlier, true) })
 }
 
 spec fn is_usual(row: Row) -> Bool {

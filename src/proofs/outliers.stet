@@ -150,6 +150,50 @@ proof fn order_is_ignored(
   }
 }
 
+proof fn bulk_is_norm(sorted: [F64], values: [F64], usual: Bulk, norm: Norm) {
+  require is_permutation(sorted, values), is_rising(sorted)
+  require 0 <= usual.from <= usual.core_from < usual.core_to <= usual.to <= sorted.size
+  require usual.from == 0 or sorted[usual.from - 1] < sorted[usual.from]
+  require usual.to == sorted.size or sorted[usual.to - 1] < sorted[usual.to]
+  require identical(norm.low, sorted[usual.from]), identical(norm.high, sorted[usual.to - 1])
+  require identical(norm.core_low, sorted[usual.core_from])
+  require identical(norm.core_high, sorted[usual.core_to - 1])
+  require is_core(sorted, norm.core_low, norm.core_high)
+  require every at, value in sorted {
+    is_fair(sorted, norm.resolution, value, not usual.from <= at < usual.to)
+  }
+
+  claim is_norm_of(norm, values, norm.resolution)
+
+  prove is_core(values, norm.core_low, norm.core_high)
+  prove every at, value in sorted {
+    (usual.from <= at < usual.to) == (norm.low <= value <= norm.high)
+  }
+
+  prove every value in sorted {
+    is_fair(values, norm.resolution, value, not norm.low <= value <= norm.high)
+  } by {
+    order_is_ignored(sorted, values, norm.resolution, value, not norm.low <= value <= norm.high)
+  }
+}
+
+spec fn keeps_order(norm: Norm, lower: F64, higher: F64) -> Bool {
+  if lower <= higher {
+    (norm.is_too_low(lower) or not norm.is_too_low(higher))
+      and (norm.is_too_high(higher) or not norm.is_too_high(lower))
+  }
+}
+
+proof fn further_is_distant_too(norm: Norm, lower: F64, higher: F64) {
+  require lower.is_finite(), higher.is_finite()
+  claim keeps_order(norm, lower, higher)
+
+  if lower <= higher {
+    prove norm.low - higher <= norm.low - lower
+    prove lower - norm.high <= higher - norm.high
+  }
+}
+
 proof fn stays_cut_off(
   values: [F64],
   reordered: [F64],

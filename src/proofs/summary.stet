@@ -46,16 +46,22 @@ spec fn ends_were_printed(field: Field, at: Int, group: [Saying]) -> Bool {
 
 spec fn usual_classes(size: Int) -> [Class] { range_list(0, size).map(_ => Class.valid(0)) }
 
-spec fn are_bands_for(bands: Bands?, sayings: [Saying], at: Int) -> Bool {
+spec fn are_bands_for(bands: Bands?, sayings: [Saying], earlier: Precedent, at: Int) -> Bool {
   every saying in sayings {
     if saying.numbers.get(at) is some(:valid(number)) {
-      bands is some(known) and is_judged(saying, at, sayings, not known.is_usual(number.value))
+      bands is some(known)
+        and is_judged(saying, at, sayings, earlier, not known.is_usual(number.value))
     }
   }
 }
 
-spec fn is_classed_fairly(saying: Saying, classes: [Class], sayings: [Saying]) -> Bool {
+spec fn is_classed_fairly(
+  saying: Saying,
+  classes: [Class],
+  sayings: [Saying],
+  earlier: Precedent,
+) -> Bool {
   every at, class in classes {
-    if class is :valid(distance) { is_judged(saying, at, sayings, distance != 0) }
+    if class is :valid(distance) { is_judged(saying, at, sayings, earlier, distance != 0) }
   }
 }
