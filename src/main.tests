@@ -100,6 +100,50 @@ test "a repeated message is matched with the others' same repeat" with scenarios
   )
 }
 
+test "a solver that converges sooner isn't silent, but one that hangs is" with scenarios {
+  expect_output(
+    "-n 3",
+    [
+      "0: step 1 residual 0.9",
+      "1: step 1 residual 0.8",
+      "2: step 1 residual 0.7",
+      "0: step 1 residual 0.5",
+      "1: step 1 residual 0.4",
+      "0: step 1 residual 0.1",
+      "0: step 2 residual 0.9",
+      "2: step 2 residual 0.8",
+    ],
+    [
+      "step 1  said       3  0-2: step 1 residual [0.7..0.9]",
+      "step 1  said       2  0-1: step 1 residual [0.4..0.5]",
+      "step 1  said       1  0: step 1 residual 0.1",
+      "step 1  SILENT     0  1: 1 process",
+      "step 2  said       2  0,2: step 2 residual [0.8..0.9]",
+      "step 2  SILENT     0  1: 1 process",
+    ],
+  )
+}
+
+test "a process that skips a message is silent for it, though it goes on" with scenarios {
+  expect_output(
+    "-n 3",
+    [
+      "0: step 1 residual 0.9",
+      "1: step 1 residual 0.8",
+      "0: step 1 residual 0.5",
+      "0: step 2 go",
+      "1: step 2 go",
+      "2: step 2 go",
+    ],
+    [
+      "step 1  said       2  0-1: step 1 residual [0.8..0.9]",
+      "step 1  SILENT     0  2: 1 process",
+      "step 1  said       1  0: step 1 residual 0.5",
+      "step 2  said       3  0-2: step 2 go",
+    ],
+  )
+}
+
 test "numbers don't run together after a line in which they touch" with scenarios {
   expect_output(
     "",
