@@ -91,7 +91,10 @@ fn Model.write_message(edit self, key: Key, lines: [Line]) {
   is_routine = @turnouts.any(((word, size)) => word == key.word and 2 * size >= count)
   silent = List.filled_by(count, who => Int(who)).filter(who => {
     has_reached = @lines.any(line => line.who == who and line.key.step >= key.step)
-    not speakers.has(who) and (is_routine or not has_reached)
+    own = @lines.filter(line => line.who == who).map(line => line.key)
+    is_done = own.any(said => said.step == key.step and said.word == key.word)
+      and own.any(said => said.step > key.step)
+    not speakers.has(who) and not is_done and (is_routine or not has_reached)
   })
 
   named = "{step} SILENT 0 {listed(silent)}: {silent.size} process{if silent.size == 1 { "" } else { "es" }}\n"
@@ -178,6 +181,26 @@ test "they do too if a job of unknown size begins with one process alone" (
 ) {
   alone = words.map(word => Event.say(first, word, 1))
   expect_as_in_model(alone + [:wait_passes] + events, known_count: false)
+}
+
+type Repeats = Int where 0 <= it <= 3
+
+data Solver { repeats: Repeats, goes_on: Bool, is_slow: Bool }
+
+test "they do too if solvers take different times, and some hang" (
+  solvers: [Solver; process_total],
+  events: List<Event>,
+  known_count: Bool,
+) {
+  var solving = List<Event>()
+  for who, solver in solvers {
+    if solver.is_slow { solving.extend([:second_passes, :second_passes]) }
+    solving.push(:begin(who, 1))
+    for _ in 0..solver.repeats { solving.push(:say(who, :rain, 1)) }
+    if solver.goes_on { solving.push(:begin(who, 2)) }
+  }
+
+  expect_as_in_model(solving + events, known_count)
 }
 
 test "a topic is forgotten once everyone has said it" {

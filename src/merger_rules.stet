@@ -167,9 +167,17 @@ spec fn Merger.has_counted(self, before: Merger, topic: Topic, said_by: Int) -> 
   }
 }
 
+// The process said the message at least once, and has reached a later step.
+spec fn Merger.is_done_with(self, process: Process, topic: Topic) -> Bool {
+  @rounds_of(topic).first() is some(first)
+    and first.records(process)
+    and @progress.has_passed(process, topic.step)
+}
+
 spec fn Merger.is_silent(self, process: Process, topic: Topic, round: Round) -> Bool {
   process < @job_size()
     and not round.records(process)
+    and not @is_done_with(process, topic)
     and (@is_routine(topic, round.said_by()) or not @progress.has_reached(process, topic.step))
 }
 
@@ -198,6 +206,7 @@ spec fn Merger.has_progress_of(self, other: Merger) -> Bool {
   @progress.count_seen == other.progress.count_seen and every process: Process {
     @progress.step_of(process) == other.progress.step_of(process) and every step: Step? {
       @progress.has_reached(process, step) == other.progress.has_reached(process, step)
+        and @progress.has_passed(process, step) == other.progress.has_passed(process, step)
     }
   }
 }

@@ -34,6 +34,10 @@ pub spec fn Progress.has_reached(self, process: Process, step: Step?) -> Bool {
   @places.get(process) is some(place) and rank(step) <= place.furthest
 }
 
+pub spec fn Progress.has_passed(self, process: Process, step: Step?) -> Bool {
+  @places.get(process) is some(place) and rank(step) < place.furthest
+}
+
 // A process is in the step that it named last, and has reached all up to the furthest that it
 // named.
 pub spec fn Progress.has_heard(self, before: Progress, process: Process, named: Step?) -> Bool {
@@ -43,6 +47,8 @@ pub spec fn Progress.has_heard(self, before: Progress, process: Process, named: 
       and every step: Step? {
         @has_reached(other, step)
           == (before.has_reached(other, step) or (other == process and rank(step) <= rank(named)))
+          and @has_passed(other, step)
+          == (before.has_passed(other, step) or (other == process and rank(step) < rank(named)))
       }
   }
 }
