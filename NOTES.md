@@ -21,8 +21,6 @@
   with one, as in `***** 2.0`, can't be told from words and banners. They're shown apart from valid
   numbers but unmarked, and their process can be called silent. `1.#IND` and `-1.#IND` merge as
   `[-1..1].#IND`. The other way round, a word such as `[INF]` is marked.
-- **Is a process silent if it repeats a message fewer times than another?** For now it is, even if its
-  solver just converged sooner. The alternative excuses any that has said something since.
 
 ## Rules that must always hold
 
@@ -36,6 +34,7 @@
    packed.
 8. A late value that's distant from the larger batch written before it is marked, and never shares a
    range with a usual one.
+9. A process that hangs partway through a message's repeats is still named silent.
 
 ## Other rules
 
@@ -47,6 +46,8 @@
   `day 3 / step 12` do.
 - All steps that Fortran prints as equally many stars are one step, which comes after every number of
   that width.
+- A process has reached the furthest step that it has named, even if it then names an earlier one.
+  Every step is later than the time before the first.
 - Every process has to print the step. If only process 0 does, its lines stay apart from the rest.
 - Digits that follow a letter, as in `no2` or `node17`, are wording. After `_`, they're a number.
 - The sign rule comes before an exponent, so `12.5E-0.32` is 12.5 and -0.32.

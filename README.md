@@ -71,14 +71,17 @@ batch's spread. If that batch had no more lines than the late one, or under thre
 place, they're judged among themselves.
 
 Everyone is expected to say a message if half of the job has said it, or an earlier one in the same
-wording. For a rarer one, only processes that haven't reached its step are called silent.
+wording. For a rarer one, only processes that haven't reached its step are called silent. A process
+that has said a message at least once in a step, and has reached a later step, isn't silent for its
+further repeats. So a solver that converges sooner isn't named, if its next step begins within the wait.
 
 It exits with 0, with 2 for a bad option or unreadable input, and with 3 if output was lost. Ctrl-C
 writes what's held first.
 
 It reads about two million lines a second. It needs some 45 bytes for each short line that's waiting,
 and keeps some 400 for each message that it doesn't know everyone to have said, plus 50 for each number
-in its wording. The wait applies to files too, so give a long one for a large log that's sorted by
+in its wording. A message that everyone has said takes under a byte for each step, or some 70 if the
+step is a stamp. The wait applies to files too, so give a long one for a large log that's sorted by
 process. If every line has its own wording, as with checksums in hex, and the steps are interleaved, it
 slows to some 30,000 a second.
 
@@ -113,8 +116,9 @@ These are proved for every input, of each call that returns.
   called silent for it, and the message is late if and only if it was written for others before.
 - Until everyone has said a message, the usual range and spread of its largest batch are kept, and
   given out with its late lines.
-- A silent list has exactly those who are expected and haven't spoken. It's only left out if it's the
-  same as the last one, in the same step, and no line of theirs in that step has been given out since.
+- A silent list has exactly those who are expected and haven't spoken, less those who said an earlier
+  repeat and have reached a later step. It's only left out if it's the same as the last one, in the
+  same step, and no line of theirs in that step has been given out since.
 - Only tested: the order of steps, which decides who has reached one; cutting the input into lines;
   and that the merger is asked on time, and all that it gives out is written.
 

@@ -464,6 +464,16 @@ test "a process that catches up and then hangs is named again" with scenarios {
   })
 }
 
+test "a solver still converged sooner if all its repeats were written long ago" with scenarios {
+  (step, next) = each(("1", "2"), ("2027-01-08", "2027-01-09"))
+  with_tool(() => {
+    tool = start_command("-n 3")
+    expect after(tool, "0: step {step} r\n1: step {step} r\n2: step {step} r\n", 6s).size == 1
+    expect after(tool, "0: step {step} r\n1: step {next}\n", 6s)[1]
+      == "step {step}  SILENT     0  2: 1 process"
+  })
+}
+
 test "what process 0 said before the others were heard isn't expected of them" with scenarios {
   with_tool(() => {
     tool = start_command("")

@@ -6,6 +6,7 @@ import ./formats { is_unspaced }
 import ./labels { Labeled }
 import ./processes { Process, ProcessCount, ProcessSet }
 import ./progress { Progress }
+import ./steps { StepSet }
 import ./summary { Precedent }
 import ./wording { Parts, Step }
 
@@ -43,6 +44,8 @@ pub type Merger {
   settings: Settings,
   progress: Progress = Progress.new(),
   topics: Map<Topic, List<Round>> = Map(),
+  // For each wording, the steps of its forgotten topics.
+  said_by_all: Map<List<u8>, StepSet> = Map(),
   queue: Deque<Waiting> = Deque(),  // This is in the order of each message's first line.
   // The most processes that have said one message in each wording, if that was half of the job. A
   // job of unknown size grows, so it may not be half any more.
@@ -55,6 +58,7 @@ pub type Merger {
 
 pub fn Merger.new(take settings: Settings) -> Merger {
   claim result.lines_held() == 0, result.turnouts.is_empty(), result.last_named is none
+  claim result.topics.is_empty(), result.said_by_all.is_empty()
 
   Merger { settings }
 }
@@ -77,6 +81,7 @@ pub fn Merger.add(edit self, line: [u8], now: Duration) {
   }
 
   claim identical(@turnouts, old @turnouts), @last_named == old @last_named
+  claim identical(@said_by_all, old @said_by_all)
 
   // The wait runs from a message's first line, and no later line extends it.
   claim @queue.items() == (old @queue).items() or @has_queued(old self, now)
@@ -153,6 +158,12 @@ fn Round.has(self, process: Process) -> Bool {
   @written.has(process) or (@held is some(batch) and batch.speakers.has(process))
 }
 
+fn Round.speakers(self) -> ProcessSet {
+  claim every process: Process { result.lists(process) == @records(process) }
+
+  if @held is some(batch) { batch.processes().union(@written) } else { @written }
+}
+
 fn Round.speaker_count(self) -> Int { @written.size() + (@held?.speakers.size else 0) }
 
 // Returns when `take_ready` will have something, if no more lines come.
@@ -219,6 +230,9 @@ pub fn Merger.take_oldest(edit self) -> Output? {
       }
   }
 
+  // Who has said a message is still known after its topic is forgotten.
+  claim @has_speakers_of(old self)
+
   claim if result is some(output) { @has_given(old self, output) }
 
   match (try @queue.pop_front()).item {
@@ -228,7 +242,13 @@ pub fn Merger.take_oldest(edit self) -> Output? {
       is_late = not round.written.is_empty()
       earlier = copy round.largest
       batch = round.take_held(@settings.process_count)
-      silent = @silent_for(topic, copy round.written)
+      missing = @silent_for(topic, copy round.written)
+      prove every process: Process {
+        @is_done_with(process, topic) == (old self).is_done_with(process, topic)
+      }
+
+      silent = @unless_done(topic, missing)
+      prove (old self).are_the_silent(silent, topic, (old @topics)[topic][position])
       @forget_if_finished(topic, position)
       @forget_named_if_heard(topic.step, batch)
       :message(Message {
@@ -294,6 +314,29 @@ fn Merger.silent_for(edit self, topic: Topic, take speakers: ProcessSet) -> Proc
   speakers.others(count)
 }
 
+// A solver that converges sooner has fewer repeats. Only a later step tells that from a hang.
+fn Merger.unless_done(edit self, topic: Topic, take missing: ProcessSet) -> ProcessSet {
+  claim @has_progress_of(old self)
+  claim every process: Process {
+    result.lists(process)
+      == ((old missing).lists(process) and not (old self).is_done_with(process, topic))
+  }
+
+  if missing.is_empty() { return missing }
+  never_spoke = if @was_said_by_all(topic) {
+    ProcessSet.new()
+  } else {
+    missing.without(@topics[topic][0].speakers())
+  }
+
+  if never_spoke == missing { return missing }
+  never_spoke.union(missing.without(@progress.passed(topic.step)))
+}
+
+fn Merger.was_said_by_all(self, topic: Topic) -> Bool {
+  @said_by_all.get(topic.wording) is some(said_in) and said_in.has(topic.step)
+}
+
 // A dead machine is named once in each step, and not after each of the step's messages.
 fn Merger.unless_just_named(edit self, step: Step?, take silent: ProcessSet) -> ProcessSet {
   if silent.is_empty() or @last_named == (step, silent) { return ProcessSet.new() }
@@ -312,8 +355,10 @@ fn Merger.forget_named_if_heard(edit self, step: Step?, batch: Batch) {
   }
 }
 
-// Once every process's lines are written in every round, a topic is as good as new.
+// Once every process's lines are written in every round, it's enough to know that all have said it.
 fn Merger.forget_if_finished(edit self, topic: Topic, just_written: Int) {
+  proved require 0 <= just_written < @rounds_of(topic).size
+
   claim @lines_held() == (old self).lines_held()
   claim identical(@topics, old @topics)
     or (not @topics.has(topic)
@@ -321,6 +366,8 @@ fn Merger.forget_if_finished(edit self, topic: Topic, just_written: Int) {
   claim every other: Topic {
     other == topic or identical(@topics.get(other), (old @topics).get(other))
   }
+
+  claim @has_speakers_of(old self)
 
   // Rounds mostly finish in order, so looking on from this one soon finds any that hasn't.
   rounds = @topics[topic]
@@ -330,6 +377,7 @@ fn Merger.forget_if_finished(edit self, topic: Topic, just_written: Int) {
 
   proof full_rounds_are_finished(rounds, count)
   _ = @topics.swap_remove(topic)
+  @said_by_all.get_or_insert(topic.wording, StepSet.new()).add(topic.step)
 }
 
 fn Round.is_written_for(self, count: ProcessCount?) -> Bool {

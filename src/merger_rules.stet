@@ -167,11 +167,21 @@ spec fn Merger.has_counted(self, before: Merger, topic: Topic, said_by: Int) -> 
   }
 }
 
+spec fn Merger.has_said(self, process: Process, topic: Topic) -> Bool {
+  @was_said_by_all(topic) or (@rounds_of(topic).first() is some(first) and first.records(process))
+}
+
+spec fn Merger.has_speakers_of(self, other: Merger) -> Bool {
+  every topic: Topic {
+    every process: Process {
+      process >= @limit() or @has_said(process, topic) == other.has_said(process, topic)
+    }
+  }
+}
+
 // The process said the message at least once, and has reached a later step.
 spec fn Merger.is_done_with(self, process: Process, topic: Topic) -> Bool {
-  @rounds_of(topic).first() is some(first)
-    and first.records(process)
-    and @progress.has_passed(process, topic.step)
+  @has_said(process, topic) and @progress.has_passed(process, topic.step)
 }
 
 spec fn Merger.is_silent(self, process: Process, topic: Topic, round: Round) -> Bool {

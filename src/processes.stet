@@ -73,6 +73,14 @@ pub fn ProcessSet.union(take self, other: ProcessSet) -> ProcessSet {
   both
 }
 
+pub fn ProcessSet.without(self, other: ProcessSet) -> ProcessSet {
+  claim every process: Process {
+    result.lists(process) == (@lists(process) and not other.lists(process))
+  }
+
+  @others(max_processes).union(other).others(max_processes)
+}
+
 // Returns the processes below `count` that aren't in this set.
 pub fn ProcessSet.others(self, count: ProcessCount) -> ProcessSet {
   claim every process: Process {

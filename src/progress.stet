@@ -12,14 +12,18 @@ data Place { current: Step?, furthest: Rank }
 pub type Progress {
   places: Map<Process, Place> = Map(),
   pub readonly count_seen: ProcessCount = 0,  // This is one more than the highest process number.
-  last_answer: (Step?, ProcessSet)? = none,   // Thousands of rare messages may ask about one step.
+  last_answer: (Step?, ProcessSet)? = none,  // Thousands of rare messages may ask about one step.
+  passed_answers: Map<Step?, ProcessSet> = Map(),  // So may the repeats of several steps, in turns.
 }
   claim every process, _ in @places { process < @count_seen }
   claim @count_seen == 0 or any process, _ in @places { process + 1 == @count_seen }
   claim every _, place in @places { rank(place.current) <= place.furthest }
-  // The saved answer is never out of date.
+  // A saved answer is never out of date.
   claim if @last_answer is some((step, answer)) {
     every process: Process { answer.lists(process) == @has_reached(process, step) }
+  }
+  claim every step, answer in @passed_answers {
+    every process: Process { answer.lists(process) == @has_passed(process, step) }
   }
 
 pub fn Progress.new() -> Progress {
@@ -46,9 +50,9 @@ pub spec fn Progress.has_heard(self, before: Progress, process: Process, named: 
         == (if other == process and named is not none { named } else { before.step_of(other) })
       and every step: Step? {
         @has_reached(other, step)
-          == (before.has_reached(other, step) or (other == process and rank(step) <= rank(named)))
+            == (before.has_reached(other, step) or (other == process and rank(step) <= rank(named)))
           and @has_passed(other, step)
-          == (before.has_passed(other, step) or (other == process and rank(step) < rank(named)))
+            == (before.has_passed(other, step) or (other == process and rank(step) < rank(named)))
       }
   }
 }
@@ -75,6 +79,7 @@ pub fn Progress.hear(edit self, process: Process, named: Step?) -> Step? {
   if place.furthest < named_rank {
     place.furthest = named_rank
     @last_answer = none
+    @passed_answers = Map()
   }
 
   place.current
@@ -95,6 +100,20 @@ pub fn Progress.reached(edit self, step: Step?) -> ProcessSet {
   }))
 
   @last_answer = (step, answer)
+  answer
+}
+
+// Returns the processes that have reached a later step than this one.
+pub fn Progress.passed(edit self, step: Step?) -> ProcessSet {
+  claim every process: Process { result.lists(process) == @has_passed(process, step) }
+  claim identical(@places, old @places), @count_seen == old @count_seen
+
+  if @passed_answers.get(step) is some(answer) { return answer }
+
+  left = rank(step)
+  ahead = @places.filter_map((process, place) => if left < place.furthest { process } else { none })
+  answer = ProcessSet.of(ahead)
+  @passed_answers[step] = answer
   answer
 }
 
