@@ -76,6 +76,50 @@ test "steps that only differ after a comma, a space, a slash or a point stay apa
   })
 }
 
+test "steps in brackets stay apart" with scenarios {
+  expect_output(
+    "-n 2",
+    [
+      "0: step [3] T=1",
+      "1: step [4] T=3",
+      "0: step [4] T=2",
+    ],
+    [
+      "step 3  said       1  0: step [3] T=1",
+      "step 3  SILENT     0  1: 1 process",
+      "step 4  said       2  0-1: step [4] T=[2..3]",
+    ],
+  )
+}
+
+test "a step may follow a bracket or a word for its number, unless it's a rate" with scenarios {
+  expect_output(
+    "-n 1",
+    [
+      "0: time step (60 s)",
+      "0: step(12) go",
+      "0: Step Number: 13 go",
+      "0: ms/step (40)",
+      "0: timestep no. 14 go",
+      "0: cost per step number 7",
+      "0: step [15/90] go",
+      "0: nstep = ( 016 ) go",
+      "0: step [17) go",
+    ],
+    [
+      "step -  said       1  0: time step (60 s)",
+      "step 12  said       1  0: step(12) go",
+      "step 13  said       1  0: Step Number: 13 go",
+      "step 13  said       1  0: ms/step (40)",
+      "step 14  said       1  0: timestep no. 14 go",
+      "step 14  said       1  0: cost per step number 7",
+      "step 15  said       1  0: step [15/90] go",
+      "step 16  said       1  0: nstep = ( 016 ) go",
+      "step 16  said       1  0: step [17) go",
+    ],
+  )
+}
+
 test "a time per step doesn't bring processes in different steps together" with scenarios {
   rate = each("MS PER STEP 12", "per step 12", "ms (per step 12)", "ms per time step 12")
   expect_output(
