@@ -123,12 +123,44 @@ pub spec fn is_whole_count(text: [u8], start: Int, end: Int) -> Bool {
   is_whole(text, start, end) and may_end_field(text, end) and not may_have_thousands_at(text, end)
 }
 
-// The word at `at` stands alone, and leads to the whole number in `start..end`, as in "Step = 12".
+spec fn has_only(text: [u8], start: Int, end: Int, bytes: [u8]) -> Bool {
+  start <= end and every at in start..end { has_at(text, at, bytes) }
+}
+
+// As in " number" or " No.".
+pub spec fn is_number_word(text: [u8], start: Int, end: Int) -> Bool {
+  any first in start + 1..end {
+    has_only(text, start, first, " \t")
+      and ((end == first + 6 and has_word_at(text, first, "number"))
+        or (end == first + 3 and has_word_at(text, first, "no."))
+        or (end == first + 2 and has_word_at(text, first, "no")))
+  }
+}
+
+// From `from` on, the text gives the whole number in `start..end`, as in " = 12" or " [ 12 ]".
+pub spec fn gives_count(text: [u8], from: Int, start: Int, end: Int) -> Bool {
+  (has_only(text, from, start, " \t=:#") and is_whole_count(text, start, end))
+    or (is_whole(text, start, end) and any open in from..start {
+      has_only(text, from, open, " \t=:#") and has_only(text, open + 1, start, " \t=:#")
+        and any close in end..text.size {
+          has_only(text, end, close, " \t")
+            and ((has_at(text, open, "(") and has_at(text, close, ")"))
+              or (has_at(text, open, "[") and has_at(text, close, "]")))
+        }
+    })
+}
+
+// The word at `at` stands alone, and leads to the whole number in `start..end`, as in "Step = 12"
+// or "step no. (12)".
 pub spec fn names_step(text: [u8], at: Int, word: [u8], start: Int, end: Int) -> Bool {
   has_word_at(text, at, word)
     and (at == 0 or text[at - 1] == ' ')
     and not is_unit_at(text, at)
-    and at + word.size < start
-    and every between in at + word.size..start { has_at(text, between, " \t=:#") }
-    and is_whole_count(text, start, end)
+    and leads_to_count(text, at + word.size, start, end)
+}
+
+pub spec fn leads_to_count(text: [u8], word_end: Int, start: Int, end: Int) -> Bool {
+  word_end < start and any from in word_end..start + 1 {
+    (from == word_end or is_number_word(text, word_end, from)) and gives_count(text, from, start, end)
+  }
 }

@@ -42,3 +42,32 @@ test "in each format, a step is one word, and the values after it aren't part of
     }
   }
 }
+
+test "in each format, a step is the same however it's introduced" (tick: u32, format: Format) {
+  printed = format.print(tick)
+  for word in ["", " number", "  NUMBER", " no.", "\tNo"] {
+    for marks in ["", " ", "=", ": #"] {
+      for (open, close) in [("", ""), ("(", ")"), ("[", "]"), ("( ", " )"), ("[#", " / 90]")] {
+        line = "step{word}{marks}{open}{printed}{close} T=5"
+        expect wording.split(line, wording.usual_step_words).step == named(printed)
+        expect wording.split("ms per {line}", wording.usual_step_words).step is none
+      }
+    }
+  }
+}
+
+test "in each format, a bracket that holds more than the step names none" (
+  tick: u32,
+  format: Format,
+) {
+  for (open, close) in [
+    ("(", " s)"),
+    ("(", "]"),
+    ("[", ")"),
+    ("[", ""),
+    ("[", ", 4]"),
+    ("((", "))"),
+  ] {
+    expect named("{open}{format.print(tick)}{close}") is none
+  }
+}
