@@ -11,10 +11,6 @@
   If a model prints such stamps, rule 3 needs an exception to the sign rule.
 - **Is `step 12,345` one number?** We take it for step 12345, since otherwise `step 1,000` would merge
   with `step 1,001`. A model that means step 12 and the value 345 gets its step split up.
-- **Should rule 3 reach more ways to print a step?** `step-3`, `step_3` and `step [3]` name none, so
-  they merge with the next, unless the step word includes the mark, as in `-s step-`. In
-  `timestep=60 nstep=5` the first word wins, unless `-s nstep` is given. No option helps with
-  `step 12.0`, which names none, or with `08-Jan-2027` and `08/01/2027`, which are step 8.
 - **Is `step 12:281.5` a stamp?** We take it for step `12:281`, as we would a time. If it's step 12 and
   a value, the processes land in different steps and are called silent.
 - **Should more forms count as invalid?** `T=nanK`, `NaNS`, `1.#IND`, and stars in a line that begins
@@ -50,6 +46,7 @@
   Every step is later than the time before the first.
 - Every process has to print the step. If only process 0 does, its lines stay apart from the rest.
 - Digits that follow a letter, as in `no2` or `node17`, are wording. After `_`, they're a number.
+  So is a step that touches its word, as in `step12` or `step no2`.
 - The sign rule comes before an exponent, so `12.5E-0.32` is 12.5 and -0.32.
 - An exponent needs no letter if it has three digits and at most one comes before the point. So
   `-.1234+105` is one number, and `20.5-100` is two.

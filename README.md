@@ -38,6 +38,11 @@ labels them. A line that names no step is in the one that its process named last
 same wording if only their numbers and padding differ. If a process repeats a message within a step,
 its second line merges with the others' second, and so on.
 
+A step word may be followed by spaces and `number`, `no.` or `no`, in any case. The step may be behind
+`(` or `[`, if the matching bracket or a `/` follows it, spaces aside. Spaces, `=`, `:` and `#` may come
+before the step or its bracket. So `Step No. 12` and `step [12/90]` name step 12, and `time step (60 s)`
+names none.
+
 Fortran leaves no space before a negative number that fills its field. So a `-` or `+` is the sign of
 the number after it, whatever it touches, if that number has a decimal point followed by a digit.
 That covers `qmin-0.32`, `NaN-.500` and `step 12-0.5E+01`, which is in step 12. So is the sign of an
@@ -94,11 +99,12 @@ These are proved for every input, of each call that returns.
 - No byte is lost, added or moved. A decimal's sign always begins a number. A whole number, a decimal
   such as `-0.12E-01`, NaN, an infinity or a field of stars (outside a banner) is read whole, if it
   comes first, follows a space or `=`, or is a signed decimal, and is followed by a space, a comma, a
-  signed decimal or the end. The last two sentences need step words of letters, which `-` or `_` may
-  join.
+  closing bracket, a signed decimal or the end. The last two sentences need step words of letters,
+  which `-` or `_` may join.
 - With the usual step words, if a line's first one begins the line or follows a space, and a space,
-  `=`, `:` or `#` parts it from such a whole number, the step has that number's value. That leaves out
-  a rate, such as `ms/step` or `per time step`, and a number before a comma and three digits.
+  `=`, `:` or `#` parts it from such a whole number, the step has that number's value. It does after
+  `number`, `no.` or `no` too, and between matching brackets. That leaves out a rate, such as `ms/step`
+  or `per time step`, and a number before a `/`, or before a comma and three digits.
 - A line never names a step if it has no step word outside a rate. Where one is inside a longer word,
   as in `substep` or `per timestep`, that's only tested.
 - Only tested: the label, numbers in other places, other steps and step words, comparing wordings,

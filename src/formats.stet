@@ -66,7 +66,7 @@ pub spec fn may_begin_field(text: [u8], at: Int) -> Bool {
 }
 
 pub spec fn may_end_field(text: [u8], at: Int) -> Bool {
-  at == text.size or has_at(text, at, " \t,") or is_signed_decimal_at(text, at)
+  at == text.size or has_at(text, at, " \t,)]") or is_signed_decimal_at(text, at)
 }
 
 // A number in a usual format, which nothing touches but a decimal's sign.
@@ -138,10 +138,14 @@ pub spec fn is_number_word(text: [u8], start: Int, end: Int) -> Bool {
 }
 
 // From `from` on, the text gives the whole number in `start..end`, as in " = 12" or " [ 12 ]".
+// A sign that comes at once is a hyphen, as in "no-3".
 pub spec fn gives_count(text: [u8], from: Int, start: Int, end: Int) -> Bool {
-  (has_only(text, from, start, " \t=:#") and is_whole_count(text, start, end))
+  (has_only(text, from, start, " \t=:#")
+      and (from < start or are_digits(text, start, end))
+      and is_whole_count(text, start, end))
     or (is_whole(text, start, end) and any open in from..start {
-      has_only(text, from, open, " \t=:#") and has_only(text, open + 1, start, " \t=:#")
+      has_only(text, from, open, " \t=:#")
+        and has_only(text, open + 1, start, " \t=:#")
         and any close in end..text.size {
           has_only(text, end, close, " \t")
             and ((has_at(text, open, "(") and has_at(text, close, ")"))
@@ -161,6 +165,7 @@ pub spec fn names_step(text: [u8], at: Int, word: [u8], start: Int, end: Int) ->
 
 pub spec fn leads_to_count(text: [u8], word_end: Int, start: Int, end: Int) -> Bool {
   word_end < start and any from in word_end..start + 1 {
-    (from == word_end or is_number_word(text, word_end, from)) and gives_count(text, from, start, end)
+    (from == word_end or is_number_word(text, word_end, from))
+      and gives_count(text, from, start, end)
   }
 }

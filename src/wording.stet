@@ -7,6 +7,7 @@ import ./numbers
 const letters = ascii_set_where(c => c is 'a'..='z' | 'A'..='Z')
 const alphanumerics = ascii_set_where(c => c is 'a'..='z' | 'A'..='Z' | '0'..='9')
 const digits = ascii_set("0123456789")
+const spaces = ascii_set(" \t")
 const after_step_word = ascii_set(" \t=:#")
 const number_mark = '\n'  // No line has one, so no text can be taken for a number.
 
@@ -172,9 +173,7 @@ fn named_step(text: [u8], start: Int, step_words: [Text]) -> (Step, Int)? {
   }
 
   claim if result is some((_, step_start)) and are_plain(step_words) {
-    every at in start + 1..step_start {
-      not is_signed_decimal_at(text, at) and every end: Size { not is_field(text, at, end) }
-    }
+    begins_no_field(text, start + 1, step_start)
   }
 
   // The number may touch the word, as in step10000, once it has filled its field.
@@ -185,8 +184,57 @@ fn named_step(text: [u8], start: Int, step_words: [Text]) -> (Step, Int)? {
 
   if gives_rate(text, start) { return none }
 
-  step_start = text.skip(start + word.size, after_step_word)
-  (try step_at(text, step_start), step_start)
+  prove if are_plain(step_words) { begins_no_field(text, start + 1, start + word.size) }
+  step_from(text, number_word_end(text, start + word.size))
+}
+
+// Passes over the rest of "step number" or "step no.", if it's there.
+fn number_word_end(text: [u8], start: Int) -> Int {
+  claim start <= result and begins_no_field(text, start, result)
+  claim every first: Size {
+    every end: Size {
+      if formats.leads_to_count(text, start, first, end) {
+        formats.gives_count(text, result, first, end)
+      }
+    }
+  }
+
+  first = text.skip(start, spaces)
+  end = text.skip(first, letters)
+  if first == start { return start }
+  if text[first..end].equals_no_case_ascii("number") { return end }
+  if not text[first..end].equals_no_case_ascii("no") { return start }
+  if text.get(end) == '.' { end + 1 } else { end }
+}
+
+// Returns the step and where it begins, if the text goes on as in " = 12", "(12)" or " [12/90]".
+fn step_from(text: [u8], from: Int) -> (Step, Int)? {
+  claim if result is some((_, start)) {
+    from <= start < text.size and begins_no_field(text, from, start)
+  }
+
+  claim every start: Size {
+    every end: Size {
+      if formats.gives_count(text, from, start, end) {
+        result is some((step, _)) and is_step_of(step, text[start..end])
+      }
+    }
+  }
+
+  first = text.skip(from, after_step_word)
+  closing = closing_bracket(try text.get(first))
+  start = if closing is none { first } else { text.skip(first + 1, after_step_word) }
+  (step, end) = try step_at(text, start)
+
+  // Brackets that hold more, as in "time step (60 s)", give no step.
+  next = text.get(text.skip(end, spaces))
+  if closing is none or next == closing or next == '/' { (step, start) } else { none }
+}
+
+table closing_bracket(opening: u8) -> u8? {
+  '('  => ')'
+  '['  => ']'
+  else => none
 }
 
 // The step word at `at` is a unit, as in "ms/step: 12" or "ms per time step 12".
@@ -205,32 +253,36 @@ fn start_if_before(text: [u8], at: Int, word: [u8]) -> Int? {
   if text[start..end].equals_no_case_ascii(word) { start } else { none }
 }
 
-fn step_at(text: [u8], start: Int) -> Step? {
+// Returns the step that begins at `start`, and where it ends.
+fn step_at(text: [u8], start: Int) -> (Step, Int)? {
   claim if result is not none { start < text.size }
   claim every end: Size {
     if formats.is_whole_count(text, start, end)
-        and 0 < start
-        and after_step_word.has(text[start - 1]) {
-      is_step_of(result, text[start..end])
+        and (text[start].is_digit()
+          or (0 < start
+            and (after_step_word.has(text[start - 1]) or text[start - 1] is '(' | '['))) {
+      result is some((step, step_end)) and step_end == end and is_step_of(step, text[start..end])
     }
   }
 
   if start == text.size { return none }
   end = try number_end(text, start, follows_number: false)
-  if text[start] == '*' { return text[start..end].utf8_lossy() }
+  if text[start] == '*' { return (text[start..end].utf8_lossy(), end) }
 
   // A fraction, as in "time step 0.5", is a length of time.
   if text.skip(numbers.after_sign(text, start), digits) != end { return none }
 
   grouped_end = thousands_end(text, numbers.after_sign(text, start), end)
-  if grouped_end > end { return step_named(text[start..grouped_end].replace(",", "")) }
+  if grouped_end > end {
+    return (step_named(text[start..grouped_end].replace(",", "")), grouped_end)
+  }
 
   last_end = stamp_end(text, start, end)
   if last_end > end {
-    return step_named(text[start..last_end].words().list().join("_"))
+    return (step_named(text[start..last_end].words().list().join("_")), last_end)
   }
 
-  step_named(text[start..end])
+  (step_named(text[start..end]), end)
 }
 
 // Returns where a number such as 1,000 ends, given its first digits.

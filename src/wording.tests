@@ -48,6 +48,9 @@ test "a step is the whole number after a step word" {
   expect step_of("step 1234{each(",567", "/5678")}") == "1234"
   expect step_of("step 0,100") == "0"
   expect split("cycle 4 step 9", ["cycle"]).step == "4"
+  expect split("cycle no. [4] step 9", ["cycle"]).step == "4"
+  expect step_of("time step (60 s) in step [-3]") == "-3"
+  expect step_of("step [***]") == "***"
 }
 
 test "other uses of the word name no step" {
@@ -63,6 +66,14 @@ test "other uses of the word name no step" {
       "time step 0.5",
       "time step +0.5",
       "step NaN",
+      "time step (60 s)",
+      "time step (0.5)",
+      "step [",
+      "step no",
+      "step node 3",
+      "step numbers 3",
+      "stepno 3",
+      "step no-3",
       "ms/step: 12",
       "ms per step 12",
       "Per  Time\tStep 12",

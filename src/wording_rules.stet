@@ -38,6 +38,12 @@ spec fn has_every_field(spans: [Span], text: [u8], limit: Int) -> Bool {
   }
 }
 
+spec fn begins_no_field(text: [u8], from: Int, to: Int) -> Bool {
+  every at in from..to {
+    not is_signed_decimal_at(text, at) and every end: Size { not is_field(text, at, end) }
+  }
+}
+
 spec fn is_step_of(step: Step?, number: [u8]) -> Bool {
   step is some(name) and parsed_int(name) == parsed_int(number)
 }
