@@ -256,6 +256,66 @@ test "a sign may touch an invalid number, or begin one" with scenarios {
   )
 }
 
+test "an invalid number may touch its unit" with scenarios {
+  expect_output(
+    "-n 4",
+    [
+      "0: step 1 T=280.1K u=3.5m/s level=info",
+      "1: step 1 T=nanK u=3.6m/s level=info",
+      "2: step 1 T=280.3K u=-infm/s level=info",
+      "3: step 1 T=280.2K u=3.7m/s level=info",
+    ],
+    [
+      "step 1  said       2  0,3: step 1 T=[280.1..280.2]K u=[3.5..3.7]m/s level=info",
+      "step 1  INVALID    1  1: step 1 T=nanK u=3.6m/s level=info",
+      "step 1  INVALID    1  2: step 1 T=280.3K u=-infm/s level=info",
+    ],
+  )
+}
+
+test "NaNS and Microsoft's spellings are invalid numbers" with scenarios {
+  expect_output(
+    "-n 5",
+    [
+      "0: step 2 q 0.5 found 0 NaNs",
+      "1: step 2 q 1.#IND found 0 NaNs",
+      "2: step 2 q -1.#IND found 0 NaNs",
+      "3: step 2 q NaNS found 0 NaNs",
+      "4: step 2 q 1.#INF00e+000 found 0 NaNs",
+    ],
+    [
+      "step 2  said       1  0: step 2 q 0.5 found 0 NaNs",
+      "step 2  INVALID    1  1: step 2 q 1.#IND found 0 NaNs",
+      "step 2  INVALID    1  2: step 2 q -1.#IND found 0 NaNs",
+      "step 2  INVALID    1  3: step 2 q NaNS found 0 NaNs",
+      "step 2  INVALID    1  4: step 2 q 1.#INF00e+000 found 0 NaNs",
+    ],
+  )
+}
+
+test "stars that begin a row of numbers aren't a banner" with scenarios {
+  expect_output(
+    "-n 3",
+    [
+      "0: *** step 3 ***",
+      "1: *** step 3 ***",
+      "2: *** step 3 ***",
+      "0:   1.0 2.0",
+      "1: ***** 2.0",
+      "2:   1.1 2.0",
+      "0: **********",
+      "1: **********",
+      "2: **********",
+    ],
+    [
+      "step 3  said       3  0-2: *** step 3 ***",
+      "step 3  said       2  0,2: [1.0..1.1] 2.0",
+      "step 3  INVALID    1  1: ***** 2.0",
+      "step 3  said       3  0-2: **********",
+    ],
+  )
+}
+
 test "a negative number that touches the step isn't part of it" with scenarios {
   expect_output(
     "-n 2",
