@@ -13,11 +13,22 @@ spec fn past_sign(text: [u8], at: Int) -> Int {
   if has_at(text, at, "+-") { at + 1 } else { at }
 }
 
-// A sign, any digits, a point and a digit, as in -0.32 or +.5.
+spec fn has_exactly(text: [u8], at: Int, bytes: [u8]) -> Bool {
+  0 <= at and at + bytes.size <= text.size and text[at..at + bytes.size] == bytes
+}
+
+// Where 1.#IND, 1.#INF or 1.#QNAN ends, if one begins at `at`.
+pub spec fn past_hash_name(text: [u8], at: Int) -> Int {
+  if has_exactly(text, at, "1.#IND") or has_exactly(text, at, "1.#INF") { return at + 6 }
+  if has_exactly(text, at, "1.#QNAN") { at + 7 } else { at }
+}
+
+// A sign, any digits, a point and a digit, as in -0.32 or +.5. So is -1.#IND, which stands for one.
 pub spec fn is_signed_decimal_at(text: [u8], at: Int) -> Bool {
-  has_at(text, at, "+-") and any point in at + 1..text.size - 1 {
-    are_digits(text, at + 1, point) and text[point] == '.' and text[point + 1].is_digit()
-  }
+  has_at(text, at, "+-")
+    and (past_hash_name(text, at + 1) > at + 1 or any point in at + 1..text.size - 1 {
+      are_digits(text, at + 1, point) and text[point] == '.' and text[point + 1].is_digit()
+    })
 }
 
 // As in 12 or -3.
@@ -53,8 +64,36 @@ pub spec fn is_invalid_word(text: [u8], start: Int, end: Int) -> Bool {
   first = past_sign(text, start)
   0 <= first <= end <= text.size
     and (text[first..end].equals_no_case_ascii("nan")
+      or text[first..end] == "NaNS"
       or text[first..end].equals_no_case_ascii("inf")
       or text[first..end].equals_no_case_ascii("infinity"))
+}
+
+// As in -1.#IND or 1.#INF00e+000.
+pub spec fn is_hash_form(text: [u8], start: Int, end: Int) -> Bool {
+  name_end = past_hash_name(text, past_sign(text, start))
+  name_end > past_sign(text, start) and any stop in name_end..end + 1 {
+    has_only(text, name_end, stop, "0") and (stop == end or is_exponent(text, stop, end))
+  }
+}
+
+// As the nan is in "T= nanK".
+pub spec fn is_between_equals_and_unit(text: [u8], start: Int, end: Int) -> Bool {
+  (any equals in 0..start {
+    has_at(text, equals, "=") and has_only(text, equals + 1, start, " \t")
+  })
+    and 0 <= end
+    and any stop in end + 1..text.size + 1 {
+      unit = text[end..stop]
+      ((stop == end + 1 and has_at(text, end, "KCmsgWJ"))
+          or unit == "Pa"
+          or unit == "hPa"
+          or unit == "mm"
+          or unit == "km"
+          or unit == "ms"
+          or unit == "kg")
+        and (stop == text.size or not text[stop].is_letter())
+    }
 }
 
 pub spec fn is_stars(text: [u8], start: Int, end: Int) -> Bool {
@@ -69,15 +108,31 @@ pub spec fn may_end_field(text: [u8], at: Int) -> Bool {
   at == text.size or has_at(text, at, " \t,)]") or is_signed_decimal_at(text, at)
 }
 
-// A number in a usual format, which nothing touches but a decimal's sign.
+// A number in a usual format, which nothing touches but a decimal's sign, or a NaN's unit.
 pub spec fn is_field(text: [u8], start: Int, end: Int) -> Bool {
   0 <= start < end <= text.size
     and may_begin_field(text, start)
-    and may_end_field(text, end)
+    and (may_end_field(text, end)
+      or (is_invalid_word(text, start, end) and is_between_equals_and_unit(text, start, end)))
     and (is_whole(text, start, end)
       or is_decimal(text, start, end)
       or is_invalid_word(text, start, end)
-      or (is_stars(text, start, end) and text[0] != '*'))
+      or is_hash_form(text, start, end)
+      or is_stars(text, start, end))
+}
+
+// The line has only fields and spaces, and not stars alone.
+pub spec fn is_row_of_fields(text: [u8]) -> Bool {
+  opaque
+  (any byte in text { byte != '*' and not byte.is_space() }) and every at in 0..text.size {
+    text[at].is_space() or any start in 0..at + 1 {
+      any end in at + 1..text.size + 1 { is_field(text, start, end) }
+    }
+  }
+}
+
+pub spec fn may_be_banner(text: [u8]) -> Bool {
+  has_at(text, 0, "*") and not is_row_of_fields(text)
 }
 
 // No field can begin inside these bytes, so a scanner may pass over them.

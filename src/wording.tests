@@ -119,10 +119,10 @@ const labels: List<(Text, Step?)> = [
 
 const decimals = [
   "0.32", ".500", "105.5", "1234.5", "0.12000E-01", ".5D+03", "0.1234-105", "2.5+100", "1.0e999",
-  ".1234+105",
+  ".1234+105", "1.#IND", "1.#INF00", "1.#QNAN0e+000", "1.#INFE-05",
 ]
 
-const invalid_words = ["Infinity", "Inf", "NaN", "nan"]
+const invalid_words = ["Infinity", "Inf", "NaN", "nan", "NaNQ", "NaNS"]
 
 table Sign | text: Str {
   unsigned | ""
@@ -178,4 +178,53 @@ test "whatever a signed decimal touches, the line reads as if it had a space the
       expect wording_of(tight) == wording_of(spaced)
     }
   }
+}
+
+const listed_units = ["K", "C", "Pa", "hPa", "m", "mm", "km", "s", "ms", "g", "kg", "W", "J"]
+
+// The invalid number is read whole, and leaves the wording that a valid one would.
+fn expect_in_place_of_valid(before: Str, invalid: Str, after: Str) {
+  line = "{before}{invalid}{after}"
+  expect split(line, usual_step_words).numbers[0] == invalid.bytes
+  expect numbers.read(invalid) is :invalid(_)
+  expect wording_of(line) == wording_of("{before}2.5{after}")
+}
+
+test "after an equals sign, each invalid number may touch each unit" {
+  for invalid in invalid_words[..] + ["1.#IND", "1.#QNAN0"] {
+    for sign in Sign.all {
+      for unit in listed_units {
+        for (before, after) in [("T=", ""), ("T = \t", "/s"), ("=", "2 x=1"), ("T=", "_a-1.5")] {
+          expect_in_place_of_valid(before, "{sign.text}{invalid}", "{unit}{after}")
+        }
+      }
+    }
+  }
+}
+
+test "with another unit, or no equals sign, it's a word" {
+  for invalid in invalid_words {
+    for unit in listed_units {
+      expect numbers_in("T {invalid}{unit} T:{invalid}{unit} T={invalid}{unit}x") == ""
+    }
+
+    for unit in ["k", "PA", "M", "o", "deg"] { expect numbers_in("T={invalid}{unit}") == "" }
+  }
+
+  expect numbers_in("NaNs nans NANS NaNS_found") == ""
+}
+
+test "what follows one of Microsoft's spellings is read as it is after a decimal" {
+  invalid = each("1.#IND", "-1.#INF", "+1.#QNAN", "1.#INF00e+000")
+  expect_in_place_of_valid("q ", invalid, each("MB/s", ".", "-5", "-Inf", "-inf_norm", "-nan-x"))
+}
+
+test "stars that begin a line are a number just if the rest is a row of numbers" (
+  values: List<Value>,
+) {
+  row = "****{packed("", values).trim_prefix("at ")}"
+  printed = values.map(value => value.text())
+  others = printed.filter(text => text != "*****").join(" ")
+  expect numbers_in(row) == if others.is_empty() { "" } else { "**** {printed.join(" ")}" }
+  for extra in [" x", " **", ",", " -", " ="] { expect numbers_in("{row}{extra}") == others }
 }

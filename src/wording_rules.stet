@@ -26,12 +26,12 @@ spec fn are_plain(step_words: [Text]) -> Bool {
 
 pub proof fn usual_step_words_are_plain() { claim are_plain(usual_step_words) }
 
-// Up to `limit`, each field is one of the numbers, and each decimal's sign begins one.
+// Up to `limit`, each field but a banner's stars is a number, and each decimal's sign begins one.
 spec fn has_every_field(spans: [Span], text: [u8], limit: Int) -> Bool {
   every start in 0..limit {
     (not is_signed_decimal_at(text, start) or any span in spans { span.start == start })
       and every end in 0..=text.size {
-        if is_field(text, start, end) {
+        if is_field(text, start, end) and not (text[start] == '*' and formats.may_be_banner(text)) {
           any span in spans { span.start == start and span.end == end }
         }
       }
