@@ -13,10 +13,6 @@
   with `step 1,001`. A model that means step 12 and the value 345 gets its step split up.
 - **Is `step 12:281.5` a stamp?** We take it for step `12:281`, as we would a time. If it's step 12 and
   a value, the processes land in different steps and are called silent.
-- **Should more forms count as invalid?** `T=nanK`, `NaNS`, `1.#IND`, and stars in a line that begins
-  with one, as in `***** 2.0`, can't be told from words and banners. They're shown apart from valid
-  numbers but unmarked, and their process can be called silent. `1.#IND` and `-1.#IND` merge as
-  `[-1..1].#IND`. The other way round, a word such as `[INF]` is marked.
 
 ## Rules that must always hold
 
@@ -31,6 +27,8 @@
 8. A late value that's distant from the larger batch written before it is marked, and never shares a
    range with a usual one.
 9. A process that hangs partway through a message's repeats is still named silent.
+10. An invalid number in any form that README.md lists is marked, is in no range, and doesn't get its
+    process called silent.
 
 ## Other rules
 
@@ -53,7 +51,8 @@
 - An invalid number counts as a number for the sign rule, so `NaN-Infinity` is two. `nan-inf-check`
   is a word.
 - For spacing, a sign that touches a point, as in `max.-0.5` or `12.-0.5`, touches a word or number.
-- It takes three stars to make an invalid number, and in a line that begins with one they're a banner.
+- `1.#IND` and the like stand for decimals, in just that case. So `qmin-1.#IND` has a sign, and they
+  may touch any unit.
 - Lines with the same invalid text in the same place merge, so a NaN on every process is one line.
 - Fewer than three values have no outlier. Where most agree exactly, their spread counts as one unit
   of the finest printed digit.

@@ -52,6 +52,15 @@ have hyphens, and `0.1234-105` is one number.
 A hyphen can't always be told from a minus: in `0.5-1.5`, the second number counts as negative. And
 numbers that touch with no sign between them, as in `1.0001234.567`, can't be told apart.
 
+These are invalid numbers, and are shown as printed:
+
+- `NaN`, `NaNQ`, `Inf` and `Infinity` in any case, `NaNS` in just that case, and a number too large for
+  a double. After `=`, spaces aside, such a word may touch a unit, as in `T=nanK` or `u=-infm/s`. The
+  units are K, C, Pa, hPa, m, mm, km, s, ms, g, kg, W and J, with no letter after them.
+- `1.#IND`, `1.#INF` and `1.#QNAN`, with any sign, trailing zeros and exponent.
+- Three or more stars. In a line that begins with a star they're a banner, unless it has only numbers,
+  such stars and spaces, and not stars alone, as in `***** 2.0`.
+
 ## Output
 
 Each line is `step STEP KIND COUNT PROCESSES: TEXT`, and the counts add up to the input's lines.
@@ -65,7 +74,7 @@ with a sign still touches, and a range or any other value gets a space. So `0.5-
 |-|-|
 | `said` | The usual values. Numbers that differ are shown as `[lowest..highest]`. |
 | `OUTLIER` | A wide gap parts this value from the rest: over three times the spread of the closest two thirds, and over half the range that leads up to it. A crowd of like outliers shares a line. |
-| `INVALID` | NaN, an infinity, Fortran's `*****`, or a number too large for a double. |
+| `INVALID` | The line has an invalid number, such as NaN, an infinity or Fortran's `*****`. |
 | `SILENT` | Who hadn't said the message above when the wait or the input ended. They aren't named again until the step or the list changes, or one of them has spoken in that step. |
 | `LATE` | The message had already been written when these said it. Kinds can combine, as in `LATE,INVALID`. |
 | `other` | A line with no label, or from a process beyond N, as it came. |
@@ -96,19 +105,22 @@ These are proved for every input, of each call that returns.
 
 **Splitting a line**
 
-- No byte is lost, added or moved. A decimal's sign always begins a number. A whole number, a decimal
-  such as `-0.12E-01`, NaN, an infinity or a field of stars (outside a banner) is read whole, if it
-  comes first, follows a space or `=`, or is a signed decimal, and is followed by a space, a comma, a
-  closing bracket, a signed decimal or the end. The last two sentences need step words of letters,
-  which `-` or `_` may join.
+- No byte is lost, added or moved.
+- A decimal's sign always begins a number. A whole number, a decimal such as `-0.12E-01`, NaN, `NaNS`,
+  an infinity, `1.#IND` and the like, or a field of stars is read whole, if it comes first, follows a
+  space or `=`, or is a signed decimal, and is followed by a space, a comma, `)`, `]`, a signed decimal
+  or the end. So is NaN or an infinity between `=` and a listed unit. In a line that begins with a
+  star, that only covers stars if it has just such fields and spaces, and not stars alone. All this
+  needs step words of letters, which `-` or `_` may join.
 - With the usual step words, if a line's first one begins the line or follows a space, and a space,
   `=`, `:` or `#` parts it from such a whole number, the step has that number's value. It does after
   `number`, `no.` or `no` too, and between matching brackets. That leaves out a rate, such as `ms/step`
   or `per time step`, and a number before a `/`, or before a comma and three digits.
 - A line never names a step if it has no step word outside a rate. Where one is inside a longer word,
   as in `substep` or `per timestep`, that's only tested.
-- Only tested: the label, numbers in other places, other steps and step words, comparing wordings,
-  and a number's value, and so which numbers are invalid.
+- Only tested: the label, numbers in other places, that words and banners aren't taken for numbers,
+  other steps and step words, brackets that name no step, comparing wordings, and a number's value,
+  and so which numbers are invalid.
 
 **Merging**
 

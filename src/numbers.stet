@@ -4,8 +4,10 @@ import ./formats { is_signed_decimal_at, is_unbroken, may_end_field }
 const digits = ascii_set("0123456789")
 const mantissa_bytes = ascii_set("0123456789.")
 const letters = ascii_set_where(c => c is 'a'..='z' | 'A'..='Z')
-const min_stars = 3            // Two are more often a power, as in m**2.
-const max_exponent_digits = 4  // That's enough for quadruple precision.
+const min_stars = 3                                 // Two are more often a power, as in m**2.
+const max_exponent_digits = 4                       // That's enough for quadruple precision.
+const hash_names = ["1.#IND", "1.#INF", "1.#QNAN"]  // Microsoft's C prints these for a decimal.
+const units = ["K", "C", "Pa", "hPa", "m", "mm", "km", "s", "ms", "g", "kg", "W", "J"]
 
 // A number keeps its text, so that the output only has digits that some process printed.
 pub data Valid { text: [u8], value: F64 } where value.is_finite()
@@ -18,7 +20,7 @@ pub spec fn is_read_from(number: Number, text: [u8]) -> Bool {
   }
 }
 
-// Reads a text that `decimal_end`, `invalid_word_end` or `stars_end` found.
+// Reads a text that `decimal_end`, `invalid_word_end`, `unit_start` or `stars_end` found.
 pub fn read(text: [u8]) -> Number {
   claim is_read_from(result, text)
 
@@ -50,28 +52,36 @@ pub fn after_sign(text: [u8], at: Int) -> Int {
 }
 
 // A hyphen can't always be told from a minus. Before a number that has a point and then a digit, we
-// take it for a sign, whatever it touches.
+// take it for a sign, whatever it touches. So we do before one such as 1.#IND.
 pub fn is_decimal_sign_at(text: [u8], at: Int) -> Bool {
   claim result == is_signed_decimal_at(text, at)
 
   if text.get(at) is not some('+' | '-') { return false }
   point = text.skip(at + 1, digits)
-  text.get(point) == '.' and is_digit_at(text, point + 1)
+  text.get(point) == '.'
+    and (is_digit_at(text, point + 1) or hash_name_end(text, at + 1) is not none)
 }
 
-// Returns where a number such as 12, -.5 or 1.5D+03 ends, if one begins at `start`.
+// Returns where a number such as 12, -.5, 1.5D+03 or -1.#INF00 ends, if one begins at `start`.
 pub fn decimal_end(text: [u8], start: Int) -> Int? {
   claim if result is some(end) { is_unbroken(text, start, end) }
   claim if is_digit_at(text, start) or is_signed_decimal_at(text, start) { result is not none }
   claim if text.get(after_sign(text, start)) is not some('0'..='9' | '.') { result is none }
   claim every end: Size {
     if may_end_field(text, end)
-        and (formats.is_whole(text, start, end) or formats.is_decimal(text, start, end)) {
+        and (formats.is_whole(text, start, end)
+          or formats.is_decimal(text, start, end)
+          or formats.is_hash_form(text, start, end)) {
       result == end
     }
   }
 
   first_digit = after_sign(text, start)
+  if hash_name_end(text, first_digit) is some(name_end) {
+    zeros_end = text.skip(name_end, "0")
+    return exponent_end(text, zeros_end) else zeros_end
+  }
+
   var end = text.skip(first_digit, digits)
   if text.get(end) is some('.') {
     // A point that ends a sentence isn't part of the number.
@@ -87,6 +97,14 @@ pub fn decimal_end(text: [u8], start: Int) -> Int? {
   }
 
   exponent_end(text, end) else end
+}
+
+fn hash_name_end(text: [u8], start: Int) -> Int? {
+  claim (result else start) == formats.past_hash_name(text, start), result != start
+  claim if result is some(end) { is_unbroken(text, start, end) }
+
+  if start < 0 or text.get(start + 2) != '#' { return none }
+  start + (try hash_names.first_where(name => text[start..].starts_with(name))).size
 }
 
 // Fortran drops the E to make room for a third digit, as in 0.1234+105.
@@ -117,12 +135,34 @@ pub fn invalid_word_end(text: [u8], start: Int) -> Int? {
 
   first_letter = after_sign(text, start)
   end = text.skip(first_letter, letters)
+  if is_invalid_word(text[first_letter..end]) { end } else { none }
+}
+
+// Returns where the unit begins, if such a word follows `=` and touches one, as in T=nanK.
+pub fn unit_start(text: [u8], start: Int) -> Int? {
+  claim if result is some(end) { is_unbroken(text, start, end) }
+  claim every end: Size {
+    if formats.is_invalid_word(text, start, end)
+        and formats.is_between_equals_and_unit(text, start, end) {
+      result == end
+    }
+  }
+
+  if not text[..start].trim_end().ends_with("=") { return none }
+  first_letter = after_sign(text, start)
+  end = text.skip(first_letter, letters)
   word = text[first_letter..end]
-  is_invalid = word.equals_no_case_ascii("nan")
+  unit =
+    try units.first_where(unit => word.strip_suffix(unit) is some(rest) and is_invalid_word(rest))
+  end - unit.size
+}
+
+fn is_invalid_word(word: [u8]) -> Bool {
+  word.equals_no_case_ascii("nan")
     or word.equals_no_case_ascii("nanq")
+    or word == "NaNS"  // In any other case it's a plural.
     or word.equals_no_case_ascii("inf")
     or word.equals_no_case_ascii("infinity")
-  if is_invalid { end } else { none }
 }
 
 // Fortran fills a field with stars when its number doesn't fit.

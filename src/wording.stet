@@ -43,6 +43,7 @@ pub fn split(text: [u8], step_words: [Text]) -> Parts {
   // Only a step word names a step, and never as a rate's unit.
   claim result.step is none or may_name_step(text, step_words)
 
+  in_banner = is_banner(text)
   var parts = Parts { pieces: [], numbers: [], step: none }, piece_start = 0, at = 0
   while at < text.size {
     invariant piece_start == end_before(parts.spans, parts.spans.size)
@@ -54,7 +55,9 @@ pub fn split(text: [u8], step_words: [Text]) -> Parts {
     }
 
     spec before = at
-    if number_end(text, at, follows_number: at > 0 and at == piece_start) is some(end) {
+    if in_banner and text[at] == '*' {
+      at += 1
+    } else if number_end(text, at, follows_number: at > 0 and at == piece_start) is some(end) {
       parts.pieces.push(text[piece_start..at])
       parts.numbers.push(text[at..end])
       parts.spans = proof_only(parts.spans + [Span { start: at, end }])
@@ -97,6 +100,32 @@ pub fn add_squeezed(edit out: List<u8>, text: [u8]) {
   }
 }
 
+// The stars in "*** NOTE ***" or "*****" are a banner, but those in "***** 2.0" are a number.
+fn is_banner(text: [u8]) -> Bool {
+  claim if result { formats.may_be_banner(text) }
+
+  if not text.starts_with("*") { return false }
+  if text.all(c => c == '*' or c.is_space()) { return true }
+
+  var at = 0
+  while at < text.size {
+    invariant every start in 0..at {
+      every end: Size {
+        if is_field(text, start, end) { end <= at }
+      }
+    }
+
+    if text[at].is_space() {
+      at += 1
+    } else {
+      follows_number = at > 0 and not text[at - 1].is_space()
+      at = number_end(text, at, follows_number) else return true
+    }
+  }
+
+  false
+}
+
 // A word keeps its digits, since no2 and no3 are different things, but out_17 ends with a number.
 fn word_end(text: [u8], start: Int) -> Int {
   claim if start < text.size and text[start].is_letter() { is_unbroken(text, start, result) }
@@ -129,12 +158,17 @@ fn number_end(text: [u8], start: Int, follows_number: Bool) -> Int? {
       numbers.decimal_end(text, start) else invalid_word_end(text, start)
     '+' | '-' if numbers.is_decimal_sign_at(text, start) => numbers.decimal_end(text, start)
     // In NaN-Inf-Inf, the whole word was checked at NaN. To do that for each would be quadratic.
-    '-' if follows_number and text[start - 1].is_letter() => numbers.invalid_word_end(text, start)
+    '-' if follows_number and is_word_before(text, start) => numbers.invalid_word_end(text, start)
     '+' | '-' if follows_number => invalid_word_end(text, start)
     'n' | 'N' | 'i' | 'I' => invalid_word_end(text, start)
-    '*' if text[0] != '*' => numbers.stars_end(text, start)  // In "*** NOTE ***" they're a banner.
+    '*' => numbers.stars_end(text, start)
     else => none
   }
+}
+
+// The number that ends at `end` is a word such as NaN, and not one such as 1.#QNAN.
+fn is_word_before(text: [u8], end: Int) -> Bool {
+  text[end - 1].is_letter() and not text[..end].last_items("#QNAN".size).has('#')
 }
 
 // Only a whole word counts, so that inf_norm isn't taken for an infinity. But the word may be made
@@ -142,12 +176,14 @@ fn number_end(text: [u8], start: Int, follows_number: Bool) -> Int? {
 fn invalid_word_end(text: [u8], start: Int) -> Int? {
   claim if result is some(end) { is_unbroken(text, start, end) }
   claim every end: Size {
-    if formats.may_end_field(text, end) and formats.is_invalid_word(text, start, end) {
+    if formats.is_invalid_word(text, start, end)
+        and (formats.may_end_field(text, end)
+          or formats.is_between_equals_and_unit(text, start, end)) {
       result == end
     }
   }
 
-  end = try numbers.invalid_word_end(text, start)
+  end = numbers.invalid_word_end(text, start) else return numbers.unit_start(text, start)
   var last_end = end
   while text.get(last_end) == '-' and numbers.invalid_word_end(text, last_end) is some(next_end) {
     invariant if formats.may_end_field(text, end) { last_end == end }
@@ -267,7 +303,10 @@ fn step_at(text: [u8], start: Int) -> (Step, Int)? {
 
   if start == text.size { return none }
   end = try number_end(text, start, follows_number: false)
-  if text[start] == '*' { return (text[start..end].utf8_lossy(), end) }
+  if text[start] == '*' {
+    // A line that begins with a star and has a step word is a banner.
+    return if text[0] == '*' { none } else { (text[start..end].utf8_lossy(), end) }
+  }
 
   // A fraction, as in "time step 0.5", is a length of time.
   if text.skip(numbers.after_sign(text, start), digits) != end { return none }
