@@ -1,19 +1,5 @@
 # Notes
 
-## Open questions about the spec
-
-- **Should rule 7 reach numbers that the sign rule doesn't part?** A positive number that fills its
-  field has no sign, as in `1.0001234.567`, and only the format could tell where it begins. `1.-2.`
-  and `qmin-Infinity` have a sign that the rule takes for a hyphen. For now each is another wording,
-  so its process can be called silent, and two such lines give `[1.0001234..1.0001299].[100..567]`.
-- **May a step's stamp end with a hyphen and a decimal?** We follow the sign rule, so
-  `step 2027-01-08.5` is step `2027-01` with the value -8.5, and merges with `step 2027-01-09.5`.
-  If a model prints such stamps, rule 3 needs an exception to the sign rule.
-- **Is `step 12,345` one number?** We take it for step 12345, since otherwise `step 1,000` would merge
-  with `step 1,001`. A model that means step 12 and the value 345 gets its step split up.
-- **Is `step 12:281.5` a stamp?** We take it for step `12:281`, as we would a time. If it's step 12 and
-  a value, the processes land in different steps and are called silent.
-
 ## Rules that must always hold
 
 1. Each input line is counted in exactly one output line.
@@ -23,7 +9,7 @@
 5. A range holds every number that it stands for, with its sign, and a distant outlier stays out of it.
 6. No line is held for longer than the wait, apart from time spent writing earlier output.
 7. A process that said a message is never called silent for it, however tightly its decimals are
-   packed.
+   packed. That doesn't reach the wordings under README.md's limits.
 8. A late value that's distant from the larger batch written before it is marked, and never shares a
    range with a usual one.
 9. A process that hangs partway through a message's repeats is still named silent.

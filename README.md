@@ -49,9 +49,6 @@ That covers `qmin-0.32`, `NaN-.500` and `step 12-0.5E+01`, which is in step 12. 
 infinity or NaN that directly follows a number, as in `1.0-Infinity`. `1-5`, `2027-01-08` and `L-inf`
 have hyphens, and `0.1234-105` is one number.
 
-A hyphen can't always be told from a minus: in `0.5-1.5`, the second number counts as negative. And
-numbers that touch with no sign between them, as in `1.0001234.567`, can't be told apart.
-
 These are invalid numbers, and are shown as printed:
 
 - `NaN`, `NaNQ`, `Inf` and `Infinity` in any case, `NaNS` in just that case, and a number too large for
@@ -98,6 +95,22 @@ in its wording. A message that everyone has said takes under a byte for each ste
 step is a stamp. The wait applies to files too, so give a long one for a large log that's sorted by
 process. If every line has its own wording, as with checksums in hex, and the steps are interleaved, it
 slows to some 30,000 a second.
+
+## Limits
+
+The input can't settle these.
+
+- `step 12,345` is one number, and `step 12:281.5` is step `12:281`.
+- `step 12.0`, `step-3` and `step_3` name no step, so they merge with the next. `-s step-` or
+  `-s step_` helps with the last two.
+- Dates that begin with the day are read only in part, so `step 08-Jan-2027` and `step 08/01/2027` are
+  step 8. So is `2027-01-08.5`, which is step `2027-01` and the value -8.5.
+- In `timestep=60 nstep=5`, the first word wins, unless `-s nstep` is given.
+- A hyphen can't always be told from a minus: in `0.5-1.5`, the second number counts as negative.
+- `1.0001234.567`, `1.-2.` and `qmin-Infinity` are wordings of their own, so a process that prints one
+  can be called silent for the usual wording.
+- A NaN that touches a unit that isn't listed, as in `T=nandeg`, is a word, and `[INF]` is marked
+  invalid.
 
 ## What's proved, and what's tested
 

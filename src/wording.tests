@@ -82,6 +82,19 @@ test "other uses of the word name no step" {
   ) is none
 }
 
+test "what the input can't settle is read as README.md says" {
+  expect step_of("step 12,345") == "12345"
+  expect step_of("step 12:281.5") == "12:281"
+  for text in ["step 12.0", "step-3", "step_3"] { expect step_of(text) is none }
+  for word in ["step-", "step_"] { expect split("{word}3", [word]).step == "3" }
+  for date in ["08-Jan-2027", "08/01/2027"] { expect step_of("step {date}") == "8" }
+  expect step_of("step 2027-01-08.5") == "2027-01"
+  expect step_of("timestep=60 nstep=5") == "60"
+  expect split("timestep=60 nstep=5", ["nstep"]).step == "5"
+  expect numbers_in("1.0001234.567 1.-2. qmin-Infinity") == "1.0001234 567 1 2"
+  expect numbers_in("T=nandeg [INF]") == "INF"
+}
+
 const alphabet = ["step", " ", "1", "0", ".", "-", "e", "*", "***", "nan", "_", ":", "x", "é"]
 
 fn text_of(choices: [u8]) -> Text {
