@@ -65,7 +65,6 @@ pub fn Bands.against(norm: Norm, take values: List<F64>, resolution: F64) -> Ban
   spec unsorted = values
   sort_floats(edit values)
   prove is_permutation(values, unsorted)
-  prove any value in values { identical(value, unsorted[unsorted.size - 1]) }
   prove every at in 0..unsorted.size - 1 {
     any value in values { identical(value, unsorted[at]) }
   }
@@ -83,7 +82,6 @@ pub fn Norm.of(take values: List<F64>, resolution: F64) -> Norm {
   claim is_norm_of(result, old values, resolution)
 
   sort_floats(edit values)
-  prove is_permutation(values, old values)
   usual = bulk(values, resolution)
   norm = Norm {
     low: values[usual.from],
