@@ -242,13 +242,7 @@ pub fn Merger.take_oldest(edit self) -> Output? {
       is_late = not round.written.is_empty()
       earlier = copy round.largest
       batch = round.take_held(@settings.process_count)
-      missing = @silent_for(topic, copy round.written)
-      prove every process: Process {
-        @is_done_with(process, topic) == (old self).is_done_with(process, topic)
-      }
-
-      silent = @unless_done(topic, missing)
-      prove (old self).are_the_silent(silent, topic, (old @topics)[topic][position])
+      silent = @silent_for(topic, copy round.written)
       @forget_if_finished(topic, position)
       @forget_named_if_heard(topic.step, batch)
       :message(Message {
@@ -291,17 +285,29 @@ fn keep_if_larger(edit largest: Precedent, batch: Batch) {
   }
 }
 
-// Everyone is expected to say a routine message. A rare one, such as a warning, only shows up those
-// that haven't reached its step.
 fn Merger.silent_for(edit self, topic: Topic, take speakers: ProcessSet) -> ProcessSet {
   claim @has_progress_of(old self)
   claim @has_counted(old self, topic, (old speakers).member_count())
   claim every process: Process {
     result.lists(process)
-      == (process < @job_size()
+      == ((old self).is_expected(process, topic, (old speakers).member_count())
         and not (old speakers).lists(process)
-        and ((old self).is_routine(topic, (old speakers).member_count())
-          or not @progress.has_reached(process, topic.step)))
+        and not (old self).is_done_with(process, topic))
+  }
+
+  missing = @missing_from(topic, speakers)
+  @unless_done(topic, missing)
+}
+
+// Everyone is expected to say a routine message. A rare one, such as a warning, only shows up those
+// that haven't reached its step.
+fn Merger.missing_from(edit self, topic: Topic, take speakers: ProcessSet) -> ProcessSet {
+  claim @has_progress_of(old self)
+  claim @has_counted(old self, topic, (old speakers).member_count())
+  claim every process: Process {
+    result.lists(process)
+      == ((old self).is_expected(process, topic, (old speakers).member_count())
+        and not (old speakers).lists(process))
   }
 
   count = @settings.process_count else @progress.count_seen

@@ -184,11 +184,15 @@ spec fn Merger.is_done_with(self, process: Process, topic: Topic) -> Bool {
   @has_said(process, topic) and @progress.has_passed(process, topic.step)
 }
 
-spec fn Merger.is_silent(self, process: Process, topic: Topic, round: Round) -> Bool {
+spec fn Merger.is_expected(self, process: Process, topic: Topic, said_by: Int) -> Bool {
   process < @job_size()
+    and (@is_routine(topic, said_by) or not @progress.has_reached(process, topic.step))
+}
+
+spec fn Merger.is_silent(self, process: Process, topic: Topic, round: Round) -> Bool {
+  @is_expected(process, topic, round.said_by())
     and not round.records(process)
     and not @is_done_with(process, topic)
-    and (@is_routine(topic, round.said_by()) or not @progress.has_reached(process, topic.step))
 }
 
 spec fn Merger.are_the_silent(self, named: ProcessSet, topic: Topic, round: Round) -> Bool {
