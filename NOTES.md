@@ -1,5 +1,12 @@
 # Notes
 
+## Open questions about the spec
+
+- **Has a process reached a step that it only announces?** After `next output at step 100`, it counts as
+  having reached step 100, since that can't be told from `step 100` and then `wrote step 3`. So if it
+  hangs partway through its repeats in step 3, it's only named at the next message that it misses,
+  despite rule 9. The alternative only counts a later step that it names after its last repeat.
+
 ## Rules that must always hold
 
 1. Each input line is counted in exactly one output line.
@@ -14,7 +21,7 @@
    range with a usual one.
 9. A process that hangs partway through a message's repeats is still named silent.
 10. An invalid number in any form that README.md lists is marked, is in no range, and doesn't get its
-    process called silent.
+    process called silent, apart from the limits there.
 
 ## Other rules
 

@@ -92,9 +92,9 @@ writes what's held first.
 It reads about two million lines a second. It needs some 45 bytes for each short line that's waiting,
 and keeps some 400 for each message that it doesn't know everyone to have said, plus 50 for each number
 in its wording. A message that everyone has said takes under a byte for each step, or some 70 if the
-step is a stamp. The wait applies to files too, so give a long one for a large log that's sorted by
-process. If every line has its own wording, as with checksums in hex, and the steps are interleaved, it
-slows to some 30,000 a second.
+step is a stamp, and its wording takes some 300 once. The wait applies to files too, so give a long one
+for a large log that's sorted by process. If every line has its own wording, as with checksums in hex,
+and the steps are interleaved, it slows to some 30,000 a second.
 
 ## Limits
 
@@ -103,12 +103,12 @@ The input can't settle these.
 - `step 12,345` is one number, and `step 12:281.5` is step `12:281`.
 - `step 12.0`, `step-3` and `step_3` name no step, so they merge with the next. `-s step-` or
   `-s step_` helps with the last two.
-- Dates that begin with the day are read only in part, so `step 08-Jan-2027` and `step 08/01/2027` are
-  step 8. So is `2027-01-08.5`, which is step `2027-01` and the value -8.5.
+- Dates that begin with the day, or end with a fraction, are read only in part. `step 08-Jan-2027` and
+  `step 08/01/2027` are step 8, and `step 2027-01-08.5` is step `2027-01` with the value -8.5.
 - In `timestep=60 nstep=5`, the first word wins, unless `-s nstep` is given.
 - A hyphen can't always be told from a minus: in `0.5-1.5`, the second number counts as negative.
 - `1.0001234.567`, `1.-2.` and `qmin-Infinity` are wordings of their own, so a process that prints one
-  can be called silent for the usual wording.
+  can be called silent for the usual wording. So is `1.0001.#IND`, where no sign parts the two.
 - A NaN that touches a unit that isn't listed, as in `T=nandeg`, is a word, and `[INF]` is marked
   invalid.
 
@@ -145,8 +145,8 @@ These are proved for every input, of each call that returns.
   wait from its first line is over.
 - A speaker stays on record until every process has said every repeat of that message. It's never
   called silent for it, and the message is late if and only if it was written for others before.
-- Until everyone has said a message, the usual range and spread of its largest batch are kept, and
-  given out with its late lines.
+- Until everyone has said a message, the usual range and spread of its largest batch are kept, for each
+  place with three valid values, and given out with its late lines.
 - A silent list has exactly those who are expected and haven't spoken, less those who said an earlier
   repeat and have reached a later step. It's only left out if it's the same as the last one, in the
   same step, and no line of theirs in that step has been given out since.
@@ -162,8 +162,8 @@ These are proved for every input, of each call that returns.
 - A range holds the numbers of the line's processes, compared as doubles, and both of its ends are
   among them. No range mixes outliers with usual values, and a line is marked OUTLIER if and only if
   it has one, by the rule above. If two cores of two thirds are equally close, either may be used.
-  Lines with nothing unusual all share one output line.
-  Late values are judged by what was kept of a larger batch, where there is one.
+  Late values are judged by what was kept of a larger batch, where there is one. Lines with nothing
+  unusual all share one output line.
 - A message's SILENT lines name each process in its silent list once, and no other. The split by
   machine gives each process to its own.
 - Only tested: what the last printed digit is worth, which is the least spread that the outlier rule
@@ -173,7 +173,7 @@ These are proved for every input, of each call that returns.
 The tests compare the output with a plain model's, check nearly half a million lines from 4,000
 processes one by one, and read generated lines with and without the spaces before their signs.
 
-Checked at run time: a message's lines have equally many numbers, a valid number is finite, and a
-silent process is in the host file. It isn't proved that the tool never panics.
+Checked at run time: a message's lines have equally many numbers, a valid number is finite, a kept range
+is in order, and a silent process is in the host file. It isn't proved that the tool never panics.
 
 src/formats.stet and src/*_rules.stet define the terms that the claims use, and src/proofs/ has lemmas.
