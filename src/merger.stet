@@ -243,6 +243,12 @@ pub fn Merger.take_oldest(edit self) -> Output? {
       earlier = copy round.largest
       batch = round.take_held(@settings.process_count)
       silent = @silent_for(topic, copy round.written)
+
+      // Writing the round didn't change who is silent for it. Saying so shortens the search.
+      spec before = (old @topics)[topic][position]
+      prove (old self).are_the_silent(silent, topic, before)
+        and @has_counted(old self, topic, before.said_by())
+
       @forget_if_finished(topic, position)
       @forget_named_if_heard(topic.step, batch)
       :message(Message {
@@ -345,6 +351,12 @@ fn Merger.was_said_by_all(self, topic: Topic) -> Bool {
 
 // A dead machine is named once in each step, and not after each of the step's messages.
 fn Merger.unless_just_named(edit self, step: Step?, take silent: ProcessSet) -> ProcessSet {
+  claim if (old silent).runs.is_empty() or old @last_named == (step, old silent) {
+    result.runs.is_empty() and identical(@last_named, old @last_named)
+  } else {
+    identical(result, old silent) and @last_named == (step, result)
+  }
+
   if silent.is_empty() or @last_named == (step, silent) { return ProcessSet.new() }
   @last_named = (step, silent)
   silent
