@@ -13,15 +13,20 @@
 2. A list of processes names exactly those that said the message.
 3. Messages from different model steps never merge.
 4. An invalid number is never hidden inside a range.
-5. A range holds every number that it stands for, with its sign, and a distant outlier stays out of it.
+5. A range holds every number that it stands for, with its sign, and a distant outlier stays out of it,
+   unless it's `patchy`.
 6. No line is held for longer than the wait, apart from time spent writing earlier output.
 7. A process that said a message is never called silent for it, however tightly its decimals are
    packed. That doesn't reach the wordings under README.md's limits.
 8. A late value that's distant from the larger batch written before it is marked, and never shares a
-   range with a usual one.
+   range with a usual one, unless it's `patchy`.
 9. A process that hangs partway through a message's repeats is still named silent.
 10. An invalid number in any form that README.md lists is marked, is in no range, and doesn't get its
     process called silent, apart from the limits there.
+11. A valid number outside its bounds, unless it's a fill value, is marked LOW or HIGH, and never
+    shares a range with one that's inside them or beyond the other end.
+12. A fill value never shares a range with any other value.
+13. Bounds never change a line's step, who is counted for a message, or who is called silent.
 
 ## Other rules
 
@@ -55,3 +60,13 @@
 - Padding is written as one space. Other bytes pass through, even if they aren't UTF-8.
 - A last line with no newline is counted, even if a signal or a read error cut it short.
 - `--processes` and `--machines` have to agree, if both are given.
+- A pattern is fitted to a wording, where a number is no part of a word. So `T={0..}` fits `T=280K`,
+  and `{0..}` fits `out_17`. Fits may overlap, and one whose terms all lose still counts as a match.
+- The text outside a pattern's braces is read as a line of the log. So `NaN`, `step12` and stars that
+  aren't a banner are numbers there, and are refused.
+- In a bounds file, `#` only begins a comment at the start of a line, spaces aside. The file needn't be
+  UTF-8, and may have CR LF or a byte-order mark. Only its first bad line is named.
+- `{..}`, `{0 .. 5}` and `{fill -999.}` are malformed, and `{0...5}` ends at .5.
+- Fill values that are equal as doubles merge. If their digits still differ, both ends are shown.
+- With `-b`, an INVALID line gives exit code 1 even if no pattern fits it, or the file has none.
+- Patterns that matched nothing are named after a signal too, but not after a read error or lost output.
