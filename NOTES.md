@@ -2,10 +2,7 @@
 
 ## Open questions about the spec
 
-- **Has a process reached a step that it only announces?** After `next output at step 100`, it counts as
-  having reached step 100, since that can't be told from `step 100` and then `wrote step 3`. So if it
-  hangs partway through its repeats in step 3, it's only named at the next message that it misses,
-  despite rule 9. The alternative only counts a later step that it names after its last repeat.
+None.
 
 ## Rules that must always hold
 
@@ -20,7 +17,8 @@
    packed. That doesn't reach the wordings under README.md's limits.
 8. A late value that's distant from the larger batch written before it is marked, and never shares a
    range with a usual one, unless it's `patchy`.
-9. A process that hangs partway through a message's repeats is still named silent.
+9. A process that hangs partway through a message's repeats is still named silent. That doesn't reach
+   one that has announced a later step, as under README.md's limits.
 10. An invalid number in any form that README.md lists is marked, is in no range, and doesn't get its
     process called silent, apart from the limits there.
 11. A valid number outside its bounds, unless it's a fill value, is marked LOW or HIGH, and never

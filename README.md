@@ -111,6 +111,9 @@ The input can't settle these.
   can be called silent for the usual wording. So is `1.0001.#IND`, where no sign parts the two.
 - A NaN that touches a unit that isn't listed, as in `T=nandeg`, is a word, and `[INF]` is marked
   invalid.
+- After `next output at step 100`, a process counts as having reached step 100, since that can't be told
+  from `step 100` and then `wrote step 3`. So if it hangs partway through its repeats in step 3, it's
+  only named at the next message that it misses. Rule 9 in NOTES.md doesn't reach this.
 
 ## What's proved, and what's tested
 

@@ -168,6 +168,28 @@ test "a solver that converges sooner isn't silent, but one that hangs is" with s
   )
 }
 
+test "a process that has announced a later step is only named at the next message that it misses"
+    with scenarios {
+  expect_output(
+    "-n 2",
+    [
+      "0: next output at step 100",
+      "1: next output at step 100",
+      "0: step 3 residual 0.9",
+      "1: step 3 residual 0.9",
+      "0: step 3 residual 0.5",
+      "0: solved",
+    ],
+    [
+      "step 100  said       2  0-1: next output at step 100",
+      "step 3  said       2  0-1: step 3 residual 0.9",
+      "step 3  said       1  0: step 3 residual 0.5",
+      "step 3  said       1  0: solved",
+      "step 3  SILENT     0  1: 1 process",
+    ],
+  )
+}
+
 test "a process that skips a message is silent for it, though it goes on" with scenarios {
   expect_output(
     "-n 3",
