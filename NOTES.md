@@ -60,6 +60,7 @@ None.
 - `--processes` and `--machines` have to agree, if both are given.
 - A pattern is fitted to a wording, where a number is no part of a word. So `T={0..}` fits `T=280K`,
   and `{0..}` fits `out_17`. Fits may overlap, and one whose terms all lose still counts as a match.
+- The words that a pattern may not cut have letters of any script, so `T= {}` doesn't fit `ΔT= 5`.
 - The text outside a pattern's braces is read as a line of the log. So `NaN`, `step12` and stars that
   aren't a banner are numbers there, and are refused.
 - In a bounds file, `#` only begins a comment at the start of a line, spaces aside. The file needn't be

@@ -93,6 +93,9 @@ pub fn Parts.wording(self) -> List<u8> {
   wording
 }
 
+// Returns the text before, between and after a wording's numbers.
+pub fn pieces_of(wording: [u8]) -> List<[u8]> { wording.split(number_mark).list() }
+
 // Adds the text with one space for each run of whitespace.
 pub fn add_squeezed(edit out: List<u8>, text: [u8]) {
   for byte in text {
