@@ -2,6 +2,7 @@
 part merger_rules, proofs/merger
 
 import ./batch { Batch, PrintedLine }
+import ./bounds { Bounds, Fit }
 import ./formats { is_unspaced }
 import ./labels { Labeled }
 import ./processes { Process, ProcessCount, ProcessSet }
@@ -29,6 +30,7 @@ type Waiting { item: Item, deadline: Duration }
 pub data Message {
   step: Step?,
   batch: Batch,
+  fit: Fit,
   is_late: Bool,
   earlier: Precedent,  // The largest batch of those that were already written.
   silent: ProcessSet,
@@ -37,7 +39,12 @@ pub data Message {
 pub type Output = message(Message) | unlabeled(List<u8>)
 
 // With no `process_count`, nothing shows that a message is complete, so each takes the whole wait.
-pub data Settings { step_words: List<Text>, process_count: ProcessCount?, wait: Duration }
+pub data Settings {
+  step_words: List<Text>,
+  process_count: ProcessCount?,
+  wait: Duration,
+  bounds: Bounds = Bounds.new(),
+}
 
 // Its times are measured from any one start, and never go back.
 pub type Merger {
@@ -226,7 +233,7 @@ pub fn Merger.take_oldest(edit self) -> Output? {
     result is some(:message(message))
       and identical(message.earlier, round.largest)
       and if @rounds_of(topic).get(position) is some(kept) {
-        kept.keeps_larger(round.largest, message.batch, @settings.process_count)
+        kept.keeps_larger(round.largest, message.batch, message.fit, @settings.process_count)
       }
   }
 
@@ -238,10 +245,11 @@ pub fn Merger.take_oldest(edit self) -> Output? {
   match (try @queue.pop_front()).item {
     :unlabeled(line) => :unlabeled(line)
     :round(topic, position) => {
+      fit = @settings.bounds.fit(topic.wording)
       edit round = @topics[topic][position]
       is_late = not round.written.is_empty()
       earlier = copy round.largest
-      batch = round.take_held(@settings.process_count)
+      batch = round.take_held(fit, @settings.process_count)
       silent = @silent_for(topic, copy round.written)
 
       // Writing the round didn't change who is silent for it. Saying so shortens the search.
@@ -254,6 +262,7 @@ pub fn Merger.take_oldest(edit self) -> Output? {
       :message(Message {
         step: topic.step,
         batch,
+        fit,
         is_late,
         earlier,
         silent: @unless_just_named(topic.step, silent),
@@ -262,7 +271,7 @@ pub fn Merger.take_oldest(edit self) -> Output? {
   }
 }
 
-fn Round.take_held(edit self, count: ProcessCount?) -> Batch {
+fn Round.take_held(edit self, fit: Fit, count: ProcessCount?) -> Batch {
   proved require @held is not none
 
   claim @held is none and identical(some(result), old @held)
@@ -273,21 +282,21 @@ fn Round.take_held(edit self, count: ProcessCount?) -> Batch {
     @written.member_count() == (old self).said_by()
   }
 
-  claim @keeps_larger(old @largest, result, count)
+  claim @keeps_larger(old @largest, result, fit, count)
 
   batch = @held.take() else panic("a queued round holds lines")
   @written = @written.union(batch.processes())
-  if not @is_written_for(count) { keep_if_larger(edit @largest, batch) }
+  if not @is_written_for(count) { keep_if_larger(edit @largest, batch, fit) }
   batch
 }
 
 // A batch that's too small to have a norm isn't kept, since it could never judge another.
-fn keep_if_larger(edit largest: Precedent, batch: Batch) {
-  claim is_larger_of(largest, old largest, batch)
+fn keep_if_larger(edit largest: Precedent, batch: Batch, fit: Fit) {
+  claim is_larger_of(largest, old largest, batch, fit)
 
   size = batch.speakers.size
   if size > largest.line_count and size >= summary.min_values_for_norm {
-    largest = Precedent.of(batch.sayings())
+    largest = Precedent.of(batch.sayings(), fit)
   }
 }
 

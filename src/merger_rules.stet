@@ -74,20 +74,26 @@ spec fn largest_in(rounds: [Round], position: Int) -> Precedent {
 }
 
 // The earlier one wins a tie, and a batch of under three lines doesn't count.
-spec fn is_larger_of(kept: Precedent, earlier: Precedent, batch: Batch) -> Bool {
+spec fn is_larger_of(kept: Precedent, earlier: Precedent, batch: Batch, fit: Fit) -> Bool {
   opaque
   if batch.speakers.size > max(earlier.line_count, 2) {
-    if batch.sayings() returns sayings { summary.is_precedent_of(kept, sayings) }
+    if batch.sayings() returns sayings { summary.is_precedent_of(kept, sayings, fit) }
   } else {
     identical(kept, earlier)
   }
 }
 
 // Once everyone's line is written, no late one can come.
-spec fn Round.keeps_larger(self, earlier: Precedent, batch: Batch, count: ProcessCount?) -> Bool {
+spec fn Round.keeps_larger(
+  self,
+  earlier: Precedent,
+  batch: Batch,
+  fit: Fit,
+  count: ProcessCount?,
+) -> Bool {
   opaque
   (count is some(known) and @written.member_count() == known)
-    or is_larger_of(@largest, earlier, batch)
+    or is_larger_of(@largest, earlier, batch, fit)
 }
 
 // The line joins the round after those that have its process, and nothing else changes.

@@ -75,6 +75,18 @@ pub fn Bands.against(norm: Norm, take values: List<F64>, resolution: F64) -> Ban
   Bands { starts, usual }
 }
 
+// Groups values that are all unusual, as outliers are grouped. Distances count from the lowest
+// band.
+pub fn Bands.of_strays(take values: List<F64>, resolution: F64) -> Bands {
+  require not values.is_empty()
+  proved require every value in values { value.is_finite() }
+
+  sort_floats(edit values)
+  var starts = List<F64>()
+  cut_outliers(values, resolution, edit starts)
+  Bands { starts, usual: 0 }
+}
+
 pub fn Norm.of(take values: List<F64>, resolution: F64) -> Norm {
   require not values.is_empty()
   proved require every value in values { value.is_finite() }

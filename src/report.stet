@@ -50,12 +50,12 @@ fn lines_of(message: Message) -> List<Line> {
   }
 
   // So what's proved of the rows' outliers holds for the lines too.
-  claim if summary.summarize(message.batch.sayings(), message.earlier) returns summed {
+  claim if summary.summarize(message.batch.sayings(), message.fit, message.earlier) returns summed {
     result.size == summed.size and every at, row in summed { is_line_of(result[at], row) }
   }
 
   sayings = message.batch.sayings()
-  rows = summary.summarize(sayings, message.earlier)
+  rows = summary.summarize(sayings, message.fit, message.earlier)
   lines = rows.map(row => line_of(row, message))
   prove every process: Process {
     lines.count(line => line.who.lists(process)) == Int(message.batch.speakers.has(process))
@@ -159,7 +159,10 @@ fn kind_of(row: Row, is_late: Bool) -> Text {
   var kinds = List<Str>()
   if is_late { kinds.push("LATE") }
   if row.is_invalid() { kinds.push("INVALID") }
+  if row.is_low { kinds.push("LOW") }
+  if row.is_high { kinds.push("HIGH") }
   if row.is_outlier { kinds.push("OUTLIER") }
+  if row.is_fill { kinds.push("fill") }
   if kinds.is_empty() { "said" } else { kinds.join(",") }
 }
 

@@ -1,9 +1,11 @@
 // Sums up what many processes said in the same words, as a few rows.
 part summary_rules, proofs/summary
 
+import ./bounds { Fit }
 import ./numbers { Number, Valid }
 import ./outliers { Bands, Norm, is_distant, is_fair, is_norm_of }
 import ./processes { Process, ProcessSet }
+import ./terms { Standing, Terms }
 
 pub const min_values_for_norm = 3
 
@@ -14,32 +16,52 @@ pub data Saying { process: Process, numbers: List<Number> }
 pub type Field = range(low: Valid, high: Valid) | invalid([u8])
 
 // One output line, which stands for `count` input lines.
-pub data Row { count: Int, processes: ProcessSet, fields: List<Field>, is_outlier: Bool }
+pub data Row {
+  count: Int,
+  processes: ProcessSet,
+  fields: List<Field>,
+  is_low: Bool,
+  is_high: Bool,
+  is_outlier: Bool,
+  is_fill: Bool,
+}
 
 // What's kept of lines that were written together, to judge late ones by. It has a norm for each
-// place with enough valid numbers, so its size doesn't grow with the lines.
+// place with enough ordinary numbers, so its size doesn't grow with the lines.
 pub data Precedent { line_count: Int = 0, norms: List<Norm?> = [] }
 
 // Sayings share a row if their numbers have the same classes.
-type Class = valid(distance: Int) | invalid([u8])
+type Class =
+  | inside(distance: Int)
+  | low(band: Int)
+  | high(band: Int)
+  | fill(which: Int)
+  | invalid([u8])
+
 type Groups = Map<List<Class>, List<Saying>>
 
-pub fn Precedent.of(sayings: [Saying]) -> Precedent {
-  claim is_precedent_of(result, sayings)
+// What decides the classes in one place. A standing that no number has there has no bands.
+data Column { terms: Terms, ordinary: Bands?, low: Bands?, high: Bands? }
 
-  norms = List.filled_by(sayings.first()?.numbers.size else 0, at => norm_of(sayings, at))
+pub fn Precedent.of(sayings: [Saying], fit: Fit) -> Precedent {
+  claim is_precedent_of(result, sayings, fit)
+
+  norms = List.filled_by(
+    sayings.first()?.numbers.size else 0,
+    at => norm_of(sayings, at, fit.terms_at(at)),
+  )
   Precedent { line_count: sayings.size, norms }
 }
 
-fn norm_of(sayings: [Saying], at: Int) -> Norm? {
-  claim is_norm_at(result, sayings, at)
+fn norm_of(sayings: [Saying], at: Int, terms: Terms) -> Norm? {
+  claim is_norm_at(result, sayings, at, terms)
 
-  (values, resolution) = values_at(sayings, at)
+  (values, resolution) = values_at(sayings, at, terms, :ordinary)
   if values.size < min_values_for_norm { none } else { Norm.of(values, resolution) }
 }
 
 // The usual row comes first, and then the others, by their first processes.
-pub fn summarize(sayings: [Saying], earlier: Precedent) -> List<Row> {
+pub fn summarize(sayings: [Saying], fit: Fit, earlier: Precedent) -> List<Row> {
   require sayings.all(saying => saying.numbers.size == sayings[0].numbers.size)
   proved require sayings.all_distinct(saying => saying.process)
 
@@ -47,29 +69,29 @@ pub fn summarize(sayings: [Saying], earlier: Precedent) -> List<Row> {
   claim sums_up(result, sayings)
   claim lists_nobody_twice(result)
   claim every row in result { is_exact(row, sayings) }
-  claim every row in result { keeps_outliers_apart(row, sayings, earlier) }
+  claim every row in result { keeps_outliers_apart(row, sayings, fit, earlier) }
   claim has_one_usual_row(result)
 
   first = sayings.first() else return []
-  columns = List.filled_by(first.numbers.size, at => bands_of(sayings, earlier, at))
-  var rows = rows_by_class(sayings, earlier, columns)
-  rows.sort_by(row => (row.is_outlier or row.is_invalid(), row.processes.runs[0].first))
+  columns = List.filled_by(first.numbers.size, at => column_of(sayings, fit, earlier, at))
+  var rows = rows_by_class(sayings, fit, earlier, columns)
+  rows.sort_by(row => (row.is_bad() or row.is_outlier or row.is_fill, row.processes.runs[0].first))
   rows
 }
 
-fn rows_by_class(sayings: [Saying], earlier: Precedent, columns: [Bands?]) -> List<Row> {
-  proved require every at, bands in columns { are_bands_for(bands, sayings, earlier, at) }
+fn rows_by_class(sayings: [Saying], fit: Fit, earlier: Precedent, columns: [Column]) -> List<Row> {
+  proved require every at, known in columns { is_column_for(known, sayings, fit, earlier, at) }
   proved require sayings.all_distinct(saying => saying.process)
 
   claim result.sum(row => row.count) == sayings.size
   claim sums_up(result, sayings)
   claim lists_nobody_twice(result)
   claim every row in result { is_exact(row, sayings) }
-  claim every row in result { keeps_outliers_apart(row, sayings, earlier) }
+  claim every row in result { keeps_outliers_apart(row, sayings, fit, earlier) }
   claim has_one_usual_row(result)
 
   var rows = List<Row>()
-  groups = group_by_class(sayings, earlier, columns).entry_list()
+  groups = group_by_class(sayings, fit, earlier, columns).entry_list()
   for at, group in groups {
     invariant every done in groups[..at] {
       every saying in done.value {
@@ -86,35 +108,35 @@ fn rows_by_class(sayings: [Saying], earlier: Precedent, columns: [Bands?]) -> Li
       if is_usual(rows[done]) { groups[done].key == usual_classes(columns.size) }
     }
 
-    invariant every row in rows { keeps_outliers_apart(row, sayings, earlier) }
+    invariant every row in rows { keeps_outliers_apart(row, sayings, fit, earlier) }
 
     row = row_of(group.key, group.value)
     prove every saying in sayings {
       if row.processes.lists(saying.process) {
-        is_classed_fairly(saying, group.key, sayings, earlier)
+        is_classed_fairly(saying, group.key, sayings, fit, earlier)
       }
     }
 
     prove every place, class in group.key {
-      if class is :valid(distance) { range_is_judged(row, place, sayings, earlier, distance != 0) }
+      class is :invalid(_) or range_is_judged(row, place, sayings, fit, earlier, class.is_outlier())
     }
 
-    prove keeps_outliers_apart(row, sayings, earlier)
+    prove keeps_outliers_apart(row, sayings, fit, earlier)
     rows.push(row)
   }
 
   rows
 }
 
-fn group_by_class(sayings: [Saying], earlier: Precedent, columns: [Bands?]) -> Groups {
-  proved require every at, bands in columns { are_bands_for(bands, sayings, earlier, at) }
+fn group_by_class(sayings: [Saying], fit: Fit, earlier: Precedent, columns: [Column]) -> Groups {
+  proved require every at, known in columns { is_column_for(known, sayings, fit, earlier, at) }
   proved require sayings.all_distinct(saying => saying.process)
 
   claim are_groups_of(result, sayings)
   claim are_disjoint(result)
   claim every classes, _ in result { classes.size == columns.size }
   claim every classes, group in result {
-    every member in group { is_classed_fairly(member, classes, sayings, earlier) }
+    every member in group { is_classed_fairly(member, classes, sayings, fit, earlier) }
   }
 
   var groups: Groups = Map()
@@ -122,22 +144,31 @@ fn group_by_class(sayings: [Saying], earlier: Precedent, columns: [Bands?]) -> G
     invariant are_groups_of(groups, sayings[..at])
     invariant are_disjoint(groups)
     invariant every classes, group in groups {
-      every member in group { is_classed_fairly(member, classes, sayings, earlier) }
+      every member in group { is_classed_fairly(member, classes, sayings, fit, earlier) }
     }
 
     classes = classes_of(saying, columns)
-    prove is_classed_fairly(saying, classes, sayings, earlier)
+    prove is_classed_fairly(saying, classes, sayings, fit, earlier)
     groups.get_or_insert(classes, []).push(saying)
   }
 
   groups
 }
 
-// Returns none if no saying has a valid number there.
-fn bands_of(sayings: [Saying], earlier: Precedent, at: Int) -> Bands? {
-  claim are_bands_for(result, sayings, earlier, at)
+fn column_of(sayings: [Saying], fit: Fit, earlier: Precedent, at: Int) -> Column {
+  claim is_column_for(result, sayings, fit, earlier, at)
 
-  (values, resolution) = values_at(sayings, at)
+  terms = fit.terms_at(at)
+  ordinary = ordinary_bands(sayings, at, terms, earlier)
+  low = if terms.low.is_finite() { stray_bands(sayings, at, terms, :low) } else { none }
+  high = if terms.high.is_finite() { stray_bands(sayings, at, terms, :high) } else { none }
+  Column { terms, ordinary, low, high }
+}
+
+fn ordinary_bands(sayings: [Saying], at: Int, terms: Terms, earlier: Precedent) -> Bands? {
+  claim are_bands_for(result, sayings, terms, earlier, at)
+
+  (values, resolution) = values_at(sayings, at, terms, :ordinary)
   if values.is_empty() {
     none
   } else if earlier.line_count > sayings.size and earlier.norms[at] is some(norm) {
@@ -147,16 +178,23 @@ fn bands_of(sayings: [Saying], earlier: Precedent, at: Int) -> Bands? {
   }
 }
 
-// Returns the valid numbers in one place, and what their finest printed digit is worth.
-fn values_at(sayings: [Saying], at: Int) -> (List<F64>, F64) {
-  claim identical(result.0, column(sayings, at)), identical(result.1, finest(sayings, at))
+fn stray_bands(sayings: [Saying], at: Int, terms: Terms, side: Standing) -> Bands? {
+  (values, resolution) = values_at(sayings, at, terms, side)
+  if values.is_empty() { none } else { Bands.of_strays(values, resolution) }
+}
+
+// Returns the valid numbers of one standing in one place, and what their finest printed digit is
+// worth.
+fn values_at(sayings: [Saying], at: Int, terms: Terms, standing: Standing) -> (List<F64>, F64) {
+  claim identical(result.0, column(sayings, at, terms, standing))
+  claim identical(result.1, finest(sayings, at, terms, standing))
 
   var values = List<F64>(), resolution = F64.infinity()
   for done, saying in sayings {
-    invariant identical(values, column(sayings[..done], at))
-      and identical(resolution, finest(sayings[..done], at))
+    invariant identical(values, column(sayings[..done], at, terms, standing))
+      and identical(resolution, finest(sayings[..done], at, terms, standing))
 
-    if saying.numbers[at] is :valid(number) {
+    if saying.numbers[at] is :valid(number) and terms.standing(number.value) == standing {
       values.push(number.value)
       resolution = min(resolution, number.resolution())
     }
@@ -165,25 +203,35 @@ fn values_at(sayings: [Saying], at: Int) -> (List<F64>, F64) {
   (values, resolution)
 }
 
-fn classes_of(saying: Saying, columns: [Bands?]) -> List<Class> {
+fn classes_of(saying: Saying, columns: [Column]) -> List<Class> {
   require saying.numbers.size == columns.size
 
   claim has_classes(saying, result)
   claim every at, class in result {
-    if class is :valid(distance) {
-      columns[at] is some(bands)
-        and saying.numbers[at] is :valid(number)
-        and (distance == 0) == bands.is_usual(number.value)
-    }
+    if saying.numbers[at] is :valid(number) { columns[at].allows(class, number.value) }
   }
 
   List.filled_by(columns.size, at => match saying.numbers[at] {
-    :valid(number) => {
-      bands = columns[at] else panic("a column with a valid number has bands")
-      Class.valid(bands.distance(number.value))
-    }
+    :valid(number) => columns[at].class_of(number.value)
     :invalid(text) => Class.invalid(text)
   })
+}
+
+fn Column.class_of(self, value: F64) -> Class {
+  claim result is not :invalid(_)
+  claim if value.is_finite() { @allows(result, value) }
+
+  match @terms.standing(value) {
+    :fill => :fill(@terms.fills.find(value) else panic("a fill value is listed"))
+    :low => :low(distance_in(@low, value))
+    :high => :high(distance_in(@high, value))
+    :patchy => :inside(0)
+    :ordinary => :inside(distance_in(@ordinary, value))
+  }
+}
+
+fn distance_in(bands: Bands?, value: F64) -> Int {
+  bands?.distance(value) else panic("a standing that a number has there has bands")
 }
 
 fn row_of(classes: [Class], group: [Saying]) -> Row {
@@ -193,7 +241,7 @@ fn row_of(classes: [Class], group: [Saying]) -> Row {
   claim result.count == group.size
   claim is_exact(result, group)
   claim if is_usual(result) { classes == usual_classes(classes.size) }
-  claim result.is_outlier == any class in classes { class is :valid(distance) and distance != 0 }
+  claim result.is_outlier == any class in classes { class is :inside(distance) and distance != 0 }
   claim every saying in group { stands_for(result, saying) }
   claim every process: Process {
     if result.processes.lists(process) {
@@ -207,7 +255,7 @@ fn row_of(classes: [Class], group: [Saying]) -> Row {
       and every done, field in fields { ends_were_printed(field, done, group) }
 
     fields.push(match class {
-      :valid(_) => range_of(group, at)
+      :inside(_) | :low(_) | :high(_) | :fill(_) => range_of(group, at)
       :invalid(text) => :invalid(text)
     })
   }
@@ -216,7 +264,10 @@ fn row_of(classes: [Class], group: [Saying]) -> Row {
     count: group.size,
     processes: ProcessSet.of(group.map(saying => saying.process)),
     fields,
-    is_outlier: classes.any(class => class is :valid(distance) and distance != 0),
+    is_low: classes.any(class => class is :low(_)),
+    is_high: classes.any(class => class is :high(_)),
+    is_outlier: classes.any(class => class is :inside(distance) and distance != 0),
+    is_fill: classes.any(class => class is :fill(_)),
   }
 }
 
@@ -246,6 +297,9 @@ fn valid_at(saying: Saying, at: Size) -> Valid {
 }
 
 pub fn Row.is_invalid(self) -> Bool { @fields.any(field => field is :invalid(_)) }
+
+// No healthy model prints such a line.
+pub fn Row.is_bad(self) -> Bool { @is_invalid() or @is_low or @is_high }
 
 pub fn Field.text(self) -> List<u8> {
   // A range is only shown as one number if its ends are equal.

@@ -61,89 +61,101 @@ spec fn is_exact(row: Row, sayings: [Saying]) -> Bool {
   }
 }
 
-// The valid numbers in one place of the message.
-spec fn column(sayings: [Saying], at: Int) -> [F64] {
+// The valid numbers of one standing, in one place of the message.
+spec fn column(sayings: [Saying], at: Int, terms: Terms, standing: Standing) -> [F64] {
   claim every value in result { value.is_finite() }
   claim every saying in sayings {
-    if saying.numbers.get(at) is some(:valid(number)) {
+    if saying.numbers.get(at) is some(:valid(number)) and terms.standing(number.value) == standing {
       any value in result { identical(value, number.value) }
     }
   }
 
   last = sayings.last() else return []
-  before = column(sayings[..sayings.size - 1], at)
-  if last.numbers.get(at) is some(:valid(number)) { before + [number.value] } else { before }
+  before = column(sayings[..sayings.size - 1], at, terms, standing)
+  if last.numbers.get(at) is some(:valid(number)) and terms.standing(number.value) == standing {
+    before + [number.value]
+  } else {
+    before
+  }
 }
 
-// What the finest digit that's printed there is worth.
-spec fn finest(sayings: [Saying], at: Int) -> F64 {
+// What the finest digit that's printed in them is worth.
+spec fn finest(sayings: [Saying], at: Int, terms: Terms, standing: Standing) -> F64 {
   last = sayings.last() else return F64.infinity()
-  before = finest(sayings[..sayings.size - 1], at)
-  if last.numbers.get(at) is some(:valid(number)) {
+  before = finest(sayings[..sayings.size - 1], at, terms, standing)
+  if last.numbers.get(at) is some(:valid(number)) and terms.standing(number.value) == standing {
     min(before, number.resolution())
   } else {
     before
   }
 }
 
-spec fn is_norm_at(norm: Norm?, sayings: [Saying], at: Int) -> Bool {
-  values = column(sayings, at)
+spec fn is_norm_at(norm: Norm?, sayings: [Saying], at: Int, terms: Terms) -> Bool {
+  values = column(sayings, at, terms, :ordinary)
   if norm is some(known) {
-    values.size >= 3 and is_norm_of(known, values, finest(sayings, at))
+    values.size >= 3 and is_norm_of(known, values, finest(sayings, at, terms, :ordinary))
   } else {
     values.size < 3
   }
 }
 
-pub spec fn is_precedent_of(precedent: Precedent, sayings: [Saying]) -> Bool {
+pub spec fn is_precedent_of(precedent: Precedent, sayings: [Saying], fit: Fit) -> Bool {
   precedent.line_count == sayings.size
     and precedent.norms.size == (sayings.first()?.numbers.size else 0)
-    and every at, norm in precedent.norms { is_norm_at(norm, sayings, at) }
+    and every at, norm in precedent.norms { is_norm_at(norm, sayings, at, fit.terms_at(at)) }
 }
 
-// A larger batch that was written earlier decides, wherever it has a norm.
+// Only an ordinary number can be an outlier, and only among the ordinary ones. A larger batch that
+// was written earlier decides, wherever it has a norm.
 spec fn is_judged(
   saying: Saying,
   at: Int,
   sayings: [Saying],
+  terms: Terms,
   earlier: Precedent,
   is_outlier: Bool,
 ) -> Bool {
-  saying.numbers.get(at) is some(:valid(number))
-    and if earlier.line_count > sayings.size
-        and at < earlier.norms.size
-        and earlier.norms[at] is some(norm) {
-          is_outlier == is_distant(norm, number.value)
-        } else {
-          is_fair(column(sayings, at), finest(sayings, at), number.value, is_outlier)
-        }
+  some(:valid(number)) = saying.numbers.get(at) else return false
+  if terms.standing(number.value) != :ordinary { return not is_outlier }
+  if earlier.line_count > sayings.size
+      and at < earlier.norms.size
+      and earlier.norms[at] is some(norm) {
+    return is_outlier == is_distant(norm, number.value)
+  }
+
+  values = column(sayings, at, terms, :ordinary)
+  is_fair(values, finest(sayings, at, terms, :ordinary), number.value, is_outlier)
 }
 
 spec fn range_is_judged(
   row: Row,
   at: Int,
   sayings: [Saying],
+  fit: Fit,
   earlier: Precedent,
   is_outlier: Bool,
 ) -> Bool {
   every saying in sayings {
-    if row.processes.lists(saying.process) { is_judged(saying, at, sayings, earlier, is_outlier) }
+    if row.processes.lists(saying.process) {
+      is_judged(saying, at, sayings, fit.terms_at(at), earlier, is_outlier)
+    }
   }
 }
 
 // No range mixes outliers with usual values, and a row is marked if and only if it has outliers.
-spec fn keeps_outliers_apart(row: Row, sayings: [Saying], earlier: Precedent) -> Bool {
+spec fn keeps_outliers_apart(row: Row, sayings: [Saying], fit: Fit, earlier: Precedent) -> Bool {
   (every at, field in row.fields {
     field is :invalid(_)
-      or range_is_judged(row, at, sayings, earlier, false)
-      or (row.is_outlier and range_is_judged(row, at, sayings, earlier, true))
+      or range_is_judged(row, at, sayings, fit, earlier, false)
+      or (row.is_outlier and range_is_judged(row, at, sayings, fit, earlier, true))
   })
     and (not row.is_outlier
-      or any at in 0..row.fields.size { range_is_judged(row, at, sayings, earlier, true) })
+      or any at in 0..row.fields.size { range_is_judged(row, at, sayings, fit, earlier, true) })
 }
 
 spec fn is_usual(row: Row) -> Bool {
-  not row.is_outlier and every field in row.fields { field is :range(_, _) }
+  not (row.is_low or row.is_high or row.is_outlier or row.is_fill)
+    and every field in row.fields { field is :range(_, _) }
 }
 
 // Lines with nothing unusual all share a row.

@@ -4,7 +4,7 @@ part of summary
 spec fn has_classes(saying: Saying, classes: [Class]) -> Bool {
   saying.numbers.size == classes.size and every at in 0..classes.size {
     match saying.numbers[at] {
-      :valid(_) => classes[at] is :valid(_)
+      :valid(_) => classes[at] is not :invalid(_)
       :invalid(text) => classes[at] is :invalid(same) and same == text
     }
   }
@@ -44,14 +44,42 @@ spec fn ends_were_printed(field: Field, at: Int, group: [Saying]) -> Bool {
   }
 }
 
-spec fn usual_classes(size: Int) -> [Class] { range_list(0, size).map(_ => Class.valid(0)) }
+spec fn usual_classes(size: Int) -> [Class] { range_list(0, size).map(_ => Class.inside(0)) }
 
-spec fn are_bands_for(bands: Bands?, sayings: [Saying], earlier: Precedent, at: Int) -> Bool {
+spec fn are_bands_for(
+  bands: Bands?,
+  sayings: [Saying],
+  terms: Terms,
+  earlier: Precedent,
+  at: Int,
+) -> Bool {
   every saying in sayings {
-    if saying.numbers.get(at) is some(:valid(number)) {
+    if saying.numbers.get(at) is some(:valid(number))
+        and terms.standing(number.value) == :ordinary {
       bands is some(known)
-        and is_judged(saying, at, sayings, earlier, not known.is_usual(number.value))
+        and is_judged(saying, at, sayings, terms, earlier, not known.is_usual(number.value))
     }
+  }
+}
+
+spec fn is_column_for(
+  known: Column,
+  sayings: [Saying],
+  fit: Fit,
+  earlier: Precedent,
+  at: Int,
+) -> Bool {
+  identical(known.terms, fit.terms_at(at))
+    and are_bands_for(known.ordinary, sayings, known.terms, earlier, at)
+}
+
+spec fn Class.is_outlier(self) -> Bool { self is :inside(distance) and distance != 0 }
+
+spec fn Column.allows(self, class: Class, value: F64) -> Bool {
+  if @terms.standing(value) == :ordinary {
+    @ordinary is some(bands) and class.is_outlier() != bands.is_usual(value)
+  } else {
+    not class.is_outlier()
   }
 }
 
@@ -59,9 +87,11 @@ spec fn is_classed_fairly(
   saying: Saying,
   classes: [Class],
   sayings: [Saying],
+  fit: Fit,
   earlier: Precedent,
 ) -> Bool {
   every at, class in classes {
-    if class is :valid(distance) { is_judged(saying, at, sayings, earlier, distance != 0) }
+    class is :invalid(_)
+      or is_judged(saying, at, sayings, fit.terms_at(at), earlier, class.is_outlier())
   }
 }
