@@ -2,6 +2,7 @@
 import cli
 import io
 import sockets
+import ./bounds { BadLine, Bounds }
 import ./filter
 import ./machines { BadFile, Machines }
 import ./merger { Merger, Settings }
@@ -19,6 +20,7 @@ data Options {
   file: cli.FileOrDash?,  // read this, and not standard input
   processes: JobSize?,    // how many processes there are, numbered from 0
   machines: cli.File?,    // the job's host file, with a line NAME or NAME:COUNT for each machine
+  bounds: cli.File?,      // a file of what's physical, with lines such as T= {150..350 fill -999}
   wait: Wait = 5s,        // how long a message waits for stragglers
   // the word before a step's number, in place of step, nstep and the like
   step_words: List<StepWord>,
@@ -28,6 +30,7 @@ Options is cli.Cli {
   file as "FILE",
   processes as "-n --processes N",
   machines as "-m --machines FILE",
+  bounds as "-b --bounds FILE",
   wait as "-w --wait TIME",
   step_words as "-s --step-word WORD"
 }
@@ -41,10 +44,12 @@ fn run(options: Options) {
     fail CountsDiffer { listed: in_file, given }
   }
 
+  words = step_words(options)
   settings = Settings {
-    step_words: step_words(options),
+    step_words: words,
     process_count: listed else options.processes,
     wait: options.wait,
+    bounds: options.bounds.map(file => Bounds.parse(io.read(file.path()), words)) else Bounds.new(),
   }
 
   filter.run(io.reader_or_stdin(options.file?.path()), Merger.new(settings), machines)
@@ -63,6 +68,7 @@ fn run_and_report(options: Options) -> u8 {
     return match e {
       io.Error(cause) => io.report(2, "chorus: {cause}")
       BadFile(problem) => io.report(2, "chorus: --machines: {problem}")
+      BadLine(line) => io.report(2, "chorus: --bounds: line {line.number} {line.problem}")
       CountsDiffer(counts) => io.report(
         2,
         "chorus: --machines has {counts.listed} processes, but --processes is {counts.given}",

@@ -1,6 +1,6 @@
 // These tests run the real main on a simulated machine.
 import tasks
-import server/scenarios { CommandResult, HostProcess, run_command, start_command }
+import server/scenarios { CommandResult, HostProcess, run_command, start_command, write_file }
 
 fn with_tool(scene: fn()) {
   scenarios.run(
@@ -688,6 +688,218 @@ test "a late repeat is judged by the others' same repeat" with scenarios {
     expect after(tool, "3: r 91\n3: r 91\n", 100ms)
       == ["step -  LATE       1  3: r 91", "step -  LATE,OUTLIER    1  3: r 91"]
   })
+}
+
+fn expect_bounded(arguments: Str, patterns: [Str], input: [Str], output: [Str]) {
+  with_tool(() => {
+    write_file("bounds", patterns.join("\n"))
+    expect run_command(arguments, input: input.join("\n"))
+      == CommandResult { stdout: output.map(line => "{line}\n").join("") }
+  })
+}
+
+test "a fill value doesn't hide a blow-up" with scenarios {
+  expect_bounded(
+    "-n 9 -b bounds",
+    ["# sea", "", `sst {271..310 fill 9.96921e36 -999}`],
+    [
+      "0: step 1 sst 9.96921e+36",
+      "1: step 1 sst 0.996921E+37",
+      "2: step 1 sst 288.1",
+      "3: step 1 sst 288.3",
+      "4: step 1 sst 288.2",
+      "5: step 1 sst 305.0",
+      "6: step 1 sst 912.4",
+      "7: step 1 sst -999.0",
+      "8: step 1 sst 9.96921e+36",
+    ],
+    [
+      "step 1  said       3  2-4: step 1 sst [288.1..288.3]",
+      "step 1  fill       3  0-1,8: step 1 sst 9.96921e+36",
+      "step 1  OUTLIER    1  5: step 1 sst 305.0",
+      "step 1  HIGH       1  6: step 1 sst 912.4",
+      "step 1  fill       1  7: step 1 sst -999.0",
+    ],
+  )
+}
+
+test "a blow-up is marked, though it's near the rest or has spread to all" with scenarios {
+  expect_bounded(
+    "-n 10 --bounds bounds",
+    [`T={150..350}K`],
+    [
+      "0: step 1 T= 343 K",
+      "1: step 1 T= 344 K",
+      "2: step 1 T= 345 K",
+      "3: step 1 T= 346 K",
+      "4: step 1 T= 347 K",
+      "5: step 1 T= 348 K",
+      "6: step 1 T= 349 K",
+      "7: step 1 T= 350 K",
+      "8: step 1 T= 351 K",
+      "9: step 1 T= 352 K",
+      "0: step 2 T= 900 K",
+      "1: step 2 T= 901 K",
+      "2: step 2 T= 902 K",
+      "3: step 2 T= 903 K",
+      "4: step 2 T= 904 K",
+      "5: step 2 T= 905 K",
+      "6: step 2 T= 906 K",
+      "7: step 2 T= 907 K",
+      "8: step 2 T= 908 K",
+      "9: step 2 T= 1e30 K",
+    ],
+    [
+      "step 1  said       8  0-7: step 1 T= [343..350] K",
+      "step 1  HIGH       1  8: step 1 T= 351 K",
+      "step 1  HIGH       1  9: step 1 T= 352 K",
+      "step 2  HIGH       9  0-8: step 2 T= [900..908] K",
+      "step 2  HIGH       1  9: step 2 T= 1e30 K",
+    ],
+  )
+}
+
+test "each of a line's numbers has its own terms, and kinds combine" with scenarios {
+  expect_bounded(
+    "-n 4 -b bounds",
+    [`level {} u,v,w= {-150..150} {-150..150} {..50 fill 999}`],
+    [
+      "0: step 4 level 7 u,v,w= 10.0 -5.0 0.1",
+      "1: step 4 level 7 u,v,w=-200.0 151.0 999.0",
+      "2: step 4 level 7 u,v,w= NaN-160.5 0.2",
+      "3: step 4 level 7 u,v,w= 11.0 -6.0 0.3",
+    ],
+    [
+      "step 4  said       2  0,3: step 4 level 7 u,v,w= [10.0..11.0] [-6.0..-5.0] [0.1..0.3]",
+      "step 4  LOW,HIGH,fill    1  1: step 4 level 7 u,v,w= -200.0 151.0 999.0",
+      "step 4  INVALID,LOW    1  2: step 4 level 7 u,v,w= NaN -160.5 0.2",
+    ],
+  )
+}
+
+test "a pattern applies wherever it fits, and the earliest wins" with scenarios {
+  expect_bounded(
+    "-n 1 -b bounds",
+    [`soil T= {} q= {0..1}`, `top T= {100..2000}`, `T= {150..350}`, `T2 {150..350}`, `{0..9} m`],
+    [
+      "0: step 5 dT= 5",
+      "0: top   T= 900",
+      "0: soil T= 900 q= 0.5",
+      "0: old T= 280 new T= 100",
+      "0: T2 100",
+      "0: depth 12 mm",
+      "0: depth 12 m",
+      "srun: T= 900",
+    ],
+    [
+      "step 5  said       1  0: step 5 dT= 5",
+      "step 5  said       1  0: top T= 900",
+      "step 5  HIGH       1  0: soil T= 900 q= 0.5",
+      "step 5  LOW        1  0: old T= 280 new T= 100",
+      "step 5  LOW        1  0: T2 100",
+      "step 5  said       1  0: depth 12 mm",
+      "step 5  HIGH       1  0: depth 12 m",
+      "step -  other      1  -: srun: T= 900",
+    ],
+  )
+}
+
+test "a fill value doesn't set the finest digit, or count among the three values needed"
+    with scenarios {
+  expect_bounded(
+    "-n 4 -b bounds",
+    [`its {1..99 fill -9.999}`],
+    [
+      "0: step 6 its 12",
+      "1: step 6 its 12",
+      "2: step 6 its 14",
+      "3: step 6 its -9.999",
+      "0: step 7 its 12",
+      "1: step 7 its 80",
+      "2: step 7 its -9.999",
+      "3: step 7 its -9.999",
+      "0: q 1",
+      "1: q 1",
+      "2: q 1",
+      "3: q NaN",
+    ],
+    [
+      "step 6  said       3  0-2: step 6 its [12..14]",
+      "step 6  fill       1  3: step 6 its -9.999",
+      "step 7  said       2  0-1: step 7 its [12..80]",
+      "step 7  fill       2  2-3: step 7 its -9.999",
+      "step 7  said       3  0-2: q 1",
+      "step 7  INVALID    1  3: q NaN",
+    ],
+  )
+}
+
+test "a bad bounds file is refused before any input is read" with scenarios {
+  (text, problem) = each(
+    ("# air\nT= \{150..350}\nq \{1..0}\n", "line 3 has LOW above HIGH"),
+    ("T2 \{150..350}\nT at 850 hPa \{150..350}\n", "line 2 has a number outside braces"),
+    ("T=", "line 1 has no braces"),
+    (`T= {0..`, "line 1 has unpaired braces"),
+    (`T= {fill NaN}`, "line 1 has the invalid number NaN"),
+    (
+      `T= {0-5}`,
+      `line 1 has the malformed term 0-5, where {LOW..HIGH fill VALUES patchy} is expected`,
+    ),
+  )
+  with_tool(() => {
+    write_file("bounds", text)
+    expect run_command("-n 1 -b bounds", input: "0: step 1 T= 280\n")
+      == CommandResult { exit_code: 2, stderr: "chorus: --bounds: {problem}\n" }
+    expect start_command("-b bounds").wait_for_exit(1s) == 2
+  })
+}
+
+test "so is one that can't be read" with scenarios {
+  with_tool(() => {
+    expect run_command("-b x log")
+      == CommandResult { exit_code: 2, stderr: "chorus: \"x\": no such file or folder\n" }
+  })
+}
+
+// Processes 0 to 3 say 280 to 283, and 4 to 6 the fill value. 7 and 8 speak after a pause.
+fn expect_late_bounded(pattern: Str, late: [Int; 2], output: [Str]) {
+  with_tool(() => {
+    write_file("bounds", pattern)
+    tool = start_command("-n 9 -w 1s -b bounds")
+    for process, value in [280, 281, 282, 283, -999, -999, -999] {
+      tool.type_text("{process}: step 1 T {value}\n")
+    }
+
+    _ = tasks.sleep(2s)
+    tool.type_text("7: step 1 T {late[0]}\n8: step 1 T {late[1]}\n")
+    tool.close_input()
+    expect tool.wait_for_exit(1s) == 0
+    expect tool.stdout().lines().filter(line => line.contains("LATE")) == output
+  })
+}
+
+test "fill values are no part of the range that judges late values" with scenarios {
+  expect_late_bounded(
+    `T {150..350 fill -999}`,
+    [289, 290],
+    ["step 1  LATE       1  7: step 1 T 289", "step 1  LATE,OUTLIER    1  8: step 1 T 290"],
+  )
+}
+
+test "late values are checked against the bounds" with scenarios {
+  expect_late_bounded(
+    `T {150..350 fill -999}`,
+    [-999, 351],
+    ["step 1  LATE,fill    1  7: step 1 T -999", "step 1  LATE,HIGH    1  8: step 1 T 351"],
+  )
+}
+
+test "a late patchy value is no outlier" with scenarios {
+  expect_late_bounded(
+    `T {150..350 fill -999 patchy}`,
+    [289, 340],
+    ["step 1  LATE       2  7-8: step 1 T [289..340]"],
+  )
 }
 
 test "a reader that goes away ends the tool with 141" with scenarios {
