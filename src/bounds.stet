@@ -52,5 +52,7 @@ pub fn Bounds.fit(self, words: [u8]) -> Fit {
   fit
 }
 
+pub fn Bounds.line_numbers(self) -> List<Int> { @entries.map(entry => entry.line_number) }
+
 // With no terms, every valid number is ordinary.
 pub fn Fit.terms_at(self, at: Int) -> Terms { @terms.get(at) else Terms {} }

@@ -3,7 +3,7 @@ import io
 import tasks
 import ./machines { Machines }
 import ./merger { Merger, Output }
-import ./report
+import ./report { Findings }
 
 const write_size = 1 << 16
 
@@ -12,7 +12,7 @@ pub data OutputLost { cause: io.Error }
 type Reading = go_on | ended | failed(io.Error)
 
 // If it's canceled, or the input can't be read, it still writes all that it holds.
-pub fn run(take input: io.Reader, take merger: Merger, machines: Machines?) {
+pub fn run(take input: io.Reader, take merger: Merger, machines: Machines?) -> Findings {
   // Unless output is lost, it ends by emptying the merger.
   claim if succeeds or fails io.Error(_) { last Merger.take_oldest returned none }
   claim if succeeds or fails io.Error(_) {
@@ -21,7 +21,7 @@ pub fn run(take input: io.Reader, take merger: Merger, machines: Machines?) {
 
   // This clock stops while we write. Otherwise a slow reader of the output, such as a pager, would
   // make stragglers of processes whose lines are only waiting in the pipe.
-  var now = 0s, reading = Reading.go_on
+  var now = 0s, reading = Reading.go_on, findings = Findings {}
   while reading is :go_on and not tasks.is_canceled() {
     started = Clock.monotonic()
     searched = input.buffered().size
@@ -32,13 +32,14 @@ pub fn run(take input: io.Reader, take merger: Merger, machines: Machines?) {
     add_whole_lines(edit merger, edit input, searched, now + (Clock.monotonic() - started))
     now += Clock.monotonic() - started
 
-    write_all(machines, () => merger.take_ready(now))
+    write_all(edit findings, machines, () => merger.take_ready(now))
   }
 
   if not input.buffered().is_empty() { merger.add(input.buffered(), now) }
-  write_all(machines, () => merger.take_oldest())
+  write_all(edit findings, machines, () => merger.take_oldest())
 
   if reading is :failed(cause) { fail cause }
+  findings
 }
 
 fn read_more(edit input: io.Reader, limit: Duration) -> Reading {
@@ -61,10 +62,10 @@ fn add_whole_lines(edit merger: Merger, edit input: io.Reader, searched: Int, no
   input.skip(end + 1)
 }
 
-fn write_all(machines: Machines?, next: fn() -> Output?) {
+fn write_all(edit findings: Findings, machines: Machines?, next: fn() -> Output?) {
   var out = List<u8>()
   while next() is some(output) {
-    report.write(edit out, output, machines)
+    report.write(edit out, edit findings, output, machines)
     if out.size >= write_size { flush(edit out) }
   }
 

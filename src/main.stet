@@ -37,7 +37,8 @@ Options is cli.Cli {
 
 type CountsDiffer { listed: Int, given: Int }
 
-fn run(options: Options) {
+// Returns the exit code.
+fn run(options: Options) -> u8 {
   machines = options.machines.map(file => Machines.parse(io.read_text(file.path())))
   listed = machines?.process_count
   if (listed, options.processes) is (some(in_file), some(given)) and in_file != given {
@@ -45,14 +46,20 @@ fn run(options: Options) {
   }
 
   words = step_words(options)
+  bounds = options.bounds.map(file => Bounds.parse(io.read(file.path()), words)) else Bounds.new()
   settings = Settings {
     step_words: words,
     process_count: listed else options.processes,
     wait: options.wait,
-    bounds: options.bounds.map(file => Bounds.parse(io.read(file.path()), words)) else Bounds.new(),
+    bounds,
   }
 
-  filter.run(io.reader_or_stdin(options.file?.path()), Merger.new(settings), machines)
+  findings = filter.run(io.reader_or_stdin(options.file?.path()), Merger.new(settings), machines)
+  for line in bounds.line_numbers() {
+    if not findings.matched.has(line) { Log.line("chorus: --bounds: line {line} matched nothing") }
+  }
+
+  if options.bounds is not none and findings.has_bad_line { 1 } else { 0 }
 }
 
 fn step_words(options: Options) -> List<Text> {
@@ -77,8 +84,6 @@ fn run_and_report(options: Options) -> u8 {
       filter.OutputLost(lost) => io.report(3, "chorus: output was lost: {lost.cause}")
     }
   }
-
-  0
 }
 
 fn main() -> u8 {

@@ -690,11 +690,18 @@ test "a late repeat is judged by the others' same repeat" with scenarios {
   })
 }
 
-fn expect_bounded(arguments: Str, patterns: [Str], input: [Str], output: [Str]) {
+fn expect_bounded(
+  arguments: Str,
+  patterns: [Str],
+  input: [Str],
+  output: [Str],
+  exit_code: u8 = 0,
+  stderr: Str = "",
+) {
   with_tool(() => {
     write_file("bounds", patterns.join("\n"))
     expect run_command(arguments, input: input.join("\n"))
-      == CommandResult { stdout: output.map(line => "{line}\n").join("") }
+      == CommandResult { stdout: output.map(line => "{line}\n").join(""), exit_code, stderr }
   })
 }
 
@@ -720,6 +727,7 @@ test "a fill value doesn't hide a blow-up" with scenarios {
       "step 1  HIGH       1  6: step 1 sst 912.4",
       "step 1  fill       1  7: step 1 sst -999.0",
     ],
+    exit_code: 1,
   )
 }
 
@@ -756,6 +764,7 @@ test "a blow-up is marked, though it's near the rest or has spread to all" with 
       "step 2  HIGH       9  0-8: step 2 T= [900..908] K",
       "step 2  HIGH       1  9: step 2 T= 1e30 K",
     ],
+    exit_code: 1,
   )
 }
 
@@ -774,6 +783,7 @@ test "each of a line's numbers has its own terms, and kinds combine" with scenar
       "step 4  LOW,HIGH,fill    1  1: step 4 level 7 u,v,w= -200.0 151.0 999.0",
       "step 4  INVALID,LOW    1  2: step 4 level 7 u,v,w= NaN -160.5 0.2",
     ],
+    exit_code: 1,
   )
 }
 
@@ -801,6 +811,7 @@ test "a pattern applies wherever it fits, and the earliest wins" with scenarios 
       "step 5  HIGH       1  0: depth 12 m",
       "step -  other      1  -: srun: T= 900",
     ],
+    exit_code: 1,
   )
 }
 
@@ -831,7 +842,65 @@ test "a fill value doesn't set the finest digit, or count among the three values
       "step 7  said       3  0-2: q 1",
       "step 7  INVALID    1  3: q NaN",
     ],
+    exit_code: 1,
   )
+}
+
+test "patchy rain is healthy, and a pattern that matched nothing is named" with scenarios {
+  expect_bounded(
+    "-n 5 -b bounds",
+    [`rain {0.. fill -1 patchy} mm`, "# snow", `Snow {0.. patchy}`],
+    [
+      "0: step 3 rain 0.0 mm",
+      "1: step 3 rain 0.0 mm",
+      "2: step 3 rain 42.5 mm",
+      "3: step 3 rain 0.0 mm",
+      "4: step 3 rain -1.0 mm",
+      "0: snow 0.0 mm",
+      "1: snow 0.0 mm",
+      "2: snow 42.5 mm",
+      "3: snow 0.0 mm",
+    ],
+    [
+      "step 3  said       4  0-3: step 3 rain [0.0..42.5] mm",
+      "step 3  fill       1  4: step 3 rain -1.0 mm",
+      "step 3  said       3  0-1,3: snow 0.0 mm",
+      "step 3  OUTLIER    1  2: snow 42.5 mm",
+      "step 3  SILENT     0  4: 1 process",
+    ],
+    stderr: "chorus: --bounds: line 3 matched nothing\n",
+  )
+}
+
+test "a pattern matches though its terms lose, but not in a line that's no message" with scenarios {
+  expect_bounded(
+    "-n 1 -b bounds",
+    [`T {0..}`, `T {9..}`, `q {0..}`, `T {}`, `u {0..}`],
+    ["0: T 5", "q -1", "1: u NaN"],
+    [
+      "step -  said       1  0: T 5",
+      "step -  other      1  -: q -1",
+      "step -  other      1  -: 1: u NaN",
+    ],
+    stderr: "chorus: --bounds: line 3 matched nothing\nchorus: --bounds: line 5 matched nothing\n",
+  )
+}
+
+test "an invalid number fails the run even if the file has no patterns" with scenarios {
+  expect_bounded("-b bounds", [], ["0: NaN"], ["step -  INVALID    1  0: NaN"], exit_code: 1)
+}
+
+test "a signal keeps its exit code, and patterns that matched nothing are still named"
+    with scenarios {
+  with_tool(() => {
+    write_file("bounds", "T \{0..}\nq \{0..}\n")
+    tool = start_command("-b bounds")
+    expect after(tool, "0: T -1\n", 1s) == []
+    tool.signal(:term)
+    expect tool.wait_for_exit(1s) == 143
+    expect tool.stdout() == "step -  LOW        1  0: T -1\n"
+    expect tool.stderr() == "chorus: --bounds: line 2 matched nothing\n"
+  })
 }
 
 test "a bad bounds file is refused before any input is read" with scenarios {
@@ -862,7 +931,7 @@ test "so is one that can't be read" with scenarios {
 }
 
 // Processes 0 to 3 say 280 to 283, and 4 to 6 the fill value. 7 and 8 speak after a pause.
-fn expect_late_bounded(pattern: Str, late: [Int; 2], output: [Str]) {
+fn expect_late_bounded(pattern: Str, late: [Int; 2], output: [Str], exit_code: Int = 0) {
   with_tool(() => {
     write_file("bounds", pattern)
     tool = start_command("-n 9 -w 1s -b bounds")
@@ -873,7 +942,7 @@ fn expect_late_bounded(pattern: Str, late: [Int; 2], output: [Str]) {
     _ = tasks.sleep(2s)
     tool.type_text("7: step 1 T {late[0]}\n8: step 1 T {late[1]}\n")
     tool.close_input()
-    expect tool.wait_for_exit(1s) == 0
+    expect tool.wait_for_exit(1s) == exit_code
     expect tool.stdout().lines().filter(line => line.contains("LATE")) == output
   })
 }
@@ -891,6 +960,7 @@ test "late values are checked against the bounds" with scenarios {
     `T {150..350 fill -999}`,
     [-999, 351],
     ["step 1  LATE,fill    1  7: step 1 T -999", "step 1  LATE,HIGH    1  8: step 1 T 351"],
+    exit_code: 1,
   )
 }
 

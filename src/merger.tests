@@ -1,5 +1,5 @@
 // Compares the whole output with that of a plain model, which is written from README.md.
-import ./report
+import ./report { Findings }
 
 const process_total = 4
 const wait_seconds = 3
@@ -121,7 +121,7 @@ fn listed(who: [Int]) -> Text {
   text.trim_prefix(",")
 }
 
-type Both { merger: Merger, model: Model, out: List<u8> = [] }
+type Both { merger: Merger, model: Model, out: List<u8> = [], findings: Findings = Findings {} }
 
 fn Both.say(edit self, who: Int, word: Str, value: Int) {
   is_nan = value == 4
@@ -146,7 +146,7 @@ fn Both.play(edit self, event: Event) {
 fn Both.compare(edit self, is_end: Bool) {
   while (if is_end { @merger.take_oldest() } else { @merger.take_ready(1s * @model.now) })
       is some(output) {
-    report.write(edit @out, output, none)
+    report.write(edit @out, edit @findings, output, none)
   }
 
   @model.write_ready(is_end)

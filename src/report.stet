@@ -10,12 +10,17 @@ import ./summary { Row }
 import ./wording { Step }
 
 // An output line that stands for `count` input lines.
-data Line { kind: Text, count: Int, who: ProcessSet, text: List<u8> }
+data Line { kind: Text, count: Int, who: ProcessSet, text: List<u8>, is_bad: Bool }
 
-pub fn write(edit out: List<u8>, output: Output, machines: Machines?) {
+// What the output so far has shown, and which lines of the bounds file fitted it.
+pub data Findings { has_bad_line: Bool = false, matched: Set<Int> = Set() }
+
+pub fn write(edit out: List<u8>, edit findings: Findings, output: Output, machines: Machines?) {
   match output {
     :message(message) => {
+      findings.matched.extend(message.fit.line_numbers)
       for line in lines_of(message) {
+        if line.is_bad { findings.has_bad_line = true }
         write_line(edit out, message.step, line.kind, line.count, "{line.who}", line.text)
       }
 
@@ -97,6 +102,7 @@ fn line_of(row: Row, message: Message) -> Line {
     count: row.count,
     who: row.processes,
     text: message.batch.text_with(row.fields),
+    is_bad: row.is_bad(),
   }
 }
 
