@@ -34,6 +34,8 @@ pub fn Bounds.parse(text: [u8], step_words: [Text]) -> Bounds {
 
 // A number gets its terms from the leftmost fit of the earliest line that has some for it.
 pub fn Bounds.fit(self, words: [u8]) -> Fit {
+  if @entries.is_empty() { return Fit {} }
+
   var fit = Fit {}
   pieces = wording.pieces_of(words)
   for entry in @entries {
