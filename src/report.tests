@@ -1,6 +1,7 @@
-// Compares how stragglers' values are judged with a plain model, which keeps every line.
+// Compares how values are judged, late or not, with a plain model, which keeps every line.
 import random
 import ./merger { Merger, Settings }
+import ./bounds { Bounds }
 
 type Values = List<Int?>  // One line's numbers, where none is NaN.
 
@@ -31,15 +32,52 @@ fn usual_of(values: [Int]) -> Usual {
   usual
 }
 
+data Physical {
+  low: Int? = none,
+  high: Int? = none,
+  fills: List<Int> = [],
+  is_patchy: Bool = false,
+}
+
+fn Physical.braces(self) -> Text {
+  range = [@low, @high].map(end => end.map(known => "{known}") else "").join("..")
+  var terms = if range == ".." { Text() } else { range }
+  for at, fill in @fills {
+    terms.add(if at == 0 { " fill {fill}" } else { " {fill}" })
+  }
+
+  if @is_patchy { terms.add(" patchy") }
+  "\{{terms}}"
+}
+
+fn Physical.mark(self, value: Int) -> Text? {
+  if @fills.has(value) { return "fill" }
+  if @low is some(low) and value < low { return "LOW" }
+  if @high is some(high) and value > high { "HIGH" } else { none }
+}
+
+fn Physical.unmarked(self, lines: [Values], at: Int) -> List<Int> {
+  lines.filter_map(line => line[at]).filter(value => @mark(value) is none)
+}
+
 // Lines share an output line if these are the same. No batch here has a crowd of outliers.
-fn verdicts(line: Values, own: [Values], largest: [Values]) -> List<Text> {
+fn verdicts(line: Values, own: [Values], largest: [Values], places: [Physical]) -> List<Text> {
   List.filled_by(line.size, at => {
     value = line[at] else return "INVALID"
-    earlier = largest.filter_map(other => other[at])
+    if places[at].mark(value) is some(mark) { return "{mark} {value}" }
+    if places[at].is_patchy { return "usual" }
+
+    earlier = places[at].unmarked(largest, at)
     is_outranked = largest.size > own.size and earlier.size >= 3
-    usual = usual_of(if is_outranked { earlier } else { own.filter_map(other => other[at]) })
+    usual = usual_of(if is_outranked { earlier } else { places[at].unmarked(own, at) })
     if usual.is_far(value) { "OUTLIER {value}" } else { "usual" }
   })
+}
+
+fn kind_for(found: [Text], is_late: Bool) -> Text {
+  all = "{if is_late { "LATE" } else { "" }} {found.join(" ")}"
+  kinds = "LATE,INVALID,LOW,HIGH,OUTLIER,fill".split(',').filter(kind => all.contains(kind))
+  if kinds.is_empty() { "said" } else { kinds.join(",") }
 }
 
 fn draw(edit rng: random.Rng) -> Int? {
@@ -51,24 +89,49 @@ fn draw(edit rng: random.Rng) -> Int? {
   }
 }
 
-test "each value is judged by the largest earlier batch, or else by its own" (seed: u16) {
-  var rng = random.new(seed), largest = List<Values>(), first = 0
-  var holder = Merger.new(Settings { step_words: [], process_count: none, wait: 0s })
+fn expect_as_in_model(edit rng: random.Rng, places: [Physical; 2]) {
+  bounds = Bounds.parse("T {places[0].braces()} {places[1].braces()}", [])
+  var largest = List<Values>(), first = 0
+  var holder = Merger.new(Settings { step_words: [], process_count: none, wait: 0s, bounds })
   for _ in 0..8 {
     own = List.filled_by(rng.between(1, 8), _ => List.filled_by(2, _ => draw(edit rng)))
     var groups = Map<List<Text>, List<Process>>()
     for at, line in own {
       printed = line.map(value => value.map(known => "{known}") else "NaN")
       holder.add("{first + at}: T {printed.join(" ")}", 0s)
-      groups.get_or_insert(verdicts(line, own, largest), []).push(first + at)
+      groups.get_or_insert(verdicts(line, own, largest, places), []).push(first + at)
     }
 
     some(:message(message)) = holder.take_oldest() else panic("the message is held")
-    written = lines_of(message).map(line => ("{line.who}", line.kind.contains("OUTLIER")))
-    expected = groups.map((key, who) => ("{ProcessSet.of(who)}", key.join("").contains("OUTLIER")))
-    expect written.sorted() == expected.sorted()
+    written = lines_of(message)
+    in_order = groups.entry_list().sorted_by(group => group.key != ["usual", "usual"])
+    expect written.map(line => "{line.kind} {line.who}")
+      == in_order.map(group => "{kind_for(group.key, first > 0)} {ProcessSet.of(group.value)}")
+    for line in written {
+      expect line.is_bad == ["INVALID", "LOW", "HIGH"].any(kind => line.kind.contains(kind))
+    }
 
     first += own.size
     if own.size > largest.size { largest = own }
   }
+}
+
+test "each value is judged by the largest earlier batch, or else by its own" (seed: u16) {
+  var rng = random.new(seed)
+  expect_as_in_model(edit rng, [Physical {}, Physical {}])
+}
+
+fn draw_physical(edit rng: random.Rng) -> Physical {
+  Physical {
+    low: if rng.below(3) == 0 { none } else { rng.between(250, 282) },
+    high: if rng.below(3) == 0 { none } else { rng.between(282, 315) },
+    fills: List.filled_by(rng.below(4), _ => draw(edit rng)).filter_map(value => value),
+    is_patchy: rng.below(4) == 0,
+  }
+}
+
+test "bounds and fill values come first, and what they mark judges nothing" (seed: u16) {
+  var rng = random.new(seed)
+  places = [draw_physical(edit rng), draw_physical(edit rng)]
+  expect_as_in_model(edit rng, places)
 }
