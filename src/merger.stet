@@ -237,6 +237,13 @@ pub fn Merger.take_oldest(edit self) -> Output? {
       }
   }
 
+  // It comes with the bounds for its wording, whether it's late or not.
+  claim if (old @queue).items().first()?.item is some(:round(topic, _)) {
+    if (old @settings).bounds.fit(topic.wording) returns expected {
+      result is some(:message(message)) and identical(message.fit, expected)
+    }
+  }
+
   // Who has said a message is still known after its topic is forgotten.
   claim @has_speakers_of(old self)
 

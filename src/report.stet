@@ -2,11 +2,13 @@
 part proofs/report
 
 import ./batch { PrintedLine }
+import ./bounds { Fit }
 import ./machines { Machines, Share }
 import ./merger { Message, Output }
 import ./numbers
 import ./processes { Process, ProcessSet }
 import ./summary { Row }
+import ./terms { Standing }
 import ./wording { Step }
 
 // An output line that stands for `count` input lines.
@@ -40,6 +42,20 @@ spec fn flags_invalid(line: Line, said: PrintedLine) -> Bool {
     }
 }
 
+spec fn printed_any(said: PrintedLine, fit: Fit, standing: Standing) -> Bool {
+  any at, text in said.printed {
+    numbers.value_of(text) is some(value) and fit.terms_at(at).standing(value) == standing
+  }
+}
+
+// The line has each of these marks if and only if the process printed such a number.
+spec fn flags_bounds(line: Line, said: PrintedLine, fit: Fit) -> Bool {
+  opaque
+  line.kind.contains("LOW") == printed_any(said, fit, :low)
+    and line.kind.contains("HIGH") == printed_any(said, fit, :high)
+    and line.kind.contains("fill") == printed_any(said, fit, :fill)
+}
+
 fn lines_of(message: Message) -> List<Line> {
   // Each speaker is listed in exactly one line, and nobody else is in any.
   claim every process: Process {
@@ -50,11 +66,18 @@ fn lines_of(message: Message) -> List<Line> {
   claim result.sum(line => line.count) == message.batch.speakers.size
   claim every line in result {
     every said in message.batch.lines {
-      if line.who.lists(said.process) { flags_invalid(line, said) }
+      if line.who.lists(said.process) {
+        flags_invalid(line, said) and flags_bounds(line, said, message.fit)
+      }
     }
   }
 
-  // So what's proved of the rows' outliers holds for the lines too.
+  claim every line in result {
+    line.is_bad
+      == (line.kind.contains("INVALID") or line.kind.contains("LOW") or line.kind.contains("HIGH"))
+  }
+
+  // So what's proved of the rows' ranges and outliers holds for the lines too.
   claim if summary.summarize(message.batch.sayings(), message.fit, message.earlier) returns summed {
     result.size == summed.size and every at, row in summed { is_line_of(result[at], row) }
   }
@@ -73,11 +96,14 @@ fn lines_of(message: Message) -> List<Line> {
 
   prove every index, line in lines {
     every at, said in message.batch.lines {
-      if line.who.lists(said.process) { flags_invalid(line, said) }
+      if line.who.lists(said.process) {
+        flags_invalid(line, said) and flags_bounds(line, said, message.fit)
+      }
     }
   } by {
     prove summary.stands_for(rows[index], sayings[at])
     row_shows_invalid(rows[index], sayings[at], said, line)
+    row_shows_bounds(rows[index], sayings[at], said, line, message.fit)
   }
 
   lines
@@ -87,7 +113,11 @@ spec fn is_line_of(line: Line, row: Row) -> Bool {
   line.count == row.count
     and identical(line.who, row.processes)
     and line.kind.contains("INVALID") == (any field in row.fields { field is :invalid(_) })
+    and line.kind.contains("LOW") == row.is_low
+    and line.kind.contains("HIGH") == row.is_high
     and line.kind.contains("OUTLIER") == row.is_outlier
+    and line.kind.contains("fill") == row.is_fill
+    and line.is_bad == (line.kind.contains("INVALID") or row.is_low or row.is_high)
     and every field in row.fields {
       if field is :invalid(text) { line.text.contains(text) }
     }
@@ -160,7 +190,10 @@ fn count_of(set: ProcessSet) -> Text { set.size().with_noun("process", "processe
 fn kind_of(row: Row, is_late: Bool) -> Text {
   claim result.contains("LATE") == is_late
   claim result.contains("INVALID") == any field in row.fields { field is :invalid(_) }
+  claim result.contains("LOW") == row.is_low
+  claim result.contains("HIGH") == row.is_high
   claim result.contains("OUTLIER") == row.is_outlier
+  claim result.contains("fill") == row.is_fill
 
   var kinds = List<Str>()
   if is_late { kinds.push("LATE") }

@@ -70,6 +70,7 @@ pub fn summarize(sayings: [Saying], fit: Fit, earlier: Precedent) -> List<Row> {
   claim lists_nobody_twice(result)
   claim every row in result { is_exact(row, sayings) }
   claim every row in result { keeps_outliers_apart(row, sayings, fit, earlier) }
+  claim every row in result { keeps_bounds(row, sayings, fit) }
   claim has_one_usual_row(result)
 
   first = sayings.first() else return []
@@ -88,6 +89,7 @@ fn rows_by_class(sayings: [Saying], fit: Fit, earlier: Precedent, columns: [Colu
   claim lists_nobody_twice(result)
   claim every row in result { is_exact(row, sayings) }
   claim every row in result { keeps_outliers_apart(row, sayings, fit, earlier) }
+  claim every row in result { keeps_bounds(row, sayings, fit) }
   claim has_one_usual_row(result)
 
   var rows = List<Row>()
@@ -109,6 +111,7 @@ fn rows_by_class(sayings: [Saying], fit: Fit, earlier: Precedent, columns: [Colu
     }
 
     invariant every row in rows { keeps_outliers_apart(row, sayings, fit, earlier) }
+    invariant every row in rows { keeps_bounds(row, sayings, fit) }
 
     row = row_of(group.key, group.value)
     prove every saying in sayings {
@@ -122,6 +125,11 @@ fn rows_by_class(sayings: [Saying], fit: Fit, earlier: Precedent, columns: [Colu
     }
 
     prove keeps_outliers_apart(row, sayings, fit, earlier)
+    prove every member in group.value { follows_terms(row, member, fit) } by {
+      row_follows_terms(row, group.key, group.value, member, fit)
+    }
+
+    prove keeps_bounds(row, sayings, fit)
     rows.push(row)
   }
 
@@ -136,7 +144,10 @@ fn group_by_class(sayings: [Saying], fit: Fit, earlier: Precedent, columns: [Col
   claim are_disjoint(result)
   claim every classes, _ in result { classes.size == columns.size }
   claim every classes, group in result {
-    every member in group { is_classed_fairly(member, classes, sayings, fit, earlier) }
+    every member in group {
+      is_classed_fairly(member, classes, sayings, fit, earlier)
+        and is_classed_by_terms(member, classes, fit)
+    }
   }
 
   var groups: Groups = Map()
@@ -144,11 +155,15 @@ fn group_by_class(sayings: [Saying], fit: Fit, earlier: Precedent, columns: [Col
     invariant are_groups_of(groups, sayings[..at])
     invariant are_disjoint(groups)
     invariant every classes, group in groups {
-      every member in group { is_classed_fairly(member, classes, sayings, fit, earlier) }
+      every member in group {
+        is_classed_fairly(member, classes, sayings, fit, earlier)
+          and is_classed_by_terms(member, classes, fit)
+      }
     }
 
     classes = classes_of(saying, columns)
     prove is_classed_fairly(saying, classes, sayings, fit, earlier)
+    prove is_classed_by_terms(saying, classes, fit)
     groups.get_or_insert(classes, []).push(saying)
   }
 
@@ -208,7 +223,9 @@ fn classes_of(saying: Saying, columns: [Column]) -> List<Class> {
 
   claim has_classes(saying, result)
   claim every at, class in result {
-    if saying.numbers[at] is :valid(number) { columns[at].allows(class, number.value) }
+    if saying.numbers[at] is :valid(number) {
+      columns[at].allows(class, number.value) and class.suits(columns[at].terms, number.value)
+    }
   }
 
   List.filled_by(columns.size, at => match saying.numbers[at] {
@@ -218,7 +235,7 @@ fn classes_of(saying: Saying, columns: [Column]) -> List<Class> {
 }
 
 fn Column.class_of(self, value: F64) -> Class {
-  claim result is not :invalid(_)
+  claim result.suits(@terms, value)
   claim if value.is_finite() { @allows(result, value) }
 
   match @terms.standing(value) {
@@ -242,6 +259,7 @@ fn row_of(classes: [Class], group: [Saying]) -> Row {
   claim is_exact(result, group)
   claim if is_usual(result) { classes == usual_classes(classes.size) }
   claim result.is_outlier == any class in classes { class is :inside(distance) and distance != 0 }
+  claim has_marks_of(result, classes)
   claim every saying in group { stands_for(result, saying) }
   claim every process: Process {
     if result.processes.lists(process) {

@@ -153,6 +153,37 @@ spec fn keeps_outliers_apart(row: Row, sayings: [Saying], fit: Fit, earlier: Pre
       or any at in 0..row.fields.size { range_is_judged(row, at, sayings, fit, earlier, true) })
 }
 
+pub spec fn has_standing(saying: Saying, fit: Fit, standing: Standing) -> Bool {
+  any at, number in saying.numbers {
+    number is :valid(valid) and fit.terms_at(at).standing(valid.value) == standing
+  }
+}
+
+spec fn may_share_range(terms: Terms, value: F64, other: F64) -> Bool {
+  terms.standing(value) == terms.standing(other)
+    and (terms.standing(value) != :fill or value == other)
+}
+
+// The row has just the marks that the saying calls for, and each number may share its range's ends.
+pub spec fn follows_terms(row: Row, saying: Saying, fit: Fit) -> Bool {
+  opaque
+  row.is_low == has_standing(saying, fit, :low)
+    and row.is_high == has_standing(saying, fit, :high)
+    and row.is_fill == has_standing(saying, fit, :fill)
+    and every at, field in row.fields {
+      if field is :range(low, high) and saying.numbers.get(at) is some(:valid(number)) {
+        may_share_range(fit.terms_at(at), number.value, low.value)
+          and may_share_range(fit.terms_at(at), number.value, high.value)
+      }
+    }
+}
+
+spec fn keeps_bounds(row: Row, sayings: [Saying], fit: Fit) -> Bool {
+  every saying in sayings {
+    if row.processes.lists(saying.process) { follows_terms(row, saying, fit) }
+  }
+}
+
 spec fn is_usual(row: Row) -> Bool {
   not (row.is_low or row.is_high or row.is_outlier or row.is_fill)
     and every field in row.fields { field is :range(_, _) }

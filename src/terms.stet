@@ -26,6 +26,14 @@ pub BadTerms is Shown {
 }
 
 pub fn Terms.standing(self, value: F64) -> Standing {
+  claim (result == :fill) == any fill in @fills { fill == value }
+  claim if result != :fill {
+    (result == :low) == (value < @low) and (result == :high) == (@high < value)
+  }
+
+  // Nothing else escapes the rule for outliers, unless the user has said that it's patchy.
+  claim if result is :patchy | :ordinary { (result == :patchy) == @is_patchy }
+
   if @fills.has(value) { return :fill }
   if value < @low { return :low }
   if value > @high { return :high }

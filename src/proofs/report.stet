@@ -15,3 +15,16 @@ proof fn row_shows_invalid(row: Row, saying: summary.Saying, said: PrintedLine, 
   require summary.stands_for(row, saying), batch.is_saying_of(saying, said), is_line_of(line, row)
   claim flags_invalid(line, said)
 }
+
+proof fn row_shows_bounds(
+  row: Row,
+  saying: summary.Saying,
+  said: PrintedLine,
+  line: Line,
+  fit: Fit,
+) {
+  require summary.follows_terms(row, saying, fit),
+    batch.is_saying_of(saying, said),
+    is_line_of(line, row)
+  claim flags_bounds(line, said, fit)
+}

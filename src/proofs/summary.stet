@@ -95,3 +95,36 @@ spec fn is_classed_fairly(
       or is_judged(saying, at, sayings, fit.terms_at(at), earlier, class.is_outlier())
   }
 }
+
+spec fn Class.suits(self, terms: Terms, value: F64) -> Bool {
+  match self {
+    :inside(_) => terms.standing(value) is :patchy | :ordinary
+    :low(_) => terms.standing(value) == :low
+    :high(_) => terms.standing(value) == :high
+    :fill(which) =>
+      terms.standing(value) == :fill and terms.fills.get(which) is some(fill) and fill == value
+    :invalid(_) => false
+  }
+}
+
+spec fn is_classed_by_terms(saying: Saying, classes: [Class], fit: Fit) -> Bool {
+  opaque
+  every at, class in classes {
+    if saying.numbers.get(at) is some(:valid(number)) {
+      class.suits(fit.terms_at(at), number.value)
+    }
+  }
+}
+
+spec fn has_marks_of(row: Row, classes: [Class]) -> Bool {
+  row.is_low == (any class in classes { class is :low(_) })
+    and row.is_high == (any class in classes { class is :high(_) })
+    and row.is_fill == (any class in classes { class is :fill(_) })
+}
+
+proof fn row_follows_terms(row: Row, classes: [Class], group: [Saying], saying: Saying, fit: Fit) {
+  require has_marks_of(row, classes), is_exact(row, group)
+  require has_classes(saying, classes), is_classed_by_terms(saying, classes, fit)
+  require every member in group { is_classed_by_terms(member, classes, fit) }
+  claim follows_terms(row, saying, fit)
+}
