@@ -1,4 +1,6 @@
 // Knows what's physical for the numbers in each wording, from the user's bounds file.
+part bounds_rules
+
 import ./patterns { BadPattern, Pattern }
 import ./terms { Terms }
 import ./wording
@@ -32,26 +34,55 @@ pub fn Bounds.parse(text: [u8], step_words: [Text]) -> Bounds {
   Bounds { entries }
 }
 
-// A number gets its terms from the leftmost fit of the earliest line that has some for it.
 pub fn Bounds.fit(self, words: [u8]) -> Fit {
+  // A number gets its terms from the leftmost fit of the earliest line that has some for it.
+  claim if wording.pieces_of(words) returns cut {
+    every at: Int {
+      identical(result.terms.get(at), earliest_terms(@entries, cut, at))
+    }
+  }
+
   if @entries.is_empty() { return Fit {} }
 
   var fit = Fit {}
   pieces = wording.pieces_of(words)
-  for entry in @entries {
-    for start in 0..pieces.size - 1 {
-      if not entry.pattern.fits(pieces, start) { continue }
+  for done, entry in @entries {
+    invariant every at: Int {
+      identical(fit.terms.get(at), earliest_terms(@entries[..done], pieces, at))
+    }
 
-      fit.line_numbers.push_unique(entry.line_number)
-      for offset, braces in entry.pattern.braces {
-        if braces is some(terms) and not fit.terms.has(start + offset) {
-          fit.terms[start + offset] = terms
-        }
+    for start in 0..pieces.size - 1 {
+      invariant every at: Int {
+        identical(
+          fit.terms.get(at),
+          earliest_terms(@entries[..done], pieces, at)
+            else leftmost_terms(entry.pattern, pieces, start, at),
+        )
       }
+
+      if entry.pattern.fits(pieces, start) { fit.add(entry, start) }
     }
   }
 
   fit
+}
+
+fn Fit.add(edit self, entry: Entry, start: Size) {
+  claim every at: Int {
+    identical(@terms.get(at), (old @terms).get(at) else terms_in(entry.pattern.braces, at - start))
+  }
+
+  @line_numbers.push_unique(entry.line_number)
+  for offset, braces in entry.pattern.braces {
+    invariant every at: Int {
+      identical(
+        @terms.get(at),
+        (old @terms).get(at) else terms_in(entry.pattern.braces[..offset], at - start),
+      )
+    }
+
+    if braces is some(terms) and not @terms.has(start + offset) { @terms[start + offset] = terms }
+  }
 }
 
 pub fn Bounds.line_numbers(self) -> List<Int> { @entries.map(entry => entry.line_number) }

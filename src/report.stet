@@ -18,6 +18,15 @@ data Line { kind: Text, count: Int, who: ProcessSet, text: List<u8>, is_bad: Boo
 pub data Findings { has_bad_line: Bool = false, matched: Set<Int> = Set() }
 
 pub fn write(edit out: List<u8>, edit findings: Findings, output: Output, machines: Machines?) {
+  // One bad line is never forgotten, and nothing else counts as one.
+  claim if output is :message(message) {
+    if lines_of(message) returns lines {
+      findings.has_bad_line == (old findings.has_bad_line or any line in lines { line.is_bad })
+    }
+  } else {
+    findings.has_bad_line == old findings.has_bad_line
+  }
+
   match output {
     :message(message) => {
       findings.matched.extend(message.fit.line_numbers)
