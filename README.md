@@ -2,7 +2,8 @@
 
 A filter for the output of thousands of numbered processes, such as a weather model's. It lines up
 their messages by model step and wording, and writes each one once, with a list of who said it.
-Outliers, invalid numbers and silent processes get lines of their own.
+Outliers, invalid numbers and silent processes get lines of their own, and so do numbers beyond the
+bounds that you give.
 
 Build it with `stet release -o out/chorus`, and pipe a labeled job through it, as in
 `srun --label ./model 2>&1 | out/chorus -n 4000`. This pretend model prints 31,748 lines:
@@ -26,6 +27,7 @@ Build it with `stet release -o out/chorus`, and pipe a labeled job through it, a
 | `FILE` | Read this, and not standard input. |
 | `-n`, `--processes N` | The processes are 0 to N-1. A message is written as soon as all have said it. |
 | `-m`, `--machines FILE` | A host file, which also gives N. Each line, `NAME`, `NAME:COUNT` or `NAME slots=COUNT`, takes the next processes. |
+| `-b`, `--bounds FILE` | What's physical for each number. See Bounds, below. |
 | `-w`, `--wait TIME` | How long a message waits after its first line, such as `500ms` or `2m`. The default is `5s`. |
 | `-s`, `--step-word WORD` | The word before a step's number. It can be repeated, and replaces `step`, `timestep`, `time-step`, `nstep` and `istep`. |
 
@@ -72,8 +74,10 @@ with a sign still touches, and a range or any other value gets a space. So `0.5-
 | `said` | The usual values. Numbers that differ are shown as `[lowest..highest]`. |
 | `OUTLIER` | A wide gap parts this value from the rest: over three times the spread of the closest two thirds, and over half the range that leads up to it. A crowd of like outliers shares a line. |
 | `INVALID` | The line has an invalid number, such as NaN, an infinity or Fortran's `*****`. |
+| `LOW`, `HIGH` | A number is below or above its bounds. |
+| `fill` | A number is one of its fill values. |
 | `SILENT` | Who hadn't said the message above when the wait or the input ended. They aren't named again until the step or the list changes, or one of them has spoken in that step. |
-| `LATE` | The message had already been written when these said it. Kinds can combine, as in `LATE,INVALID`. |
+| `LATE` | The message had already been written when these said it. Kinds combine in the order `LATE,INVALID,LOW,HIGH,OUTLIER,fill`. |
 | `other` | A line with no label, or from a process beyond N, as it came. |
 
 Late values are judged by the largest batch of lines already written together for that message, or the
@@ -86,8 +90,8 @@ wording. For a rarer one, only processes that haven't reached its step are calle
 that has said a message at least once in a step, and has reached a later step, isn't silent for its
 further repeats. So a solver that converges sooner isn't named, if its next step begins within the wait.
 
-It exits with 0, with 2 for a bad option or unreadable input, and with 3 if output was lost. Ctrl-C
-writes what's held first.
+It exits with 0, with 2 for a bad option or unreadable input, and with 3 if output was lost. With `-b`,
+it exits with 1 in place of 0 if any line was INVALID, LOW or HIGH. Ctrl-C writes what's held first.
 
 It reads about two million lines a second. It needs some 45 bytes for each short line that's waiting,
 and keeps some 400 for each message that it doesn't know everyone to have said, plus 50 for each number
@@ -95,6 +99,52 @@ in its wording. A message that everyone has said takes under a byte for each ste
 step is a stamp, and its wording takes some 300 once. The wait applies to files too, so give a long one
 for a large log that's sorted by process. If every line has its own wording, as with checksums in hex,
 and the steps are interleaved, it slows to some 30,000 a second.
+
+## Bounds
+
+Comparing processes misses a blow-up that has spread, or that hides behind a fill value, and takes a
+shower for an outlier. A bounds file says what's physical. This run exits with 1:
+
+    $ cat demo/bounds
+    # What's physical in sea.log. Blank lines, and lines like this, are skipped.
+    sst {271..310 fill 9.96921e36 -999}
+    rain {0.. patchy} mm
+    level {} u,v= {-150..150} {-150..150}
+    $ out/chorus -n 5 --bounds demo/bounds demo/sea.log
+    step 1  said       2  2,4: step 1 sst [288.1..288.3]
+    step 1  fill       2  0-1: step 1 sst 9.96921e+36
+    step 1  HIGH       1  3: step 1 sst 912.4
+    step 1  said       5  0-4: rain [0.0..42.5] mm
+    step 1  said       4  0-2,4: level 7 u,v= [9.8..11.0] [-6.1..-5.0]
+    step 1  LOW        1  3: level 7 u,v= -203.5 -5.9
+
+Each line is a pattern: a piece of a wording, with braces for each number. It applies wherever it fits
+in a message. Case matters, and padding is compared as in wordings. It may not cut a word of letters,
+digits and `_`, so `T= {0..}` doesn't fit `dT= 5`.
+
+Braces hold these terms, each optional, in this order: `LOW..HIGH`, where one end may be left out;
+`fill` and one or more values; `patchy`. Numbers are written as in the log, and compared as doubles, so
+give a fill value as the model rounds it. `{}` fits a number and says nothing of it. Where several
+braces have terms for one number, only the earliest line's leftmost fit counts.
+
+A number is the first of these that applies, whether it's late or not:
+
+1. `INVALID`. It still fits its braces.
+2. `fill`, if it equals a fill value. It merges only with equal values.
+3. `LOW` or `HIGH`, if it's below LOW or above HIGH, however many processes agree. Each side is grouped
+   among itself as outliers are, by its own finest printed digit.
+4. Usual, if it's `patchy`.
+5. Usual or `OUTLIER`, as under Output. Numbers under 1 to 3 take no part in that, or in judging late
+   values, though a batch's size counts all its lines.
+
+At the end, each pattern that fitted no message gets a line on standard error, such as
+`chorus: --bounds: line 3 matched nothing`. That doesn't change the exit code. If the file can't be read
+or has a bad line, chorus says why and exits with 2, before it reads any input. A bad line has no
+braces, unpaired braces, a number outside braces (`T2` is a word), a malformed term, an invalid number,
+or LOW above HIGH.
+
+Patterns are fitted once for each message that's written, so fifty cost a large job no measurable time.
+They add some 15% for a job of one process, and more if its lines are rows of many numbers.
 
 ## Limits
 
@@ -149,10 +199,12 @@ These are proved for every input, of each call that returns.
 - A speaker stays on record until every process has said every repeat of that message. It's never
   called silent for it, and the message is late if and only if it was written for others before.
 - Until everyone has said a message, the usual range and spread of its largest batch are kept, for each
-  place with three valid values, and given out with its late lines.
+  place with three valid values, and given out with its late lines. That leaves out fill, LOW, HIGH and
+  patchy values.
 - A silent list has exactly those who are expected and haven't spoken, less those who said an earlier
   repeat and have reached a later step. It's only left out if it's the same as the last one, in the
   same step, and no line of theirs in that step has been given out since.
+- All of this holds whatever the bounds are, so they change no step, speaker or silent list.
 - Only tested: the order of steps, which decides who has reached one; cutting the input into lines;
   and that the merger is asked on time, and all that it gives out is written.
 
@@ -165,18 +217,32 @@ These are proved for every input, of each call that returns.
 - A range holds the numbers of the line's processes, compared as doubles, and both of its ends are
   among them. No range mixes outliers with usual values, and a line is marked OUTLIER if and only if
   it has one, by the rule above. If two cores of two thirds are equally close, either may be used.
-  Late values are judged by what was kept of a larger batch, where there is one. Lines with nothing
-  unusual all share one output line.
+  Late values are judged by what was kept of a larger batch, where there is one. Fill, LOW, HIGH and
+  patchy values are never outliers, and take no part in the rule. Lines with nothing unusual all share
+  one output line.
 - A message's SILENT lines name each process in its silent list once, and no other. The split by
   machine gives each process to its own.
 - Only tested: what the last printed digit is worth, which is the least spread that the outlier rule
   uses; how outliers are grouped; reading the host file; the words after a silent list; putting ranges
   back into the wording; and turning lines and lists into text.
 
+**Bounds**
+
+- A message, late or not, is judged by the bounds for its wording. Each number gets the terms of the
+  earliest line's leftmost fit that has some for it.
+- A line is marked LOW, HIGH or fill if and only if each of its processes printed such a number.
+- A LOW or HIGH number only shares a range with numbers of its own kind, and a fill value only with
+  equal ones.
+- Writing a message notes the run as bad if and only if it has an INVALID, LOW or HIGH line, or the run
+  was bad already.
+- Only tested: reading the bounds file; where a pattern fits; how each side is grouped; the order of
+  lines and kinds; the exit code; and naming the patterns that matched nothing.
+
 The tests compare the output with a plain model's, check nearly half a million lines from 4,000
 processes one by one, and read generated lines with and without the spaces before their signs.
 
 Checked at run time: a message's lines have equally many numbers, a valid number is finite, a kept range
-is in order, and a silent process is in the host file. It isn't proved that the tool never panics.
+and a pair of bounds are in order, and a silent process is in the host file. It isn't proved that the tool
+never panics.
 
 src/formats.stet and src/*_rules.stet define the terms that the claims use, and src/proofs/ has lemmas.
