@@ -2,7 +2,9 @@
 
 ## Open questions about the spec
 
-None.
+- Should `--digits` keep more than N digits where a rounded range would reach past an outlier? At 2,
+  `[1.0001..1.0003]` becomes `[1.0..1.1]`, above an OUTLIER line with 1.05. It doesn't today: rule 5 is
+  taken to mean that the range doesn't stand for the outlier, which is judged on all its digits.
 
 ## Rules that must always hold
 
@@ -11,7 +13,7 @@ None.
 3. Messages from different model steps never merge.
 4. An invalid number is never hidden inside a range.
 5. A range holds every number that it stands for, with its sign, and a distant outlier stays out of it,
-   unless it's `patchy`.
+   unless it's `patchy`. So `--digits` rounds a low end down and a high end up, and not to the nearest.
 6. No line is held for longer than the wait, apart from time spent writing earlier output.
 7. A process that said a message is never called silent for it, however tightly its decimals are
    packed. That doesn't reach the wordings under README.md's limits.
@@ -25,6 +27,9 @@ None.
     shares a range with one that's inside them or beyond the other end.
 12. A fill value never shares a range with any other value.
 13. Bounds never change a line's step, who is counted for a message, or who is called silent.
+14. `--digits` changes only the ends of ranges. The lines, their order, kinds, counts and process lists,
+    and the exit code are the same as without it.
+15. A shortened number differs from the printed one by less than one unit of its own last digit.
 
 ## Other rules
 
@@ -69,3 +74,7 @@ None.
 - Fill values that are equal as doubles merge. If their digits still differ, both ends are shown.
 - With `-b`, an INVALID line gives exit code 1 even if no pattern fits it, or the file has none.
 - Patterns that matched nothing are named after a signal too, but not after a read error or lost output.
+- With `--digits`, a carry fills the place of a missing 0, so `.99996` can become `1.0000`. It never
+  changes an exponent, even one with no letter, so `9.99996+105` can become `10.000+105`.
+- Only a number that a process printed can be invalid. So the largest double is rounded like any other
+  end, to `1.80E+308` at 3 digits.
