@@ -4,6 +4,7 @@ part proofs/batch
 import ./formats { is_unspaced }
 import ./numbers
 import ./processes { Process, ProcessSet }
+import ./rounding { Precision }
 import ./summary { Field, Saying }
 import ./wording { Parts }
 
@@ -109,7 +110,7 @@ pub fn Batch.sayings(self) -> List<Saying> {
 }
 
 // Puts the fields where the lines had their numbers.
-pub fn Batch.text_with(self, fields: [Field]) -> List<u8> {
+pub fn Batch.text_with(self, fields: [Field], precision: Precision?) -> List<u8> {
   require fields.size == @pieces.size - 1
 
   claim every field in fields {
@@ -118,7 +119,7 @@ pub fn Batch.text_with(self, fields: [Field]) -> List<u8> {
 
   var text = copy @pieces[0]
   for at, field in fields {
-    shown = field.text()
+    shown = field.text(precision)
     if @sign_touches[at] and not numbers.has_sign(shown) { text.push(' ') }
     text.append(shown)
     text.extend(@pieces[at + 1])

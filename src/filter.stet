@@ -4,6 +4,7 @@ import tasks
 import ./machines { Machines }
 import ./merger { Merger, Output }
 import ./report { Findings }
+import ./rounding { Precision }
 
 const write_size = 1 << 16
 
@@ -12,7 +13,12 @@ pub data OutputLost { cause: io.Error }
 type Reading = go_on | ended | failed(io.Error)
 
 // If it's canceled, or the input can't be read, it still writes all that it holds.
-pub fn run(take input: io.Reader, take merger: Merger, machines: Machines?) -> Findings {
+pub fn run(
+  take input: io.Reader,
+  take merger: Merger,
+  machines: Machines?,
+  precision: Precision?,
+) -> Findings {
   // Unless output is lost, it ends by emptying the merger.
   claim if succeeds or fails io.Error(_) { last Merger.take_oldest returned none }
   claim if succeeds or fails io.Error(_) {
@@ -32,11 +38,11 @@ pub fn run(take input: io.Reader, take merger: Merger, machines: Machines?) -> F
     add_whole_lines(edit merger, edit input, searched, now + (Clock.monotonic() - started))
     now += Clock.monotonic() - started
 
-    write_all(edit findings, machines, () => merger.take_ready(now))
+    write_all(edit findings, machines, precision, () => merger.take_ready(now))
   }
 
   if not input.buffered().is_empty() { merger.add(input.buffered(), now) }
-  write_all(edit findings, machines, () => merger.take_oldest())
+  write_all(edit findings, machines, precision, () => merger.take_oldest())
 
   if reading is :failed(cause) { fail cause }
   findings
@@ -62,10 +68,15 @@ fn add_whole_lines(edit merger: Merger, edit input: io.Reader, searched: Int, no
   input.skip(end + 1)
 }
 
-fn write_all(edit findings: Findings, machines: Machines?, next: fn() -> Output?) {
+fn write_all(
+  edit findings: Findings,
+  machines: Machines?,
+  precision: Precision?,
+  next: fn() -> Output?,
+) {
   var out = List<u8>()
   while next() is some(output) {
-    report.write(edit out, edit findings, output, machines)
+    report.write(edit out, edit findings, output, machines, precision)
     if out.size >= write_size { flush(edit out) }
   }
 

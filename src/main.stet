@@ -7,6 +7,7 @@ import ./filter
 import ./machines { BadFile, Machines }
 import ./merger { Merger, Settings }
 import ./processes { max_processes }
+import ./rounding { Precision }
 import ./wording
 
 type StepWord = Text
@@ -21,6 +22,7 @@ data Options {
   processes: JobSize?,    // how many processes there are, numbered from 0
   machines: cli.File?,    // the job's host file, with a line NAME or NAME:COUNT for each machine
   bounds: cli.File?,      // a file of what's physical, with lines such as T= {150..350 fill -999}
+  digits: Precision?,     // round the ends of ranges outward, to N significant digits
   wait: Wait = 5s,        // how long a message waits for stragglers
   // the word before a step's number, in place of step, nstep and the like
   step_words: List<StepWord>,
@@ -31,6 +33,7 @@ Options is cli.Cli {
   processes as "-n --processes N",
   machines as "-m --machines FILE",
   bounds as "-b --bounds FILE",
+  digits as "-d --digits N",
   wait as "-w --wait TIME",
   step_words as "-s --step-word WORD"
 }
@@ -54,7 +57,8 @@ fn run(options: Options) -> u8 {
     bounds,
   }
 
-  findings = filter.run(io.reader_or_stdin(options.file?.path()), Merger.new(settings), machines)
+  input = io.reader_or_stdin(options.file?.path())
+  findings = filter.run(input, Merger.new(settings), machines, options.digits)
   for line in bounds.line_numbers() {
     if not findings.matched.has(line) { Log.line("chorus: --bounds: line {line} matched nothing") }
   }

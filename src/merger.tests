@@ -146,7 +146,7 @@ fn Both.play(edit self, event: Event) {
 fn Both.compare(edit self, is_end: Bool) {
   while (if is_end { @merger.take_oldest() } else { @merger.take_ready(1s * @model.now) })
       is some(output) {
-    report.write(edit @out, edit @findings, output, none)
+    report.write(edit @out, edit @findings, output, none, none)
   }
 
   @model.write_ready(is_end)

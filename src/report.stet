@@ -7,6 +7,7 @@ import ./machines { Machines, Share }
 import ./merger { Message, Output }
 import ./numbers
 import ./processes { Process, ProcessSet }
+import ./rounding { Precision }
 import ./summary { Row }
 import ./terms { Standing }
 import ./wording { Step }
@@ -17,10 +18,16 @@ data Line { kind: Text, count: Int, who: ProcessSet, text: List<u8>, is_bad: Boo
 // What the output so far has shown, and which lines of the bounds file fitted it.
 pub data Findings { has_bad_line: Bool = false, matched: Set<Int> = Set() }
 
-pub fn write(edit out: List<u8>, edit findings: Findings, output: Output, machines: Machines?) {
+pub fn write(
+  edit out: List<u8>,
+  edit findings: Findings,
+  output: Output,
+  machines: Machines?,
+  precision: Precision?,
+) {
   // One bad line is never forgotten, and nothing else counts as one.
   claim if output is :message(message) {
-    if lines_of(message) returns lines {
+    if lines_of(message, precision) returns lines {
       findings.has_bad_line == (old findings.has_bad_line or any line in lines { line.is_bad })
     }
   } else {
@@ -30,7 +37,7 @@ pub fn write(edit out: List<u8>, edit findings: Findings, output: Output, machin
   match output {
     :message(message) => {
       findings.matched.extend(message.fit.line_numbers)
-      for line in lines_of(message) {
+      for line in lines_of(message, precision) {
         if line.is_bad { findings.has_bad_line = true }
         write_line(edit out, message.step, line.kind, line.count, "{line.who}", line.text)
       }
@@ -65,7 +72,7 @@ spec fn flags_bounds(line: Line, said: PrintedLine, fit: Fit) -> Bool {
     and line.kind.contains("fill") == printed_any(said, fit, :fill)
 }
 
-fn lines_of(message: Message) -> List<Line> {
+fn lines_of(message: Message, precision: Precision?) -> List<Line> {
   // Each speaker is listed in exactly one line, and nobody else is in any.
   claim every process: Process {
     result.count(line => line.who.lists(process)) == Int(message.batch.speakers.has(process))
@@ -93,7 +100,7 @@ fn lines_of(message: Message) -> List<Line> {
 
   sayings = message.batch.sayings()
   rows = summary.summarize(sayings, message.fit, message.earlier)
-  lines = rows.map(row => line_of(row, message))
+  lines = rows.map(row => line_of(row, message, precision))
   prove every process: Process {
     lines.count(line => line.who.lists(process)) == Int(message.batch.speakers.has(process))
   } by {
@@ -132,7 +139,7 @@ spec fn is_line_of(line: Line, row: Row) -> Bool {
     }
 }
 
-fn line_of(row: Row, message: Message) -> Line {
+fn line_of(row: Row, message: Message, precision: Precision?) -> Line {
   claim is_line_of(result, row)
   claim result.kind.contains("LATE") == message.is_late
 
@@ -140,7 +147,7 @@ fn line_of(row: Row, message: Message) -> Line {
     kind: kind_of(row, message.is_late),
     count: row.count,
     who: row.processes,
-    text: message.batch.text_with(row.fields),
+    text: message.batch.text_with(row.fields, precision),
     is_bad: row.is_bad(),
   }
 }

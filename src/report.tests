@@ -103,7 +103,7 @@ fn expect_as_in_model(edit rng: random.Rng, places: [Physical; 2]) {
     }
 
     some(:message(message)) = holder.take_oldest() else panic("the message is held")
-    written = lines_of(message)
+    written = lines_of(message, none)
     in_order = groups.entry_list().sorted_by(group => group.key != ["usual", "usual"])
     expect written.map(line => "{line.kind} {line.who}")
       == in_order.map(group => "{kind_for(group.key, first > 0)} {ProcessSet.of(group.value)}")

@@ -5,6 +5,7 @@ import ./bounds { Fit }
 import ./numbers { Number, Valid }
 import ./outliers { Bands, Norm, is_distant, is_fair, is_norm_of }
 import ./processes { Process, ProcessSet }
+import ./rounding { Direction, Precision }
 import ./terms { Standing, Terms }
 
 pub const min_values_for_norm = 3
@@ -319,17 +320,26 @@ pub fn Row.is_invalid(self) -> Bool { @fields.any(field => field is :invalid(_))
 // No healthy model prints such a line.
 pub fn Row.is_bad(self) -> Bool { @is_invalid() or @is_low or @is_high }
 
-pub fn Field.text(self) -> List<u8> {
+pub fn Field.text(self, precision: Precision?) -> List<u8> {
   // A range is only shown as one number if its ends are equal.
   claim match self {
-    :range(low, high) => result == "[" + low.text + ".." + high.text + "]"
+    :range(low, high) => result
+        == "[" + end_text(low, precision, :down) + ".." + end_text(high, precision, :up) + "]"
       or (high.value <= low.value and result == low.text)
     :invalid(text) => result == text
   }
 
   match self {
-    :range(low, high) if low.is_below(high) => concat(["[", low.text, "..", high.text, "]"])
+    :range(low, high) if low.is_below(high) =>
+      concat(["[", end_text(low, precision, :down), "..", end_text(high, precision, :up), "]"])
     :range(only, _) => copy only.text
     :invalid(text) => copy text
   }
+}
+
+// Ends are rounded outward. To the nearest, a range could leave out the very numbers at its ends.
+fn end_text(end: Valid, precision: Precision?, outward: Direction) -> List<u8> {
+  claim if precision is none { result == end.text }
+
+  if precision is some(digits) { rounding.round(end.text, digits, outward) } else { copy end.text }
 }
