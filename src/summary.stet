@@ -329,6 +329,9 @@ pub fn Field.text(self, precision: Precision?) -> List<u8> {
     :invalid(text) => result == text
   }
 
+  // A number that everyone agrees on is never shortened.
+  claim if self is :range(low, high) and identical(low, high) { result == low.text }
+
   match self {
     :range(low, high) if low.is_below(high) =>
       concat(["[", end_text(low, precision, :down), "..", end_text(high, precision, :up), "]"])
@@ -340,6 +343,7 @@ pub fn Field.text(self, precision: Precision?) -> List<u8> {
 // Ends are rounded outward. To the nearest, a range could leave out the very numbers at its ends.
 fn end_text(end: Valid, precision: Precision?, outward: Direction) -> List<u8> {
   claim if precision is none { result == end.text }
+  claim rounding.is_rounded(result, end.text, outward)
 
   if precision is some(digits) { rounding.round(end.text, digits, outward) } else { copy end.text }
 }
