@@ -93,9 +93,12 @@ fn lines_of(message: Message, precision: Precision?) -> List<Line> {
       == (line.kind.contains("INVALID") or line.kind.contains("LOW") or line.kind.contains("HIGH"))
   }
 
-  // So what's proved of the rows' ranges and outliers holds for the lines too.
+  // So what's proved of the rows' ranges and outliers holds for the lines too. The rows don't
+  // depend on the precision, so it can only change a line's text.
   claim if summary.summarize(message.batch.sayings(), message.fit, message.earlier) returns summed {
-    result.size == summed.size and every at, row in summed { is_line_of(result[at], row) }
+    result.size == summed.size and every at, row in summed {
+      is_line_of(result[at], row) and result[at].kind == kind_of(row, message.is_late)
+    }
   }
 
   sayings = message.batch.sayings()
@@ -142,6 +145,7 @@ spec fn is_line_of(line: Line, row: Row) -> Bool {
 fn line_of(row: Row, message: Message, precision: Precision?) -> Line {
   claim is_line_of(result, row)
   claim result.kind.contains("LATE") == message.is_late
+  claim result.kind == kind_of(row, message.is_late)
 
   Line {
     kind: kind_of(row, message.is_late),
