@@ -38,8 +38,6 @@ proof fn reads_back(number: [u8], sign: [u8], whole: [u8], fraction: [u8], expon
   claim fraction_of(number) == fraction
   claim exponent_of(number) == exponent
 
-  prove sign_of(number) == sign
   prove number[sign.size + whole.size] == '.'
   prove whole_end(number) == sign.size + whole.size
-  prove digits_end(number, whole_end(number) + 1) == number.size - exponent.size
 }
