@@ -28,6 +28,7 @@ Build it with `stet release -o out/chorus`, and pipe a labeled job through it, a
 | `-n`, `--processes N` | The processes are 0 to N-1. A message is written as soon as all have said it. |
 | `-m`, `--machines FILE` | A host file, which also gives N. Each line, `NAME`, `NAME:COUNT` or `NAME slots=COUNT`, takes the next processes. |
 | `-b`, `--bounds FILE` | What's physical for each number. See Bounds, below. |
+| `-d`, `--digits N` | Round the ends of ranges to N significant digits, from 1 to 17. See Digits, below. |
 | `-w`, `--wait TIME` | How long a message waits after its first line, such as `500ms` or `2m`. The default is `5s`. |
 | `-s`, `--step-word WORD` | The word before a step's number. It can be repeated, and replaces `step`, `timestep`, `time-step`, `nstep` and `istep`. |
 
@@ -99,6 +100,28 @@ in its wording. A message that everyone has said takes under a byte for each ste
 step is a stamp, and its wording takes some 300 once. The wait applies to files too, so give a long one
 for a large log that's sorted by process. If every line has its own wording, as with checksums in hex,
 and the steps are interleaved, it slows to some 30,000 a second.
+
+## Digits
+
+Fortran's free format prints 17 digits. `--digits` shortens the ends of ranges, on a line of any kind:
+
+    $ printf '%s\n' '0: T= 268.21374511718750 K' '1: T= 309.48760986328125 K' | out/chorus -d 4
+    step -  said       2  0-1: T= [268.2..309.5] K
+
+The low end is rounded down and the high end up, so a range still holds all of its numbers. At 3:
+
+| Printed | Shown | Rule |
+|-|-|-|
+| `[1.239..4.561]` | `[1.23..4.57]` | An end moves outward, by less than one unit of its last digit. |
+| `[0.00000000..0.00123678]` | `[0.0..0.00124]` | Digits count from the first that isn't 0. A zero keeps one after the point. |
+| `[99871.23..101325.78]` | `[99871.2..101325.8]` | Only digits after the point are dropped, and one always stays there. |
+| `[0.5..14567]` | `[0.5..14567]` | Whole numbers and short ones stay, and nothing is padded. |
+| `[-0.32478E+02..+.045678]` | `[-0.325E+02..+.0457]` | The sign, the exponent and a missing 0 stay. |
+| `[9.12341..9.99996]` | `[9.12..10.00]` | A carry may leave one digit more. |
+
+Nothing else changes. A number that's shown alone stays as printed, and so do steps, invalid numbers and
+`other` lines. Outliers, bounds and fill values are judged on all the printed digits, so with few digits
+a range can reach past a bound, or past a value that has its own line.
 
 ## Bounds
 
@@ -215,16 +238,28 @@ These are proved for every input, of each call that returns.
 - A line is marked INVALID if and only if its processes printed an invalid number, and it has the text
   of each.
 - A range holds the numbers of the line's processes, compared as doubles, and both of its ends are
-  among them. No range mixes outliers with usual values, and a line is marked OUTLIER if and only if
-  it has one, by the rule above. If two cores of two thirds are equally close, either may be used.
-  Late values are judged by what was kept of a larger batch, where there is one. Fill, LOW, HIGH and
-  patchy values are never outliers, and take no part in the rule. Lines with nothing unusual all share
-  one output line.
+  among them, until `--digits` rounds them. No range mixes outliers with usual values, and a line is
+  marked OUTLIER if and only if it has one, by the rule above. If two cores of two thirds are equally
+  close, either may be used. Late values are judged by what was kept of a larger batch, where there is
+  one. Fill, LOW, HIGH and patchy values are never outliers, and take no part in the rule. Lines with
+  nothing unusual all share one output line.
 - A message's SILENT lines name each process in its silent list once, and no other. The split by
   machine gives each process to its own.
 - Only tested: what the last printed digit is worth, which is the least spread that the outlier rule
   uses; how outliers are grouped; reading the host file; the words after a silent list; putting ranges
   back into the wording; and turning lines and lists into text.
+
+**Digits**
+
+- A low end is never rounded up, nor a high end down, and each moves by less than one unit of its own
+  last digit. That compares the digits exactly, and not as doubles.
+- An end keeps its sign and its exponent. It's as printed, or has fewer digits after the point and at
+  least one. It's only zero if it was zero.
+- `--digits` doesn't change a message's lines, their order, kinds, counts or process lists, or whether
+  they make the run bad. Invalid numbers stay as printed, and so does a number that all of a line's
+  processes printed alike.
+- Only tested: how many digits are kept, reading the option, and that the rest of the output and the
+  exit code stay the same.
 
 **Bounds**
 
