@@ -190,94 +190,96 @@ The input can't settle these.
 
 ## What's proved, and what's tested
 
-These are proved for every input, of each call that returns.
+The rules below are proved for every input. Three gaps apply to all of them:
 
-**Splitting a line**
+- **They hold of each line as chorus reads it, and reading is only partly proved.** A line that's
+  misread can count as another message or step. Then its process can be called silent, and a bad value
+  can go unmarked. A word can also be taken for an invalid number. See Limits, and the bugs in REVIEWS.md.
+- **They stop short of the printed text.** Putting numbers and ranges back into the wording, writing out
+  every line and list, and the exit code are only tested.
+- **It isn't proved that chorus never crashes.**
 
-- No byte is lost, added or moved.
-- A decimal's sign always begins a number. A whole number, a decimal such as `-0.12E-01`, NaN, `NaNS`,
-  an infinity, `1.#IND` and the like, or a field of stars is read whole, if it comes first, follows a
-  space or `=`, or is a signed decimal, and is followed by a space, a comma, `)`, `]`, a signed decimal
-  or the end. So is NaN or an infinity between `=` and a listed unit. In a line that begins with a
-  star, that only covers stars if it has just such fields and spaces, and not stars alone. All this
-  needs step words of letters, which `-` or `_` may join.
-- With the usual step words, if a line's first one begins the line or follows a space, and a space,
-  `=`, `:` or `#` parts it from such a whole number, the step has that number's value. It does after
-  `number`, `no.` or `no` too, and between matching brackets. That leaves out a rate, such as `ms/step`
-  or `per time step`, and a number before a `/`, or before a comma and three digits.
-- A line never names a step if it has no step word outside a rate. Where one is inside a longer word,
-  as in `substep` or `per timestep`, that's only tested.
-- Only tested: the label, numbers in other places, that words and banners aren't taken for numbers,
-  other steps and step words, brackets that name no step, comparing wordings, and a number's value,
-  and so which numbers are invalid.
+**Reading a line**
+
+- Splitting a line into words and numbers loses, adds and moves nothing.
+- A sign always begins a number if that has a point and then a digit, as in `qmin-0.32`.
+- A number that stands apart is read whole. To stand apart, it begins the line, follows a space or `=`, or
+  is a signed decimal. And after it comes a space, a comma, `)`, `]`, a signed decimal or the line's end.
+  - That covers whole numbers, decimals such as `-0.12E-01`, NaN, `NaNS`, infinities, `1.#IND` and the
+    like, and stars that aren't a banner. It doesn't cover one that ends with its point, such as `288.`
+  - NaN or an infinity between `=` and a listed unit is read whole too.
+  - These rules on signs and numbers need step words made of letters, which `-` or `_` may join.
+- `step 12`, `Step No. 12`, `nstep=12` and `step [12]` name step 12, and so on for any whole number that
+  stands apart. That's for the usual step words, where the line's first one begins the line or follows a
+  space, and isn't in a rate.
+- A line names no step if it has no step word, or only has one in a rate, such as `ms/step`.
+- Only tested: cutting the input into lines; labels; other numbers; a number's value, and so whether it's
+  invalid; that words and banners aren't taken for numbers; and whether two wordings are the same. So are
+  other steps and step words, such as `step 12/90`, `step 1,000` and dates, and that `substep 3` and
+  `time step (60 s)` name none.
 
 **Merging**
 
-- A line is held with its process and numbers, under its wording and the step that it names, or else
-  the one that its process named last. It joins the others' same repeat, and changes no other message.
-- The merger gives out as many lines as it took in, less those that it still holds. Each message has
-  its own step and lines, and unless output is lost, the merger is emptied before the tool ends.
-- When the merger is asked, the oldest message comes out if and only if everyone has said it or the
-  wait from its first line is over.
-- A speaker stays on record until every process has said every repeat of that message. It's never
-  called silent for it, and the message is late if and only if it was written for others before.
-- Until everyone has said a message, the usual range and spread of its largest batch are kept, for each
-  place with three valid values, and given out with its late lines. That leaves out fill, LOW, HIGH and
-  patchy values.
-- A silent list has exactly those who are expected and haven't spoken, less those who said an earlier
-  repeat and have reached a later step. It's only left out if it's the same as the last one, in the
-  same step, and no line of theirs in that step has been given out since.
-- All of this holds whatever the bounds are, so they change no step, speaker or silent list.
-- Only tested: the order of steps, which decides who has reached one; cutting the input into lines;
-  and that the merger is asked on time, and all that it gives out is written.
+These hold with any bounds, or none.
+
+- A line joins the waiting lines of the same wording, step and repeat, and no others. Its step is the one
+  that it names, or else the one that its process named last.
+- No line is dropped or counted twice while it waits. Unless output is lost, none is still waiting when
+  chorus ends.
+- The oldest message is ready just when all N processes have said it, or the wait from its first line is
+  over.
+- A process is never called silent for a message that it said.
+- A message is LATE if and only if it was already written for other processes.
+- A silent list has exactly those who are expected and haven't spoken, with one exception: a process that
+  said the message earlier in that step, and has named a later step. That goes for a hung process too, if
+  the model's steps have started again.
+- A silent list is only left out if it's the same as the last one, in the same step, and no line of theirs
+  in that step has been written since.
+- Only tested: which of two steps is later, and that a message is written promptly once it's ready.
 
 **Output lines**
 
-- Each of a message's speakers is listed in exactly one line, and nobody else is. A line's count is the
-  size of its list, which has no process twice, and the counts add up to the message's lines.
-- A line is marked INVALID if and only if its processes printed an invalid number, and it has the text
-  of each.
-- A range holds the numbers of the line's processes, compared as doubles, and both of its ends are
-  among them, until `--digits` rounds them. No range mixes outliers with usual values, and a line is
-  marked OUTLIER if and only if it has one, by the rule above. If two cores of two thirds are equally
-  close, either may be used. Late values are judged by what was kept of a larger batch, where there is
-  one. Fill, LOW, HIGH and patchy values are never outliers, and take no part in the rule. Lines with
-  nothing unusual all share one output line.
-- A message's SILENT lines name each process in its silent list once, and no other. The split by
-  machine gives each process to its own.
+- Each process that said a message is listed in exactly one of its lines, and nobody else is. A line's
+  count is the number of processes that it lists.
+- A line is marked INVALID if and only if its processes printed an invalid number, and it shows each one.
+- A range holds the numbers of its line's processes, compared as doubles. Without `--digits`, both ends
+  are numbers that they printed.
+- A line is marked OUTLIER if and only if it has an outlier, by the rule under Output. No range mixes
+  outliers with usual values. If there's a tie for the closest two thirds, either may be used.
+- Late values are judged by the largest earlier batch, as under Output.
+- A message's lines with nothing unusual all share one output line.
+- SILENT lines name each process in the silent list once, and no other. Splitting the list by machine
+  puts each process with its own.
 - Only tested: what the last printed digit is worth, which is the least spread that the outlier rule
-  uses; how outliers are grouped; reading the host file; the words after a silent list; putting ranges
-  back into the wording; and turning lines and lists into text.
+  uses; which outliers share a line; reading the host file; and the words after a silent list.
 
 **Digits**
 
-- A low end is never rounded up, nor a high end down, and each moves by less than one unit of its own
-  last digit. That compares the digits exactly, and not as doubles.
-- An end keeps its sign and its exponent. It's as printed, or has fewer digits after the point and at
-  least one. It's only zero if it was zero.
-- `--digits` doesn't change a message's lines, their order, kinds, counts or process lists, or whether
-  they make the run bad. Invalid numbers stay as printed, and so does a number that all of a line's
-  processes printed alike.
-- Only tested: how many digits are kept, reading the option, and that the rest of the output and the
-  exit code stay the same.
+- A low end is never rounded up, nor a high end down. Each moves by less than one unit of its own last
+  digit, compared exactly.
+- Rounding keeps a number's sign and exponent. It pads nothing, leaves a decimal at least one digit after
+  its point, and turns no other number into zero.
+- `--digits` doesn't change a message's lines, their order, kinds, counts or process lists.
+- An invalid number isn't shortened, nor is one that all of a line's processes printed alike.
+- Only tested: that an end is shortened to N digits, or at all; reading the option; and that the rest of
+  the output stays the same.
 
 **Bounds**
 
-- A message, late or not, is judged by the bounds for its wording. Each number gets the terms of the
-  earliest line's leftmost fit that has some for it.
+- Late or not, a number is judged by the first line of the bounds file that fits and has terms for it. If
+  that line fits in several ways, the leftmost counts.
 - A line is marked LOW, HIGH or fill if and only if each of its processes printed such a number.
-- A LOW or HIGH number only shares a range with numbers of its own kind, and a fill value only with
-  equal ones.
-- Writing a message notes the run as bad if and only if it has an INVALID, LOW or HIGH line, or the run
-  was bad already.
-- Only tested: reading the bounds file; where a pattern fits; how each side is grouped; the order of
-  lines and kinds; the exit code; and naming the patterns that matched nothing.
+- A LOW or HIGH number only shares a range with its own kind, and a fill value only with equal ones.
+- Fill, LOW, HIGH and patchy values are never outliers, and take no part in judging other values.
+- A message makes the run bad if and only if it has an INVALID, LOW or HIGH line, and no later message
+  undoes that.
+- Only tested: reading the bounds file; where a pattern fits; which LOW or HIGH numbers share a line; the
+  order of lines and kinds; and naming the patterns that matched nothing.
 
 The tests compare the output with a plain model's, check nearly half a million lines from 4,000
 processes one by one, and read generated lines with and without the spaces before their signs.
 
 Checked at run time: a message's lines have equally many numbers, a valid number is finite, a kept range
-and a pair of bounds are in order, and a silent process is in the host file. It isn't proved that the tool
-never panics.
+and a pair of bounds are in order, and a silent process is in the host file.
 
 src/formats.stet and src/*_rules.stet define the terms that the claims use, and src/proofs/ has lemmas.
