@@ -90,3 +90,94 @@ Each of these follows README.md or NOTES.md, and was seen. Each could hurt a use
 - **Without N, a script's own `20270108: job starts` is a process,** and twenty million are called silent.
 - **`--digits` can mislead a little.** At 2, `[1.0..1.1]` reaches past the OUTLIER 1.05, which NOTES.md
   asks about, and the addresses `10.128.33.7` and `10.129.33.7` become `[10.1..10.2].33.7`.
+
+## 2027-01-08, at d991cea
+
+The code is the same as above, so those bugs still stand. This review looked away from number formats.
+Tried on the built tool: step words alone and together, rates and stamps, labels, host files, other
+languages and colors, the printed text, odd waits, and solvers that repeat unevenly or loop. Interleaved
+logs, written in pieces of 1 to 300 bytes with waits of 0 to 20 ms, had each line counted once, for its
+own process and step. Nothing went wrong with `nohup`, a stop and a resume, a terminal, FIFOs, pipes that
+don't block, a signal with a slow reader, or output appended to the input. Nothing panicked.
+
+### Bugs, worst first
+
+**1. A step word is ignored if an earlier `-s` gives the start of it, and so steps merge.** README.md
+advises `-s step_` for `step_3`. Since that replaces the usual words, a user keeps `step` as well:
+
+    $ printf '%s\n' '0: step_1 T= 280' '1: step_2 T= 290' | chorus -n 2 -s step -s step_
+    step -  said       2  0-1: step_[1..2] T= [280..290]
+
+Steps 1 and 2 should stay apart (NOTES.md, rule 3), as they do with `-s step_ -s step`. README.md says
+that `-s` can be repeated, and gives its order no meaning. There's no warning. `-s step -s step-`,
+`-s step -s step_count` and `-s time -s time-step` do the same to their second word.
+
+**2. The rate `ms/time step` names a step, so steps merge and healthy processes are called silent.**
+
+    $ printf '%s\n' '0: step 1' '1: step 2' '0: ms/time step: 12' '1: ms/time step: 12' \
+        '0: T= 280' '1: T= 290' | chorus -n 2
+    step 1  said       1  0: step 1
+    step 1  SILENT     0  1: 1 process
+    step 2  said       1  1: step 2
+    step 2  SILENT     0  0: 1 process
+    step 12  said       2  0-1: ms/time step: 12
+    step 12  said       2  0-1: T= [280..290]
+
+There's no step 12. 280 is in step 1 and 290 in step 2, so they shouldn't merge (rule 3). README.md says
+that a step word in a rate names no step, and `ms/step`, `ms/timestep` and `ms per time step` name none.
+If both are in step 1, and their timings are 12 and 13, each is called silent for the timing and for
+`T=`, which both said (rule 7). `ms per model step: 12` does that too.
+
+**3. A word with `inf` or `nan` beside an accented letter is marked INVALID, and fails a healthy run.**
+The file `bounds` is as above.
+
+    $ echo '0: seuil inférieur: T= 280 K' | chorus -n 1 -b bounds
+    step -  INVALID    1  0: seuil inférieur: T= 280 K
+
+It exits with 1. That's French for "lower threshold", so it should be `said`, with exit code 0, as
+`inferieur` is. The place names `Nançay` and `Hénan` are INVALID too. And the pattern
+`seuil inférieur: T= {150..350}` is refused, for "a number outside braces".
+
+**4. A file's name is printed with a space in it, if it has a step.**
+
+    $ echo '0: wrote run.step0012.nc' | chorus -n 1
+    step 12  said       1  0: wrote run.step 0012.nc
+
+No process printed that name. It should be `run.step0012.nc`, since README.md says that spacing follows
+a message's first line. `cd step12` becomes `cd step 12`.
+
+**5. A message from scattered processes keeps 10 to 80 times the memory that README.md gives.** That's
+some 400 bytes, plus 50 for each number. With `-n 4000 -w 10ms`, let each even process print
+`step N soil T= 280` in each step. 1,000 steps took 37 MB and 4,000 took 133 MB, which is 32 KB for each
+message. Processes 0 to 1999 took 13 MB for the same 4,000 steps. With five processes in every sixteen,
+as when only land tiles speak, it's 5 KB each, so a million such messages would take 5 GB.
+
+### For the owner to decide
+
+Each of these was seen, and could hurt a user, but neither README.md nor NOTES.md clearly rules it out.
+
+- **Too small an N turns the checks off.** A host file with just `node1` and `node2`, as
+  `scontrol show hostnames` prints it, gives N = 2. Then `2: T= NaN K` and `3: T= 912 K` are `other`, and
+  `-b` exits with 0, with nothing on standard error. `n[1-2]:2` and `a,b,c,d` are each one machine.
+- **A wild value that comes early is never marked.** If process 0 prints 912.4 more than a wait before
+  the others print 280.1 to 280.3, it's `said`, and they're LATE.
+- **A blow-up that fades with distance has no outlier.** 3,800 processes print 10 to 29, and each of 200
+  more prints 1.3 times the last. Without bounds, that's `said [10..1.419e+24]`.
+- **A step in a file's name moves its writer there.** In step 13, after `0: wrote run.step0012.nc`,
+  process 0's `T= 280` is in step 12, and it's called silent for the others' `T=`.
+- **A healthy run can end with SILENT lines.** A solver that converges sooner in the last step is named,
+  even if its process then prints `done`.
+- **More steps that merge:** `step 2027-01-08 06Z` with `12Z`, `step 20270108 06:00` with `12:00`,
+  `step 2027-01-08_06.00.00` with `06.30.00`, `step 2027.01.08` with `2027.01.09`, and `step 1e+06` with
+  `2e+06`.
+- **Color codes hide the word after them.** A bold `step 1` merges with a bold `step 2`, and a red `NaN`
+  is `said`, with exit code 0 under `-b`.
+- **A time of day or a count with commas is judged in pieces.** `06:01:00` is an OUTLIER among three of
+  `06:00:59`, and so is `2,003` beside `1,998` and `1,999`. `1,024` beside `998` and `999` is called silent.
+- **Two more for the lists above:** the norm `||r||_inf = 1e-6` is INVALID, and `NaN91234.56`, where the
+  second field is full, is `said` and called silent.
+- **SIGUSR1 and SIGXCPU, which schedulers can send before a time limit, lose what's held.** A waiting
+  `T= NaN` was never written.
+- **README.md's 30,000 lines a second falls as the job grows.** With `host=nid000017` in each line, ten
+  steps sorted by process took 0.6 s for 4,000 processes, 12 s for 16,000, and over a minute for 40,000.
+- **`-s étape` is refused,** with "must begin with a letter".
