@@ -338,6 +338,41 @@ test "stars that begin a row of numbers aren't a banner" with scenarios {
   )
 }
 
+test "a point after a number is shown where the first line has it" with scenarios {
+  expect_output(
+    "-n 3",
+    [
+      "0: step 2 ps= 101325. Pa",
+      "1: step 2 ps= NaN Pa",
+      "2: step 2 ps= 101300. Pa",
+      "0: q [1.5 2.5]",
+      "1: q [1.  2. ]",
+      "2: q [2. 3.]",
+      "0: took 12.5.",
+      "1: took 12.",
+      "2: took 13.",
+      "0: u,v= 4.5, 7.5",
+      "1: u,v= 4., 7.",
+      "2: u,v= 5., 8.",
+    ],
+    [
+      "step 2  said       2  0,2: step 2 ps= [101300..101325]. Pa",
+      "step 2  INVALID    1  1: step 2 ps= NaN. Pa",
+      "step 2  said       3  0-2: q [[1..2] [2..3]]",
+      "step 2  said       3  0-2: took [12..13].",
+      "step 2  said       3  0-2: u,v= [4..5], [7..8]",
+    ],
+  )
+}
+
+test "stars that begin a row are marked, though a number there ends with its point" with scenarios {
+  expect_output(
+    "-n 2",
+    ["0:   1.0 2.5", "1: ***** 3."],
+    ["step -  said       1  0: 1.0 2.5", "step -  INVALID    1  1: ***** 3"],
+  )
+}
+
 test "a negative number that touches the step isn't part of it" with scenarios {
   expect_output(
     "-n 2",
@@ -901,6 +936,24 @@ test "a signal keeps its exit code, and patterns that matched nothing are still 
     expect tool.stdout() == "step -  LOW        1  0: T -1\n"
     expect tool.stderr() == "chorus: --bounds: line 2 matched nothing\n"
   })
+}
+
+test "a blow-up that ends with its point is marked, and isn't silent" with scenarios {
+  expect_bounded(
+    "-n 4 -b bounds",
+    [`T= {150..350}`],
+    [
+      "0: step 1 T= 280.10 K",
+      "1: step 1 T= 91234. K",
+      "2: step 1 T= 280.30 K",
+      "3: step 1 T= 280.20 K",
+    ],
+    [
+      "step 1  said       3  0,2-3: step 1 T= [280.10..280.30] K",
+      "step 1  HIGH       1  1: step 1 T= 91234 K",
+    ],
+    exit_code: 1,
+  )
 }
 
 test "a bad bounds file is refused before any input is read" with scenarios {
