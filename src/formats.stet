@@ -104,8 +104,13 @@ pub spec fn may_begin_field(text: [u8], at: Int) -> Bool {
   at == 0 or has_at(text, at - 1, " \t=") or is_signed_decimal_at(text, at)
 }
 
-pub spec fn may_end_field(text: [u8], at: Int) -> Bool {
+spec fn is_break(text: [u8], at: Int) -> Bool {
   at == text.size or has_at(text, at, " \t,)]") or is_signed_decimal_at(text, at)
+}
+
+// A point may come first, as in "91234. K".
+pub spec fn may_end_field(text: [u8], at: Int) -> Bool {
+  is_break(text, at) or (has_at(text, at, ".") and is_break(text, at + 1))
 }
 
 // A number in a usual format, which nothing touches but a decimal's sign, or a NaN's unit.
@@ -121,14 +126,16 @@ pub spec fn is_field(text: [u8], start: Int, end: Int) -> Bool {
       or is_stars(text, start, end))
 }
 
-// The line has only fields and spaces, and not stars alone.
+// The line has only fields, the points that end them and spaces, and not stars alone.
 pub spec fn is_row_of_fields(text: [u8]) -> Bool {
   opaque
-  (any byte in text { byte != '*' and not byte.is_space() }) and every at in 0..text.size {
-    text[at].is_space() or any start in 0..at + 1 {
-      any end in at + 1..text.size + 1 { is_field(text, start, end) }
+  (any byte in text { byte is not '*' | '.' and not byte.is_space() })
+    and every at in 0..text.size {
+      text[at].is_space() or any start in 0..at + 1 {
+        (text[at] == '.' and is_field(text, start, at))
+          or any end in at + 1..text.size + 1 { is_field(text, start, end) }
+      }
     }
-  }
 }
 
 pub spec fn may_be_banner(text: [u8]) -> Bool {

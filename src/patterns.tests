@@ -25,6 +25,21 @@ test "case matters, and padding is compared as in wordings" {
   expect starts(`*** T {} ***`, "*** T 5 ***") == [0]
 }
 
+test "a point that ends a number is padding, in the pattern and in the message" {
+  (in_pattern, in_message) = (each("", "."), each("", "."))
+  for rest in ["", " K", ", q", ")", "]"] {
+    expect starts("T= \{}{in_pattern}{rest}", "T= 280{in_message}{rest}") == [0]
+  }
+
+  expect starts("u \{}{in_pattern} \{}{in_pattern}\r", "u 1{in_message}-0.5 m") == [0]
+}
+
+test "any other point has to be in both" {
+  expect starts(`v {}.{}`, "v 1.2.3 v 1.2 3") == [0]
+  expect starts(`{}.nc`, "out_17.nc out_17nc") == [0]
+  expect starts(`{} . K`, "1 . K 2. K 3 K") == [0]
+}
+
 test "a pattern may not cut a word" {
   other = each("d", "_", "x2", "Δ", "风")
   expect starts(`T= {}`, "{other}T= 5") == []

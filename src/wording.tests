@@ -241,3 +241,42 @@ test "stars that begin a line are a number just if the rest is a row of numbers"
   expect numbers_in(row) == if others.is_empty() { "" } else { "**** {printed.join(" ")}" }
   for extra in [" x", " **", ",", " -", " ="] { expect numbers_in("{row}{extra}") == others }
 }
+
+test "a point after any number reads as a space would, wherever a field may end" (
+  values: List<(Value, Bool)>,
+) {
+  next = each(" ", "\t", ", ", ") ", "] ", "-0.5 ", "+1.#IND ")
+  for start in ["T=", "*** ", "step ", "step (", "step [ "] {
+    var pointed = Text(start), spaced = Text(start)
+    for at, (value, has_point) in values {
+      rest = if at + 1 < values.size { next } else { "" }
+      pointed.add("{value.text()}{if has_point { "." } else { "" }}{rest}")
+      spaced.add("{value.text()} {rest}")
+    }
+
+    expect numbers_in(pointed) == numbers_in(spaced)
+    expect step_of(pointed) == step_of(spaced)
+
+    // A banner's stars are no number, so a point after them is wording.
+    if not numbers_in(spaced).is_empty() and not is_banner(spaced) {
+      expect wording_of(pointed) == wording_of(spaced)
+    }
+  }
+}
+
+test "any other point is wording" {
+  (before, after) = each(
+    ("1 ", " K"),
+    ("1", "K"),
+    ("1", "-2"),
+    ("1", "-Inf"),
+    ("1", "NaN"),
+    ("1", ";"),
+    ("1", ". K"),
+    ("1.5", "2"),
+    ("x", " 1"),
+    ("", " 1"),
+    ("1 K", ""),
+  )
+  expect wording_of("{before}.{after}") != wording_of("{before} {after}")
+}
