@@ -30,6 +30,8 @@
 14. `--digits` changes only the ends of ranges. The lines, their order, kinds, counts and process lists,
     and the exit code are the same as without it.
 15. A shortened number differs from the printed one by less than one unit of its own last digit.
+16. A point that ends a number never hides a bad value or gets a speaker called silent, wherever
+    README.md calls it padding.
 
 ## Other rules
 
@@ -49,6 +51,8 @@
 - The sign rule comes before an exponent, so `12.5E-0.32` is 12.5 and -0.32.
 - An exponent needs no letter if it has three digits and at most one comes before the point. So
   `-.1234+105` is one number, and `20.5-100` is two.
+- A point that's padding is passed over in a row that begins with stars, as in `***** 3.`, and before
+  a step's bracket, so `step (12.)` is step 12. `*****.` is still stars alone.
 - An invalid number counts as a number for the sign rule, so `NaN-Infinity` is two. `nan-inf-check`
   is a word.
 - For spacing, a sign that touches a point, as in `max.-0.5` or `12.-0.5`, touches a word or number.
@@ -68,6 +72,7 @@
 - The words that a pattern may not cut have letters of any script, so `T= {}` doesn't fit `ΔT= 5`.
 - The text outside a pattern's braces is read as a line of the log. So `NaN`, `step12` and stars that
   aren't a banner are numbers there, and are refused.
+- In a pattern, a point that touches the next braces is wording, so `{}.{}` fits `1.2.3`.
 - In a bounds file, `#` only begins a comment at the start of a line, spaces aside. The file needn't be
   UTF-8, and may have CR LF or a byte-order mark. Only its first bad line is named.
 - `{..}`, `{0 .. 5}` and `{fill -999.}` are malformed, and `{0...5}` ends at .5.

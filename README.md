@@ -52,6 +52,10 @@ That covers `qmin-0.32`, `NaN-.500` and `step 12-0.5E+01`, which is in step 12. 
 infinity or NaN that directly follows a number, as in `1.0-Infinity`. `1-5`, `2027-01-08` and `L-inf`
 have hyphens, and `0.1234-105` is one number.
 
+A point directly after any number is padding, if a space, a comma, `)`, `]`, a signed decimal or the
+line's end follows it. So `T= 91234. K`, `T= 280.10 K` and `T= NaN K` have one wording, and so do
+`took 12.` and `took 12`.
+
 These are invalid numbers, and are shown as printed:
 
 - `NaN`, `NaNQ`, `Inf` and `Infinity` in any case, `NaNS` in just that case, and a number too large for
@@ -68,7 +72,8 @@ Messages come in the order of their first lines.
 
 Spacing follows a message's first line. Where a sign touched a word or number there, a value shown
 with a sign still touches, and a range or any other value gets a space. So `0.5-1.5 km` and
-`netcdf-4.9.2` come out as printed when all agree.
+`netcdf-4.9.2` come out as printed when all agree. A point that's padding is shown where the first line
+has it, as in `ps= [101300..101325]. Pa` and `ps= NaN. Pa`.
 
 | Kind | Meaning |
 |-|-|
@@ -182,6 +187,8 @@ The input can't settle these.
 - A hyphen can't always be told from a minus: in `0.5-1.5`, the second number counts as negative.
 - `1.0001234.567`, `1.-2.` and `qmin-Infinity` are wordings of their own, so a process that prints one
   can be called silent for the usual wording. So is `1.0001.#IND`, where no sign parts the two.
+- So are `91234.K`, `91234.;`, `91234.-Inf` and `91234..`, where what follows the point doesn't make it
+  padding. A pattern with a unit misses such a number, and so does one for the number after it.
 - A NaN that touches a unit that isn't listed, as in `T=nandeg`, is a word, and `[INF]` is marked
   invalid.
 - After `next output at step 100`, a process counts as having reached step 100, since that can't be told
@@ -204,9 +211,10 @@ The rules below are proved for every input. Three gaps apply to all of them:
 - Splitting a line into words and numbers loses, adds and moves nothing.
 - A sign always begins a number if that has a point and then a digit, as in `qmin-0.32`.
 - A number that stands apart is read whole. To stand apart, it begins the line, follows a space or `=`, or
-  is a signed decimal. And after it comes a space, a comma, `)`, `]`, a signed decimal or the line's end.
+  is a signed decimal. And after it comes a space, a comma, `)`, `]`, a signed decimal or the line's end,
+  with or without a point first.
   - That covers whole numbers, decimals such as `-0.12E-01`, NaN, `NaNS`, infinities, `1.#IND` and the
-    like, and stars that aren't a banner. It doesn't cover one that ends with its point, such as `288.`
+    like, and stars that aren't a banner.
   - NaN or an infinity between `=` and a listed unit is read whole too.
   - These rules on signs and numbers need step words made of letters, which `-` or `_` may join.
 - `step 12`, `Step No. 12`, `nstep=12` and `step [12]` name step 12, and so on for any whole number that

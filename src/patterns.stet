@@ -25,7 +25,12 @@ pub fn Pattern.parse(line: [u8], step_words: [Text]) -> Pattern {
   if inside.is_empty() { fail BadPattern.no_braces }
 
   // With a number for each pair of braces, it can be read just as a line of the log is.
-  sample = outside.join(" 0 ")
+  var sample = copy outside[0]
+  for at in 1..outside.size {
+    sample.extend(" 0 ")
+    sample.extend(wording.without_point(outside[at], if at < inside.size { "0" } else { none }))
+  }
+
   parts = wording.split(sample.trim(), step_words)
   if parts.numbers.size != inside.size { fail BadPattern.number_outside }
 

@@ -9,6 +9,7 @@ const alphanumerics = ascii_set_where(c => c is 'a'..='z' | 'A'..='Z' | '0'..='9
 const digits = ascii_set("0123456789")
 const spaces = ascii_set(" \t")
 const after_step_word = ascii_set(" \t=:#")
+const after_point = ascii_set_where(c => c.is_space() or c is ',' | ')' | ']')
 const number_mark = '\n'  // No line has one, so no text can be taken for a number.
 
 pub const usual_step_words: List<Text> = ["step", "timestep", "time-step", "nstep", "istep"]
@@ -87,10 +88,28 @@ pub fn Parts.wording(self) -> List<u8> {
   var wording = List<u8>()
   for at, piece in @pieces {
     if at > 0 { wording.push(number_mark) }
-    add_squeezed(edit wording, piece.trim())
+    words = if at > 0 { without_point(piece, @numbers.get(at)) } else { piece }
+    add_squeezed(edit wording, words.trim())
   }
 
   wording
+}
+
+// Takes the text that follows a number, up to any next one, and leaves out a point that's padding.
+pub fn without_point(piece: [u8], next_number: [u8]?) -> [u8] {
+  if piece == "." and next_number is some(next) and not numbers.is_decimal_sign_at(next, 0) {
+    return piece
+  }
+
+  piece[past_point(piece, 0)..]
+}
+
+// Passes over a point that ends the number before `at`. That's padding, since the point of 91234.
+// can't be told from a full stop, and the same field has none when it holds 280.10 or NaN.
+fn past_point(text: [u8], at: Int) -> Int {
+  if text.get(at) != '.' { return at }
+  next = text.get(at + 1) else return at + 1
+  if after_point.has(next) or numbers.is_decimal_sign_at(text, at + 1) { at + 1 } else { at }
 }
 
 // Returns the text before, between and after a wording's numbers.
@@ -108,13 +127,13 @@ fn is_banner(text: [u8]) -> Bool {
   claim if result { formats.may_be_banner(text) }
 
   if not text.starts_with("*") { return false }
-  if text.all(c => c == '*' or c.is_space()) { return true }
+  if text.all(c => c is '*' | '.' or c.is_space()) { return true }
 
   var at = 0
   while at < text.size {
     invariant every start in 0..at {
       every end: Size {
-        if is_field(text, start, end) { end <= at }
+        if is_field(text, start, end) { end < at or (end == at and text.get(at) != '.') }
       }
     }
 
@@ -122,7 +141,7 @@ fn is_banner(text: [u8]) -> Bool {
       at += 1
     } else {
       follows_number = at > 0 and not text[at - 1].is_space()
-      at = number_end(text, at, follows_number) else return true
+      at = past_point(text, number_end(text, at, follows_number) else return true)
     }
   }
 
@@ -266,7 +285,7 @@ fn step_from(text: [u8], from: Int) -> (Step, Int)? {
   (step, end) = try step_at(text, start)
 
   // Brackets that hold more, as in "time step (60 s)", give no step.
-  next = text.get(text.skip(end, spaces))
+  next = text.get(text.skip(past_point(text, end), spaces))
   if closing is none or next == closing or next == '/' { (step, start) } else { none }
 }
 

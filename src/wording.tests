@@ -22,7 +22,7 @@ test "numbers and their padding aren't part of the wording" {
 }
 
 test "anything else is" {
-  other = each("no3 at 1", "NO2 at 1", "no2 at", "no2 at 1 2", "no2at 1", "no2 at 1.", "no2 at #")
+  other = each("no3 at 1", "NO2 at 1", "no2 at", "no2 at 1 2", "no2at 1", "no2 at 1 .", "no2 at #")
   expect wording_of(other) != wording_of("no2 at 1")
 }
 
