@@ -956,6 +956,30 @@ test "a blow-up that ends with its point is marked, and isn't silent" with scena
   )
 }
 
+test "infinities that touch are marked, and aren't silent" with scenarios {
+  expect_bounded(
+    "-n 4 -b bounds",
+    [`T= {150..350}`],
+    [
+      "0: step 1 T=  280.10  281.20",
+      "1: step 1 T=InfinityInfinity",
+      "2: step 1 T=     NaNInfinity",
+      "3: step 1 T=  280.30  281.40",
+      "0: info from Nanning",
+      "1: info from Nanning",
+      "2: info from Nanning",
+      "3: info from Nanning",
+    ],
+    [
+      "step 1  said       2  0,3: step 1 T= [280.10..280.30] [281.20..281.40]",
+      "step 1  INVALID    1  1: step 1 T= Infinity Infinity",
+      "step 1  INVALID    1  2: step 1 T= NaN Infinity",
+      "step 1  said       4  0-3: info from Nanning",
+    ],
+    exit_code: 1,
+  )
+}
+
 test "a bad bounds file is refused before any input is read" with scenarios {
   (text, problem) = each(
     ("# air\nT= \{150..350}\nq \{1..0}\n", "line 3 has LOW above HIGH"),
