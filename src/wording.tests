@@ -137,6 +137,8 @@ const decimals = [
 
 const invalid_words = ["Infinity", "Inf", "NaN", "nan", "NaNQ", "NaNS"]
 
+fn invalid_word(choice: u8) -> Text { invalid_words[Int(choice) % invalid_words.size] }
+
 table Sign | text: Str {
   unsigned | ""
   minus    | "-"
@@ -148,7 +150,7 @@ type Value = decimal(Sign, u8) | invalid(Sign, u8) | whole(u8) | stars
 fn Value.text(self) -> Text {
   match self {
     :decimal(sign, choice) => "{sign.text}{decimals[Int(choice) % decimals.size]}"
-    :invalid(sign, choice) => "{sign.text}{invalid_words[Int(choice) % invalid_words.size]}"
+    :invalid(sign, choice) => "{sign.text}{invalid_word(choice)}"
     :whole(number) => "{number}"
     :stars => "*****"
   }
@@ -279,4 +281,41 @@ test "any other point is wording" {
     ("1 K", ""),
   )
   expect wording_of("{before}.{after}") != wording_of("{before} {after}")
+}
+
+test "a word of NaNs and infinities is that many numbers, wherever one would be a number" (
+  first: (Sign, u8),
+  rest: List<(Sign, u8)>,
+) {
+  printed = ([first] + rest).map(((sign, choice)) => "{sign.text}{invalid_word(choice)}")
+  for (before, after) in [
+    ("", ""),
+    ("T=", " K"),
+    ("T= 280.10", "-0.5"),
+    ("q 1.#INF", ". x"),
+    ("*****", ""),
+    ("(", ")"),
+    ("#", "#"),
+  ] {
+    tight = "{before}{printed.join("")}{after}"
+    spaced = "{before} {printed.join(" ")}{after}"
+    expect numbers_in(tight) == numbers_in(spaced)
+    expect wording_of(tight) == wording_of(spaced)
+  }
+}
+
+test "such a word may touch a unit after an equals sign, but any other letter makes it wording" (
+  first: u8,
+  rest: List<u8>,
+) {
+  printed = ([first] + rest).map(choice => invalid_word(choice))
+  word = printed.join("")
+  for unit in listed_units {
+    expect numbers_in("#={word}{unit}") == printed.join(" ")
+    expect wording_of("T={word}{unit}") == wording_of("T={" 1".repeat(printed.size)}{unit}")
+  }
+
+  for other in ["{word}K", "{word}ing", "{word}in", "x{word}", "{word}2", "{word}_x", "{word}-x"] {
+    expect numbers_in("T {other}") == ""
+  }
 }
