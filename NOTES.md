@@ -30,8 +30,8 @@
 14. `--digits` changes only the ends of ranges. The lines, their order, kinds, counts and process lists,
     and the exit code are the same as without it.
 15. A shortened number differs from the printed one by less than one unit of its own last digit.
-16. A point that ends a number never hides a bad value or gets a speaker called silent, wherever
-    README.md calls it padding.
+16. A point that ends a number, or infinities that touch, never hide a bad value or get a speaker
+    called silent, apart from README.md's limits.
 
 ## Other rules
 
@@ -55,6 +55,7 @@
   a step's bracket, so `step (12.)` is step 12. `*****.` is still stars alone.
 - An invalid number counts as a number for the sign rule, so `NaN-Infinity` is two. `nan-inf-check`
   is a word.
+- A word of several NaNs and infinities may touch a unit wherever one may, as in `T=nannanK`.
 - For spacing, a sign that touches a point, as in `max.-0.5` or `12.-0.5`, touches a word or number.
 - `1.#IND` and the like stand for decimals, in just that case. So `qmin-1.#IND` has a sign, and they
   may touch any unit.

@@ -61,6 +61,7 @@ These are invalid numbers, and are shown as printed:
 - `NaN`, `NaNQ`, `Inf` and `Infinity` in any case, `NaNS` in just that case, and a number too large for
   a double. After `=`, spaces aside, such a word may touch a unit, as in `T=nanK` or `u=-infm/s`. The
   units are K, C, Pa, hPa, m, mm, km, s, ms, g, kg, W and J, with no letter after them.
+- A word made wholly of those, such as `NaNInfinity`, is that many numbers, shown with a space between.
 - `1.#IND`, `1.#INF` and `1.#QNAN`, with any sign, trailing zeros and exponent.
 - Three or more stars. In a line that begins with a star they're a banner, unless it has only numbers,
   such stars and spaces, and not stars alone, as in `***** 2.0`.
@@ -189,6 +190,9 @@ The input can't settle these.
   can be called silent for the usual wording. So is `1.0001.#IND`, where no sign parts the two.
 - So are `91234.K`, `91234.;`, `91234.-Inf` and `91234..`, where what follows the point doesn't make it
   padding. A pattern with a unit misses such a number, and so does one for the number after it.
+- Fields of stars that touch can't be counted, and are one number. So `T=****************` is INVALID,
+  but its process can be called silent for `T= 280.10 281.20`.
+- `Infinity91234.56` is a word and the number 56, and `Infinity-InfinityK` is a word. Neither is marked.
 - A NaN that touches a unit that isn't listed, as in `T=nandeg`, is a word, and `[INF]` is marked
   invalid.
 - After `next output at step 100`, a process counts as having reached step 100, since that can't be told

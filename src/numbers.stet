@@ -20,7 +20,7 @@ pub spec fn is_read_from(number: Number, text: [u8]) -> Bool {
   }
 }
 
-// Reads a text that `decimal_end`, `invalid_word_end`, `unit_start` or `stars_end` found.
+// Reads a text that `decimal_end`, `invalid_name_end` or `stars_end` found.
 pub fn read(text: [u8]) -> Number {
   claim is_read_from(result, text)
 
@@ -107,6 +107,8 @@ fn hash_name_end(text: [u8], start: Int) -> Int? {
   start + (try hash_names.first_where(name => text[start..].starts_with(name))).size
 }
 
+pub fn ends_with_hash_name(text: [u8]) -> Bool { hash_names.any(name => text.ends_with(name)) }
+
 // Fortran drops the E to make room for a third digit, as in 0.1234+105.
 fn has_bare_exponent(text: [u8], start: Int) -> Bool {
   text.get(start) is some('+' | '-')
@@ -124,7 +126,7 @@ fn exponent_end(text: [u8], start: Int) -> Int? {
   if 1 <= end - first_digit <= max_exponent_digits { end } else { none }
 }
 
-// Returns where a word such as NaN, -nan or +Infinity ends, if one begins at `start`.
+// Returns where a word such as NaN, -nan or +InfinityNaN ends, if one begins at `start`.
 pub fn invalid_word_end(text: [u8], start: Int) -> Int? {
   claim if is_signed_decimal_at(text, start) { result is none }
   claim every end: Size {
@@ -134,8 +136,8 @@ pub fn invalid_word_end(text: [u8], start: Int) -> Int? {
   claim if result is some(end) { is_unbroken(text, start, end) }
 
   first_letter = after_sign(text, start)
-  end = text.skip(first_letter, letters)
-  if is_invalid_word(text[first_letter..end]) { end } else { none }
+  end = try invalid_names_end(text, first_letter)
+  if text.skip(end, letters) == end { end } else { none }
 }
 
 // Returns where the unit begins, if such a word follows `=` and touches one, as in T=nanK.
@@ -149,20 +151,41 @@ pub fn unit_start(text: [u8], start: Int) -> Int? {
   }
 
   if not text[..start].trim_end().ends_with("=") { return none }
-  first_letter = after_sign(text, start)
-  end = text.skip(first_letter, letters)
-  word = text[first_letter..end]
-  unit =
-    try units.first_where(unit => word.strip_suffix(unit) is some(rest) and is_invalid_word(rest))
-  end - unit.size
+  end = try invalid_names_end(text, after_sign(text, start))
+  unit = text[end..text.skip(end, letters)]
+  if units.any(known => unit == known) { end } else { none }
 }
 
-fn is_invalid_word(word: [u8]) -> Bool {
-  word.equals_no_case_ascii("nan")
-    or word.equals_no_case_ascii("nanq")
-    or word == "NaNS"  // In any other case it's a plural.
-    or word.equals_no_case_ascii("inf")
-    or word.equals_no_case_ascii("infinity")
+// Infinity fills a field of eight, so Fortran prints the next one with no space between.
+fn invalid_names_end(text: [u8], start: Int) -> Int? {
+  claim if invalid_name_end(text, start) is some(end)
+      and text.get(end) is not some('n' | 'N' | 'i' | 'I') {
+    result == end
+  }
+
+  first_end = try invalid_name_end(text, start)
+  var end = first_end
+  while invalid_name_end(text, end) is some(next_end) {
+    invariant end == first_end or text.get(first_end) is some('n' | 'N' | 'i' | 'I')
+
+    end = next_end
+  }
+
+  end
+}
+
+// Returns where the longest name of a NaN or an infinity ends, if one begins at `start`.
+pub fn invalid_name_end(text: [u8], start: Int) -> Int? {
+  rest = text[start..]
+  if starts_no_case(rest, "infinity") { return start + 8 }
+
+  // In any other case, NaNS is a plural.
+  if starts_no_case(rest, "nanq") or rest.starts_with("NaNS") { return start + 4 }
+  if starts_no_case(rest, "nan") or starts_no_case(rest, "inf") { start + 3 } else { none }
+}
+
+fn starts_no_case(text: [u8], word: [u8]) -> Bool {
+  text.first_items(word.size).equals_no_case_ascii(word)
 }
 
 // Fortran fills a field with stars when its number doesn't fit.

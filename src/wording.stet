@@ -179,8 +179,9 @@ fn number_end(text: [u8], start: Int, follows_number: Bool) -> Int? {
     '+' | '-' | '.' if not is_attached =>
       numbers.decimal_end(text, start) else invalid_word_end(text, start)
     '+' | '-' if numbers.is_decimal_sign_at(text, start) => numbers.decimal_end(text, start)
-    // In NaN-Inf-Inf, the whole word was checked at NaN. To do that for each would be quadratic.
-    '-' if follows_number and is_word_before(text, start) => numbers.invalid_word_end(text, start)
+    // In NaN-InfInf, the whole word was checked at NaN. To do that for each would be quadratic.
+    '-' | 'n' | 'N' | 'i' | 'I' if follows_number and is_word_before(text, start) =>
+      numbers.invalid_name_end(text, numbers.after_sign(text, start))
     '+' | '-' if follows_number => invalid_word_end(text, start)
     'n' | 'N' | 'i' | 'I' => invalid_word_end(text, start)
     '*' => numbers.stars_end(text, start)
@@ -190,11 +191,12 @@ fn number_end(text: [u8], start: Int, follows_number: Bool) -> Int? {
 
 // The number that ends at `end` is a word such as NaN, and not one such as 1.#QNAN.
 fn is_word_before(text: [u8], end: Int) -> Bool {
-  text[end - 1].is_letter() and not text[..end].last_items("#QNAN".size).has('#')
+  text[end - 1].is_letter() and not numbers.ends_with_hash_name(text[..end])
 }
 
 // Only a whole word counts, so that inf_norm isn't taken for an infinity. But the word may be made
-// of several invalid numbers, as NaN-Infinity is.
+// of several invalid numbers, as NaN-Infinity and NaNInfinity are. This returns where the first
+// ends.
 fn invalid_word_end(text: [u8], start: Int) -> Int? {
   claim if result is some(end) { is_unbroken(text, start, end) }
   claim every end: Size {
@@ -205,7 +207,10 @@ fn invalid_word_end(text: [u8], start: Int) -> Int? {
     }
   }
 
-  end = numbers.invalid_word_end(text, start) else return numbers.unit_start(text, start)
+  first_end = try numbers.invalid_name_end(text, numbers.after_sign(text, start))
+  if numbers.unit_start(text, start) is not none { return first_end }
+
+  end = try numbers.invalid_word_end(text, start)
   var last_end = end
   while text.get(last_end) == '-' and numbers.invalid_word_end(text, last_end) is some(next_end) {
     invariant if formats.may_end_field(text, end) { last_end == end }
@@ -213,7 +218,7 @@ fn invalid_word_end(text: [u8], start: Int) -> Int? {
     last_end = next_end
   }
 
-  if word_end(text, last_end) == last_end { end } else { none }
+  if word_end(text, last_end) == last_end { first_end } else { none }
 }
 
 // Returns the step and where it begins, if the word at `start` names one.

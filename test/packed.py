@@ -30,7 +30,8 @@ output = subprocess.run(command, input="".join(lines), capture_output=True, text
 assert output.splitlines() == expected, f"{len(output.splitlines())} lines, from {output[:200]}"
 
 # One line may hold a whole array. If each value were checked against the rest, this would time out.
-for ending, kind in [("", "INVALID"), ("-check", "said   ")]:
-    text = "q -Infinity" + "-Infinity" * 300_000 + ending
-    output = subprocess.run(command[:1], input=f"0: {text}\n", capture_output=True, text=True, check=True, timeout=60).stdout
-    assert output == f"step -  {kind}    1  0: {text}\n", output[:200]
+for field, as_number in [("-Infinity", "-Infinity"), ("Infinity", " Infinity")]:
+    for ending, kind, shown in [("", "INVALID", as_number), ("-check", "said   ", field)]:
+        text = f"0: q -Infinity{field * 300_000}{ending}\n"
+        output = subprocess.run(command[:1], input=text, capture_output=True, text=True, check=True, timeout=60).stdout
+        assert output == f"step -  {kind}    1  0: q -Infinity{shown * 300_000}{ending}\n", output[:200]
