@@ -980,6 +980,49 @@ test "infinities that touch are marked, and aren't silent" with scenarios {
   )
 }
 
+test "a banner after a colon doesn't fail a healthy run" with scenarios {
+  expect_bounded(
+    "-n 1 -b bounds",
+    [`T= {150..350}`],
+    [
+      "0: ocean: *** WARNING *** restart is old",
+      "0: slurmstepd: error: *** JOB 12345 ON node1 CANCELLED ***",
+      "0: T= 280 K",
+    ],
+    [
+      "step -  said       1  0: ocean: *** WARNING *** restart is old",
+      "step -  said       1  0: slurmstepd: error: *** JOB 12345 ON node1 CANCELLED ***",
+      "step -  said       1  0: T= 280 K",
+    ],
+  )
+}
+
+test "other stars and too-large numbers are still invalid" with scenarios {
+  expect_bounded(
+    "-n 1 -b bounds",
+    [`T= {150..350}`],
+    [
+      "0: task: *** of ***",
+      "0: ITER: *** RANK: ***",
+      "0: NX *** NY ***",
+      "0: ocean: *** WARNING *** T= ***** K",
+      "0: q 1e999",
+      "0: r 0.1234567E400",
+      "0: s 1234567e+999",
+    ],
+    [
+      "step -  INVALID    1  0: task: *** of ***",
+      "step -  INVALID    1  0: ITER: *** RANK: ***",
+      "step -  INVALID    1  0: NX *** NY ***",
+      "step -  INVALID    1  0: ocean: *** WARNING *** T= ***** K",
+      "step -  INVALID    1  0: q 1e999",
+      "step -  INVALID    1  0: r 0.1234567E400",
+      "step -  INVALID    1  0: s 1234567e+999",
+    ],
+    exit_code: 1,
+  )
+}
+
 test "a bad bounds file is refused before any input is read" with scenarios {
   (text, problem) = each(
     ("# air\nT= \{150..350}\nq \{1..0}\n", "line 3 has LOW above HIGH"),
