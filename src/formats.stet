@@ -100,6 +100,37 @@ pub spec fn is_stars(text: [u8], start: Int, end: Int) -> Bool {
   0 <= start and start + 3 <= end <= text.size and every at in start..end { text[at] == '*' }
 }
 
+spec fn are_spaces(text: [u8], start: Int, end: Int) -> Bool {
+  0 <= start < end <= text.size and every at in start..end { text[at].is_space() }
+}
+
+// As in "ocean: *** WARNING ***", where the stars begin at `open` and at `close`.
+pub spec fn is_banner_between(text: [u8], open: Int, close: Int) -> Bool {
+  (any colon in 0..open {
+    has_at(text, colon, ":") and are_spaces(text, colon + 1, open)
+  })
+    and has_exactly(text, open, "***")
+    and has_exactly(text, close, "***")
+    and not has_at(text, close + 3, "*")
+    and (every at in open + 3..close { text[at] != '*' })
+    and (any first in open + 3..close - 1 {
+      are_spaces(text, open + 3, first)
+        and text[first] is 'A'..='Z'
+        and text[first + 1] is 'A'..='Z'
+    })
+    and any last in open + 3..close {
+      not text[last].is_space()
+        and not has_at(text, last, ":=")
+        and are_spaces(text, last + 1, close)
+    }
+}
+
+pub spec fn is_banner_side(text: [u8], at: Int) -> Bool {
+  any other in 0..text.size {
+    is_banner_between(text, at, other) or is_banner_between(text, other, at)
+  }
+}
+
 pub spec fn may_begin_field(text: [u8], at: Int) -> Bool {
   at == 0 or has_at(text, at - 1, " \t=") or is_signed_decimal_at(text, at)
 }
@@ -123,7 +154,7 @@ pub spec fn is_field(text: [u8], start: Int, end: Int) -> Bool {
       or is_decimal(text, start, end)
       or is_invalid_word(text, start, end)
       or is_hash_form(text, start, end)
-      or is_stars(text, start, end))
+      or (is_stars(text, start, end) and not is_banner_side(text, start)))
 }
 
 // The line has only fields, the points that end them and spaces, and not stars alone.

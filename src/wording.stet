@@ -168,6 +168,7 @@ fn number_end(text: [u8], start: Int, follows_number: Bool) -> Int? {
 
   claim if result is some(end) { is_unbroken(text, start, end) }
   claim if is_signed_decimal_at(text, start) { result is not none }
+  claim if formats.is_banner_side(text, start) { result is none }
   claim every end: Size {
     if is_field(text, start, end) { result == end }
   }

@@ -319,3 +319,38 @@ test "such a word may touch a unit after an equals sign, but any other letter ma
     expect numbers_in("T {other}") == ""
   }
 }
+
+type Slip = nothing | no_colon | no_space | no_first_gap | no_last_gap | first_star | last_star
+
+test "stars after a colon are a banner just if they and their text have that form" (
+  slip: Slip,
+  middle: List<u8>,
+) {
+  between = text_of(middle)
+  for (first, last) in [("OK", "x"), ("Ok", "x"), ("O K", "X"), ("OK", ":"), ("OK", "= ")] {
+    for gap in [" ", " \t"] {
+      line = [
+        if slip is :no_colon { "run" } else { "run:" },
+        if slip is :no_space { "" } else { gap },
+        if slip is :first_star { "****" } else { "***" },
+        if slip is :no_first_gap { "" } else { gap },
+        "{first} {between} {last}",
+        if slip is :no_last_gap { "" } else { gap },
+        if slip is :last_star { "****" } else { "***" },
+        " T= *****",
+      ].join("")
+
+      // Without the colon, they're read as any other stars are.
+      as_fields = numbers_in("run{line.trim_prefix("run:")}").words().list().map(word => Text(word))
+      is_one = slip is :nothing and (first, last) == ("OK", "x") and not between.has('*')
+      expected = if is_one { as_fields.filter(number => number != "***") } else { as_fields }
+      expect numbers_in(line) == expected.join(" ")
+    }
+  }
+}
+
+test "a banner may name a step, but its stars never do" {
+  expect step_of("run: *** AT step 12 ***") == "12"
+  expect step_of(each("run: *** END OF STEP ***", "step: *** DONE ***")) is none
+  expect step_of("step: *** RANK: ***") == "***"
+}
