@@ -53,6 +53,8 @@
   `-.1234+105` is one number, and `20.5-100` is two.
 - A point that's padding is passed over in a row that begins with stars, as in `***** 3.`, and before
   a step's bracket, so `step (12.)` is step 12. `*****.` is still stars alone.
+- In a banner after a colon, any padding counts as a space, and the capitals are A to Z. Its text may
+  have numbers and name a step, but its stars name none.
 - An invalid number counts as a number for the sign rule, so `NaN-Infinity` is two. `nan-inf-check`
   is a word.
 - A word of several NaNs and infinities may touch a unit wherever one may, as in `T=nannanK`.

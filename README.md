@@ -66,6 +66,10 @@ These are invalid numbers, and are shown as printed:
 - Three or more stars. In a line that begins with a star they're a banner, unless it has only numbers,
   such stars and spaces, and not stars alone, as in `***** 2.0`.
 
+After a colon and a space in a message, `*** TEXT ***` is a banner too, if each side has exactly three
+stars, and TEXT begins with two capitals, has no star, and doesn't end with `:` or `=`. So
+`ocean: *** WARNING ***` is healthy, but `task: *** of ***` and `ITER: *** RANK: ***` are invalid.
+
 ## Output
 
 Each line is `step STEP KIND COUNT PROCESSES: TEXT`, and the counts add up to the input's lines.
@@ -193,6 +197,8 @@ The input can't settle these.
 - Fields of stars that touch can't be counted, and are one number. So `T=****************` is INVALID,
   but its process can be called silent for `T= 280.10 281.20`.
 - `Infinity91234.56` is a word and the number 56, and `Infinity-InfinityK` is a word. Neither is marked.
+- In `NX: *** NY ***`, two overflowed fields look like a banner, and aren't marked. `ocean: *** Warning ***`
+  and `ocean *** WARNING ***` are marked invalid.
 - A NaN that touches a unit that isn't listed, as in `T=nandeg`, is a word, and `[INF]` is marked
   invalid.
 - After `next output at step 100`, a process counts as having reached step 100, since that can't be told

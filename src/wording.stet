@@ -1,6 +1,7 @@
 // Takes a line's text apart into its wording, its numbers and the model step that it names.
 part wording_rules
 
+import ./banners
 import ./formats { is_field, is_signed_decimal_at, is_unbroken, is_unspaced }
 import ./numbers
 
@@ -185,7 +186,7 @@ fn number_end(text: [u8], start: Int, follows_number: Bool) -> Int? {
       numbers.invalid_name_end(text, numbers.after_sign(text, start))
     '+' | '-' if follows_number => invalid_word_end(text, start)
     'n' | 'N' | 'i' | 'I' => invalid_word_end(text, start)
-    '*' => numbers.stars_end(text, start)
+    '*' if not banners.is_side(text, start) => numbers.stars_end(text, start)
     else => none
   }
 }

@@ -326,7 +326,7 @@ test "stars after a colon are a banner just if they and their text have that for
   slip: Slip,
   middle: List<u8>,
 ) {
-  between = text_of(middle)
+  between = text_of(middle).replace("***", "x****")  // Three stars here could close the banner.
   for (first, last) in [("OK", "x"), ("Ok", "x"), ("O K", "X"), ("OK", ":"), ("OK", "= ")] {
     for gap in [" ", " \t"] {
       line = [
@@ -348,6 +348,8 @@ test "stars after a colon are a banner just if they and their text have that for
     }
   }
 }
+
+expect numbers_in("run: *** OK *** x *** a: *** OK ***") == "***"
 
 test "a banner may name a step, but its stars never do" {
   expect step_of("run: *** AT step 12 ***") == "12"
