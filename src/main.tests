@@ -997,6 +997,20 @@ test "a banner after a colon doesn't fail a healthy run" with scenarios {
   )
 }
 
+test "nor does a commit id or a checksum" with scenarios {
+  expect_bounded(
+    "-n 1 -b bounds",
+    [`T= {150..350}`],
+    ["0: commit 7e512ab", "0: commit 12e4567", "0: run 550e8400-e29b", "0: T= 280 K"],
+    [
+      "step -  said       1  0: commit 7e512ab",
+      "step -  said       1  0: commit 12e4567",
+      "step -  said       1  0: run 550e8400-e29b",
+      "step -  said       1  0: T= 280 K",
+    ],
+  )
+}
+
 test "other stars and too-large numbers are still invalid" with scenarios {
   expect_bounded(
     "-n 1 -b bounds",
