@@ -356,3 +356,34 @@ test "a banner may name a step, but its stars never do" {
   expect step_of(each("run: *** END OF STEP ***", "step: *** DONE ***")) is none
   expect step_of("step: *** RANK: ***") == "***"
 }
+
+fn invalid_in(text: Str) -> List<[u8]> {
+  split(text, usual_step_words).numbers.filter(number => numbers.value_of(number) is none)
+}
+
+// Half of these are decimal digits, and a quarter can begin an exponent.
+const hex_digits = "01257899eEdDabcF"
+
+test "seven or more hex digits never hold an invalid number" (first: [u8; 7], rest: List<u8>) {
+  id = (first[..] + rest).map(choice => hex_digits[Int(choice) % hex_digits.size]).utf8_lossy()
+  for line in ["{id}", "commit {id}.", "md5={id}-dirty", "run-{id}", "out_{id}.nc", "({id})"] {
+    expect invalid_in(line) == []
+  }
+}
+
+test "a too-large number begins a word just if it's bare, and begins seven hex digits" {
+  number = each("7e512", "1D999", "12e4567", "1234567E400", "9".repeat(310))
+  rest = each("", "a", "aB", "ab12-e29b", "ax5")
+  id = "{number}{rest}"
+  is_word = id.cut('x').0.size >= 7
+  expect numbers_in("q {id} 5") == if is_word { "5" } else { "{number} 5" }
+  for start in ["-", "+", ".", "1."] {
+    if not (start.has('.') and number.size > 300) {
+      expect invalid_in("q {start}{id}") == ["{start}{number}".bytes]
+    }
+  }
+}
+
+expect numbers_in("1234567e+999 1234567 12e34ab 1e999.00") == "1234567e+999 1234567 12e34 1e999 00"
+expect numbers_in("*** 12e4567 ***") == ""
+expect step_of("step {"9".repeat(310)}") == "9".repeat(310)
