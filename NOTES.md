@@ -55,6 +55,7 @@
   a step's bracket, so `step (12.)` is step 12. `*****.` is still stars alone.
 - In a banner after a colon, any padding counts as a space, and the capitals are A to Z. Its text may
   have numbers and name a step, but its stars name none.
+- A word that begins in hex goes on as any word does, so `550e8400-e29b` is one.
 - An invalid number counts as a number for the sign rule, so `NaN-Infinity` is two. `nan-inf-check`
   is a word.
 - A word of several NaNs and infinities may touch a unit wherever one may, as in `T=nannanK`.

@@ -70,6 +70,9 @@ After a colon and a space in a message, `*** TEXT ***` is a banner too, if each 
 stars, and TEXT begins with two capitals, has no star, and doesn't end with `:` or `=`. So
 `ocean: *** WARNING ***` is healthy, but `task: *** of ***` and `ITER: *** RANK: ***` are invalid.
 
+Seven or more hex digits in a row are a word, if they'd otherwise begin with a too-large number that has
+no point or sign. So `7e512ab` and `12e4567` are words, but `1e999` and `1234567e+999` are invalid.
+
 ## Output
 
 Each line is `step STEP KIND COUNT PROCESSES: TEXT`, and the counts add up to the input's lines.
@@ -199,6 +202,9 @@ The input can't settle these.
 - `Infinity91234.56` is a word and the number 56, and `Infinity-InfinityK` is a word. Neither is marked.
 - In `NX: *** NY ***`, two overflowed fields look like a banner, and aren't marked. `ocean: *** Warning ***`
   and `ocean *** WARNING ***` are marked invalid.
+- A too-large number such as `12345e999`, or a whole one of over 309 digits, looks like hex, and isn't
+  marked. A shorter id, such as `7e512a`, is marked invalid. Any other id that begins with a digit, such
+  as `7e51abc`, is still a number and a word.
 - A NaN that touches a unit that isn't listed, as in `T=nandeg`, is a word, and `[INF]` is marked
   invalid.
 - After `next output at step 100`, a process counts as having reached step 100, since that can't be told

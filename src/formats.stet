@@ -36,6 +36,11 @@ pub spec fn is_whole(text: [u8], start: Int, end: Int) -> Bool {
   past_sign(text, start) < end and are_digits(text, past_sign(text, start), end)
 }
 
+// Digits alone that are too large for a double are a word in hex.
+spec fn is_long_id(text: [u8], start: Int, end: Int) -> Bool {
+  are_digits(text, start, end) and start + 7 <= end and text[start..end].to_float() is none
+}
+
 // As in 1.50, -.5, 0.12E-01, 0.1234-105 or -.1234+105.
 pub spec fn is_decimal(text: [u8], start: Int, end: Int) -> Bool {
   any point in start..end {
@@ -150,7 +155,7 @@ pub spec fn is_field(text: [u8], start: Int, end: Int) -> Bool {
     and may_begin_field(text, start)
     and (may_end_field(text, end)
       or (is_invalid_word(text, start, end) and is_between_equals_and_unit(text, start, end)))
-    and (is_whole(text, start, end)
+    and ((is_whole(text, start, end) and not is_long_id(text, start, end))
       or is_decimal(text, start, end)
       or is_invalid_word(text, start, end)
       or is_hash_form(text, start, end)

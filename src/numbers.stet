@@ -2,9 +2,11 @@
 import ./formats { is_signed_decimal_at, is_unbroken, may_end_field }
 
 const digits = ascii_set("0123456789")
+const hex_digits = ascii_set("0123456789abcdefABCDEF")
 const mantissa_bytes = ascii_set("0123456789.")
 const letters = ascii_set_where(c => c is 'a'..='z' | 'A'..='Z')
 const min_stars = 3                                 // Two are more often a power, as in m**2.
+const min_hex_digits = 7                            // Git shortens a commit id to this.
 const max_exponent_digits = 4                       // That's enough for quadruple precision.
 const hash_names = ["1.#IND", "1.#INF", "1.#QNAN"]  // Microsoft's C prints these for a decimal.
 const units = ["K", "C", "Pa", "hPa", "m", "mm", "km", "s", "ms", "g", "kg", "W", "J"]
@@ -97,6 +99,12 @@ pub fn decimal_end(text: [u8], start: Int) -> Int? {
   }
 
   exponent_end(text, end) else end
+}
+
+// The number in `start..end` only looks too large, because it begins a word such as 7e512ab.
+pub fn begins_hex_word(text: [u8], start: Int, end: Int) -> Bool {
+  text.skip(start, hex_digits) >= max(end, start + min_hex_digits)
+    and value_of(text[start..end]) is none
 }
 
 fn hash_name_end(text: [u8], start: Int) -> Int? {

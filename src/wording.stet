@@ -65,7 +65,7 @@ pub fn split(text: [u8], step_words: [Text]) -> Parts {
       parts.spans = proof_only(parts.spans + [Span { start: at, end }])
       piece_start = end
       at = end
-    } else if not text[at].is_letter() {
+    } else if not alphanumerics.has(text[at]) {
       at += 1
     } else if parts.step is none and named_step(text, at, step_words) is some((step, start)) {
       parts.step = step
@@ -151,7 +151,7 @@ fn is_banner(text: [u8]) -> Bool {
 
 // A word keeps its digits, since no2 and no3 are different things, but out_17 ends with a number.
 fn word_end(text: [u8], start: Int) -> Int {
-  claim if start < text.size and text[start].is_letter() { is_unbroken(text, start, result) }
+  claim if start < text.size and alphanumerics.has(text[start]) { is_unbroken(text, start, result) }
   claim if formats.may_end_field(text, start) { result == start }
 
   var end = text.skip(start, alphanumerics)
@@ -177,7 +177,10 @@ fn number_end(text: [u8], start: Int, follows_number: Bool) -> Int? {
   // In 1-5 or 1.2.3, the mark is a separator, and not the start of a number.
   is_attached = start > 0 and (alphanumerics.has(text[start - 1]) or text[start - 1] == '.')
   match text[start] {
-    '0'..='9' => numbers.decimal_end(text, start)
+    '0'..='9' => {
+      end = try numbers.decimal_end(text, start)
+      if numbers.begins_hex_word(text, start, end) { none } else { end }
+    }
     '+' | '-' | '.' if not is_attached =>
       numbers.decimal_end(text, start) else invalid_word_end(text, start)
     '+' | '-' if numbers.is_decimal_sign_at(text, start) => numbers.decimal_end(text, start)
@@ -331,7 +334,14 @@ fn step_at(text: [u8], start: Int) -> (Step, Int)? {
   }
 
   if start == text.size { return none }
-  end = try number_end(text, start, follows_number: false)
+
+  // A step may have too many digits for a double.
+  end = try if text[start].is_digit() {
+    numbers.decimal_end(text, start)
+  } else {
+    number_end(text, start, follows_number: false)
+  }
+
   if text[start] == '*' {
     // A line that begins with a star and has a step word is a banner.
     return if text[0] == '*' { none } else { (text[start..end].utf8_lossy(), end) }
