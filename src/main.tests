@@ -136,6 +136,34 @@ test "a time per step doesn't bring processes in different steps together" with 
   )
 }
 
+test "a time per time step or per model step names no step" with scenarios {
+  expect_output(
+    "-n 2",
+    [
+      "0: step 1",
+      "1: step 1",
+      "0: ms/time step: 12",
+      "1: ms/time step: 13",
+      "0: ms per model step: 40",
+      "1: ms per model step: 41",
+      "0: s per model time step 7",
+      "1: s per model time step 7",
+      "0: T= 280",
+      "1: T= 290",
+      "0: u= 3 m/s step 2",
+      "1: u= 4 m/s step 2",
+    ],
+    [
+      "step 1  said       2  0-1: step 1",
+      "step 1  said       2  0-1: ms/time step: [12..13]",
+      "step 1  said       2  0-1: ms per model step: [40..41]",
+      "step 1  said       2  0-1: s per model time step 7",
+      "step 1  said       2  0-1: T= [280..290]",
+      "step 2  said       2  0-1: u= [3..4] m/s step 2",
+    ],
+  )
+}
+
 test "a repeated message is matched with the others' same repeat" with scenarios {
   expect_output(
     "",
