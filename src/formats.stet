@@ -205,10 +205,19 @@ spec fn follows_per(text: [u8], at: Int) -> Bool {
   any start in 0..at { leads_to(text, start, "per", at) }
 }
 
-// The word at `at` is a rate's unit, as "step" is in "ms/step", "PER STEP" and "per time step".
+spec fn follows_per_model(text: [u8], at: Int) -> Bool {
+  any start in 0..at { leads_to(text, start, "model", at) and follows_per(text, start) }
+}
+
+spec fn follows_rate_sign(text: [u8], at: Int) -> Bool {
+  has_at(text, at - 1, "/") or follows_per(text, at) or follows_per_model(text, at)
+}
+
+// The word at `at` is a rate's unit, as "step" is in "ms/step", "PER STEP" and "per model step". In
+// each of those, "time" may come before it.
 pub spec fn is_unit_at(text: [u8], at: Int) -> Bool {
-  has_at(text, at - 1, "/") or follows_per(text, at) or any start in 0..at {
-    leads_to(text, start, "time", at) and follows_per(text, start)
+  follows_rate_sign(text, at) or any start in 0..at {
+    leads_to(text, start, "time", at) and follows_rate_sign(text, start)
   }
 }
 

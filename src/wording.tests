@@ -82,6 +82,24 @@ test "other uses of the word name no step" {
   ) is none
 }
 
+const rates = ["/", "/time ", " per ", " per time ", " per model ", " per model time "]
+
+test "of all the words that may come before a step word, just the listed ones make a rate" {
+  words = ["", "time ", "model ", "ocean "]
+  for start in ["/", "/ ", "/s ", " per ", " upper ", " "] {
+    for first in words {
+      for second in words {
+        lead = "{start}{first}{second}"
+        for spelled in [lead, lead.upper_ascii(), lead.replace(" ", " \t")] {
+          for word in usual_step_words {
+            expect step_of("3 ms{spelled}{word} 12") == if rates.has(lead) { none } else { "12" }
+          }
+        }
+      }
+    }
+  }
+}
+
 test "what the input can't settle is read as README.md says" {
   expect step_of("step 12,345") == "12345"
   expect step_of("step 12:281.5") == "12:281"
