@@ -10,7 +10,7 @@
 
 1. Each input line is counted in exactly one output line.
 2. A list of processes names exactly those that said the message.
-3. Messages from different model steps never merge.
+3. Messages from different model steps never merge. So a rate that README.md lists names no step.
 4. An invalid number is never hidden inside a range.
 5. A range holds every number that it stands for, with its sign, and a distant outlier stays out of it,
    unless it's `patchy`. So `--digits` rounds a low end down and a high end up, and not to the nearest.
@@ -39,8 +39,7 @@
   that has one. Case, a plus sign and leading zeros don't matter.
 - A date that begins with its year may have slashes, and spaces before its time, which are shown as
   `_`. The seconds of `06:00:30.25` keep their fraction. `step 12/90` is step 12.
-- `step 0.5`, `per step 12`, `per time step 12` and `ms/step 12` name no step, but `time step 30` and
-  `day 3 / step 12` do.
+- `step 0.5` names no step, but `time step 30` and `day 3 / step 12` do.
 - All steps that Fortran prints as equally many stars are one step, which comes after every number of
   that width.
 - A process has reached the furthest step that it has named, even if it then names an earlier one.

@@ -46,6 +46,10 @@ A step word may be followed by spaces and `number`, `no.` or `no`, in any case. 
 before the step or its bracket. So `Step No. 12` and `step [12/90]` name step 12, and `time step (60 s)`
 names none.
 
+A step word in a rate names no step. The rates are `/step`, `/time step`, `per step`, `per time step`,
+`per model step` and `per model time step`, with any step word, in any case. Other words between make no
+rate, so `3 m/s step 2` names step 2.
+
 Fortran leaves no space before a negative number that fills its field. So a `-` or `+` is the sign of
 the number after it, whatever it touches, if that number has a decimal point followed by a digit.
 That covers `qmin-0.32`, `NaN-.500` and `step 12-0.5E+01`, which is in step 12. So is the sign of an
@@ -192,6 +196,7 @@ The input can't settle these.
 - Dates that begin with the day, or end with a fraction, are read only in part. `step 08-Jan-2027` and
   `step 08/01/2027` are step 8, and `step 2027-01-08.5` is step `2027-01` with the value -8.5.
 - In `timestep=60 nstep=5`, the first word wins, unless `-s nstep` is given.
+- A rate that isn't listed, such as `ms/model step: 12` or `ms per ocean step: 12`, names step 12.
 - A hyphen can't always be told from a minus: in `0.5-1.5`, the second number counts as negative.
 - `1.0001234.567`, `1.-2.` and `qmin-Infinity` are wordings of their own, so a process that prints one
   can be called silent for the usual wording. So is `1.0001.#IND`, where no sign parts the two.
@@ -236,7 +241,7 @@ The rules below are proved for every input. Three gaps apply to all of them:
 - `step 12`, `Step No. 12`, `nstep=12` and `step [12]` name step 12, and so on for any whole number that
   stands apart. That's for the usual step words, where the line's first one begins the line or follows a
   space, and isn't in a rate.
-- A line names no step if it has no step word, or only has one in a rate, such as `ms/step`.
+- A line names no step if it has no step word, or only has one in a rate that's listed under Input.
 - Only tested: cutting the input into lines; labels; other numbers; a number's value, and so whether it's
   invalid; that words and banners aren't taken for numbers; and whether two wordings are the same. So are
   other steps and step words, such as `step 12/90`, `step 1,000` and dates, and that `substep 3` and

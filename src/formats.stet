@@ -206,10 +206,12 @@ spec fn follows_per(text: [u8], at: Int) -> Bool {
 }
 
 spec fn follows_per_model(text: [u8], at: Int) -> Bool {
-  any start in 0..at { leads_to(text, start, "model", at) and follows_per(text, start) }
+  any start in 0..at {
+    leads_to(text, start, "model", at) and follows_per(text, start)
+  }
 }
 
-spec fn follows_rate_sign(text: [u8], at: Int) -> Bool {
+pub spec fn follows_rate_sign(text: [u8], at: Int) -> Bool {
   has_at(text, at - 1, "/") or follows_per(text, at) or follows_per_model(text, at)
 }
 

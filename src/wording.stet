@@ -305,12 +305,20 @@ table closing_bracket(opening: u8) -> u8? {
   else => none
 }
 
-// The step word at `at` is a unit, as in "ms/step: 12" or "ms per time step 12".
+// The step word at `at` is a unit, as in "ms/time step: 12" or "ms per model step 12".
 fn gives_rate(text: [u8], at: Int) -> Bool {
   claim result == formats.is_unit_at(text, at)
 
-  unit_start = start_if_before(text, at, "time") else at
-  text[..at].ends_with("/") or start_if_before(text, unit_start, "per") is not none
+  is_divisor(text, at)
+    or (start_if_before(text, at, "time") is some(start) and is_divisor(text, start))
+}
+
+// The word at `at` follows "/", "per" or "per model".
+fn is_divisor(text: [u8], at: Int) -> Bool {
+  claim result == formats.follows_rate_sign(text, at)
+
+  model_start = start_if_before(text, at, "model") else at
+  text[..at].ends_with("/") or start_if_before(text, model_start, "per") is not none
 }
 
 // Returns where the word begins, if only spaces part it from `at`.
