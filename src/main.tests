@@ -469,6 +469,25 @@ test "the step word can be chosen" with scenarios {
   )
 }
 
+test "a step word counts even if another is its start" with scenarios {
+  expect_output(
+    each("-n 2 -s step -s step_", "-n 2 -s step_ -s step"),
+    [
+      "0: step_1 T= 280",
+      "1: step_2 T= 290",
+      "0: step 3 go",
+      "1: step 3 go",
+    ],
+    [
+      "step 1  said       1  0: step_1 T= 280",
+      "step 1  SILENT     0  1: 1 process",
+      "step 2  said       1  1: step_2 T= 290",
+      "step 2  SILENT     0  0: 1 process",
+      "step 3  said       2  0-1: step 3 go",
+    ],
+  )
+}
+
 test "silent processes are named once in a step, and again when they change" with scenarios {
   expect_output(
     "-n 4",
