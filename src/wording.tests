@@ -100,6 +100,24 @@ test "of all the words that may come before a step word, just the listed ones ma
   }
 }
 
+const overlapping = ["step", "STEP", "step_", "step-", "step1", "step_1", "step_count", "step 1 of"]
+
+test "in any order, the step is that of the longest word that would name one alone" (
+  choices: List<u8>,
+) {
+  words = choices.map(choice => Text(overlapping[Int(choice) % overlapping.size]))
+  for rest in [
+    "_2", "-3", "12", "_14", "_1 x", "_count=5", "_count", " 1 of 6", " 1 of x", "1", "_",
+  ] {
+    line = "a step{rest} T= 7"
+    naming = words.filter(word => split(line, [word]).step is not none)
+    alone = split(line, naming.sorted_by(word => word.size).last_items(1))
+    together = split(line, words)
+    expect together.step == alone.step
+    expect together.wording() == alone.wording()
+  }
+}
+
 test "what the input can't settle is read as README.md says" {
   expect step_of("step 12,345") == "12345"
   expect step_of("step 12:281.5") == "12:281"
