@@ -10,7 +10,8 @@
 
 1. Each input line is counted in exactly one output line.
 2. A list of processes names exactly those that said the message.
-3. Messages from different model steps never merge. So a rate that README.md lists names no step.
+3. Messages from different model steps never merge. So a rate that README.md lists names no step, and
+   the order of `-s` doesn't matter.
 4. An invalid number is never hidden inside a range.
 5. A range holds every number that it stands for, with its sign, and a distant outlier stays out of it,
    unless it's `patchy`. So `--digits` rounds a low end down and a high end up, and not to the nearest.

@@ -44,7 +44,8 @@ its second line merges with the others' second, and so on.
 A step word may be followed by spaces and `number`, `no.` or `no`, in any case. The step may be behind
 `(` or `[`, if the matching bracket or a `/` follows it, spaces aside. Spaces, `=`, `:` and `#` may come
 before the step or its bracket. So `Step No. 12` and `step [12/90]` name step 12, and `time step (60 s)`
-names none.
+names none. Where several step words fit in one place, the longest that names a step wins, so the order
+of `-s` doesn't matter.
 
 A step word in a rate names no step. The rates are `/step`, `/time step`, `per step`, `per time step`,
 `per model step` and `per model time step`, with any step word, in any case. Other words between make no

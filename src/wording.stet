@@ -244,16 +244,53 @@ fn named_step(text: [u8], start: Int, step_words: [Text]) -> (Step, Int)? {
     begins_no_field(text, start + 1, step_start)
   }
 
+  // One word may be the start of another, as step is of step_, and their order mustn't matter.
+  var named: (Step, Int)? = none, longest = 0
+  for done, word in step_words {
+    invariant if named is some((_, step_start)) and are_plain(step_words) {
+      begins_no_field(text, start + 1, step_start)
+    }
+
+    invariant longest == 0 or any known in step_words[..done] {
+      known.size == longest and formats.has_word_at(text, start, known)
+    }
+
+    invariant if step_words == usual_step_words {
+      every known in step_words[..done] { follows_word(named?.0, text, start, known) }
+    }
+
+    invariant if named is some((_, step_start)) {
+      step_start < text.size and not formats.is_unit_at(text, start) and any known in step_words {
+        formats.has_word_at(text, start, known) and start + known.size <= step_start
+      }
+    }
+
+    if word.size > longest and step_after(text, start, word) is some(found) {
+      prove if are_plain(step_words) { begins_no_field(text, start + 1, start + word.size) }
+      named = found
+      longest = word.size
+    }
+  }
+
+  named
+}
+
+// Does the same for one step word.
+fn step_after(text: [u8], start: Int, word: [u8]) -> (Step, Int)? {
+  claim follows_word(result?.0, text, start, word)
+  claim if result is some((_, step_start)) {
+    formats.has_word_at(text, start, word)
+      and not formats.is_unit_at(text, start)
+      and start + word.size <= step_start < text.size
+      and begins_no_field(text, start + word.size, step_start)
+  }
+
   // The number may touch the word, as in step10000, once it has filled its field.
-  word = step_words.first_where(word => {
-    end = start + word.size
-    end < text.size and not letters.has(text[end]) and text[start..end].equals_no_case_ascii(word)
-  }) else return none
+  end = start + word.size
+  if end >= text.size or letters.has(text[end]) { return none }
+  if not text[start..end].equals_no_case_ascii(word) or gives_rate(text, start) { return none }
 
-  if gives_rate(text, start) { return none }
-
-  prove if are_plain(step_words) { begins_no_field(text, start + 1, start + word.size) }
-  step_from(text, number_word_end(text, start + word.size))
+  step_from(text, number_word_end(text, end))
 }
 
 // Passes over the rest of "step number" or "step no.", if it's there.

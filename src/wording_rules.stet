@@ -69,11 +69,13 @@ spec fn has_step_word_before(text: [u8], limit: Int) -> Bool {
 }
 
 spec fn follows_step_word(step: Step?, text: [u8], at: Int) -> Bool {
-  every word in usual_step_words {
-    every start in 0..text.size {
-      every end in start..=text.size {
-        if formats.names_step(text, at, word, start, end) { is_step_of(step, text[start..end]) }
-      }
+  every word in usual_step_words { follows_word(step, text, at, word) }
+}
+
+spec fn follows_word(step: Step?, text: [u8], at: Int, word: [u8]) -> Bool {
+  every start in 0..text.size {
+    every end in start..=text.size {
+      if formats.names_step(text, at, word, start, end) { is_step_of(step, text[start..end]) }
     }
   }
 }
