@@ -1289,12 +1289,52 @@ test "a shortened range still holds its numbers, and is still a range" with scen
   )
 }
 
-test "an outlier is judged on all its digits, though a shortened range reaches past it"
+test "an outlier is judged on all its digits, and a shortened range stops short of it"
     with scenarios {
   expect_output(
     "-n 4 -d 2",
     ["0: q 1.0001", "1: q 1.0002", "2: q 1.0003", "3: q 1.05"],
-    ["step -  said       3  0-2: q [1.0..1.1]", "step -  OUTLIER    1  3: q 1.05"],
+    ["step -  said       3  0-2: q [1.0..1.01]", "step -  OUTLIER    1  3: q 1.05"],
+  )
+}
+
+test "an end keeps more digits if it would reach a value of another kind" with scenarios {
+  expect_bounded(
+    "-n 5 -d 4 -b bounds",
+    [`p {..349.95}`],
+    [
+      "0: step 1 T 288.1001",
+      "1: step 1 T 288.1002",
+      "2: step 1 T 288.1003",
+      "3: step 1 T 288.1002",
+      "4: step 1 T 288.15",
+      "0: mass 0.999999999995",
+      "1: mass 1.000000000004",
+      "2: mass 1.000000000001",
+      "3: mass 0.999999999998",
+      "4: mass 1.0000006",
+      "0: h 5.25091",
+      "1: h 5.25092",
+      "2: h 5.25093",
+      "3: h 5.25092",
+      "4: h 5.25000",
+      "0: p 280.15",
+      "1: p 300.5",
+      "2: p 320.25",
+      "3: p 349.941",
+      "4: p 349.96",
+    ],
+    [
+      "step 1  said       4  0-3: step 1 T [288.1..288.11]",
+      "step 1  OUTLIER    1  4: step 1 T 288.15",
+      "step 1  said       4  0-3: mass [0.9999..1.0000001]",
+      "step 1  OUTLIER    1  4: mass 1.0000006",
+      "step 1  said       4  0-3: h [5.2509..5.251]",
+      "step 1  OUTLIER    1  4: h 5.25000",
+      "step 1  said       4  0-3: p [280.1..349.95]",
+      "step 1  HIGH       1  4: p 349.96",
+    ],
+    exit_code: 1,
   )
 }
 
