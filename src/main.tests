@@ -1338,6 +1338,46 @@ test "an end keeps more digits if it would reach a value of another kind" with s
   )
 }
 
+test "an end is compared by its digits, and may need more than a double has" with scenarios {
+  expect_bounded(
+    "-n 3 -d 2 -b bounds",
+    [`a {..1.0}`, `b {..1.0995}`, `c {..1.79765E+308}`, `d {fill 0.1}`],
+    [
+      "0: a 0.5",
+      "1: a 1.000000000000000111022",
+      "2: a 1.000000000000000111023",
+      "0: b 0.5",
+      "1: b 1.099",
+      "2: b 1.10000000000000009",
+      "0: c 1.1E+308",
+      "1: c 1.79764E+308",
+      "2: c 1.79766E+308",
+      "0: d 0.1",
+      "1: d 0.100000000000000001",
+      "2: d 0.102",
+    ],
+    [
+      "step -  said       2  0-1: a [0.5..1.000000000000000111022]",
+      "step -  HIGH       1  2: a 1.000000000000000111023",
+      "step -  said       2  0-1: b [0.5..1.1]",
+      "step -  HIGH       1  2: b 1.10000000000000009",
+      "step -  said       2  0-1: c [1.1E+308..1.79764E+308]",
+      "step -  HIGH       1  2: c 1.79766E+308",
+      "step -  said       1  2: d 0.102",
+      "step -  fill       2  0-1: d [0.1..0.101]",
+    ],
+    exit_code: 1,
+  )
+}
+
+test "an end may pass a value of its own kind" with scenarios {
+  expect_output(
+    "-n 3 -d 2",
+    ["0: q 1.01 5", "1: q 1.02 5", "2: q 1.03 NaN"],
+    ["step -  said       2  0-1: q [1.0..1.1] 5", "step -  INVALID    1  2: q 1.03 NaN"],
+  )
+}
+
 test "a step, and equal numbers that are spelled differently, aren't shortened" with scenarios {
   expect_output(
     "-n 2 -d 1",

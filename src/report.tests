@@ -89,7 +89,38 @@ fn draw(edit rng: random.Rng) -> Int? {
   }
 }
 
-fn expect_as_in_model(edit rng: random.Rng, places: [Physical; 2]) {
+// Prints a whole number so that all of its digits can be rounded.
+fn in_e_field(value: Int) -> Text {
+  "{if value < 0 { "-" } else { "" }}0.{value.abs().zero_pad(4)}E+04"
+}
+
+// Adds a digit at a time, until the end stops short of all the values of other kinds.
+fn shown_end(end: Int, outward: rounding.Direction, precision: Precision, others: [Int]) -> Text {
+  unit = 10.pow(max("{end.abs()}".size - precision, 0))
+  moved = unit * if outward is :up { end.ceil_div(unit) } else { end.floor_div(unit) }
+  if others.any(other => min(end, moved) <= other <= max(end, moved)) {
+    return shown_end(end, outward, precision + 1, others)
+  }
+
+  rounding.round(in_e_field(end), precision, outward).utf8_lossy()
+}
+
+// `judged` has each of the batch's lines with its verdicts. This is the text for those with
+// `found`.
+fn shown_text(found: [Text], judged: [(Values, List<Text>)], precision: Precision) -> Text {
+  fields = List.filled_by(found.size, at => {
+    kind = found[at].cut(' ').0
+    others = judged.filter(line => line.1[at].cut(' ').0 != kind).filter_map(line => line.0[at])
+    values = judged.filter(line => line.1 == found).filter_map(line => line.0[at])
+    (some(low), some(high)) = (values.min(), values.max()) else return "NaN"
+    if low == high { return in_e_field(low) }
+    "[{shown_end(low, :down, precision, others)}..{shown_end(high, :up, precision, others)}]"
+  })
+
+  "T {fields.join(" ")}"
+}
+
+fn expect_as_in_model(edit rng: random.Rng, places: [Physical; 2], precision: Precision? = none) {
   bounds = Bounds.parse("T {places[0].braces()} {places[1].braces()}", [])
   var largest = List<Values>(), first = 0
   var holder = Merger.new(Settings { step_words: [], process_count: none, wait: 0s, bounds })
@@ -97,18 +128,27 @@ fn expect_as_in_model(edit rng: random.Rng, places: [Physical; 2]) {
     own = List.filled_by(rng.between(1, 8), _ => List.filled_by(2, _ => draw(edit rng)))
     var groups = Map<List<Text>, List<Process>>()
     for at, line in own {
-      printed = line.map(value => value.map(known => "{known}") else "NaN")
+      printed = line.map(
+        value => value.map(known => if precision is none { "{known}" } else { in_e_field(known) })
+          else "NaN"
+      )
       holder.add("{first + at}: T {printed.join(" ")}", 0s)
       groups.get_or_insert(verdicts(line, own, largest, places), []).push(first + at)
     }
 
     some(:message(message)) = holder.take_oldest() else panic("the message is held")
-    written = lines_of(message, none)
+    written = lines_of(message, precision)
     in_order = groups.entry_list().sorted_by(group => group.key != ["usual", "usual"])
     expect written.map(line => "{line.kind} {line.who}")
       == in_order.map(group => "{kind_for(group.key, first > 0)} {ProcessSet.of(group.value)}")
     for line in written {
       expect line.is_bad == ["INVALID", "LOW", "HIGH"].any(kind => line.kind.contains(kind))
+    }
+
+    if precision is some(digits) {
+      judged = own.map(line => (line, verdicts(line, own, largest, places)))
+      expect written.map(line => line.text.utf8_lossy())
+        == in_order.map(group => shown_text(group.key, judged, digits))
     }
 
     first += own.size
@@ -134,4 +174,10 @@ test "bounds and fill values come first, and what they mark judges nothing" (see
   var rng = random.new(seed)
   places = [draw_physical(edit rng), draw_physical(edit rng)]
   expect_as_in_model(edit rng, places)
+}
+
+test "late or not, an end has the fewest digits that stop short of the other kinds" (seed: u16) {
+  var rng = random.new(seed)
+  places = [draw_physical(edit rng), Physical {}]
+  expect_as_in_model(edit rng, places, each(1, 2, 3))
 }
