@@ -2,9 +2,9 @@
 
 ## Open questions about the spec
 
-- Should `--digits` keep more than N digits where a rounded range would reach past an outlier? At 2,
-  `[1.0001..1.0003]` becomes `[1.0..1.1]`, above an OUTLIER line with 1.05. It doesn't today: rule 5 is
-  taken to mean that the range doesn't stand for the outlier, which is judged on all its digits.
+- Should a point be padding before a unit or an invalid number too? `2F8.0` can print
+  `91234.Infinity`, and `F8.0,'K'` prints `91234.K`. Today it's only padding before what the ticket lists,
+  so these are wordings of their own, under README.md's limits, and rule 16 doesn't reach them.
 
 ## Rules that must always hold
 
@@ -13,8 +13,10 @@
 3. Messages from different model steps never merge. So a rate that README.md lists names no step, and
    the order of `-s` doesn't matter.
 4. An invalid number is never hidden inside a range.
-5. A range holds every number that it stands for, with its sign, and a distant outlier stays out of it,
-   unless it's `patchy`. So `--digits` rounds a low end down and a high end up, and not to the nearest.
+5. A range, as it's shown, holds every number that it stands for, with its sign, and a distant outlier
+   stays out of it, unless it's `patchy`. So `--digits` rounds a low end down and a high end up, and not
+   to the nearest. It never makes a range hold a value of another kind that it didn't hold unrounded,
+   among the lines written together.
 6. No line is held for longer than the wait, apart from time spent writing earlier output.
 7. A process that said a message is never called silent for it, however tightly its decimals are
    packed. That doesn't reach the wordings under README.md's limits.
@@ -85,5 +87,8 @@
 - Patterns that matched nothing are named after a signal too, but not after a read error or lost output.
 - With `--digits`, a carry fills the place of a missing 0, so `.99996` can become `1.0000`. It never
   changes an exponent, even one with no letter, so `9.99996+105` can become `10.000+105`.
+- With `--digits`, a number's kind is its own, so a usual number in an INVALID or OUTLIER line is usual.
+  A patchy one is usual too. An end is compared with other values by its digits, and not as a double,
+  and may keep more than 17.
 - Only a number that a process printed can be invalid. So the largest double is rounded like any other
   end, to `1.80E+308` at 3 digits.

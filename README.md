@@ -137,9 +137,15 @@ The low end is rounded down and the high end up, so a range still holds all of i
 | `[-0.32478E+02..+.045678]` | `[-0.325E+02..+.0457]` | The sign, the exponent and a missing 0 stay. |
 | `[9.12341..9.99996]` | `[9.12..10.00]` | A carry may leave one digit more. |
 
+Rounding may not take an end to or past a value of another kind (usual, OUTLIER, LOW, HIGH or fill), in
+the same place of that message, among the lines written together. Such an end keeps the fewest more
+digits that avoid it. So at 4, beside the OUTLIER 288.15, `[288.1001..288.1003]` is `[288.1..288.11]`.
+
 Nothing else changes. A number that's shown alone stays as printed, and so do steps, invalid numbers and
 `other` lines. Outliers, bounds and fill values are judged on all the printed digits, so with few digits
-a range can reach past a bound, or past a value that has its own line.
+a range can still reach past a bound, a value of its own kind that's in another line, or a value that's
+written earlier or later, as a LATE one is. Two ranges of different kinds can overlap where neither has a
+value.
 
 ## Bounds
 
@@ -291,8 +297,10 @@ These hold with any bounds, or none.
   its point, and turns no other number into zero.
 - `--digits` doesn't change a message's lines, their order, kinds, counts or process lists.
 - An invalid number isn't shortened, nor is one that all of a line's processes printed alike.
-- Only tested: that an end is shortened to N digits, or at all; reading the option; and that the rest of
-  the output stays the same.
+- An end stops short of the nearest value of another kind that was found, or else stays as printed. That's
+  checked on each call. Finding that value is only tested.
+- Only tested: that an end is shortened to N digits or the fewest more, or at all; reading the option; and
+  that the rest of the output stays the same.
 
 **Bounds**
 

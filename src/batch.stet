@@ -1,6 +1,7 @@
 // Holds the lines that will be written as one message: the wording once, and each line's numbers.
 part proofs/batch
 
+import ./borders { Borders }
 import ./formats { is_unspaced }
 import ./numbers
 import ./processes { Process, ProcessSet }
@@ -110,8 +111,13 @@ pub fn Batch.sayings(self) -> List<Saying> {
 }
 
 // Puts the fields where the lines had their numbers.
-pub fn Batch.text_with(self, fields: [Field], precision: Precision?) -> List<u8> {
-  require fields.size == @pieces.size - 1
+pub fn Batch.text_with(
+  self,
+  fields: [Field],
+  precision: Precision?,
+  borders: [Borders],
+) -> List<u8> {
+  require fields.size == @pieces.size - 1, borders.size == fields.size
 
   claim every field in fields {
     if field is :invalid(printed) { result.contains(printed) }
@@ -119,7 +125,7 @@ pub fn Batch.text_with(self, fields: [Field], precision: Precision?) -> List<u8>
 
   var text = copy @pieces[0]
   for at, field in fields {
-    shown = field.text(precision)
+    shown = field.text(precision, borders[at])
     if @sign_touches[at] and not numbers.has_sign(shown) { text.push(' ') }
     text.append(shown)
     text.extend(@pieces[at + 1])

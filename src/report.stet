@@ -2,6 +2,7 @@
 part proofs/report
 
 import ./batch { PrintedLine }
+import ./borders { Borders }
 import ./bounds { Fit }
 import ./machines { Machines, Share }
 import ./merger { Message, Output }
@@ -103,7 +104,12 @@ fn lines_of(message: Message, precision: Precision?) -> List<Line> {
 
   sayings = message.batch.sayings()
   rows = summary.summarize(sayings, message.fit, message.earlier)
-  lines = rows.map(row => line_of(row, message, precision))
+  borders = List.filled_by(sayings.first()?.numbers.size else 0, at => {
+    if precision is none or rows.size == 1 { return Borders.new() }
+    summary.borders_at(sayings, message.fit, message.earlier, at)
+  })
+
+  lines = rows.map(row => line_of(row, message, precision, borders))
   prove every process: Process {
     lines.count(line => line.who.lists(process)) == Int(message.batch.speakers.has(process))
   } by {
@@ -142,7 +148,7 @@ spec fn is_line_of(line: Line, row: Row) -> Bool {
     }
 }
 
-fn line_of(row: Row, message: Message, precision: Precision?) -> Line {
+fn line_of(row: Row, message: Message, precision: Precision?, borders: [Borders]) -> Line {
   claim is_line_of(result, row)
   claim result.kind.contains("LATE") == message.is_late
   claim result.kind == kind_of(row, message.is_late)
@@ -151,7 +157,7 @@ fn line_of(row: Row, message: Message, precision: Precision?) -> Line {
     kind: kind_of(row, message.is_late),
     count: row.count,
     who: row.processes,
-    text: message.batch.text_with(row.fields, precision),
+    text: message.batch.text_with(row.fields, precision, borders),
     is_bad: row.is_bad(),
   }
 }

@@ -9,7 +9,9 @@ pub type Precision = Int where 1 <= it <= 17  // How many significant digits to 
 pub type Direction = down | up
 
 // Only digits after the point are dropped, and the sign and the exponent stay as they are.
-pub fn round(number: [u8], precision: Precision, direction: Direction) -> List<u8> {
+pub fn round(number: [u8], significant: Int, direction: Direction) -> List<u8> {
+  require significant >= 1
+
   claim is_rounded(result, number, direction)
 
   // Nothing is padded, a decimal stays a decimal, and only a zero is shown as zero.
@@ -22,7 +24,7 @@ pub fn round(number: [u8], precision: Precision, direction: Direction) -> List<u
 
   end = number.skip(point + 1, digits)
   mantissa = concat([number[start..point], number[point + 1..end]])
-  size = size_to_keep(mantissa, point - start, precision)
+  size = size_to_keep(mantissa, point - start, significant)
   if size >= mantissa.size { return copy number }
 
   is_away_from_zero = (direction is :down) == number.starts_with("-")
@@ -39,9 +41,9 @@ pub fn round(number: [u8], precision: Precision, direction: Direction) -> List<u
 }
 
 // One digit always stays after the point, and a zero keeps no more than that.
-fn size_to_keep(mantissa: [u8], whole_size: Int, precision: Precision) -> Int {
+fn size_to_keep(mantissa: [u8], whole_size: Int, significant: Int) -> Int {
   zeros = mantissa.skip(0, "0")
-  if zeros == mantissa.size { whole_size + 1 } else { max(zeros + precision, whole_size + 1) }
+  if zeros == mantissa.size { whole_size + 1 } else { max(zeros + significant, whole_size + 1) }
 }
 
 fn first_digits(mantissa: [u8], size: Int, rounds_up: Bool) -> List<u8> {

@@ -1,6 +1,7 @@
 // Sums up what many processes said in the same words, as a few rows.
 part summary_rules, proofs/summary
 
+import ./borders { Borders, Judged, Kind }
 import ./bounds { Fit }
 import ./numbers { Number, Valid }
 import ./outliers { Bands, Norm, is_distant, is_fair, is_norm_of }
@@ -248,6 +249,24 @@ fn Column.class_of(self, value: F64) -> Class {
   }
 }
 
+table Class.kind(self) -> Kind? {
+  :inside(0)  => :usual
+  :inside(_)  => :outlier
+  :low(_)     => :low
+  :high(_)    => :high
+  :fill(_)    => :fill
+  :invalid(_) => none
+}
+
+// A number's kind is its own, whatever marks the rest of its line has.
+pub fn borders_at(sayings: [Saying], fit: Fit, earlier: Precedent, at: Int) -> Borders {
+  known = column_of(sayings, fit, earlier, at)
+  Borders.of(sayings.filter_map(saying => {
+    :valid(number) = saying.numbers[at] else return none
+    Judged { number, kind: try known.class_of(number.value).kind() }
+  }))
+}
+
 fn distance_in(bands: Bands?, value: F64) -> Int {
   bands?.distance(value) else panic("a standing that a number has there has bands")
 }
@@ -320,11 +339,15 @@ pub fn Row.is_invalid(self) -> Bool { @fields.any(field => field is :invalid(_))
 // No healthy model prints such a line.
 pub fn Row.is_bad(self) -> Bool { @is_invalid() or @is_low or @is_high }
 
-pub fn Field.text(self, precision: Precision?) -> List<u8> {
+pub fn Field.text(self, precision: Precision?, borders: Borders) -> List<u8> {
   // A range is only shown as one number if its ends are equal.
   claim match self {
     :range(low, high) => result
-        == "[" + end_text(low, precision, :down) + ".." + end_text(high, precision, :up) + "]"
+        == "["
+          + end_text(low, precision, borders, :down)
+          + ".."
+          + end_text(high, precision, borders, :up)
+          + "]"
       or (high.value <= low.value and result == low.text)
     :invalid(text) => result == text
   }
@@ -333,17 +356,42 @@ pub fn Field.text(self, precision: Precision?) -> List<u8> {
   claim if self is :range(low, high) and identical(low, high) { result == low.text }
 
   match self {
-    :range(low, high) if low.is_below(high) =>
-      concat(["[", end_text(low, precision, :down), "..", end_text(high, precision, :up), "]"])
+    :range(low, high) if low.is_below(high) => concat([
+      "[",
+      end_text(low, precision, borders, :down),
+      "..",
+      end_text(high, precision, borders, :up),
+      "]",
+    ])
     :range(only, _) => copy only.text
     :invalid(text) => copy text
   }
 }
 
 // Ends are rounded outward. To the nearest, a range could leave out the very numbers at its ends.
-fn end_text(end: Valid, precision: Precision?, outward: Direction) -> List<u8> {
+fn end_text(end: Valid, precision: Precision?, borders: Borders, outward: Direction) -> List<u8> {
   claim if precision is none { result == end.text }
   claim rounding.is_rounded(result, end.text, outward)
+  claim if borders.beyond(end, outward) is some(other) {
+    result == end.text or stops_short(result, other, outward)
+  }
 
-  if precision is some(digits) { rounding.round(end.text, digits, outward) } else { copy end.text }
+  digits = precision else return copy end.text
+  other = borders.beyond(end, outward) else return rounding.round(end.text, digits, outward)
+
+  // More digits never take an end further out, so the fewest can be found by halving.
+  more = end.text.size.partition_point(
+    extra => not stops_short(rounding.round(end.text, digits + extra, outward), other, outward)
+  )
+  if more == end.text.size {
+    copy end.text
+  } else {
+    rounding.round(end.text, digits + more, outward)
+  }
+}
+
+// An end that was rounded beyond the largest double has passed every value.
+fn stops_short(shown: [u8], other: Valid, outward: Direction) -> Bool {
+  :valid(end) = numbers.read(shown) else return false
+  if outward is :up { end.is_below(other) } else { other.is_below(end) }
 }

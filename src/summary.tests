@@ -8,7 +8,7 @@ fn rows_of(lines: [Str], terms: Str = "") -> List<Text> {
 
   fit = Fit { terms: Map.of_pairs([(0, Terms.parse(terms))]) }
   summarize(sayings, fit, Precedent {}).map(row => {
-    fields = row.fields.map(field => field.text(none).utf8_lossy()).join(" ")
+    fields = row.fields.map(field => field.text(none, Borders.new()).utf8_lossy()).join(" ")
     var text = "{row.count} of {row.processes}: {fields}"
     if row.is_low { text.add(" (low)") }
     if row.is_high { text.add(" (high)") }

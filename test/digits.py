@@ -60,9 +60,40 @@ assert code == 1 and all(kind in plain for kind in ["said", "LOW", "HIGH", "fill
 for digits in [1, 3, 4, 9, 17]:
     assert run(text, *options, "-d", str(digits)) == (code, errors, shortened(plain, digits)), digits
 
+# So many values crowd these bounds that the ends beside them need more digits.
+LOW, HIGH = Decimal("270.0371"), Decimal("305.9123")
+with open("bounds", "w") as bounds:
+    bounds.write(f"T {{{LOW}..{HIGH} patchy}}\n")
+
+
+def side(value):
+    return (value > HIGH) - (value < LOW)
+
+
+def stopped(number, digits, direction, values):
+    end = Decimal(number)
+    low, high = sorted([end, Decimal(rounded(number, digits, direction))])
+    if any(low <= value <= high and side(value) != side(end) for value in values):
+        return stopped(number, digits + 1, direction, values)
+    return rounded(number, digits, direction)
+
+
+for _ in range(5):
+    values = [Decimal(field(0)) for _ in range(PROCESSES)]
+    text = "".join(f"{process}: T {value}\n" for process, value in enumerate(values))
+    code, errors, plain = run(text, *options)
+    expected = RANGE.sub(lambda ends: f"[{stopped(ends[1], 3, ROUND_FLOOR, values)}..{stopped(ends[2], 3, ROUND_CEILING, values)}]", plain)
+    assert expected != shortened(plain, 3) and run(text, *options, "-d", "3") == (code, errors, expected)
+
 # A number may be of any length, and a line may hold a whole array.
 zeros, nines, count = "0" * 1_000_000, "9" * 1_000_000, 100_000
 text, expected = f"0: q 0.{zeros}1239\n1: q 0.{nines}\n", f"q [0.{zeros}123..1.000]"
 assert run(text, "-d", "3") == (0, "", f"step -  said       2  0-1: {expected}\n")
 text = f"0: q{' 1.2399' * count}\n1: q{' 4.5601' * count}\n"
 assert run(text, "-d", "3") == (0, "", f"step -  said       2  0-1: q{' [1.23..4.57]' * count}\n")
+
+# The two last values are different doubles, but only all the digits keep them apart.
+with open("bounds", "w") as bounds:
+    bounds.write("q {..9007199254740994}\n")
+text = f"0: q 1\n1: q 9007199254740994.{nines}\n2: q 9007199254740995\n"
+assert run(text, "-b", "bounds", "-d", "3") == run(text, "-b", "bounds")
