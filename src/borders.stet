@@ -15,6 +15,8 @@ pub fn Borders.new() -> Borders { Borders {} }
 
 // Values that are equal as doubles have to be of one kind.
 pub fn Borders.of(take values: List<Judged>) -> Borders {
+  if values.all(value => value.kind == values[0].kind) { return Borders {} }
+
   values.sort_with((left, right) => left.number.is_below(right.number))
   var rising = List<Border>()
   for at in 1..values.size {

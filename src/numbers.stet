@@ -185,15 +185,14 @@ fn invalid_names_end(text: [u8], start: Int) -> Int? {
 // Returns where the longest name of a NaN or an infinity ends, if one begins at `start`.
 pub fn invalid_name_end(text: [u8], start: Int) -> Int? {
   rest = text[start..]
-  if starts_no_case(rest, "infinity") { return start + 8 }
+  if rest.starts_with_no_case_ascii("inf") {
+    return start + if rest.starts_with_no_case_ascii("infinity") { 8 } else { 3 }
+  }
+
+  if not rest.starts_with_no_case_ascii("nan") { return none }
 
   // In any other case, NaNS is a plural.
-  if starts_no_case(rest, "nanq") or rest.starts_with("NaNS") { return start + 4 }
-  if starts_no_case(rest, "nan") or starts_no_case(rest, "inf") { start + 3 } else { none }
-}
-
-fn starts_no_case(text: [u8], word: [u8]) -> Bool {
-  text.first_items(word.size).equals_no_case_ascii(word)
+  start + if rest.starts_with_no_case_ascii("nanq") or rest.starts_with("NaNS") { 4 } else { 3 }
 }
 
 // Fortran fills a field with stars when its number doesn't fit.
