@@ -208,13 +208,13 @@ The input can't settle these.
 - `1.0001234.567`, `1.-2.` and `qmin-Infinity` are wordings of their own, so a process that prints one
   can be called silent for the usual wording. So is `1.0001.#IND`, where no sign parts the two.
 - So are `91234.K`, `91234.;`, `91234.-Inf` and `91234..`, where what follows the point doesn't make it
-  padding. A pattern with a unit misses such a number, and so does one for the number after it.
+  padding. A pattern that goes on past the point, as `T= {150..350} K` does, misses such a number.
 - Fields of stars that touch can't be counted, and are one number. So `T=****************` is INVALID,
   but its process can be called silent for `T= 280.10 281.20`.
 - `Infinity91234.56` is a word and the number 56, and `Infinity-InfinityK` is a word. Neither is marked.
 - In `NX: *** NY ***`, two overflowed fields look like a banner, and aren't marked. `ocean: *** Warning ***`
   and `ocean *** WARNING ***` are marked invalid.
-- A too-large number such as `12345e999`, or a whole one of over 309 digits, looks like hex, and isn't
+- A too-large number such as `12345e999`, or a whole one of 310 digits, looks like hex, and isn't
   marked. A shorter id, such as `7e512a`, is marked invalid. Any other id that begins with a digit, such
   as `7e51abc`, is still a number and a word.
 - A NaN that touches a unit that isn't listed, as in `T=nandeg`, is a word, and `[INF]` is marked
@@ -241,17 +241,18 @@ The rules below are proved for every input. Three gaps apply to all of them:
 - A number that stands apart is read whole. To stand apart, it begins the line, follows a space or `=`, or
   is a signed decimal. And after it comes a space, a comma, `)`, `]`, a signed decimal or the line's end,
   with or without a point first.
-  - That covers whole numbers, decimals such as `-0.12E-01`, NaN, `NaNS`, infinities, `1.#IND` and the
-    like, and stars that aren't a banner.
+  - That covers whole numbers that fit in a double, decimals such as `-0.12E-01`, NaN, `NaNS`, infinities,
+    `1.#IND` and the like, and stars that aren't a banner.
   - NaN or an infinity between `=` and a listed unit is read whole too.
   - These rules on signs and numbers need step words made of letters, which `-` or `_` may join.
 - `step 12`, `Step No. 12`, `nstep=12` and `step [12]` name step 12, and so on for any whole number that
   stands apart. That's for the usual step words, where the line's first one begins the line or follows a
   space, and isn't in a rate.
 - A line names no step if it has no step word, or only has one in a rate that's listed under Input.
-- Only tested: cutting the input into lines; labels; other numbers; a number's value, and so whether it's
-  invalid; that words and banners aren't taken for numbers; and whether two wordings are the same. So are
-  other steps and step words, such as `step 12/90`, `step 1,000` and dates, and that `substep 3` and
+- Only tested: cutting the input into lines; labels; other numbers, such as those of `NaNInfinity`; a
+  number's value, and so whether it's invalid; that words, ids in hex and banners aren't taken for numbers;
+  and whether two wordings are the same, with or without a point. So are other steps and step words, such
+  as `step 12/90`, `step 1,000` and dates; which of several step words wins; and that `substep 3` and
   `time step (60 s)` name none.
 
 **Merging**
@@ -297,8 +298,8 @@ These hold with any bounds, or none.
   its point, and turns no other number into zero.
 - `--digits` doesn't change a message's lines, their order, kinds, counts or process lists.
 - An invalid number isn't shortened, nor is one that all of a line's processes printed alike.
-- An end stops short of the nearest value of another kind that was found, or else stays as printed. That's
-  checked on each call. Finding that value is only tested.
+- Each end is checked against the nearest value of another kind that was found, and stops short of it or
+  stays as printed. Finding that value is only tested.
 - Only tested: that an end is shortened to N digits or the fewest more, or at all; reading the option; and
   that the rest of the output stays the same.
 

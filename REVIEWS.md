@@ -1,5 +1,10 @@
 # Reviews
 
+Each review describes the commit that it names. These of their bugs are still open:
+
+- From the first, bug 4: fields of stars that touch, which README.md now lists as a limit, and `-nan(ind)`.
+- From the second, bugs 3, 4 and 5.
+
 ## 2027-01-08, at 02fccf8
 
 Tried on the built tool: Fortran, C and NumPy number formats, packed and overflowed fields, text that

@@ -129,6 +129,11 @@ test "what the input can't settle is read as README.md says" {
   expect split("timestep=60 nstep=5", ["nstep"]).step == "5"
   expect numbers_in("1.0001234.567 1.-2. qmin-Infinity") == "1.0001234 567 1 2"
   expect numbers_in("T=nandeg [INF]") == "INF"
+  expect step_of("ms/model step: 12") == "12"
+  expect numbers_in("T=**************** Infinity91234.56 T=Infinity-InfinityK")
+    == "**************** 56"
+  expect numbers_in("NX: *** NY *** 12345e999 7e512a 7e51abc") == "7e512 7e51"
+  expect numbers_in("ocean: *** Warning *** ocean *** WARNING ***") == "*** *** *** ***"
 }
 
 const alphabet = ["step", " ", "1", "0", ".", "-", "e", "*", "***", "nan", "_", ":", "x", "é"]
