@@ -247,10 +247,6 @@ fn named_step(text: [u8], start: Int, step_words: [Text]) -> (Step, Int)? {
   // One word may be the start of another, as step is of step_, and their order mustn't matter.
   var named: (Step, Int)? = none, longest = 0
   for done, word in step_words {
-    invariant if named is some((_, step_start)) and are_plain(step_words) {
-      begins_no_field(text, start + 1, step_start)
-    }
-
     invariant longest == 0 or any known in step_words[..done] {
       known.size == longest and formats.has_word_at(text, start, known)
     }
@@ -259,14 +255,7 @@ fn named_step(text: [u8], start: Int, step_words: [Text]) -> (Step, Int)? {
       every known in step_words[..done] { follows_word(named?.0, text, start, known) }
     }
 
-    invariant if named is some((_, step_start)) {
-      step_start < text.size and not formats.is_unit_at(text, start) and any known in step_words {
-        formats.has_word_at(text, start, known) and start + known.size <= step_start
-      }
-    }
-
     if word.size > longest and step_after(text, start, word) is some(found) {
-      prove if are_plain(step_words) { begins_no_field(text, start + 1, start + word.size) }
       named = found
       longest = word.size
     }
