@@ -3,7 +3,7 @@
 ## Open questions about the spec
 
 - Should a point be padding before a unit or an invalid number too? `2F8.0` can print
-  `91234.Infinity`, and `F8.0,'K'` prints `91234.K`. Today it's only padding before what the ticket lists,
+  `91234.Infinity`, and `F8.0,'K'` prints `91234.K`. Today it's only padding before what README.md lists,
   so these are wordings of their own, under README.md's limits, and rule 16 doesn't reach them.
 
 ## Rules that must always hold

@@ -207,13 +207,13 @@ The input can't settle these.
 - A hyphen can't always be told from a minus: in `0.5-1.5`, the second number counts as negative.
 - `1.0001234.567`, `1.-2.` and `qmin-Infinity` are wordings of their own, so a process that prints one
   can be called silent for the usual wording. So is `1.0001.#IND`, where no sign parts the two.
-- So are `91234.K`, `91234.;`, `91234.-Inf` and `91234..`, where what follows the point doesn't make it
-  padding. A pattern that goes on past the point, as `T= {150..350} K` does, misses such a number.
+- `91234.K`, `91234.;`, `91234.-Inf` and `91234..` are wordings of their own too, since the point isn't
+  padding there. A pattern that goes on past the point, as `T= {150..350} K` does, misses such a number.
 - Fields of stars that touch can't be counted, and are one number. So `T=****************` is INVALID,
   but its process can be called silent for `T= 280.10 281.20`.
 - `Infinity91234.56` is a word and the number 56, and `Infinity-InfinityK` is a word. Neither is marked.
-- In `NX: *** NY ***`, two overflowed fields look like a banner, and aren't marked. `ocean: *** Warning ***`
-  and `ocean *** WARNING ***` are marked invalid.
+- In `NX: *** NY ***`, two overflowed fields look like a banner, and aren't marked.
+  `ocean: *** Warning ***` and `ocean *** WARNING ***` are marked invalid.
 - A too-large number such as `12345e999`, or a whole one of 310 digits, looks like hex, and isn't
   marked. A shorter id, such as `7e512a`, is marked invalid. Any other id that begins with a digit, such
   as `7e51abc`, is still a number and a word.
