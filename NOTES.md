@@ -1,69 +1,63 @@
 # Notes
 
-## Open questions about the spec
-
-- Should a point be padding before a unit or an invalid number too? `2F8.0` can print
-  `91234.Infinity`, and `F8.0,'K'` prints `91234.K`. Today it's only padding before what README.md lists,
-  so these are wordings of their own, under README.md's limits, and rule 16 doesn't reach them.
-
 ## Rules that must always hold
+
+Rules 4, 7 and 9 don't reach the lines under README.md's limits. README.md also lists the known faults
+that break a rule.
 
 1. Each input line is counted in exactly one output line.
 2. A list of processes names exactly those that said the message.
-3. Messages from different model steps never merge. So a rate that README.md lists names no step, and
-   the order of `-s` doesn't matter.
-4. An invalid number is never hidden inside a range.
-5. A range, as it's shown, holds every number that it stands for, with its sign, and a distant outlier
-   stays out of it, unless it's `patchy`. So `--digits` rounds a low end down and a high end up, and not
-   to the nearest. It never makes a range hold a value of another kind that it didn't hold unrounded,
-   among the lines written together.
+3. Messages from different model steps never merge.
+4. An invalid number is never hidden inside a range, and is marked in every form that README.md lists.
+   Neither a point that ends a number nor infinities that touch can hide a bad value.
+5. A range, as it's shown, holds every number that it stands for, with its sign. A distant outlier stays
+   out of it, unless it's `patchy`.
 6. No line is held for longer than the wait, apart from time spent writing earlier output.
-7. A process that said a message is never called silent for it, however tightly its decimals are
-   packed. That doesn't reach the wordings under README.md's limits.
+7. A process that said a message is never called silent for it, even if its numbers are invalid, touch
+   each other or end with a point.
 8. A late value that's distant from the larger batch written before it is marked, and never shares a
    range with a usual one, unless it's `patchy`.
-9. A process that hangs partway through a message's repeats is still named silent. That doesn't reach
-   one that has announced a later step, as under README.md's limits.
-10. An invalid number in any form that README.md lists is marked, is in no range, and doesn't get its
-    process called silent, apart from the limits there.
-11. A valid number outside its bounds, unless it's a fill value, is marked LOW or HIGH, and never
-    shares a range with one that's inside them or beyond the other end.
-12. A fill value never shares a range with any other value.
-13. Bounds never change a line's step, who is counted for a message, or who is called silent.
-14. `--digits` changes only the ends of ranges. The lines, their order, kinds, counts and process lists,
-    and the exit code are the same as without it.
-15. A shortened number differs from the printed one by less than one unit of its own last digit.
-16. A point that ends a number, or infinities that touch, never hide a bad value or get a speaker
-    called silent, apart from README.md's limits.
+9. A process that hangs partway through a message's repeats is named silent.
+10. A fill value never shares a range with any other value. Any other valid number outside its bounds is
+    marked LOW or HIGH, and never shares a range with one that's inside them or beyond the other end.
+11. Bounds never change a line's step, who is counted for a message, or who is called silent.
+12. `--digits` changes only the ends of ranges, and not the lines, their order, kinds, counts or process
+    lists, or the exit code. An end moves outward, by less than one unit of its own last digit. It never
+    takes in a value of another kind that the range didn't hold unrounded, among the lines written
+    together.
 
 ## Other rules
+
+### Steps
 
 - A step is a whole number, or a stamp such as `2027-01-08_06:00`, after the line's first step word
   that has one. Case, a plus sign and leading zeros don't matter.
 - A date that begins with its year may have slashes, and spaces before its time, which are shown as
   `_`. The seconds of `06:00:30.25` keep their fraction. `step 12/90` is step 12.
-- `step 0.5` names no step, but `time step 30` and `day 3 / step 12` do.
 - All steps that Fortran prints as equally many stars are one step, which comes after every number of
   that width.
 - A process has reached the furthest step that it has named, even if it then names an earlier one.
   Every step is later than the time before the first.
-- Every process has to print the step. If only process 0 does, its lines stay apart from the rest.
+
+### Numbers and words
+
 - Digits that follow a letter, as in `no2` or `node17`, are wording. After `_`, they're a number.
   So is a step that touches its word, as in `step12` or `step no2`.
-- The sign rule comes before an exponent, so `12.5E-0.32` is 12.5 and -0.32.
+- Letters after `-` or `_` go on with a word, so `nan-inf-check` and `550e8400-e29b` are each one word.
+- The sign rule comes before an exponent, so `12.5E-0.32` is 12.5 and -0.32. An invalid number counts as
+  a number for that rule, so `NaN-Infinity` is two.
 - An exponent needs no letter if it has three digits and at most one comes before the point. So
   `-.1234+105` is one number, and `20.5-100` is two.
 - A point that's padding is passed over in a row that begins with stars, as in `***** 3.`, and before
-  a step's bracket, so `step (12.)` is step 12. `*****.` is still stars alone.
+  a step's bracket, so `step (12.)` is step 12. `*****.` counts as stars alone.
 - In a banner after a colon, any padding counts as a space, and the capitals are A to Z. Its text may
   have numbers and name a step, but its stars name none.
-- A word that begins in hex goes on as any word does, so `550e8400-e29b` is one.
-- An invalid number counts as a number for the sign rule, so `NaN-Infinity` is two. `nan-inf-check`
-  is a word.
 - A word of several NaNs and infinities may touch a unit wherever one may, as in `T=nannanK`.
-- For spacing, a sign that touches a point, as in `max.-0.5` or `12.-0.5`, touches a word or number.
 - `1.#IND` and the like stand for decimals, in just that case. So `qmin-1.#IND` has a sign, and they
   may touch any unit.
+
+### Output
+
 - Lines with the same invalid text in the same place merge, so a NaN on every process is one line.
 - Fewer than three values have no outlier. Where most agree exactly, their spread counts as one unit
   of the finest printed digit.
@@ -71,8 +65,11 @@
 - Machines that are wholly silent share a line, and so do those with one silent process. Any other
   machine with silent processes gets its own.
 - Padding is written as one space. Other bytes pass through, even if they aren't UTF-8.
+- For spacing, a sign that touches a point, as in `max.-0.5` or `12.-0.5`, touches a word or number.
 - A last line with no newline is counted, even if a signal or a read error cut it short.
-- `--processes` and `--machines` have to agree, if both are given.
+
+### Bounds
+
 - A pattern is fitted to a wording, where a number is no part of a word. So `T={0..}` fits `T=280K`,
   and `{0..}` fits `out_17`. Fits may overlap, and one whose terms all lose still counts as a match.
 - The words that a pattern may not cut have letters of any script, so `T= {}` doesn't fit `ΔT= 5`.
@@ -82,13 +79,15 @@
 - In a bounds file, `#` only begins a comment at the start of a line, spaces aside. The file needn't be
   UTF-8, and may have CR LF or a byte-order mark. Only its first bad line is named.
 - `{..}`, `{0 .. 5}` and `{fill -999.}` are malformed, and `{0...5}` ends at .5.
-- Fill values that are equal as doubles merge. If their digits still differ, both ends are shown.
-- With `-b`, an INVALID line gives exit code 1 even if no pattern fits it, or the file has none.
+- If fill values are equal as doubles but differ in their digits, both ends are shown.
 - Patterns that matched nothing are named after a signal too, but not after a read error or lost output.
-- With `--digits`, a carry fills the place of a missing 0, so `.99996` can become `1.0000`. It never
-  changes an exponent, even one with no letter, so `9.99996+105` can become `10.000+105`.
-- With `--digits`, a number's kind is its own, so a usual number in an INVALID or OUTLIER line is usual.
-  A patchy one is usual too. An end is compared with other values by its digits, and not as a double,
-  and may keep more than 17.
+
+### Digits
+
+- A carry fills the place of a missing 0, so `.99996` can become `1.0000`. It never changes an exponent,
+  even one with no letter, so `9.99996+105` can become `10.000+105`.
+- A number's kind is its own, so a usual number in an INVALID or OUTLIER line is usual. A patchy one is
+  usual too. An end is compared with other values by its digits, and not as a double, and may keep more
+  than 17.
 - Only a number that a process printed can be invalid. So the largest double is rounded like any other
   end, to `1.80E+308` at 3 digits.

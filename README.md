@@ -26,7 +26,7 @@ Build it with `stet release -o out/chorus`, and pipe a labeled job through it, a
 |-|-|
 | `FILE` | Read this, and not standard input. |
 | `-n`, `--processes N` | The processes are 0 to N-1. A message is written as soon as all have said it. |
-| `-m`, `--machines FILE` | A host file, which also gives N. Each line, `NAME`, `NAME:COUNT` or `NAME slots=COUNT`, takes the next processes. |
+| `-m`, `--machines FILE` | A host file, which also gives N, and has to agree with `-n`. Each line, `NAME`, `NAME:COUNT` or `NAME slots=COUNT`, takes the next processes. |
 | `-b`, `--bounds FILE` | What's physical for each number. See Bounds, below. |
 | `-d`, `--digits N` | Round the ends of ranges to N significant digits, from 1 to 17. See Digits, below. |
 | `-w`, `--wait TIME` | How long a message waits after its first line, such as `500ms` or `2m`. The default is `5s`. |
@@ -37,7 +37,8 @@ Without N, every message takes the whole wait, and the job ends at the highest p
 ## Input
 
 Lines are labeled as Slurm (`17: text`), MPICH (`[17] text`) or Open MPI (`[1,17]<stdout>:text`)
-labels them. A line that names no step is in the one that its process named last. Two lines have the
+labels them. A line that names no step is in the one that its process named last, so every process has
+to print the step. If only process 0 does, its lines stay apart from the rest. Two lines have the
 same wording if only their numbers and padding differ. If a process repeats a message within a step,
 its second line merges with the others' second, and so on.
 
