@@ -1409,6 +1409,151 @@ test "--digits takes a whole number from 1 to 17" with scenarios {
   })
 }
 
+test "a host file may have comments and slots, and has to agree with the count" with scenarios {
+  with_tool(() => {
+    write_file("hosts", "# the job\na:2\nb slots=2\nc:3\nd:2\n")
+    input = "7: step 1 T= 283\n0: step 1 T= 280\n4: step 1 T= 282\n1: step 1 T= 281\n"
+    output = [
+      "step 1  said       4  0-1,4,7: step 1 T= [280..283]\n",
+      "step 1  SILENT     0  2-3: 2 processes, all of b\n",
+      "step 1  SILENT     0  5-6: 2 processes of 3 on c\n",
+      "step 1  SILENT     0  8: 1 process on d\n",
+    ]
+    expect run_command("-m hosts", input: input) == CommandResult { stdout: output.join("") }
+    expect run_command("-m hosts -n 8", input: "0: step 1\n") == CommandResult {
+      exit_code: 2,
+      stderr: "chorus: --machines has 9 processes, but --processes is 8\n",
+    }
+  })
+}
+
+test "a file may mix labels, and a time or a process beyond the job is no label" with scenarios {
+  with_tool(() => {
+    input = [
+      "[0] step 2 cfl 0.41",
+      "17:05 queue drained",
+      "[1,1]<stdout>:step 2 cfl 0.42",
+      "[3] step 2 cfl 0.44",
+      "[1,2]<stderr>:step 2 cfl 0.43",
+    ]
+    output = [
+      "step 2  said       3  0-2: step 2 cfl [0.41..0.43]\n",
+      "step -  other      1  -: 17:05 queue drained\n",
+      "step -  other      1  -: [3] step 2 cfl 0.44\n",
+    ]
+    write_file("job.txt", input.join("\n"))
+    expect run_command("-n 3 job.txt") == CommandResult { stdout: output.join("") }
+  })
+}
+
+test "a step may be a count with commas, a date or stars" with scenarios {
+  expect_output(
+    "-n 1",
+    [
+      "0: step 1,000 go",
+      "0: step 1,001 go",
+      "0: step 2027-01-08 06:00 go",
+      "0: wrote restart",
+      "0: step 2027/01/09 go",
+      "0: step (12.) go",
+      "0: step *** go",
+    ],
+    [
+      "step 1000  said       1  0: step 1,000 go",
+      "step 1001  said       1  0: step 1,001 go",
+      "step 2027-01-08_06:00  said       1  0: step 2027-01-08 06:00 go",
+      "step 2027-01-08_06:00  said       1  0: wrote restart",
+      "step 2027/01/09  said       1  0: step 2027/01/09 go",
+      "step 12  said       1  0: step (12.) go",
+      "step ***  INVALID    1  0: step *** go",
+    ],
+  )
+}
+
+test "a rare message and a routine one in the same step show up different processes"
+    with scenarios {
+  expect_output(
+    "",
+    [
+      "0: step 1",
+      "1: step 1",
+      "2: step 1",
+      "3: step 1",
+      "4: step 1",
+      "0: saving",
+      "1: step 2",
+      "2: step 2",
+      "3: step 2",
+      "4: step 2 retry",
+    ],
+    [
+      "step 1  said       5  0-4: step 1",
+      "step 1  said       1  0: saving",
+      "step 2  said       3  1-3: step 2",
+      "step 2  SILENT     0  0,4: 2 processes",
+      "step 2  said       1  4: step 2 retry",
+      "step 2  SILENT     0  0: 1 process",
+    ],
+  )
+}
+
+test "a crowd of like outliers shares a line, and one beyond them has its own" with scenarios {
+  times = List.filled_by(20, at => 10 + at % 3) + List.filled_by(9, at => 900 + at) + [50_000]
+  expect_output(
+    "-n 30",
+    [List.filled_by(30, process => "{process}: step 3 took {times[process]} ms").join("\n")],
+    [
+      "step 3  said      20  0-19: step 3 took [10..12] ms",
+      "step 3  OUTLIER    9  20-28: step 3 took [900..908] ms",
+      "step 3  OUTLIER    1  29: step 3 took 50000 ms",
+    ],
+  )
+}
+
+test "invalid numbers that touch or begin a row are marked, but a banner isn't" with scenarios {
+  expect_output(
+    "-n 2",
+    [
+      "0: T=280.5 281.5K",
+      "1: T=nannanK",
+      "0: 1.0 2.5",
+      "1: ***** 3.",
+      "0: run: *** AT step 7 ***",
+      "1: run: *** AT step 7 ***",
+      "0: q 1.0 2.0 3.0",
+      "1: q NaN-InfInf",
+    ],
+    [
+      "step -  said       1  0: T=280.5 281.5K",
+      "step -  INVALID    1  1: T=nan nanK",
+      "step -  said       1  0: 1.0 2.5",
+      "step -  INVALID    1  1: ***** 3",
+      "step 7  said       2  0-1: run: *** AT step 7 ***",
+      "step 7  said       1  0: q 1.0 2.0 3.0",
+      "step 7  INVALID    1  1: q NaN -Inf Inf",
+    ],
+  )
+}
+
+test "a low end stays as printed if it's that close to a LOW value" with scenarios {
+  expect_bounded(
+    "-n 4 -d 2 -b bounds",
+    [`q {0.1232..1 fill 0.459}`],
+    [
+      "0: step 4 q 0.1234",
+      "1: step 4 q 0.4567",
+      "2: step 4 q 0.1231",
+      "3: step 4 q 0.459",
+    ],
+    [
+      "step 4  said       2  0-1: step 4 q [0.1234..0.457]",
+      "step 4  LOW        1  2: step 4 q 0.1231",
+      "step 4  fill       1  3: step 4 q 0.459",
+    ],
+    exit_code: 1,
+  )
+}
+
 test "a reader that goes away ends the tool with 141" with scenarios {
   with_tool(() => {
     tool = start_command("log")
