@@ -1,16 +1,14 @@
 // Takes a line's text apart into its wording, its numbers and the model step that it names.
 part wording_rules
 
-import ./banners
 import ./formats { is_field, is_signed_decimal_at, is_unbroken, is_unspaced }
 import ./numbers
+import ./tokens { alphanumerics }
 
 const letters = ascii_set_where(c => c is 'a'..='z' | 'A'..='Z')
-const alphanumerics = ascii_set_where(c => c is 'a'..='z' | 'A'..='Z' | '0'..='9')
 const digits = ascii_set("0123456789")
 const spaces = ascii_set(" \t")
 const after_step_word = ascii_set(" \t=:#")
-const after_point = ascii_set_where(c => c.is_space() or c is ',' | ')' | ']')
 const number_mark = '\n'  // No line has one, so no text can be taken for a number.
 
 pub const usual_step_words: List<Text> = ["step", "timestep", "time-step", "nstep", "istep"]
@@ -59,7 +57,8 @@ pub fn split(text: [u8], step_words: [Text]) -> Parts {
     spec before = at
     if in_banner and text[at] == '*' {
       at += 1
-    } else if number_end(text, at, follows_number: at > 0 and at == piece_start) is some(end) {
+    } else if tokens.number_end(text, at, follows_number: at > 0 and at == piece_start)
+        is some(end) {
       parts.pieces.push(text[piece_start..at])
       parts.numbers.push(text[at..end])
       parts.spans = proof_only(parts.spans + [Span { start: at, end }])
@@ -71,7 +70,7 @@ pub fn split(text: [u8], step_words: [Text]) -> Parts {
       parts.step = step
       at = start
     } else {
-      at = word_end(text, at)
+      at = tokens.word_end(text, at)
     }
 
     prove if step_words == usual_step_words {
@@ -102,15 +101,7 @@ pub fn without_point(piece: [u8], next_number: [u8]?) -> [u8] {
     return piece
   }
 
-  piece[past_point(piece, 0)..]
-}
-
-// Passes over a point that ends the number before `at`. That's padding, since the point of 91234.
-// can't be told from a full stop, and the same field has none when it holds 280.10 or NaN.
-fn past_point(text: [u8], at: Int) -> Int {
-  if text.get(at) != '.' { return at }
-  next = text.get(at + 1) else return at + 1
-  if after_point.has(next) or numbers.is_decimal_sign_at(text, at + 1) { at + 1 } else { at }
+  piece[tokens.past_point(piece, 0)..]
 }
 
 // Returns the text before, between and after a wording's numbers.
@@ -142,88 +133,11 @@ fn is_banner(text: [u8]) -> Bool {
       at += 1
     } else {
       follows_number = at > 0 and not text[at - 1].is_space()
-      at = past_point(text, number_end(text, at, follows_number) else return true)
+      at = tokens.past_point(text, tokens.number_end(text, at, follows_number) else return true)
     }
   }
 
   false
-}
-
-// A word keeps its digits, since no2 and no3 are different things, but out_17 ends with a number.
-fn word_end(text: [u8], start: Int) -> Int {
-  claim if start < text.size and alphanumerics.has(text[start]) { is_unbroken(text, start, result) }
-  claim if formats.may_end_field(text, start) { result == start }
-
-  var end = text.skip(start, alphanumerics)
-  while text.get(end) is some('_' | '-') and text.get(end + 1) is some(next) and next.is_letter() {
-    end = text.skip(end + 1, alphanumerics)
-  }
-
-  end
-}
-
-fn number_end(text: [u8], start: Int, follows_number: Bool) -> Int? {
-  claim if any word in usual_step_words { formats.has_word_at(text, start, word) } {
-    result is none
-  }
-
-  claim if result is some(end) { is_unbroken(text, start, end) }
-  claim if is_signed_decimal_at(text, start) { result is not none }
-  claim if formats.is_banner_side(text, start) { result is none }
-  claim every end: Size {
-    if is_field(text, start, end) { result == end }
-  }
-
-  // In 1-5 or 1.2.3, the mark is a separator, and not the start of a number.
-  is_attached = start > 0 and (alphanumerics.has(text[start - 1]) or text[start - 1] == '.')
-  match text[start] {
-    '0'..='9' => {
-      end = try numbers.decimal_end(text, start)
-      if numbers.begins_hex_word(text, start, end) { none } else { end }
-    }
-    '+' | '-' | '.' if not is_attached =>
-      numbers.decimal_end(text, start) else invalid_word_end(text, start)
-    '+' | '-' if numbers.is_decimal_sign_at(text, start) => numbers.decimal_end(text, start)
-    // In NaN-InfInf, the whole word was checked at NaN. To do that for each would be quadratic.
-    '-' | 'n' | 'N' | 'i' | 'I' if follows_number and is_word_before(text, start) =>
-      numbers.invalid_name_end(text, numbers.after_sign(text, start))
-    '+' | '-' if follows_number => invalid_word_end(text, start)
-    'n' | 'N' | 'i' | 'I' => invalid_word_end(text, start)
-    '*' if not banners.is_side(text, start) => numbers.stars_end(text, start)
-    else => none
-  }
-}
-
-// The number that ends at `end` is a word such as NaN, and not one such as 1.#QNAN.
-fn is_word_before(text: [u8], end: Int) -> Bool {
-  text[end - 1].is_letter() and not numbers.ends_with_hash_name(text[..end])
-}
-
-// Only a whole word counts, so that inf_norm isn't taken for an infinity. But the word may be made
-// of several invalid numbers, as NaN-Infinity and NaNInfinity are. This returns where the first
-// ends.
-fn invalid_word_end(text: [u8], start: Int) -> Int? {
-  claim if result is some(end) { is_unbroken(text, start, end) }
-  claim every end: Size {
-    if formats.is_invalid_word(text, start, end)
-        and (formats.may_end_field(text, end)
-          or formats.is_between_equals_and_unit(text, start, end)) {
-      result == end
-    }
-  }
-
-  first_end = try numbers.invalid_name_end(text, numbers.after_sign(text, start))
-  if numbers.unit_start(text, start) is not none { return first_end }
-
-  end = try numbers.invalid_word_end(text, start)
-  var last_end = end
-  while text.get(last_end) == '-' and numbers.invalid_word_end(text, last_end) is some(next_end) {
-    invariant if formats.may_end_field(text, end) { last_end == end }
-
-    last_end = next_end
-  }
-
-  if word_end(text, last_end) == last_end { first_end } else { none }
 }
 
 // Returns the step and where it begins, if the word at `start` names one.
@@ -321,7 +235,7 @@ fn step_from(text: [u8], from: Int) -> (Step, Int)? {
   (step, end) = try step_at(text, start)
 
   // Brackets that hold more, as in "time step (60 s)", give no step.
-  next = text.get(text.skip(past_point(text, end), spaces))
+  next = text.get(text.skip(tokens.past_point(text, end), spaces))
   if closing is none or next == closing or next == '/' { (step, start) } else { none }
 }
 
@@ -373,7 +287,7 @@ fn step_at(text: [u8], start: Int) -> (Step, Int)? {
   end = try if text[start].is_digit() {
     numbers.decimal_end(text, start)
   } else {
-    number_end(text, start, follows_number: false)
+    tokens.number_end(text, start, follows_number: false)
   }
 
   if text[start] == '*' {
