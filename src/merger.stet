@@ -7,7 +7,7 @@ import ./formats { is_unspaced }
 import ./labels { Labeled }
 import ./processes { Process, ProcessCount, ProcessSet }
 import ./progress { Progress }
-import ./steps { StepSet }
+import ./step_set { StepSet }
 import ./summary { Precedent }
 import ./wording { Parts, Step }
 
