@@ -8,7 +8,7 @@ import ./machines { BadFile, Machines }
 import ./merger { Merger, Settings }
 import ./processes { max_processes }
 import ./rounding { Precision }
-import ./wording
+import ./steps
 
 type StepWord = Text
   where it.first_bytes(1).bytes.any(c => c.is_letter()), "must begin with a letter"
@@ -68,7 +68,7 @@ fn run(options: Options) -> u8 {
 
 fn step_words(options: Options) -> List<Text> {
   if options.step_words.is_empty() {
-    wording.usual_step_words
+    steps.usual_step_words
   } else {
     options.step_words.map(word => Text(word))
   }

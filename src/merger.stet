@@ -8,8 +8,9 @@ import ./labels { Labeled }
 import ./processes { Process, ProcessCount, ProcessSet }
 import ./progress { Progress }
 import ./step_set { StepSet }
+import ./steps { Step }
 import ./summary { Precedent }
-import ./wording { Parts, Step }
+import ./wording { Parts }
 
 // Lines can only merge if they have the same topic. There's no step before a process names one.
 data Topic { step: Step?, wording: List<u8> }

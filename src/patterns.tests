@@ -1,9 +1,11 @@
-fn parse(line: [u8]) -> Pattern { Pattern.parse(line, wording.usual_step_words) }
+import ./steps
+
+fn parse(line: [u8]) -> Pattern { Pattern.parse(line, steps.usual_step_words) }
 
 // Returns each of the message's numbers at which the pattern's first braces fit.
 fn starts(line: [u8], message: [u8]) -> List<Int> {
   pattern = parse(line)
-  words = wording.split(message, wording.usual_step_words).wording()
+  words = wording.split(message, steps.usual_step_words).wording()
   pieces = wording.pieces_of(words)
   List.filled_by(pieces.size, at => Int(at)).filter(at => pattern.fits(pieces, at))
 }

@@ -1,10 +1,6 @@
 // Follows which model step each process is in.
 import ./processes { Process, ProcessCount, ProcessSet }
-import ./wording { Step }
-
-const between_fields = ascii_set("-/_:T")
-
-type Rank = List<Int>
+import ./steps { Rank, Step, rank }
 
 // They differ after a line that names an earlier step, as in "wrote step 10".
 data Place { current: Step?, furthest: Rank }
@@ -115,32 +111,6 @@ pub fn Progress.passed(edit self, step: Step?) -> ProcessSet {
   answer = ProcessSet.of(ahead)
   @passed_answers[step] = answer
   answer
-}
-
-// Steps sort by this: by each field's length up to any point, and then by its digits.
-fn rank(step: Step?) -> Rank {
-  name = step else return []
-  sign = if name.starts_with("-") { -1 } else { 1 }
-  name.split_in(between_fields).flat_map(field => {
-    // Fortran prints stars once the step has passed every number of that width.
-    [sign * field.find_or_end('.')]
-      + field.bytes.map(c => sign * Int(if c == '*' { 255 } else { c }))
-  })
-}
-
-test "steps are ordered as numbers" {
-  rising: List<Step?> = [none, "-10", "-9", "-1", "0", "9", "10", "11", "999", "***", "1000"]
-  for i, left in rising {
-    for j, right in rising { expect (rank(left) < rank(right)) == (i < j) }
-  }
-}
-
-test "stamps are ordered field by field" (left: (u8, u8, u8), right: (u8, u8, u8)) {
-  mark = each("-", "_", ":", "T")
-  for other in [right, (left.0, right.1, right.2), (left.0, left.1, right.2)] {
-    stamps = [left, other].map(((first, second, third)) => "{first}{mark}{second}{mark}{third}")
-    expect (rank(stamps[0]) < rank(stamps[1])) == (left < other)
-  }
 }
 
 test "a process that names an earlier step has still reached the later one" {

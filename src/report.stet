@@ -9,9 +9,9 @@ import ./merger { Message, Output }
 import ./numbers
 import ./processes { Process, ProcessSet }
 import ./rounding { Precision }
+import ./steps { Step }
 import ./summary { Row }
 import ./terms { Standing }
-import ./wording { Step }
 
 // An output line that stands for `count` input lines.
 data Line { kind: Text, count: Int, who: ProcessSet, text: List<u8>, is_bad: Bool }

@@ -1,5 +1,5 @@
 // A set of model steps that stays small over a long run: a step that's a number takes one bit.
-import ./wording { Step }
+import ./steps { Step }
 
 const block_size = 64
 

@@ -2,7 +2,7 @@
 import ./banners
 import ./formats { is_field, is_signed_decimal_at, is_unbroken }
 import ./numbers
-import ./wording
+import ./steps
 
 pub const alphanumerics = ascii_set_where(c => c is 'a'..='z' | 'A'..='Z' | '0'..='9')
 const after_point = ascii_set_where(c => c.is_space() or c is ',' | ')' | ']')
@@ -30,7 +30,7 @@ pub fn word_end(text: [u8], start: Int) -> Int {
 }
 
 pub fn number_end(text: [u8], start: Int, follows_number: Bool) -> Int? {
-  claim if any word in wording.usual_step_words { formats.has_word_at(text, start, word) } {
+  claim if any word in steps.usual_step_words { formats.has_word_at(text, start, word) } {
     result is none
   }
 

@@ -26,98 +26,6 @@ test "anything else is" {
   expect wording_of(other) != wording_of("no2 at 1")
 }
 
-test "a step is the whole number after a step word" {
-  expect step_of(
-    each("step 12", "Step=0012, dt 3", "a NSTEP: 12.", "step12", "step #12/90", "step +012")
-  ) == "12"
-  expect step_of("{each("timestep", "time-step", "nstep", "istep")} 12") == "12"
-  expect step_of("time-step 12 restarts from step 7") == "12"
-  expect step_of("{each("time", "upper", "stepper time", "cells per rank,")} step 12") == "12"
-  expect step_of("5 ms per step 30 in step 12") == "12"
-  expect step_of("step 000") == "0"
-  expect step_of("step -1") == "-1"
-  expect step_of("step ****") == "****"
-  expect step_of("step 99999999999999999999") == "99999999999999999999"
-  expect step_of("step 2027-01-08_06:00:30: done") == "2027-01-08_06:00:30"
-  expect step_of("step 2027-01-08T06:00") == "2027-01-08T06:00"
-  expect step_of("step 12-5") == "12-5"
-  expect step_of("step 2027-01-08_06:00:30.5") == "2027-01-08_06:00:30.5"
-  expect step_of("step 2027/01/08  6:00 T=5") == "2027/01/08_6:00"
-  expect step_of("step 2027-01-08{each(" 5", " 5: a", " :5", " ")}") == "2027-01-08"
-  expect step_of("step 1,234,567, done") == "1234567"
-  expect step_of("step 1234{each(",567", "/5678")}") == "1234"
-  expect step_of("step 0,100") == "0"
-  expect split("cycle 4 step 9", ["cycle"]).step == "4"
-  expect split("cycle no. [4] step 9", ["cycle"]).step == "4"
-  expect step_of("time step (60 s) in step [-3]") == "-3"
-  expect step_of("step [***]") == "***"
-}
-
-test "other uses of the word name no step" {
-  expect step_of(
-    each(
-      "step",
-      "step ",
-      "step took 12",
-      "steps 12",
-      "substep 3",
-      "sub-step 3",
-      "time_step 30",
-      "time step 0.5",
-      "time step +0.5",
-      "step NaN",
-      "time step (60 s)",
-      "time step (0.5)",
-      "step [",
-      "step no",
-      "step node 3",
-      "step numbers 3",
-      "stepno 3",
-      "step no-3",
-      "ms/step: 12",
-      "ms per step 12",
-      "Per  Time\tStep 12",
-      "MS_PER TIMESTEP 12",
-    )
-  ) is none
-}
-
-const rates = ["/", "/time ", " per ", " per time ", " per model ", " per model time "]
-
-test "of all the words that may come before a step word, just the listed ones make a rate" {
-  words = ["", "time ", "model ", "ocean "]
-  for start in ["/", "/ ", "/s ", " per ", " upper ", " "] {
-    for first in words {
-      for second in words {
-        lead = "{start}{first}{second}"
-        for spelled in [lead, lead.upper_ascii(), lead.replace(" ", " \t")] {
-          for word in usual_step_words {
-            expect step_of("3 ms{spelled}{word} 12") == if rates.has(lead) { none } else { "12" }
-          }
-        }
-      }
-    }
-  }
-}
-
-const overlapping = ["step", "STEP", "step_", "step-", "step1", "step_1", "step_count", "step 1 of"]
-
-test "in any order, the step is that of the longest word that would name one alone" (
-  choices: List<u8>,
-) {
-  words = choices.map(choice => Text(overlapping[Int(choice) % overlapping.size]))
-  for rest in [
-    "_2", "-3", "12", "_14", "_1 x", "_count=5", "_count", " 1 of 6", " 1 of x", "1", "_",
-  ] {
-    line = "a step{rest} T= 7"
-    naming = words.filter(word => split(line, [word]).step is not none)
-    alone = split(line, naming.sorted_by(word => word.size).last_items(1))
-    together = split(line, words)
-    expect together.step == alone.step
-    expect together.wording() == alone.wording()
-  }
-}
-
 test "what the input can't settle is read as README.md says" {
   expect step_of("step 12,345") == "12345"
   expect step_of("step 12:281.5") == "12:281"

@@ -14,18 +14,6 @@ spec fn are_cut_from(parts: Parts, text: [u8]) -> Bool {
   }
 }
 
-// They're made of letters, which - or _ may join. Any other step word could swallow a number.
-spec fn are_plain(step_words: [Text]) -> Bool {
-  every word in step_words {
-    every at in 0..word.size {
-      word[at].is_letter()
-        or (word[at] is '-' | '_' and at + 1 < word.size and word[at + 1].is_letter())
-    }
-  }
-}
-
-pub proof fn usual_step_words_are_plain() { claim are_plain(usual_step_words) }
-
 // Up to `limit`, each field but a banner's stars is a number, and each decimal's sign begins one.
 spec fn has_every_field(spans: [Span], text: [u8], limit: Int) -> Bool {
   every start in 0..limit {
@@ -36,16 +24,6 @@ spec fn has_every_field(spans: [Span], text: [u8], limit: Int) -> Bool {
         }
       }
   }
-}
-
-spec fn begins_no_field(text: [u8], from: Int, to: Int) -> Bool {
-  every at in from..to {
-    not is_signed_decimal_at(text, at) and every end: Size { not is_field(text, at, end) }
-  }
-}
-
-spec fn is_step_of(step: Step?, number: [u8]) -> Bool {
-  step is some(name) and parsed_int(name) == parsed_int(number)
 }
 
 // If the first step word comes before `limit` and leads to a whole number, that's the step.
@@ -65,26 +43,5 @@ spec fn may_name_step(text: [u8], step_words: [Text]) -> Bool {
 spec fn has_step_word_before(text: [u8], limit: Int) -> Bool {
   any at in 0..limit {
     any word in usual_step_words { formats.has_word_at(text, at, word) }
-  }
-}
-
-spec fn follows_step_word(step: Step?, text: [u8], at: Int) -> Bool {
-  every word in usual_step_words { follows_word(step, text, at, word) }
-}
-
-spec fn follows_word(step: Step?, text: [u8], at: Int, word: [u8]) -> Bool {
-  every start in 0..text.size {
-    every end in start..=text.size {
-      if formats.names_step(text, at, word, start, end) { is_step_of(step, text[start..end]) }
-    }
-  }
-}
-
-proof fn leading_zeros_add_nothing(number: [u8], zeros: Int) {
-  require 0 <= zeros <= number.size, every at in 0..zeros { number[at] == '0' }
-  claim value_of_digits(number, 10) == value_of_digits(number[zeros..], 10)
-
-  if number.size > 0 {
-    leading_zeros_add_nothing(number[..number.size - 1], min(zeros, number.size - 1))
   }
 }
