@@ -4,12 +4,10 @@ import ./formats { is_signed_decimal_at, is_unbroken, may_end_field }
 const digits = ascii_set("0123456789")
 const hex_digits = ascii_set("0123456789abcdefABCDEF")
 const mantissa_bytes = ascii_set("0123456789.")
-const letters = ascii_set_where(c => c is 'a'..='z' | 'A'..='Z')
 const min_stars = 3                                 // Two are more often a power, as in m**2.
 const min_hex_digits = 7                            // Git shortens a commit id to this.
 const max_exponent_digits = 4                       // That's enough for quadruple precision.
 const hash_names = ["1.#IND", "1.#INF", "1.#QNAN"]  // Microsoft's C prints these for a decimal.
-const units = ["K", "C", "Pa", "hPa", "m", "mm", "km", "s", "ms", "g", "kg", "W", "J"]
 
 // A number keeps its text, so that the output only has digits that some process printed.
 pub data Valid { text: [u8], value: F64 } where value.is_finite()
@@ -22,7 +20,7 @@ pub spec fn is_read_from(number: Number, text: [u8]) -> Bool {
   }
 }
 
-// Reads a text that `decimal_end`, `invalid_name_end` or `stars_end` found.
+// Reads a text that `decimal_end`, `stars_end` or `nonfinite.name_end` found.
 pub fn read(text: [u8]) -> Number {
   claim is_read_from(result, text)
 
@@ -115,8 +113,6 @@ fn hash_name_end(text: [u8], start: Int) -> Int? {
   start + (try hash_names.first_where(name => text[start..].starts_with(name))).size
 }
 
-pub fn ends_with_hash_name(text: [u8]) -> Bool { hash_names.any(name => text.ends_with(name)) }
-
 // Fortran drops the E to make room for a third digit, as in 0.1234+105.
 fn has_bare_exponent(text: [u8], start: Int) -> Bool {
   text.get(start) is some('+' | '-')
@@ -132,67 +128,6 @@ fn exponent_end(text: [u8], start: Int) -> Int? {
   first_digit = after_sign(text, start + 1)
   end = text.skip(first_digit, digits)
   if 1 <= end - first_digit <= max_exponent_digits { end } else { none }
-}
-
-// Returns where a word such as NaN, -nan or +InfinityNaN ends, if one begins at `start`.
-pub fn invalid_word_end(text: [u8], start: Int) -> Int? {
-  claim if is_signed_decimal_at(text, start) { result is none }
-  claim every end: Size {
-    if may_end_field(text, end) and formats.is_invalid_word(text, start, end) { result == end }
-  }
-
-  claim if result is some(end) { is_unbroken(text, start, end) }
-
-  first_letter = after_sign(text, start)
-  end = try invalid_names_end(text, first_letter)
-  if text.skip(end, letters) == end { end } else { none }
-}
-
-// Returns where the unit begins, if such a word follows `=` and touches one, as in T=nanK.
-pub fn unit_start(text: [u8], start: Int) -> Int? {
-  claim if result is some(end) { is_unbroken(text, start, end) }
-  claim every end: Size {
-    if formats.is_invalid_word(text, start, end)
-        and formats.is_between_equals_and_unit(text, start, end) {
-      result == end
-    }
-  }
-
-  if not text[..start].trim_end().ends_with("=") { return none }
-  end = try invalid_names_end(text, after_sign(text, start))
-  unit = text[end..text.skip(end, letters)]
-  if units.any(known => unit == known) { end } else { none }
-}
-
-// Infinity fills a field of eight, so Fortran prints the next one with no space between.
-fn invalid_names_end(text: [u8], start: Int) -> Int? {
-  claim if invalid_name_end(text, start) is some(end)
-      and text.get(end) is not some('n' | 'N' | 'i' | 'I') {
-    result == end
-  }
-
-  first_end = try invalid_name_end(text, start)
-  var end = first_end
-  while invalid_name_end(text, end) is some(next_end) {
-    invariant end == first_end or text.get(first_end) is some('n' | 'N' | 'i' | 'I')
-
-    end = next_end
-  }
-
-  end
-}
-
-// Returns where the longest name of a NaN or an infinity ends, if one begins at `start`.
-pub fn invalid_name_end(text: [u8], start: Int) -> Int? {
-  rest = text[start..]
-  if rest.starts_with_no_case_ascii("inf") {
-    return start + if rest.starts_with_no_case_ascii("infinity") { 8 } else { 3 }
-  }
-
-  if not rest.starts_with_no_case_ascii("nan") { return none }
-
-  // In any other case, NaNS is a plural.
-  start + if rest.starts_with_no_case_ascii("nanq") or rest.starts_with("NaNS") { 4 } else { 3 }
 }
 
 // Fortran fills a field with stars when its number doesn't fit.

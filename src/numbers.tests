@@ -1,3 +1,5 @@
+import ./nonfinite
+
 fn valid(text: Str) -> Valid {
   :valid(number) = read(text) else panic("{text} is invalid")
   number
@@ -43,10 +45,11 @@ test "an E field has its value, whatever it leaves out to fit" (fraction: u16, e
 test "what isn't a finite number is invalid" {
   text = each("NaN", "-nan", "NaNQ", "Inf", "+Infinity", "*****", "1e999", "-1D+400", "0.1+999")
   expect read(text) is :invalid(_)
-  expect (decimal_end(text, 0) else invalid_word_end(text, 0) else stars_end(text, 0)) == text.size
+  word_end = nonfinite.word_end(text, 0, follows_number: false)
+  expect (decimal_end(text, 0) else word_end else stars_end(text, 0)) == text.size
 }
 
-expect invalid_word_end("info", 0) is none
+expect nonfinite.word_end("info", 0, follows_number: false) is none
 expect stars_end("**2", 0) is none
 
 expect valid("2.50").resolution() == 0.01

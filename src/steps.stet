@@ -175,7 +175,7 @@ fn step_at(text: [u8], start: Int) -> (Step, Int)? {
   end = try if text[start].is_digit() {
     numbers.decimal_end(text, start)
   } else {
-    tokens.number_end(text, start, follows_number: false)
+    tokens.number_end(text, start)
   }
 
   if text[start] == '*' {

@@ -1,4 +1,5 @@
 // What one pair of braces in a bounds file says of a number, as in {0..500 fill -999 patchy}.
+import ./nonfinite
 import ./numbers
 
 // An end that was left out is infinite.
@@ -73,9 +74,7 @@ fn parse_range(term: [u8]) -> Terms {
 }
 
 fn parse_number(text: [u8], term: [u8]) -> F64 {
-  end = numbers.decimal_end(text, 0)
-    else numbers.invalid_word_end(text, 0)
-    else numbers.stars_end(text, 0)
+  end = numbers.decimal_end(text, 0) else nonfinite.run_end(text, 0) else numbers.stars_end(text, 0)
   if end != text.size { fail BadTerms.malformed(term.utf8_lossy()) }
   numbers.value_of(text) else fail BadTerms.invalid_number(text.utf8_lossy())
 }

@@ -2,6 +2,7 @@
 part wording_rules
 
 import ./formats { is_field, is_signed_decimal_at, is_unbroken, is_unspaced }
+import ./nonfinite
 import ./numbers
 import ./steps { Step, are_plain, follows_step_word, usual_step_words }
 import ./tokens { alphanumerics }
@@ -38,8 +39,7 @@ pub fn split(text: [u8], step_words: [Text]) -> Parts {
   in_banner = is_banner(text)
   var parts = Parts { pieces: [], numbers: [], step: none }, piece_start = 0, at = 0
   while at < text.size {
-    invariant piece_start == end_before(parts.spans, parts.spans.size)
-      and 0 <= piece_start <= at <= text.size
+    invariant 0 <= piece_start <= at <= text.size and parts.is_cut_up_to(text, piece_start)
     invariant if are_plain(step_words) { has_every_field(parts.spans, text, at) }
     invariant if step_words == usual_step_words { follows_first_step_word(parts.step, text, at) }
     invariant if step_words == usual_step_words and parts.step is not none {
@@ -49,11 +49,13 @@ pub fn split(text: [u8], step_words: [Text]) -> Parts {
     spec before = at
     if in_banner and text[at] == '*' {
       at += 1
-    } else if tokens.number_end(text, at, follows_number: at > 0 and at == piece_start)
+    } else if tokens.number_end(text, at) is some(end) {
+      parts.add_number(text, piece_start, at, end)
+      piece_start = end
+      at = end
+    } else if nonfinite.word_end(text, at, follows_number: at > 0 and at == piece_start)
         is some(end) {
-      parts.pieces.push(text[piece_start..at])
-      parts.numbers.push(text[at..end])
-      parts.spans = proof_only(parts.spans + [Span { start: at, end }])
+      parts.add_nonfinite(text, piece_start, at, end)
       piece_start = end
       at = end
     } else if not alphanumerics.has(text[at]) {
@@ -72,6 +74,39 @@ pub fn split(text: [u8], step_words: [Text]) -> Parts {
 
   parts.pieces.push(text[piece_start..])
   parts
+}
+
+// Adds the number in `start..end`, and the piece before it.
+fn Parts.add_number(edit self, text: [u8], piece_start: Int, start: Int, end: Int) {
+  from text
+
+  @pieces.push(text[piece_start..start])
+  @numbers.push(text[start..end])
+  @spans = proof_only(@spans + [Span { start, end }])
+}
+
+// A word such as NaN-InfInf is one number for each of its names.
+fn Parts.add_nonfinite(edit self, text: [u8], piece_start: Int, start: Int, end: Int) {
+  from text
+  proved require is_unbroken(text, start, end), 0 <= piece_start <= start
+  proved require @is_cut_up_to(text, piece_start)
+
+  claim @is_cut_up_to(text, end), @step == old @step
+  claim every span in old @spans { @spans.has(span) }
+  claim if formats.is_invalid_word(text, start, end) { @spans.has(Span { start, end }) }
+
+  var at = start
+  while at < end {
+    invariant start <= at <= end and @is_cut_up_to(text, if at == start { piece_start } else { at })
+    invariant every span in old @spans { @spans.has(span) }
+    invariant if formats.is_invalid_word(text, start, end) {
+      at == start or (at == end and @spans.has(Span { start, end }))
+    }
+
+    next = nonfinite.name_end(text[..end], at) else panic("the word is made of names")
+    @add_number(text, if at == start { piece_start } else { at }, at, next)
+    at = next
+  }
 }
 
 // Two lines have the same wording if they differ only in their numbers and their padding. Fortran
@@ -125,7 +160,10 @@ fn is_banner(text: [u8]) -> Bool {
       at += 1
     } else {
       follows_number = at > 0 and not text[at - 1].is_space()
-      at = tokens.past_point(text, tokens.number_end(text, at, follows_number) else return true)
+      end = tokens.number_end(text, at)
+        else nonfinite.word_end(text, at, follows_number)
+        else return true
+      at = tokens.past_point(text, end)
     }
   }
 

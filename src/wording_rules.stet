@@ -14,6 +14,14 @@ spec fn are_cut_from(parts: Parts, text: [u8]) -> Bool {
   }
 }
 
+// The last number so far ends at `limit`, and the piece after it is still to come.
+spec fn Parts.is_cut_up_to(self, text: [u8], limit: Int) -> Bool {
+  are_cut_from(self, text)
+    and @pieces.size == @numbers.size
+    and end_before(@spans, @spans.size) == limit
+    and every number in @numbers { is_unspaced(number) }
+}
+
 // Up to `limit`, each field but a banner's stars is a number, and each decimal's sign begins one.
 spec fn has_every_field(spans: [Span], text: [u8], limit: Int) -> Bool {
   every start in 0..limit {
