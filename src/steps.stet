@@ -1,6 +1,7 @@
 // Reads the model step that a line names, and says which of two steps is later.
 part steps_rules
 
+import ./banners
 import ./formats { is_field, is_signed_decimal_at }
 import ./numbers
 import ./tokens { alphanumerics }
@@ -169,7 +170,8 @@ fn step_at(text: [u8], start: Int) -> (Step, Int)? {
     }
   }
 
-  if start == text.size { return none }
+  // A line that has a step word is no row of numbers.
+  if start == text.size or banners.has_star_at(text, start, in_row: false) { return none }
 
   // A step may have too many digits for a double.
   end = try if text[start].is_digit() {
@@ -178,10 +180,7 @@ fn step_at(text: [u8], start: Int) -> (Step, Int)? {
     tokens.number_end(text, start)
   }
 
-  if text[start] == '*' {
-    // A line that begins with a star and has a step word is a banner.
-    return if text[0] == '*' { none } else { (text[start..end].utf8_lossy(), end) }
-  }
+  if text[start] == '*' { return (text[start..end].utf8_lossy(), end) }
 
   // A fraction, as in "time step 0.5", is a length of time.
   if text.skip(numbers.after_sign(text, start), digits) != end { return none }

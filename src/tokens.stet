@@ -1,5 +1,4 @@
 // Decides where each word and number in a line ends, given what touches it.
-import ./banners
 import ./formats { is_field, is_signed_decimal_at, is_unbroken }
 import ./numbers
 import ./steps
@@ -30,7 +29,7 @@ pub fn word_end(text: [u8], start: Int) -> Int {
 }
 
 // Returns where the number ends, if one in digits or stars begins at `start`. nonfinite.stet finds
-// those that are spelled in letters.
+// those that are spelled in letters, and banners.stet says which stars are no number.
 pub fn number_end(text: [u8], start: Int) -> Int? {
   claim if any word in steps.usual_step_words { formats.has_word_at(text, start, word) } {
     result is none
@@ -38,7 +37,6 @@ pub fn number_end(text: [u8], start: Int) -> Int? {
 
   claim if result is some(end) { is_unbroken(text, start, end) }
   claim if is_signed_decimal_at(text, start) { result is not none }
-  claim if formats.is_banner_side(text, start) { result is none }
   claim every end: Size {
     if is_field(text, start, end) {
       if formats.is_invalid_word(text, start, end) { result is none } else { result == end }
@@ -52,7 +50,7 @@ pub fn number_end(text: [u8], start: Int) -> Int? {
     }
     '+' | '-' | '.' if not is_attached(text, start) or numbers.is_decimal_sign_at(text, start) =>
       numbers.decimal_end(text, start)
-    '*' if not banners.is_side(text, start) => numbers.stars_end(text, start)
+    '*' => numbers.stars_end(text, start)
     else => none
   }
 }

@@ -1,6 +1,7 @@
 // Takes a line's text apart into its wording, its numbers and the model step that it names.
 part wording_rules
 
+import ./banners
 import ./formats { is_field, is_signed_decimal_at, is_unbroken, is_unspaced }
 import ./nonfinite
 import ./numbers
@@ -30,13 +31,16 @@ pub fn split(text: [u8], step_words: [Text]) -> Parts {
   // However tightly its decimals are packed, each field is read whole, with its sign.
   claim if are_plain(step_words) { has_every_field(result.spans, text, text.size) }
 
+  // The stars of a banner after a colon are no number.
+  claim every span in result.spans { not formats.is_banner_side(text, span.start) }
+
   // The step has the value that was printed, so two different numbers never name the same one.
   claim if step_words == usual_step_words { follows_first_step_word(result.step, text, text.size) }
 
   // Only a step word names a step, and never as a rate's unit.
   claim result.step is none or may_name_step(text, step_words)
 
-  in_banner = is_banner(text)
+  in_row = banners.is_starred_row(text)
   var parts = Parts { pieces: [], numbers: [], step: none }, piece_start = 0, at = 0
   while at < text.size {
     invariant 0 <= piece_start <= at <= text.size and parts.is_cut_up_to(text, piece_start)
@@ -47,7 +51,7 @@ pub fn split(text: [u8], step_words: [Text]) -> Parts {
     }
 
     spec before = at
-    if in_banner and text[at] == '*' {
+    if banners.has_star_at(text, at, in_row) {
       at += 1
     } else if tokens.number_end(text, at) is some(end) {
       parts.add_number(text, piece_start, at, end)
@@ -139,33 +143,4 @@ pub fn add_squeezed(edit out: List<u8>, text: [u8]) {
   for byte in text {
     if not byte.is_space() { out.push(byte) } else if out.last() != ' ' { out.push(' ') }
   }
-}
-
-// The stars in "*** NOTE ***" or "*****" are a banner, but those in "***** 2.0" are a number.
-fn is_banner(text: [u8]) -> Bool {
-  claim if result { formats.may_be_banner(text) }
-
-  if not text.starts_with("*") { return false }
-  if text.all(c => c is '*' | '.' or c.is_space()) { return true }
-
-  var at = 0
-  while at < text.size {
-    invariant every start in 0..at {
-      every end: Size {
-        if is_field(text, start, end) { end < at or (end == at and text.get(at) != '.') }
-      }
-    }
-
-    if text[at].is_space() {
-      at += 1
-    } else {
-      follows_number = at > 0 and not text[at - 1].is_space()
-      end = tokens.number_end(text, at)
-        else nonfinite.word_end(text, at, follows_number)
-        else return true
-      at = tokens.past_point(text, end)
-    }
-  }
-
-  false
 }

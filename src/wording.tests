@@ -209,7 +209,8 @@ test "a point after any number reads as a space would, wherever a field may end"
     expect step_of(pointed) == step_of(spaced)
 
     // A banner's stars are no number, so a point after them is wording.
-    if not numbers_in(spaced).is_empty() and not is_banner(spaced) {
+    is_banner = spaced.starts_with("*") and not banners.is_starred_row(spaced)
+    if not numbers_in(spaced).is_empty() and not is_banner {
       expect wording_of(pointed) == wording_of(spaced)
     }
   }
