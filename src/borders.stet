@@ -1,9 +1,9 @@
 // Knows where the values in one place of a message change from one kind to another. With few
 // digits, a range could otherwise seem to hold an outlier that has its own line.
+import ./kinds { Kind }
 import ./numbers { Valid }
 import ./rounding { Direction }
 
-pub type Kind = usual | outlier | low | high | fill
 pub data Judged { number: Valid, kind: Kind }
 
 // Two values of different kinds, with none between them.

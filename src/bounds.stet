@@ -87,5 +87,5 @@ fn Fit.add(edit self, entry: Entry, start: Size) {
 
 pub fn Bounds.line_numbers(self) -> List<Int> { @entries.map(entry => entry.line_number) }
 
-// With no terms, every valid number is ordinary.
+// With no terms, only the rule for outliers judges a valid number.
 pub fn Fit.terms_at(self, at: Int) -> Terms { @terms.get(at) else Terms {} }

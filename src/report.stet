@@ -4,6 +4,7 @@ part proofs/report
 import ./batch { PrintedLine }
 import ./borders { Borders }
 import ./bounds { Fit }
+import ./kinds { Kind }
 import ./machines { Machines, Share }
 import ./merger { Message, Output }
 import ./numbers
@@ -11,7 +12,6 @@ import ./processes { Process, ProcessSet }
 import ./rounding { Precision }
 import ./steps { Step }
 import ./summary { Row }
-import ./terms { Standing }
 
 // An output line that stands for `count` input lines.
 data Line { kind: Text, count: Int, who: ProcessSet, text: List<u8>, is_bad: Bool }
@@ -59,9 +59,9 @@ spec fn flags_invalid(line: Line, said: PrintedLine) -> Bool {
     }
 }
 
-spec fn printed_any(said: PrintedLine, fit: Fit, standing: Standing) -> Bool {
+spec fn printed_any(said: PrintedLine, fit: Fit, kind: Kind) -> Bool {
   any at, text in said.printed {
-    numbers.value_of(text) is some(value) and fit.terms_at(at).standing(value) == standing
+    numbers.value_of(text) is some(value) and fit.terms_at(at).kind_of(value) == kind
   }
 }
 
@@ -138,11 +138,11 @@ spec fn is_line_of(line: Line, row: Row) -> Bool {
   line.count == row.count
     and identical(line.who, row.processes)
     and line.kind.contains("INVALID") == (any field in row.fields { field is :invalid(_) })
-    and line.kind.contains("LOW") == row.is_low
-    and line.kind.contains("HIGH") == row.is_high
-    and line.kind.contains("OUTLIER") == row.is_outlier
-    and line.kind.contains("fill") == row.is_fill
-    and line.is_bad == (line.kind.contains("INVALID") or row.is_low or row.is_high)
+    and line.kind.contains("LOW") == row.has(:low)
+    and line.kind.contains("HIGH") == row.has(:high)
+    and line.kind.contains("OUTLIER") == row.has(:outlier)
+    and line.kind.contains("fill") == row.has(:fill)
+    and line.is_bad == (line.kind.contains("INVALID") or row.has(:low) or row.has(:high))
     and every field in row.fields {
       if field is :invalid(text) { line.text.contains(text) }
     }
@@ -216,18 +216,18 @@ fn count_of(set: ProcessSet) -> Text { set.size().with_noun("process", "processe
 fn kind_of(row: Row, is_late: Bool) -> Text {
   claim result.contains("LATE") == is_late
   claim result.contains("INVALID") == any field in row.fields { field is :invalid(_) }
-  claim result.contains("LOW") == row.is_low
-  claim result.contains("HIGH") == row.is_high
-  claim result.contains("OUTLIER") == row.is_outlier
-  claim result.contains("fill") == row.is_fill
+  claim result.contains("LOW") == row.has(:low)
+  claim result.contains("HIGH") == row.has(:high)
+  claim result.contains("OUTLIER") == row.has(:outlier)
+  claim result.contains("fill") == row.has(:fill)
 
   var kinds = List<Str>()
   if is_late { kinds.push("LATE") }
   if row.is_invalid() { kinds.push("INVALID") }
-  if row.is_low { kinds.push("LOW") }
-  if row.is_high { kinds.push("HIGH") }
-  if row.is_outlier { kinds.push("OUTLIER") }
-  if row.is_fill { kinds.push("fill") }
+  if row.has(:low) { kinds.push("LOW") }
+  if row.has(:high) { kinds.push("HIGH") }
+  if row.has(:outlier) { kinds.push("OUTLIER") }
+  if row.has(:fill) { kinds.push("fill") }
   if kinds.is_empty() { "said" } else { kinds.join(",") }
 }
 

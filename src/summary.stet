@@ -1,49 +1,40 @@
 // Sums up what many processes said in the same words, as a few rows.
 part summary_rules, proofs/summary
 
-import ./borders { Borders, Judged, Kind }
+import ./borders { Borders, Judged }
 import ./bounds { Fit }
+import ./kinds { Kind }
 import ./numbers { Number, Valid }
 import ./outliers { Bands, Norm, is_distant, is_fair, is_norm_of }
 import ./processes { Process, ProcessSet }
 import ./rounding { Direction, Precision }
-import ./terms { Standing, Terms }
+import ./terms { Terms }
 
 pub const min_values_for_norm = 3
 
 // One input line, without its wording.
 pub data Saying { process: Process, numbers: List<Number> }
 
-// What a row shows in the place of one number. Only valid numbers can be the ends of a range.
-pub type Field = range(low: Valid, high: Valid) | invalid([u8])
+// What a row shows in the place of one number. Only valid numbers can be the ends of a range, and
+// all those in a range are of one kind.
+pub type Field = range(kind: Kind, low: Valid, high: Valid) | invalid([u8])
 
 // One output line, which stands for `count` input lines.
-pub data Row {
-  count: Int,
-  processes: ProcessSet,
-  fields: List<Field>,
-  is_low: Bool,
-  is_high: Bool,
-  is_outlier: Bool,
-  is_fill: Bool,
-}
+pub data Row { count: Int, processes: ProcessSet, fields: List<Field> }
 
 // What's kept of lines that were written together, to judge late ones by. It has a norm for each
-// place with enough ordinary numbers, so its size doesn't grow with the lines.
+// place with enough numbers that could be outliers, so its size doesn't grow with the lines.
 pub data Precedent { line_count: Int = 0, norms: List<Norm?> = [] }
 
-// Sayings share a row if their numbers have the same classes.
-type Class =
-  | inside(distance: Int)
-  | low(band: Int)
-  | high(band: Int)
-  | fill(which: Int)
-  | invalid([u8])
+// Sayings share a row if their numbers have the same classes. A band parts the numbers of one kind
+// that are far from each other, or are different fill values.
+type Class = valid(kind: Kind, band: Int) | invalid([u8])
 
 type Groups = Map<List<Class>, List<Saying>>
 
-// What decides the classes in one place. A standing that no number has there has no bands.
-data Column { terms: Terms, ordinary: Bands?, low: Bands?, high: Bands? }
+// What decides the classes in one place. `inside` is for the numbers that the terms leave usual.
+// There are no bands where there are no such numbers, or where they're patchy.
+data Column { terms: Terms, inside: Bands?, low: Bands?, high: Bands? }
 
 pub fn Precedent.of(sayings: [Saying], fit: Fit) -> Precedent {
   claim is_precedent_of(result, sayings, fit)
@@ -58,7 +49,8 @@ pub fn Precedent.of(sayings: [Saying], fit: Fit) -> Precedent {
 fn norm_of(sayings: [Saying], at: Int, terms: Terms) -> Norm? {
   claim is_norm_at(result, sayings, at, terms)
 
-  (values, resolution) = values_at(sayings, at, terms, :ordinary)
+  if terms.is_patchy { return none }
+  (values, resolution) = values_at(sayings, at, terms, :usual)
   if values.size < min_values_for_norm { none } else { Norm.of(values, resolution) }
 }
 
@@ -78,7 +70,7 @@ pub fn summarize(sayings: [Saying], fit: Fit, earlier: Precedent) -> List<Row> {
   first = sayings.first() else return []
   columns = List.filled_by(first.numbers.size, at => column_of(sayings, fit, earlier, at))
   var rows = rows_by_class(sayings, fit, earlier, columns)
-  rows.sort_by(row => (row.is_bad() or row.is_outlier or row.is_fill, row.processes.runs[0].first))
+  rows.sort_by(row => (row.is_marked(), row.processes.runs[0].first))
   rows
 }
 
@@ -176,16 +168,17 @@ fn column_of(sayings: [Saying], fit: Fit, earlier: Precedent, at: Int) -> Column
   claim is_column_for(result, sayings, fit, earlier, at)
 
   terms = fit.terms_at(at)
-  ordinary = ordinary_bands(sayings, at, terms, earlier)
+  inside = inside_bands(sayings, at, terms, earlier)
   low = if terms.low.is_finite() { stray_bands(sayings, at, terms, :low) } else { none }
   high = if terms.high.is_finite() { stray_bands(sayings, at, terms, :high) } else { none }
-  Column { terms, ordinary, low, high }
+  Column { terms, inside, low, high }
 }
 
-fn ordinary_bands(sayings: [Saying], at: Int, terms: Terms, earlier: Precedent) -> Bands? {
+fn inside_bands(sayings: [Saying], at: Int, terms: Terms, earlier: Precedent) -> Bands? {
   claim are_bands_for(result, sayings, terms, earlier, at)
 
-  (values, resolution) = values_at(sayings, at, terms, :ordinary)
+  if terms.is_patchy { return none }
+  (values, resolution) = values_at(sayings, at, terms, :usual)
   if values.is_empty() {
     none
   } else if earlier.line_count > sayings.size and earlier.norms[at] is some(norm) {
@@ -195,23 +188,23 @@ fn ordinary_bands(sayings: [Saying], at: Int, terms: Terms, earlier: Precedent) 
   }
 }
 
-fn stray_bands(sayings: [Saying], at: Int, terms: Terms, side: Standing) -> Bands? {
+fn stray_bands(sayings: [Saying], at: Int, terms: Terms, side: Kind) -> Bands? {
   (values, resolution) = values_at(sayings, at, terms, side)
   if values.is_empty() { none } else { Bands.of_strays(values, resolution) }
 }
 
-// Returns the valid numbers of one standing in one place, and what their finest printed digit is
-// worth.
-fn values_at(sayings: [Saying], at: Int, terms: Terms, standing: Standing) -> (List<F64>, F64) {
-  claim identical(result.0, column(sayings, at, terms, standing))
-  claim identical(result.1, finest(sayings, at, terms, standing))
+// Returns the numbers in one place that the terms give one kind, and what their finest printed
+// digit is worth.
+fn values_at(sayings: [Saying], at: Int, terms: Terms, kind: Kind) -> (List<F64>, F64) {
+  claim identical(result.0, column(sayings, at, terms, kind))
+  claim identical(result.1, finest(sayings, at, terms, kind))
 
   var values = List<F64>(), resolution = F64.infinity()
   for done, saying in sayings {
-    invariant identical(values, column(sayings[..done], at, terms, standing))
-      and identical(resolution, finest(sayings[..done], at, terms, standing))
+    invariant identical(values, column(sayings[..done], at, terms, kind))
+      and identical(resolution, finest(sayings[..done], at, terms, kind))
 
-    if saying.numbers[at] is :valid(number) and terms.standing(number.value) == standing {
+    if saying.numbers[at] is :valid(number) and terms.kind_of(number.value) == kind {
       values.push(number.value)
       resolution = min(resolution, number.resolution())
     }
@@ -240,22 +233,15 @@ fn Column.class_of(self, value: F64) -> Class {
   claim result.suits(@terms, value)
   claim if value.is_finite() { @allows(result, value) }
 
-  match @terms.standing(value) {
-    :fill => :fill(@terms.fills.find(value) else panic("a fill value is listed"))
-    :low => :low(distance_in(@low, value))
-    :high => :high(distance_in(@high, value))
-    :patchy => :inside(0)
-    :ordinary => :inside(distance_in(@ordinary, value))
+  match @terms.kind_of(value) {
+    :fill => :valid(:fill, @terms.fills.find(value) else panic("a fill value is listed"))
+    :low => :valid(:low, distance_in(@low, value))
+    :high => :valid(:high, distance_in(@high, value))
+    :usual | :outlier => {
+      band = if @terms.is_patchy { 0 } else { distance_in(@inside, value) }
+      :valid(if band == 0 { :usual } else { :outlier }, band)
+    }
   }
-}
-
-table Class.kind(self) -> Kind? {
-  :inside(0)  => :usual
-  :inside(_)  => :outlier
-  :low(_)     => :low
-  :high(_)    => :high
-  :fill(_)    => :fill
-  :invalid(_) => none
 }
 
 // A number's kind is its own, whatever marks the rest of its line has.
@@ -263,22 +249,25 @@ pub fn borders_at(sayings: [Saying], fit: Fit, earlier: Precedent, at: Int) -> B
   known = column_of(sayings, fit, earlier, at)
   Borders.of(sayings.filter_map(saying => {
     :valid(number) = saying.numbers[at] else return none
-    Judged { number, kind: try known.class_of(number.value).kind() }
+    :valid(kind, _) = known.class_of(number.value) else return none
+    Judged { number, kind }
   }))
 }
 
 fn distance_in(bands: Bands?, value: F64) -> Int {
-  bands?.distance(value) else panic("a standing that a number has there has bands")
+  bands?.distance(value) else panic("a kind that a number has there has bands")
 }
 
 fn row_of(classes: [Class], group: [Saying]) -> Row {
   proved require group.size > 0, every saying in group { has_classes(saying, classes) }
   proved require group.all_distinct(saying => saying.process)
+  proved require every class in classes {
+    if class is :valid(:usual, band) { band == 0 }
+  }
 
   claim result.count == group.size
   claim is_exact(result, group)
   claim if is_usual(result) { classes == usual_classes(classes.size) }
-  claim result.is_outlier == any class in classes { class is :inside(distance) and distance != 0 }
   claim has_marks_of(result, classes)
   claim every saying in group { stands_for(result, saying) }
   claim every process: Process {
@@ -291,31 +280,24 @@ fn row_of(classes: [Class], group: [Saying]) -> Row {
   for at, class in classes {
     invariant fields.size == at
       and every done, field in fields { ends_were_printed(field, done, group) }
+    invariant every done, field in fields { has_kind_of(field, classes[done]) }
 
     fields.push(match class {
-      :inside(_) | :low(_) | :high(_) | :fill(_) => range_of(group, at)
+      :valid(kind, _) => range_of(group, at, kind)
       :invalid(text) => :invalid(text)
     })
   }
 
-  Row {
-    count: group.size,
-    processes: ProcessSet.of(group.map(saying => saying.process)),
-    fields,
-    is_low: classes.any(class => class is :low(_)),
-    is_high: classes.any(class => class is :high(_)),
-    is_outlier: classes.any(class => class is :inside(distance) and distance != 0),
-    is_fill: classes.any(class => class is :fill(_)),
-  }
+  Row { count: group.size, processes: ProcessSet.of(group.map(saying => saying.process)), fields }
 }
 
-fn range_of(group: [Saying], at: Size) -> Field {
+fn range_of(group: [Saying], at: Size, kind: Kind) -> Field {
   proved require every saying in group {
     at < saying.numbers.size and saying.numbers[at] is :valid(_)
   }
 
   claim every saying in group { shows(result, saying.numbers[at]) }
-  claim result is :range(_, _) and ends_were_printed(result, at, group)
+  claim result is :range(own, _, _) and own == kind and ends_were_printed(result, at, group)
 
   var low = valid_at(group[0], at), high = low
   for saying in group {
@@ -324,7 +306,7 @@ fn range_of(group: [Saying], at: Size) -> Field {
     if high.is_below(number) { high = number }
   }
 
-  :range(low, high)
+  :range(kind, low, high)
 }
 
 fn valid_at(saying: Saying, at: Size) -> Valid {
@@ -334,15 +316,21 @@ fn valid_at(saying: Saying, at: Size) -> Valid {
   number
 }
 
+pub fn Row.has(self, kind: Kind) -> Bool {
+  @fields.any(field => field is :range(own, _, _) and own == kind)
+}
+
+fn Row.is_marked(self) -> Bool { @fields.any(field => field is not :range(:usual, _, _)) }
+
 pub fn Row.is_invalid(self) -> Bool { @fields.any(field => field is :invalid(_)) }
 
 // No healthy model prints such a line.
-pub fn Row.is_bad(self) -> Bool { @is_invalid() or @is_low or @is_high }
+pub fn Row.is_bad(self) -> Bool { @is_invalid() or @has(:low) or @has(:high) }
 
 pub fn Field.text(self, precision: Precision?, borders: Borders) -> List<u8> {
   // A range is only shown as one number if its ends are equal.
   claim match self {
-    :range(low, high) => result
+    :range(_, low, high) => result
         == "["
           + end_text(low, precision, borders, :down)
           + ".."
@@ -353,17 +341,17 @@ pub fn Field.text(self, precision: Precision?, borders: Borders) -> List<u8> {
   }
 
   // A number that everyone agrees on is never shortened.
-  claim if self is :range(low, high) and identical(low, high) { result == low.text }
+  claim if self is :range(_, low, high) and identical(low, high) { result == low.text }
 
   match self {
-    :range(low, high) if low.is_below(high) => concat([
+    :range(_, low, high) if low.is_below(high) => concat([
       "[",
       end_text(low, precision, borders, :down),
       "..",
       end_text(high, precision, borders, :up),
       "]",
     ])
-    :range(only, _) => copy only.text
+    :range(_, only, _) => copy only.text
     :invalid(text) => copy text
   }
 }

@@ -10,10 +10,10 @@ fn rows_of(lines: [Str], terms: Str = "") -> List<Text> {
   summarize(sayings, fit, Precedent {}).map(row => {
     fields = row.fields.map(field => field.text(none, Borders.new()).utf8_lossy()).join(" ")
     var text = "{row.count} of {row.processes}: {fields}"
-    if row.is_low { text.add(" (low)") }
-    if row.is_high { text.add(" (high)") }
-    if row.is_outlier { text.add(" (outlier)") }
-    if row.is_fill { text.add(" (fill)") }
+    if row.has(:low) { text.add(" (low)") }
+    if row.has(:high) { text.add(" (high)") }
+    if row.has(:outlier) { text.add(" (outlier)") }
+    if row.has(:fill) { text.add(" (fill)") }
     text
   })
 }

@@ -3,7 +3,7 @@ part of summary
 
 spec fn shows(field: Field, number: Number) -> Bool {
   match number {
-    :valid(valid) => field is :range(low, high) and low.value <= valid.value <= high.value
+    :valid(valid) => field is :range(_, low, high) and low.value <= valid.value <= high.value
     :invalid(text) => field is :invalid(shown) and shown == text
   }
 }
@@ -55,24 +55,24 @@ spec fn was_printed(number: Valid, at: Int, row: Row, sayings: [Saying]) -> Bool
 // The row counts the processes that it lists, and its ranges end at numbers that they printed.
 spec fn is_exact(row: Row, sayings: [Saying]) -> Bool {
   0 < row.count == row.processes.member_count() and every at, field in row.fields {
-    if field is :range(low, high) {
+    if field is :range(_, low, high) {
       was_printed(low, at, row, sayings) and was_printed(high, at, row, sayings)
     }
   }
 }
 
-// The valid numbers of one standing, in one place of the message.
-spec fn column(sayings: [Saying], at: Int, terms: Terms, standing: Standing) -> [F64] {
+// The numbers that the terms give one kind, in one place of the message.
+spec fn column(sayings: [Saying], at: Int, terms: Terms, kind: Kind) -> [F64] {
   claim every value in result { value.is_finite() }
   claim every saying in sayings {
-    if saying.numbers.get(at) is some(:valid(number)) and terms.standing(number.value) == standing {
+    if saying.numbers.get(at) is some(:valid(number)) and terms.kind_of(number.value) == kind {
       any value in result { identical(value, number.value) }
     }
   }
 
   last = sayings.last() else return []
-  before = column(sayings[..sayings.size - 1], at, terms, standing)
-  if last.numbers.get(at) is some(:valid(number)) and terms.standing(number.value) == standing {
+  before = column(sayings[..sayings.size - 1], at, terms, kind)
+  if last.numbers.get(at) is some(:valid(number)) and terms.kind_of(number.value) == kind {
     before + [number.value]
   } else {
     before
@@ -80,10 +80,10 @@ spec fn column(sayings: [Saying], at: Int, terms: Terms, standing: Standing) -> 
 }
 
 // What the finest digit that's printed in them is worth.
-spec fn finest(sayings: [Saying], at: Int, terms: Terms, standing: Standing) -> F64 {
+spec fn finest(sayings: [Saying], at: Int, terms: Terms, kind: Kind) -> F64 {
   last = sayings.last() else return F64.infinity()
-  before = finest(sayings[..sayings.size - 1], at, terms, standing)
-  if last.numbers.get(at) is some(:valid(number)) and terms.standing(number.value) == standing {
+  before = finest(sayings[..sayings.size - 1], at, terms, kind)
+  if last.numbers.get(at) is some(:valid(number)) and terms.kind_of(number.value) == kind {
     min(before, number.resolution())
   } else {
     before
@@ -91,11 +91,13 @@ spec fn finest(sayings: [Saying], at: Int, terms: Terms, standing: Standing) -> 
 }
 
 spec fn is_norm_at(norm: Norm?, sayings: [Saying], at: Int, terms: Terms) -> Bool {
-  values = column(sayings, at, terms, :ordinary)
+  values = column(sayings, at, terms, :usual)
   if norm is some(known) {
-    values.size >= 3 and is_norm_of(known, values, finest(sayings, at, terms, :ordinary))
+    not terms.is_patchy
+      and values.size >= 3
+      and is_norm_of(known, values, finest(sayings, at, terms, :usual))
   } else {
-    values.size < 3
+    terms.is_patchy or values.size < 3
   }
 }
 
@@ -105,8 +107,8 @@ pub spec fn is_precedent_of(precedent: Precedent, sayings: [Saying], fit: Fit) -
     and every at, norm in precedent.norms { is_norm_at(norm, sayings, at, fit.terms_at(at)) }
 }
 
-// Only an ordinary number can be an outlier, and only among the ordinary ones. A larger batch that
-// was written earlier decides, wherever it has a norm.
+// Only a number that the terms leave usual can be an outlier, and only among such numbers, unless
+// they're patchy. A larger batch that was written earlier decides, wherever it has a norm.
 spec fn is_judged(
   saying: Saying,
   at: Int,
@@ -116,15 +118,15 @@ spec fn is_judged(
   is_outlier: Bool,
 ) -> Bool {
   some(:valid(number)) = saying.numbers.get(at) else return false
-  if terms.standing(number.value) != :ordinary { return not is_outlier }
+  if terms.is_patchy or terms.kind_of(number.value) != :usual { return not is_outlier }
   if earlier.line_count > sayings.size
       and at < earlier.norms.size
       and earlier.norms[at] is some(norm) {
     return is_outlier == is_distant(norm, number.value)
   }
 
-  values = column(sayings, at, terms, :ordinary)
-  is_fair(values, finest(sayings, at, terms, :ordinary), number.value, is_outlier)
+  values = column(sayings, at, terms, :usual)
+  is_fair(values, finest(sayings, at, terms, :usual), number.value, is_outlier)
 }
 
 spec fn range_is_judged(
@@ -147,31 +149,30 @@ spec fn keeps_outliers_apart(row: Row, sayings: [Saying], fit: Fit, earlier: Pre
   (every at, field in row.fields {
     field is :invalid(_)
       or range_is_judged(row, at, sayings, fit, earlier, false)
-      or (row.is_outlier and range_is_judged(row, at, sayings, fit, earlier, true))
+      or (row.has(:outlier) and range_is_judged(row, at, sayings, fit, earlier, true))
   })
-    and (not row.is_outlier
+    and (not row.has(:outlier)
       or any at in 0..row.fields.size { range_is_judged(row, at, sayings, fit, earlier, true) })
 }
 
-pub spec fn has_standing(saying: Saying, fit: Fit, standing: Standing) -> Bool {
+pub spec fn has_kind(saying: Saying, fit: Fit, kind: Kind) -> Bool {
   any at, number in saying.numbers {
-    number is :valid(valid) and fit.terms_at(at).standing(valid.value) == standing
+    number is :valid(valid) and fit.terms_at(at).kind_of(valid.value) == kind
   }
 }
 
 spec fn may_share_range(terms: Terms, value: F64, other: F64) -> Bool {
-  terms.standing(value) == terms.standing(other)
-    and (terms.standing(value) != :fill or value == other)
+  terms.kind_of(value) == terms.kind_of(other) and (terms.kind_of(value) != :fill or value == other)
 }
 
 // The row has just the marks that the saying calls for, and each number may share its range's ends.
 pub spec fn follows_terms(row: Row, saying: Saying, fit: Fit) -> Bool {
   opaque
-  row.is_low == has_standing(saying, fit, :low)
-    and row.is_high == has_standing(saying, fit, :high)
-    and row.is_fill == has_standing(saying, fit, :fill)
+  row.has(:low) == has_kind(saying, fit, :low)
+    and row.has(:high) == has_kind(saying, fit, :high)
+    and row.has(:fill) == has_kind(saying, fit, :fill)
     and every at, field in row.fields {
-      if field is :range(low, high) and saying.numbers.get(at) is some(:valid(number)) {
+      if field is :range(_, low, high) and saying.numbers.get(at) is some(:valid(number)) {
         may_share_range(fit.terms_at(at), number.value, low.value)
           and may_share_range(fit.terms_at(at), number.value, high.value)
       }
@@ -185,8 +186,8 @@ spec fn keeps_bounds(row: Row, sayings: [Saying], fit: Fit) -> Bool {
 }
 
 spec fn is_usual(row: Row) -> Bool {
-  not (row.is_low or row.is_high or row.is_outlier or row.is_fill)
-    and every field in row.fields { field is :range(_, _) }
+  not (row.has(:low) or row.has(:high) or row.has(:outlier) or row.has(:fill))
+    and every field in row.fields { field is :range(_, _, _) }
 }
 
 // Lines with nothing unusual all share a row.

@@ -1,4 +1,5 @@
 // What one pair of braces in a bounds file says of a number, as in {0..500 fill -999 patchy}.
+import ./kinds { Kind }
 import ./nonfinite
 import ./numbers
 
@@ -9,9 +10,6 @@ pub data Terms {
   fills: List<F64> = [],
   is_patchy: Bool = false,
 } where low <= high
-
-// What the terms make of a valid number. Only an ordinary one is compared with other processes'.
-pub type Standing = fill | low | high | patchy | ordinary
 
 pub type BadTerms = malformed(Text) | invalid_number(Text) | low_above_high
 
@@ -26,19 +24,19 @@ pub BadTerms is Shown {
   }
 }
 
-pub fn Terms.standing(self, value: F64) -> Standing {
+// The terms alone never make an outlier. That takes the other processes' numbers.
+pub fn Terms.kind_of(self, value: F64) -> Kind {
   claim (result == :fill) == any fill in @fills { fill == value }
   claim if result != :fill {
     (result == :low) == (value < @low) and (result == :high) == (@high < value)
   }
 
-  // Nothing else escapes the rule for outliers, unless the user has said that it's patchy.
-  claim if result is :patchy | :ordinary { (result == :patchy) == @is_patchy }
+  // So nothing else escapes the rule for outliers, unless the user has said that it's patchy.
+  claim result != :outlier
 
   if @fills.has(value) { return :fill }
   if value < @low { return :low }
-  if value > @high { return :high }
-  if @is_patchy { :patchy } else { :ordinary }
+  if value > @high { :high } else { :usual }
 }
 
 // Reads what's between the braces.

@@ -48,12 +48,11 @@ expect Terms.parse("1..0") fails :low_above_high
 
 test "the ends are inside, and a fill value is one wherever it lies" {
   terms = Terms.parse("0..10 fill -999 5 1e36")
-  expect [-999.0, -0.1, -0.0, 5.0, 10.0, 10.1, 1e36].map(value => terms.standing(value))
-    == [:fill, :low, :ordinary, :fill, :ordinary, :high, :fill]
+  expect [-999.0, -0.1, -0.0, 5.0, 10.0, 10.1, 1e36].map(value => terms.kind_of(value))
+    == [:fill, :low, :usual, :fill, :usual, :high, :fill]
 }
 
 test "a patchy number still has bounds and fill values" {
   terms = Terms.parse("0..10 fill 0 patchy")
-  expect [-1.0, -0.0, 1.0, 11.0].map(value => terms.standing(value))
-    == [:low, :fill, :patchy, :high]
+  expect [-1.0, -0.0, 1.0, 11.0].map(value => terms.kind_of(value)) == [:low, :fill, :usual, :high]
 }

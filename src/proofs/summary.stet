@@ -36,7 +36,7 @@ spec fn are_disjoint(groups: Groups) -> Bool {
 }
 
 spec fn ends_were_printed(field: Field, at: Int, group: [Saying]) -> Bool {
-  if field is :range(low, high) {
+  if field is :range(_, low, high) {
     (any saying in group { has_at(saying, at, low) })
       and (any saying in group { has_at(saying, at, high) })
   } else {
@@ -44,7 +44,7 @@ spec fn ends_were_printed(field: Field, at: Int, group: [Saying]) -> Bool {
   }
 }
 
-spec fn usual_classes(size: Int) -> [Class] { range_list(0, size).map(_ => Class.inside(0)) }
+spec fn usual_classes(size: Int) -> [Class] { range_list(0, size).map(_ => Class.valid(:usual, 0)) }
 
 spec fn are_bands_for(
   bands: Bands?,
@@ -55,7 +55,8 @@ spec fn are_bands_for(
 ) -> Bool {
   every saying in sayings {
     if saying.numbers.get(at) is some(:valid(number))
-        and terms.standing(number.value) == :ordinary {
+        and not terms.is_patchy
+        and terms.kind_of(number.value) == :usual {
       bands is some(known)
         and is_judged(saying, at, sayings, terms, earlier, not known.is_usual(number.value))
     }
@@ -70,14 +71,14 @@ spec fn is_column_for(
   at: Int,
 ) -> Bool {
   identical(known.terms, fit.terms_at(at))
-    and are_bands_for(known.ordinary, sayings, known.terms, earlier, at)
+    and are_bands_for(known.inside, sayings, known.terms, earlier, at)
 }
 
-spec fn Class.is_outlier(self) -> Bool { self is :inside(distance) and distance != 0 }
+spec fn Class.is_outlier(self) -> Bool { self is :valid(:outlier, _) }
 
 spec fn Column.allows(self, class: Class, value: F64) -> Bool {
-  if @terms.standing(value) == :ordinary {
-    @ordinary is some(bands) and class.is_outlier() != bands.is_usual(value)
+  if not @terms.is_patchy and @terms.kind_of(value) == :usual {
+    @inside is some(bands) and class.is_outlier() != bands.is_usual(value)
   } else {
     not class.is_outlier()
   }
@@ -97,13 +98,12 @@ spec fn is_classed_fairly(
 }
 
 spec fn Class.suits(self, terms: Terms, value: F64) -> Bool {
-  match self {
-    :inside(_) => terms.standing(value) is :patchy | :ordinary
-    :low(_) => terms.standing(value) == :low
-    :high(_) => terms.standing(value) == :high
-    :fill(which) =>
-      terms.standing(value) == :fill and terms.fills.get(which) is some(fill) and fill == value
-    :invalid(_) => false
+  :valid(kind, band) = self else return false
+  match kind {
+    :usual => terms.kind_of(value) == :usual and band == 0
+    :outlier => terms.kind_of(value) == :usual
+    :low | :high => terms.kind_of(value) == kind
+    :fill => terms.kind_of(value) == :fill and terms.fills.get(band) is some(fill) and fill == value
   }
 }
 
@@ -116,10 +116,17 @@ spec fn is_classed_by_terms(saying: Saying, classes: [Class], fit: Fit) -> Bool 
   }
 }
 
+spec fn has_kind_of(field: Field, class: Class) -> Bool {
+  match class {
+    :valid(kind, _) => field is :range(own, _, _) and own == kind
+    :invalid(_) => field is :invalid(_)
+  }
+}
+
 spec fn has_marks_of(row: Row, classes: [Class]) -> Bool {
-  row.is_low == (any class in classes { class is :low(_) })
-    and row.is_high == (any class in classes { class is :high(_) })
-    and row.is_fill == (any class in classes { class is :fill(_) })
+  every kind: Kind {
+    row.has(kind) == any class in classes { class is :valid(own, _) and own == kind }
+  }
 }
 
 proof fn row_follows_terms(row: Row, classes: [Class], group: [Saying], saying: Saying, fit: Fit) {
