@@ -3,8 +3,9 @@
 import ./kinds { Kind }
 import ./numbers { Valid }
 import ./rounding { Direction }
+import ./summary { Row }
 
-pub data Judged { number: Valid, kind: Kind }
+data Judged { number: Valid, kind: Kind }
 
 // Two values of different kinds, with none between them.
 data Border { below: Valid, above: Valid }
@@ -13,9 +14,20 @@ pub type Borders { rising: List<Border> = [] }
 
 pub fn Borders.new() -> Borders { Borders {} }
 
-// Values that are equal as doubles have to be of one kind.
-pub fn Borders.of(take values: List<Judged>) -> Borders {
-  if values.all(value => value.kind == values[0].kind) { return Borders {} }
+// A number's kind is its own, whatever marks the rest of its line has. Values that are equal as
+// doubles are of one kind.
+pub fn Borders.of(rows: [Row], place: Int) -> Borders {
+  // Most places have one kind and so no borders, and sorting their values would be wasted.
+  if has_one_kind(rows, place) { return Borders {} }
+
+  // The ends of the rows' ranges won't do, since a fill value can lie inside another kind's.
+  var values = List<Judged>()
+  for row in rows {
+    kind = row.fields[place].kind() else continue
+    for saying in row.sayings {
+      if saying.numbers[place] is :valid(number) { values.push(Judged { number, kind }) }
+    }
+  }
 
   values.sort_with((left, right) => left.number.is_below(right.number))
   var rising = List<Border>()
@@ -26,6 +38,17 @@ pub fn Borders.of(take values: List<Judged>) -> Borders {
   }
 
   Borders { rising }
+}
+
+fn has_one_kind(rows: [Row], place: Int) -> Bool {
+  var seen: Kind? = none
+  for row in rows {
+    kind = row.fields[place].kind() else continue
+    if seen is some(other) and other != kind { return false }
+    seen = kind
+  }
+
+  true
 }
 
 // Given one of the values, returns the nearest on that side of it that's of another kind.

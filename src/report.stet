@@ -105,8 +105,7 @@ fn lines_of(message: Message, precision: Precision?) -> List<Line> {
   sayings = message.batch.sayings()
   rows = summary.summarize(sayings, message.fit, message.earlier)
   borders = List.filled_by(sayings.first()?.numbers.size else 0, at => {
-    if precision is none or rows.size == 1 { return Borders.new() }
-    summary.borders_at(sayings, message.fit, message.earlier, at)
+    if precision is none { Borders.new() } else { Borders.of(rows, at) }
   })
 
   lines = rows.map(row => line_of(row, message, precision, borders))

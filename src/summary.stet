@@ -1,7 +1,7 @@
 // Sums up what many processes said in the same words, as a few rows.
 part summary_rules, proofs/summary
 
-import ./borders { Borders, Judged }
+import ./borders { Borders }
 import ./bounds { Fit }
 import ./kinds { Kind }
 import ./numbers { Number, Valid }
@@ -19,8 +19,8 @@ pub data Saying { process: Process, numbers: List<Number> }
 // all those in a range are of one kind.
 pub type Field = range(kind: Kind, low: Valid, high: Valid) | invalid([u8])
 
-// One output line, which stands for `count` input lines.
-pub data Row { count: Int, processes: ProcessSet, fields: List<Field> }
+// One output line, which stands for the `count` input lines in `sayings`.
+pub data Row { count: Int, processes: ProcessSet, fields: List<Field>, sayings: List<Saying> }
 
 // What's kept of lines that were written together, to judge late ones by. It has a norm for each
 // place with enough numbers that could be outliers, so its size doesn't grow with the lines.
@@ -87,8 +87,9 @@ fn rows_by_class(sayings: [Saying], fit: Fit, earlier: Precedent, columns: [Colu
   claim has_one_usual_row(result)
 
   var rows = List<Row>()
-  groups = group_by_class(sayings, fit, earlier, columns).entry_list()
-  for at, group in groups {
+  entries = group_by_class(sayings, fit, earlier, columns).entry_list()
+  spec groups = entries
+  for at, entry in take entries {
     invariant every done in groups[..at] {
       every saying in done.value {
         any row in rows { stands_for(row, saying) }
@@ -107,7 +108,8 @@ fn rows_by_class(sayings: [Saying], fit: Fit, earlier: Precedent, columns: [Colu
     invariant every row in rows { keeps_outliers_apart(row, sayings, fit, earlier) }
     invariant every row in rows { keeps_bounds(row, sayings, fit) }
 
-    row = row_of(group.key, group.value)
+    spec group = entry
+    row = row_of(entry.key, entry.value)
     prove every saying in sayings {
       if row.processes.lists(saying.process) {
         is_classed_fairly(saying, group.key, sayings, fit, earlier)
@@ -244,35 +246,25 @@ fn Column.class_of(self, value: F64) -> Class {
   }
 }
 
-// A number's kind is its own, whatever marks the rest of its line has.
-pub fn borders_at(sayings: [Saying], fit: Fit, earlier: Precedent, at: Int) -> Borders {
-  known = column_of(sayings, fit, earlier, at)
-  Borders.of(sayings.filter_map(saying => {
-    :valid(number) = saying.numbers[at] else return none
-    :valid(kind, _) = known.class_of(number.value) else return none
-    Judged { number, kind }
-  }))
-}
-
 fn distance_in(bands: Bands?, value: F64) -> Int {
   bands?.distance(value) else panic("a kind that a number has there has bands")
 }
 
-fn row_of(classes: [Class], group: [Saying]) -> Row {
+fn row_of(classes: [Class], take group: List<Saying>) -> Row {
   proved require group.size > 0, every saying in group { has_classes(saying, classes) }
   proved require group.all_distinct(saying => saying.process)
   proved require every class in classes {
     if class is :valid(:usual, band) { band == 0 }
   }
 
-  claim result.count == group.size
-  claim is_exact(result, group)
+  claim result.count == (old group).size
+  claim is_exact(result, old group)
   claim if is_usual(result) { classes == usual_classes(classes.size) }
   claim has_marks_of(result, classes)
-  claim every saying in group { stands_for(result, saying) }
+  claim every saying in old group { stands_for(result, saying) }
   claim every process: Process {
     if result.processes.lists(process) {
-      any saying in group { saying.process == process }
+      any saying in old group { saying.process == process }
     }
   }
 
@@ -288,7 +280,8 @@ fn row_of(classes: [Class], group: [Saying]) -> Row {
     })
   }
 
-  Row { count: group.size, processes: ProcessSet.of(group.map(saying => saying.process)), fields }
+  processes = ProcessSet.of(group.map(saying => saying.process))
+  Row { count: group.size, processes, fields, sayings: group }
 }
 
 fn range_of(group: [Saying], at: Size, kind: Kind) -> Field {
@@ -316,11 +309,13 @@ fn valid_at(saying: Saying, at: Size) -> Valid {
   number
 }
 
-pub fn Row.has(self, kind: Kind) -> Bool {
-  @fields.any(field => field is :range(own, _, _) and own == kind)
+pub fn Field.kind(self) -> Kind? {
+  if self is :range(kind, _, _) { kind } else { none }
 }
 
-fn Row.is_marked(self) -> Bool { @fields.any(field => field is not :range(:usual, _, _)) }
+pub fn Row.has(self, kind: Kind) -> Bool { @fields.any(field => field.kind() == kind) }
+
+fn Row.is_marked(self) -> Bool { @fields.any(field => field.kind() != :usual) }
 
 pub fn Row.is_invalid(self) -> Bool { @fields.any(field => field is :invalid(_)) }
 
