@@ -1,12 +1,10 @@
 // Holds the lines that will be written as one message: the wording once, and each line's numbers.
 part proofs/batch
 
-import ./borders { Borders }
 import ./formats { is_unspaced }
 import ./numbers
 import ./processes { Process, ProcessSet }
-import ./rounding { Precision }
-import ./summary { Field, Saying }
+import ./summary { Saying }
 import ./wording { Parts }
 
 // One line, as its process printed it. Only proofs keep these.
@@ -111,23 +109,15 @@ pub fn Batch.sayings(self) -> List<Saying> {
 }
 
 // Puts the fields where the lines had their numbers.
-pub fn Batch.text_with(
-  self,
-  fields: [Field],
-  precision: Precision?,
-  borders: [Borders],
-) -> List<u8> {
-  require fields.size == @pieces.size - 1, borders.size == fields.size
+pub fn Batch.text_with(self, fields: [List<u8>]) -> List<u8> {
+  require fields.size == @pieces.size - 1
 
-  claim every field in fields {
-    if field is :invalid(printed) { result.contains(printed) }
-  }
+  claim every field in fields { result.contains(field) }
 
   var text = copy @pieces[0]
   for at, field in fields {
-    shown = field.text(precision, borders[at])
-    if @sign_touches[at] and not numbers.has_sign(shown) { text.push(' ') }
-    text.append(shown)
+    if @sign_touches[at] and not numbers.has_sign(field) { text.push(' ') }
+    text.extend(field)
     text.extend(@pieces[at + 1])
   }
 

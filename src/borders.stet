@@ -12,8 +12,6 @@ data Border { below: Valid, above: Valid }
 
 pub type Borders { rising: List<Border> = [] }
 
-pub fn Borders.new() -> Borders { Borders {} }
-
 // A number's kind is its own, whatever marks the rest of its line has. Values that are equal as
 // doubles are of one kind.
 pub fn Borders.of(rows: [Row], place: Int) -> Borders {

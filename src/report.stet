@@ -2,13 +2,13 @@
 part proofs/report
 
 import ./batch { PrintedLine }
-import ./borders { Borders }
 import ./bounds { Fit }
 import ./kinds { Kind }
 import ./machines { Machines, Share }
 import ./merger { Message, Output }
 import ./numbers
 import ./processes { Process, ProcessSet }
+import ./ranges { Shortening }
 import ./rounding { Precision }
 import ./steps { Step }
 import ./summary { Row }
@@ -104,11 +104,8 @@ fn lines_of(message: Message, precision: Precision?) -> List<Line> {
 
   sayings = message.batch.sayings()
   rows = summary.summarize(sayings, message.fit, message.earlier)
-  borders = List.filled_by(sayings.first()?.numbers.size else 0, at => {
-    if precision is none { Borders.new() } else { Borders.of(rows, at) }
-  })
-
-  lines = rows.map(row => line_of(row, message, precision, borders))
+  shortening = precision.map(digits => Shortening.of(rows, digits))
+  lines = rows.map(row => line_of(row, message, shortening))
   prove every process: Process {
     lines.count(line => line.who.lists(process)) == Int(message.batch.speakers.has(process))
   } by {
@@ -147,7 +144,7 @@ spec fn is_line_of(line: Line, row: Row) -> Bool {
     }
 }
 
-fn line_of(row: Row, message: Message, precision: Precision?, borders: [Borders]) -> Line {
+fn line_of(row: Row, message: Message, shortening: Shortening?) -> Line {
   claim is_line_of(result, row)
   claim result.kind.contains("LATE") == message.is_late
   claim result.kind == kind_of(row, message.is_late)
@@ -156,7 +153,7 @@ fn line_of(row: Row, message: Message, precision: Precision?, borders: [Borders]
     kind: kind_of(row, message.is_late),
     count: row.count,
     who: row.processes,
-    text: message.batch.text_with(row.fields, precision, borders),
+    text: message.batch.text_with(ranges.show(row, shortening)),
     is_bad: row.is_bad(),
   }
 }

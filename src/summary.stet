@@ -1,13 +1,11 @@
 // Sums up what many processes said in the same words, as a few rows.
 part summary_rules, proofs/summary
 
-import ./borders { Borders }
 import ./bounds { Fit }
 import ./kinds { Kind }
 import ./numbers { Number, Valid }
 import ./outliers { Bands, Norm, is_distant, is_fair, is_norm_of }
 import ./processes { Process, ProcessSet }
-import ./rounding { Direction, Precision }
 import ./terms { Terms }
 
 pub const min_values_for_norm = 3
@@ -321,60 +319,3 @@ pub fn Row.is_invalid(self) -> Bool { @fields.any(field => field is :invalid(_))
 
 // No healthy model prints such a line.
 pub fn Row.is_bad(self) -> Bool { @is_invalid() or @has(:low) or @has(:high) }
-
-pub fn Field.text(self, precision: Precision?, borders: Borders) -> List<u8> {
-  // A range is only shown as one number if its ends are equal.
-  claim match self {
-    :range(_, low, high) => result
-        == "["
-          + end_text(low, precision, borders, :down)
-          + ".."
-          + end_text(high, precision, borders, :up)
-          + "]"
-      or (high.value <= low.value and result == low.text)
-    :invalid(text) => result == text
-  }
-
-  // A number that everyone agrees on is never shortened.
-  claim if self is :range(_, low, high) and identical(low, high) { result == low.text }
-
-  match self {
-    :range(_, low, high) if low.is_below(high) => concat([
-      "[",
-      end_text(low, precision, borders, :down),
-      "..",
-      end_text(high, precision, borders, :up),
-      "]",
-    ])
-    :range(_, only, _) => copy only.text
-    :invalid(text) => copy text
-  }
-}
-
-// Ends are rounded outward. To the nearest, a range could leave out the very numbers at its ends.
-fn end_text(end: Valid, precision: Precision?, borders: Borders, outward: Direction) -> List<u8> {
-  claim if precision is none { result == end.text }
-  claim rounding.is_rounded(result, end.text, outward)
-  claim if borders.beyond(end, outward) is some(other) {
-    result == end.text or stops_short(result, other, outward)
-  }
-
-  digits = precision else return copy end.text
-  other = borders.beyond(end, outward) else return rounding.round(end.text, digits, outward)
-
-  // More digits never take an end further out, so the fewest can be found by halving.
-  more = end.text.size.partition_point(
-    extra => not stops_short(rounding.round(end.text, digits + extra, outward), other, outward)
-  )
-  if more == end.text.size {
-    copy end.text
-  } else {
-    rounding.round(end.text, digits + more, outward)
-  }
-}
-
-// An end that was rounded beyond the largest double has passed every value.
-fn stops_short(shown: [u8], other: Valid, outward: Direction) -> Bool {
-  :valid(end) = numbers.read(shown) else return false
-  if outward is :up { end.is_below(other) } else { other.is_below(end) }
-}

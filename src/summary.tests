@@ -1,3 +1,5 @@
+import ./ranges
+
 // Process 0 says the first line's numbers, process 1 the second's, and so on. The terms are for the
 // first number.
 fn rows_of(lines: [Str], terms: Str = "") -> List<Text> {
@@ -8,7 +10,7 @@ fn rows_of(lines: [Str], terms: Str = "") -> List<Text> {
 
   fit = Fit { terms: Map.of_pairs([(0, Terms.parse(terms))]) }
   summarize(sayings, fit, Precedent {}).map(row => {
-    fields = row.fields.map(field => field.text(none, Borders.new()).utf8_lossy()).join(" ")
+    fields = ranges.show(row, none).map(field => field.utf8_lossy()).join(" ")
     var text = "{row.count} of {row.processes}: {fields}"
     if row.has(:low) { text.add(" (low)") }
     if row.has(:high) { text.add(" (high)") }
