@@ -4,23 +4,41 @@ import ./steps { Rank, Step, rank }
 
 // They differ after a line that names an earlier step, as in "wrote step 10".
 data Place { current: Step?, furthest: Rank }
+type Places = Map<Process, Place>
+
+// A process has reached a step once it has named that one or a later one, and has passed it once it
+// has named a later one.
+type Reach = reached | passed
+
+// For some steps, all the processes that have got that far.
+type Answers = Map<Step?, ProcessSet>
 
 pub type Progress {
-  places: Map<Process, Place> = Map(),
+  places: Places = Map(),
   pub readonly count_seen: ProcessCount = 0,  // This is one more than the highest process number.
-  last_answer: (Step?, ProcessSet)? = none,  // Thousands of rare messages may ask about one step.
-  passed_answers: Map<Step?, ProcessSet> = Map(),  // So may the repeats of several steps, in turns.
+  reached_answers: Answers = Map(),           // Thousands of rare messages may ask about one step.
+  passed_answers: Answers = Map(),            // So may the repeats of several steps, in turns.
 }
   claim every process, _ in @places { process < @count_seen }
   claim @count_seen == 0 or any process, _ in @places { process + 1 == @count_seen }
   claim every _, place in @places { rank(place.current) <= place.furthest }
   // A saved answer is never out of date.
-  claim if @last_answer is some((step, answer)) {
-    every process: Process { answer.lists(process) == @has_reached(process, step) }
+  claim are_current(@reached_answers, @places, :reached)
+  claim are_current(@passed_answers, @places, :passed)
+
+spec fn is_answer(answer: ProcessSet, places: Places, reach: Reach, step: Step?) -> Bool {
+  every process: Process {
+    answer.lists(process)
+      == (places.get(process) is some(place) and match reach {
+        :reached => rank(step) <= place.furthest
+        :passed => rank(step) < place.furthest
+      })
   }
-  claim every step, answer in @passed_answers {
-    every process: Process { answer.lists(process) == @has_passed(process, step) }
-  }
+}
+
+spec fn are_current(answers: Answers, places: Places, reach: Reach) -> Bool {
+  every step, answer in answers { is_answer(answer, places, reach, step) }
+}
 
 pub fn Progress.new() -> Progress {
   claim result.count_seen == 0
@@ -57,16 +75,12 @@ pub spec fn Progress.has_heard(self, before: Progress, process: Process, named: 
 pub fn Progress.hear(edit self, process: Process, named: Step?) -> Step? {
   claim result == (named else (old self).step_of(process))
   claim @step_of(process) == result
-  claim every other: Process {
-    other == process or @step_of(other) == (old self).step_of(other)
-  }
-
   claim @has_heard(old self, process, named)
 
   if not @places.has(process) {
     @places[process] = Place { current: none, furthest: rank(none) }
     @count_seen = max(@count_seen, process + 1)
-    @last_answer = none
+    @reached_answers.clear()
   }
 
   edit place = @places[process]
@@ -74,8 +88,8 @@ pub fn Progress.hear(edit self, process: Process, named: Step?) -> Step? {
   named_rank = rank(named)
   if place.furthest < named_rank {
     place.furthest = named_rank
-    @last_answer = none
-    @passed_answers = Map()
+    @reached_answers.clear()
+    @passed_answers.clear()
   }
 
   place.current
@@ -86,17 +100,9 @@ pub fn Progress.reached(edit self, step: Step?) -> ProcessSet {
   claim every process: Process { result.lists(process) == @has_reached(process, step) }
   claim identical(@places, old @places), @count_seen == old @count_seen
 
-  if @last_answer is some((asked, answer)) and asked == step { return answer }
-
-  needed = rank(step)
-  answer = ProcessSet.of(@places.filter_map((process, place) => if place.furthest < needed {
-    none
-  } else {
-    process
-  }))
-
-  @last_answer = (step, answer)
-  answer
+  // Only the last answer is kept. Every step may have a rare message, and a list can be long.
+  if not @reached_answers.has(step) { @reached_answers.clear() }
+  look_up(edit @reached_answers, @places, :reached, step)
 }
 
 // Returns the processes that have reached a later step than this one.
@@ -104,12 +110,24 @@ pub fn Progress.passed(edit self, step: Step?) -> ProcessSet {
   claim every process: Process { result.lists(process) == @has_passed(process, step) }
   claim identical(@places, old @places), @count_seen == old @count_seen
 
-  if @passed_answers.get(step) is some(answer) { return answer }
+  look_up(edit @passed_answers, @places, :passed, step)
+}
 
-  left = rank(step)
-  ahead = @places.filter_map((process, place) => if left < place.furthest { process } else { none })
-  answer = ProcessSet.of(ahead)
-  @passed_answers[step] = answer
+// Works the answer out and saves it, unless it's saved already.
+fn look_up(edit answers: Answers, places: Places, reach: Reach, step: Step?) -> ProcessSet {
+  proved require are_current(answers, places, reach)
+
+  claim is_answer(result, places, reach, step), are_current(answers, places, reach)
+
+  if answers.get(step) is some(answer) { return answer }
+
+  mark = rank(step)
+  answer = ProcessSet.of(match reach {
+    :reached => places.filter_map((who, place) => if place.furthest < mark { none } else { who })
+    :passed => places.filter_map((who, place) => if mark < place.furthest { who } else { none })
+  })
+
+  answers[step] = answer
   answer
 }
 
