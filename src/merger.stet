@@ -7,18 +7,18 @@ import ./formats { is_unspaced }
 import ./labels { Labeled }
 import ./processes { Process, ProcessCount, ProcessSet }
 import ./progress { Progress }
-import ./step_set { StepSet }
+import ./silence { Roll, Silence }
 import ./steps { Step }
 import ./summary { Precedent }
 import ./wording { Parts }
 
 // Lines can only merge if they have the same topic. There's no step before a process names one.
-data Topic { step: Step?, wording: List<u8> }
+pub data Topic { step: Step?, wording: List<u8> }
 
 // A process may say the same thing several times in a step, as a solver does. Its first line goes
 // in the topic's first round, its second in the second, and so on. A round remembers whose lines
 // it has written, so that a straggler's line can't slip into the next one.
-type Round {
+pub type Round {
   written: ProcessSet = ProcessSet.new(),
   largest: Precedent = Precedent {},  // What's kept of the largest batch that it has written.
   held: Batch? = none,
@@ -52,21 +52,16 @@ pub type Merger {
   settings: Settings,
   progress: Progress = Progress.new(),
   topics: Map<Topic, List<Round>> = Map(),
-  // For each wording, the steps of its forgotten topics.
-  said_by_all: Map<List<u8>, StepSet> = Map(),
   queue: Deque<Waiting> = Deque(),  // This is in the order of each message's first line.
-  // The most processes that have said one message in each wording, if that was half of the job. A
-  // job of unknown size grows, so it may not be half any more.
-  turnouts: Map<List<u8>, Int> = Map(),
-  last_named: (Step?, ProcessSet)? = none,
+  silence: Silence = Silence.new(),
 }
   // Each round that holds lines is in the queue, once, so it comes out.
   claim is_queue_of(@queue.items(), @topics)
   claim every _, rounds in @topics { are_in_order(rounds, @limit()) }
 
 pub fn Merger.new(take settings: Settings) -> Merger {
-  claim result.lines_held() == 0, result.turnouts.is_empty(), result.last_named is none
-  claim result.topics.is_empty(), result.said_by_all.is_empty()
+  claim result.lines_held() == 0, result.topics.is_empty(), result.silence.last_named is none
+  claim result.silence.turnouts.is_empty(), result.silence.said_by_all.is_empty()
 
   Merger { settings }
 }
@@ -88,8 +83,7 @@ pub fn Merger.add(edit self, line: [u8], now: Duration) {
       and @queue.items().last()?.item == :unlabeled(line)
   }
 
-  claim identical(@turnouts, old @turnouts), @last_named == old @last_named
-  claim identical(@said_by_all, old @said_by_all)
+  claim identical(@silence, old @silence)
 
   // The wait runs from a message's first line, and no later line extends it.
   claim @queue.items() == (old @queue).items() or @has_queued(old self, now)
@@ -166,7 +160,7 @@ fn Round.has(self, process: Process) -> Bool {
   @written.has(process) or (@held is some(batch) and batch.speakers.has(process))
 }
 
-fn Round.speakers(self) -> ProcessSet {
+pub fn Round.speakers(self) -> ProcessSet {
   claim every process: Process { result.lists(process) == @records(process) }
 
   if @held is some(batch) { batch.processes().union(@written) } else { @written }
@@ -225,7 +219,9 @@ pub fn Merger.take_oldest(edit self) -> Output? {
   }
 
   // A process only counts as named in a step while the last word on it there is that it's silent.
-  claim if result is some(:message(message)) { not @has_named_any(message.step, message.batch) }
+  claim if result is some(:message(message)) {
+    not @silence.has_named_any(message.step, message.batch)
+  }
 
   // A message comes with the largest batch that was written before it. While anyone has yet to
   // speak, the larger of the two is kept.
@@ -254,27 +250,27 @@ pub fn Merger.take_oldest(edit self) -> Output? {
     :unlabeled(line) => :unlabeled(line)
     :round(topic, position) => {
       fit = @settings.bounds.fit(topic.wording)
-      edit round = @topics[topic][position]
-      is_late = not round.written.is_empty()
-      earlier = copy round.largest
-      batch = round.take_held(fit, @settings.process_count)
-      silent = @silent_for(topic, copy round.written)
+      edit rounds = @topics[topic]
+      is_late = not rounds[position].written.is_empty()
+      earlier = copy rounds[position].largest
+      batch = rounds[position].take_held(fit, @settings.process_count)
+      roll = Roll {
+        topic,
+        job_size: @settings.process_count else @progress.count_seen,
+        batch,
+        speakers: rounds[position].written,
+        first_round: rounds[0],
+      }
+
+      silent = @silence.name(edit @progress, roll)
 
       // Writing the round didn't change who is silent for it. Saying so shortens the search.
       spec before = (old @topics)[topic][position]
-      prove (old self).are_the_silent(silent, topic, before)
-        and @has_counted(old self, topic, before.said_by())
+      prove (old self).names_the_silent(silent, topic, before)
+        and @silence.has_counted(old @silence, topic, before.said_by(), (old self).job_size())
 
       @forget_if_finished(topic, position)
-      @forget_named_if_heard(topic.step, batch)
-      :message(Message {
-        step: topic.step,
-        batch,
-        fit,
-        is_late,
-        earlier,
-        silent: @unless_just_named(topic.step, silent),
-      })
+      :message(Message { step: topic.step, batch, fit, is_late, earlier, silent })
     }
   }
 }
@@ -308,88 +304,6 @@ fn keep_if_larger(edit largest: Precedent, batch: Batch, fit: Fit) {
   }
 }
 
-fn Merger.silent_for(edit self, topic: Topic, take speakers: ProcessSet) -> ProcessSet {
-  claim @has_progress_of(old self)
-  claim @has_counted(old self, topic, (old speakers).member_count())
-  claim every process: Process {
-    result.lists(process)
-      == ((old self).is_expected(process, topic, (old speakers).member_count())
-        and not (old speakers).lists(process)
-        and not (old self).is_done_with(process, topic))
-  }
-
-  missing = @missing_from(topic, speakers)
-  @unless_done(topic, missing)
-}
-
-// Everyone is expected to say a routine message. A rare one, such as a warning, only shows up those
-// that haven't reached its step.
-fn Merger.missing_from(edit self, topic: Topic, take speakers: ProcessSet) -> ProcessSet {
-  claim @has_progress_of(old self)
-  claim @has_counted(old self, topic, (old speakers).member_count())
-  claim every process: Process {
-    result.lists(process)
-      == ((old self).is_expected(process, topic, (old speakers).member_count())
-        and not (old speakers).lists(process))
-  }
-
-  count = @settings.process_count else @progress.count_seen
-  turnout = max(@turnouts.get(topic.wording) else 0, speakers.size())
-  if 2 * turnout < count {
-    return speakers.union(@progress.reached(topic.step)).others(count)
-  }
-
-  @turnouts[topic.wording] = turnout
-  speakers.others(count)
-}
-
-// A solver that converges sooner has fewer repeats. Only a later step tells that from a hang.
-fn Merger.unless_done(edit self, topic: Topic, take missing: ProcessSet) -> ProcessSet {
-  claim @has_progress_of(old self)
-  claim every process: Process {
-    result.lists(process)
-      == ((old missing).lists(process) and not (old self).is_done_with(process, topic))
-  }
-
-  if missing.is_empty() { return missing }
-  never_spoke = if @was_said_by_all(topic) {
-    ProcessSet.new()
-  } else {
-    missing.without(@topics[topic][0].speakers())
-  }
-
-  if never_spoke == missing { return missing }
-  never_spoke.union(missing.without(@progress.passed(topic.step)))
-}
-
-fn Merger.was_said_by_all(self, topic: Topic) -> Bool {
-  @said_by_all.get(topic.wording) is some(said_in) and said_in.has(topic.step)
-}
-
-// A dead machine is named once in each step, and not after each of the step's messages.
-fn Merger.unless_just_named(edit self, step: Step?, take silent: ProcessSet) -> ProcessSet {
-  claim if (old silent).runs.is_empty() or old @last_named == (step, old silent) {
-    result.runs.is_empty() and identical(@last_named, old @last_named)
-  } else {
-    identical(result, old silent) and @last_named == (step, result)
-  }
-
-  if silent.is_empty() or @last_named == (step, silent) { return ProcessSet.new() }
-  @last_named = (step, silent)
-  silent
-}
-
-// A straggler that catches up and then hangs has to be named again.
-fn Merger.forget_named_if_heard(edit self, step: Step?, batch: Batch) {
-  claim @last_named == (if (old self).has_named_any(step, batch) { none } else { old @last_named })
-
-  if @last_named is some((named_in, named))
-      and named_in == step
-      and batch.speakers.any(process => named.has(process)) {
-    @last_named = none
-  }
-}
-
 // Once every process's lines are written in every round, it's enough to know that all have said it.
 fn Merger.forget_if_finished(edit self, topic: Topic, just_written: Int) {
   proved require 0 <= just_written < @rounds_of(topic).size
@@ -412,7 +326,7 @@ fn Merger.forget_if_finished(edit self, topic: Topic, just_written: Int) {
 
   proof full_rounds_are_finished(rounds, count)
   _ = @topics.swap_remove(topic)
-  @said_by_all.get_or_insert(topic.wording, StepSet.new()).add(topic.step)
+  @silence.add_said_by_all(topic)
 }
 
 fn Round.is_written_for(self, count: ProcessCount?) -> Bool {

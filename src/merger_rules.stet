@@ -38,7 +38,7 @@ spec fn is_queue_of(queue: [Waiting], topics: Map<Topic, List<Round>>) -> Bool {
     }
 }
 
-spec fn Round.records(self, process: Process) -> Bool {
+pub spec fn Round.records(self, process: Process) -> Bool {
   @written.lists(process) or (@held is some(batch) and batch.speakers.has(process))
 }
 
@@ -154,27 +154,9 @@ spec fn Merger.job_size(self) -> Int { @settings.process_count else @progress.co
 
 spec fn Round.said_by(self) -> Int { @written.member_count() + (@held?.speakers.size else 0) }
 
-spec fn Merger.turnout(self, words: List<u8>) -> Int { @turnouts.get(words) else 0 }
-
-// Half of the job has said this message, or an earlier one in the same words.
-spec fn Merger.is_routine(self, topic: Topic, said_by: Int) -> Bool {
-  2 * said_by >= @job_size() or 2 * @turnout(topic.wording) >= @job_size()
-}
-
-// A routine wording's highest turnout goes on record, and no other changes.
-spec fn Merger.has_counted(self, before: Merger, topic: Topic, said_by: Int) -> Bool {
-  every words: List<u8> {
-    @turnout(words)
-      == if words == topic.wording and before.is_routine(topic, said_by) {
-        max(before.turnout(words), said_by)
-      } else {
-        before.turnout(words)
-      }
-  }
-}
-
 spec fn Merger.has_said(self, process: Process, topic: Topic) -> Bool {
-  @was_said_by_all(topic) or (@rounds_of(topic).first() is some(first) and first.records(process))
+  @silence.was_said_by_all(topic)
+    or (@rounds_of(topic).first() is some(first) and first.records(process))
 }
 
 spec fn Merger.has_speakers_of(self, other: Merger) -> Bool {
@@ -190,13 +172,8 @@ spec fn Merger.is_done_with(self, process: Process, topic: Topic) -> Bool {
   @has_said(process, topic) and @progress.has_passed(process, topic.step)
 }
 
-spec fn Merger.is_expected(self, process: Process, topic: Topic, said_by: Int) -> Bool {
-  process < @job_size()
-    and (@is_routine(topic, said_by) or not @progress.has_reached(process, topic.step))
-}
-
 spec fn Merger.is_silent(self, process: Process, topic: Topic, round: Round) -> Bool {
-  @is_expected(process, topic, round.said_by())
+  @silence.expects(process, topic, round.said_by(), @job_size(), @progress)
     and not round.records(process)
     and not @is_done_with(process, topic)
 }
@@ -205,46 +182,30 @@ spec fn Merger.are_the_silent(self, named: ProcessSet, topic: Topic, round: Roun
   every process: Process { named.lists(process) == @is_silent(process, topic, round) }
 }
 
-// The message names all who are silent, unless the same list was given out and still stands.
-spec fn Merger.names_the_silent(self, message: Message, topic: Topic, round: Round) -> Bool {
-  @are_the_silent(message.silent, topic, round)
-    or (message.silent.runs.is_empty()
-      and @last_named is some((step, named))
+// The list names all who are silent, unless the same list was given out and still stands.
+spec fn Merger.names_the_silent(self, given: ProcessSet, topic: Topic, round: Round) -> Bool {
+  @are_the_silent(given, topic, round)
+    or (given.runs.is_empty()
+      and @silence.last_named is some((step, named))
       and step == topic.step
       and @are_the_silent(named, topic, round))
-}
-
-// The silent list that needn't be repeated is for this step, and has one of the batch's speakers.
-spec fn Merger.has_named_any(self, step: Step?, batch: Batch) -> Bool {
-  @last_named is some((named_in, named))
-    and named_in == step
-    and any process: Process { named.lists(process) and batch.speakers.has(process) }
-}
-
-// What decides who is silent is the same in both.
-spec fn Merger.has_progress_of(self, other: Merger) -> Bool {
-  @progress.count_seen == other.progress.count_seen and every process: Process {
-    @progress.step_of(process) == other.progress.step_of(process) and every step: Step? {
-      @progress.has_reached(process, step) == other.progress.has_reached(process, step)
-        and @progress.has_passed(process, step) == other.progress.has_passed(process, step)
-    }
-  }
 }
 
 // The output is the oldest that was waiting, and the rest wait as they did.
 spec fn Merger.has_given(self, before: Merger, output: Output) -> Bool {
   oldest = before.queue.items().first() else return false
-  @queue.items() == before.queue.items()[1..] and @has_progress_of(before) and match oldest.item {
-    :unlabeled(line) => output is :unlabeled(given)
-      and given == line
-      and identical(@topics, before.topics)
-      and identical(@turnouts, before.turnouts)
-      and @last_named == before.last_named
-    :round(topic, position) => output is :message(message)
-      and @has_given_round(before, message, topic, position)
-      and before.rounds_of(topic).get(position) is some(round)
-      and @has_named_silent(before, message, topic, round)
-  }
+  @queue.items() == before.queue.items()[1..]
+    and @progress.is_same_as(before.progress)
+    and match oldest.item {
+      :unlabeled(line) => output is :unlabeled(given)
+        and given == line
+        and identical(@topics, before.topics)
+        and identical(@silence, before.silence)
+      :round(topic, position) => output is :message(message)
+        and @has_given_round(before, message, topic, position)
+        and before.rounds_of(topic).get(position) is some(round)
+        and @has_named_silent(before, message, topic, round)
+    }
 }
 
 // The message has the round's lines. Its speakers stay on record, until every process has said
@@ -276,18 +237,9 @@ spec fn Merger.has_named_silent(
   topic: Topic,
   round: Round,
 ) -> Bool {
-  before.names_the_silent(message, topic, round)
-    and (if message.silent.runs.is_empty() {
-      @last_named
-        == (if before.has_named_any(message.step, message.batch) {
-          none
-        } else {
-          before.last_named
-        })
-    } else {
-      @last_named == (message.step, message.silent)
-    })
-    and @has_counted(before, topic, round.said_by())
+  before.names_the_silent(message.silent, topic, round)
+    and @silence.remembers(before.silence, message.silent, message.step, message.batch)
+    and @silence.has_counted(before.silence, topic, round.said_by(), before.job_size())
 }
 
 // One more item waits, at the back. An unlabeled line is due at once.

@@ -71,6 +71,16 @@ pub spec fn Progress.has_heard(self, before: Progress, process: Process, named: 
   }
 }
 
+// The saved answers may differ.
+pub spec fn Progress.is_same_as(self, other: Progress) -> Bool {
+  @count_seen == other.count_seen and every process: Process {
+    @step_of(process) == other.step_of(process) and every step: Step? {
+      @has_reached(process, step) == other.has_reached(process, step)
+        and @has_passed(process, step) == other.has_passed(process, step)
+    }
+  }
+}
+
 // Records that the process printed a line, and returns the step that the line is in.
 pub fn Progress.hear(edit self, process: Process, named: Step?) -> Step? {
   claim result == (named else (old self).step_of(process))
