@@ -13,8 +13,9 @@ import ./tokens
 const letters = ascii_set_where(c => c is 'a'..='z' | 'A'..='Z')
 const units = ["K", "C", "Pa", "hPa", "m", "mm", "km", "s", "ms", "g", "kg", "W", "J"]
 
-// Returns where the word ends, if one begins at `start`.
-pub fn word_end(text: [u8], start: Int, follows_number: Bool) -> Int? {
+// Returns where the word ends, if one begins at `start`. It's inline because `split` asks at most
+// of the bytes that it visits, and the first byte nearly always settles it.
+pub inline fn word_end(text: [u8], start: Int, follows_number: Bool) -> Int? {
   claim if result is some(end) { is_unbroken(text, start, end) }
   claim if formats.is_signed_decimal_at(text, start) { result is none }
   claim if any word in steps.usual_step_words { formats.has_word_at(text, start, word) } {
