@@ -11,10 +11,19 @@ fn with_tool(scene: fn()) {
   )
 }
 
-fn expect_output(arguments: Str, input: [Str], output: [Str]) {
+// `patterns` are the lines of the file `bounds`.
+fn expect_output(
+  arguments: Str,
+  input: [Str],
+  output: [Str],
+  patterns: [Str] = [],
+  exit_code: u8 = 0,
+  stderr: Str = "",
+) {
   with_tool(() => {
+    write_file("bounds", patterns.join("\n"))
     expect run_command(arguments, input: input.join("\n"))
-      == CommandResult { stdout: output.map(line => "{line}\n").join("") }
+      == CommandResult { stdout: output.map(line => "{line}\n").join(""), exit_code, stderr }
   })
 }
 
@@ -711,54 +720,56 @@ test "a late line can be both invalid and an outlier" with scenarios {
   })
 }
 
-// Processes 0 to 3 say 280 to 283. The next ones say each group of values, after a pause.
-fn expect_late(process_count: Int, groups: List<List<Str>>, output: [Str]) {
+const sea: List<Text> = ["280", "281", "282", "283"]
+const sea_and_land: List<Text> = sea + ["-999", "-999", "-999"]
+
+// Each process says one value, in order. The first batch is on time, and each other one follows a
+// pause that outlasts the wait. `output` is the LATE lines.
+fn expect_late(batches: List<List<Text>>, output: [Str], pattern: Str? = none, exit_code: Int = 0) {
   with_tool(() => {
-    tool = start_command("-n {process_count} -w 1s")
+    write_file("bounds", pattern else "")
+    bounds = if pattern is none { "" } else { "-b bounds" }
+    tool = start_command("-n {batches.sum(batch => batch.size)} -w 1s {bounds}")
     var process = 0
-    for values in [["280", "281", "282", "283"]] + groups {
+    for batch in batches {
       _ = tasks.sleep(2s)
-      for value in values {
+      for value in batch {
         tool.type_text("{process}: step 1 T {value}\n")
         process += 1
       }
     }
 
     tool.close_input()
-    expect tool.wait_for_exit(1s) == 0
+    expect tool.wait_for_exit(1s) == exit_code
     expect tool.stdout().lines().filter(line => line.contains("LATE")) == output
   })
 }
 
 test "a straggler's wild value gets a line of its own" with scenarios {
   expect_late(
-    6,
-    [["280", "1e36"]],
+    [sea, ["280", "1e36"]],
     ["step 1  LATE       1  4: step 1 T 280", "step 1  LATE,OUTLIER    1  5: step 1 T 1e36"],
   )
 }
 
 test "a late outlier is over three spreads from the range that was written" with scenarios {
-  expect_late(6, [["274", "289"]], ["step 1  LATE       2  4-5: step 1 T [274..289]"])
+  expect_late([sea, ["274", "289"]], ["step 1  LATE       2  4-5: step 1 T [274..289]"])
   expect_late(
-    6,
-    [["273", "290"]],
+    [sea, ["273", "290"]],
     ["step 1  LATE,OUTLIER    1  4: step 1 T 273", "step 1  LATE,OUTLIER    1  5: step 1 T 290"],
   )
 }
 
 test "a late value doesn't widen the range for the next" with scenarios {
   expect_late(
-    6,
-    [["289"], ["294"]],
+    [sea, ["289"], ["294"]],
     ["step 1  LATE       1  4: step 1 T 289", "step 1  LATE,OUTLIER    1  5: step 1 T 294"],
   )
 }
 
 test "a larger late batch is judged by itself" with scenarios {
   expect_late(
-    9,
-    [["300", "301", "302", "303", "304"]],
+    [sea, ["300", "301", "302", "303", "304"]],
     ["step 1  LATE       5  4-8: step 1 T [300..304]"],
   )
 }
@@ -772,25 +783,9 @@ test "a late repeat is judged by the others' same repeat" with scenarios {
   })
 }
 
-fn expect_bounded(
-  arguments: Str,
-  patterns: [Str],
-  input: [Str],
-  output: [Str],
-  exit_code: u8 = 0,
-  stderr: Str = "",
-) {
-  with_tool(() => {
-    write_file("bounds", patterns.join("\n"))
-    expect run_command(arguments, input: input.join("\n"))
-      == CommandResult { stdout: output.map(line => "{line}\n").join(""), exit_code, stderr }
-  })
-}
-
 test "a fill value doesn't hide a blow-up" with scenarios {
-  expect_bounded(
+  expect_output(
     "-n 9 -b bounds",
-    ["# sea", "", `sst {271..310 fill 9.96921e36 -999}`],
     [
       "0: step 1 sst 9.96921e+36",
       "1: step 1 sst 0.996921E+37",
@@ -809,14 +804,14 @@ test "a fill value doesn't hide a blow-up" with scenarios {
       "step 1  HIGH       1  6: step 1 sst 912.4",
       "step 1  fill       1  7: step 1 sst -999.0",
     ],
+    patterns: ["# sea", "", `sst {271..310 fill 9.96921e36 -999}`],
     exit_code: 1,
   )
 }
 
 test "a blow-up is marked, though it's near the rest or has spread to all" with scenarios {
-  expect_bounded(
+  expect_output(
     "-n 10 --bounds bounds",
-    [`T={150..350}K`],
     [
       "0: step 1 T= 343 K",
       "1: step 1 T= 344 K",
@@ -846,14 +841,14 @@ test "a blow-up is marked, though it's near the rest or has spread to all" with 
       "step 2  HIGH       9  0-8: step 2 T= [900..908] K",
       "step 2  HIGH       1  9: step 2 T= 1e30 K",
     ],
+    patterns: [`T={150..350}K`],
     exit_code: 1,
   )
 }
 
 test "each of a line's numbers has its own terms, and kinds combine" with scenarios {
-  expect_bounded(
+  expect_output(
     "-n 4 -b bounds",
-    [`level {} u,v,w= {-150..150} {-150..150} {..50 fill 999}`],
     [
       "0: step 4 level 7 u,v,w= 10.0 -5.0 0.1",
       "1: step 4 level 7 u,v,w=-200.0 151.0 999.0",
@@ -865,14 +860,14 @@ test "each of a line's numbers has its own terms, and kinds combine" with scenar
       "step 4  LOW,HIGH,fill    1  1: step 4 level 7 u,v,w= -200.0 151.0 999.0",
       "step 4  INVALID,LOW    1  2: step 4 level 7 u,v,w= NaN -160.5 0.2",
     ],
+    patterns: [`level {} u,v,w= {-150..150} {-150..150} {..50 fill 999}`],
     exit_code: 1,
   )
 }
 
 test "a pattern applies wherever it fits, and the earliest wins" with scenarios {
-  expect_bounded(
+  expect_output(
     "-n 1 -b bounds",
-    [`soil T= {} q= {0..1}`, `top T= {100..2000}`, `T= {150..350}`, `T2 {150..350}`, `{0..9} m`],
     [
       "0: step 5 dT= 5",
       "0: top   T= 900",
@@ -893,15 +888,21 @@ test "a pattern applies wherever it fits, and the earliest wins" with scenarios 
       "step 5  HIGH       1  0: depth 12 m",
       "step -  other      1  -: srun: T= 900",
     ],
+    patterns: [
+      `soil T= {} q= {0..1}`,
+      `top T= {100..2000}`,
+      `T= {150..350}`,
+      `T2 {150..350}`,
+      `{0..9} m`,
+    ],
     exit_code: 1,
   )
 }
 
 test "a fill value doesn't set the finest digit, or count among the three values needed"
     with scenarios {
-  expect_bounded(
+  expect_output(
     "-n 4 -b bounds",
-    [`its {1..99 fill -9.999}`],
     [
       "0: step 6 its 12",
       "1: step 6 its 12",
@@ -924,14 +925,14 @@ test "a fill value doesn't set the finest digit, or count among the three values
       "step 7  said       3  0-2: q 1",
       "step 7  INVALID    1  3: q NaN",
     ],
+    patterns: [`its {1..99 fill -9.999}`],
     exit_code: 1,
   )
 }
 
 test "patchy rain is healthy, and a pattern that matched nothing is named" with scenarios {
-  expect_bounded(
+  expect_output(
     "-n 5 -b bounds",
-    [`rain {0.. fill -1 patchy} mm`, "# snow", `Snow {0.. patchy}`],
     [
       "0: step 3 rain 0.0 mm",
       "1: step 3 rain 0.0 mm",
@@ -950,26 +951,27 @@ test "patchy rain is healthy, and a pattern that matched nothing is named" with 
       "step 3  OUTLIER    1  2: snow 42.5 mm",
       "step 3  SILENT     0  4: 1 process",
     ],
+    patterns: [`rain {0.. fill -1 patchy} mm`, "# snow", `Snow {0.. patchy}`],
     stderr: "chorus: --bounds: line 3 matched nothing\n",
   )
 }
 
 test "a pattern matches though its terms lose, but not in a line that's no message" with scenarios {
-  expect_bounded(
+  expect_output(
     "-n 1 -b bounds",
-    [`T {0..}`, `T {9..}`, `q {0..}`, `T {}`, `u {0..}`],
     ["0: T 5", "q -1", "1: u NaN"],
     [
       "step -  said       1  0: T 5",
       "step -  other      1  -: q -1",
       "step -  other      1  -: 1: u NaN",
     ],
+    patterns: [`T {0..}`, `T {9..}`, `q {0..}`, `T {}`, `u {0..}`],
     stderr: "chorus: --bounds: line 3 matched nothing\nchorus: --bounds: line 5 matched nothing\n",
   )
 }
 
 test "an invalid number fails the run even if the file has no patterns" with scenarios {
-  expect_bounded("-b bounds", [], ["0: NaN"], ["step -  INVALID    1  0: NaN"], exit_code: 1)
+  expect_output("-b bounds", ["0: NaN"], ["step -  INVALID    1  0: NaN"], exit_code: 1)
 }
 
 test "a signal keeps its exit code, and patterns that matched nothing are still named"
@@ -986,9 +988,8 @@ test "a signal keeps its exit code, and patterns that matched nothing are still 
 }
 
 test "a blow-up that ends with its point is marked, and isn't silent" with scenarios {
-  expect_bounded(
+  expect_output(
     "-n 4 -b bounds",
-    [`T= {150..350}`],
     [
       "0: step 1 T= 280.10 K",
       "1: step 1 T= 91234. K",
@@ -999,14 +1000,14 @@ test "a blow-up that ends with its point is marked, and isn't silent" with scena
       "step 1  said       3  0,2-3: step 1 T= [280.10..280.30] K",
       "step 1  HIGH       1  1: step 1 T= 91234 K",
     ],
+    patterns: [`T= {150..350}`],
     exit_code: 1,
   )
 }
 
 test "infinities that touch are marked, and aren't silent" with scenarios {
-  expect_bounded(
+  expect_output(
     "-n 4 -b bounds",
-    [`T= {150..350}`],
     [
       "0: step 1 T=  280.10  281.20",
       "1: step 1 T=InfinityInfinity",
@@ -1023,14 +1024,14 @@ test "infinities that touch are marked, and aren't silent" with scenarios {
       "step 1  INVALID    1  2: step 1 T= NaN Infinity",
       "step 1  said       4  0-3: info from Nanning",
     ],
+    patterns: [`T= {150..350}`],
     exit_code: 1,
   )
 }
 
 test "a banner after a colon doesn't fail a healthy run" with scenarios {
-  expect_bounded(
+  expect_output(
     "-n 1 -b bounds",
-    [`T= {150..350}`],
     [
       "0: ocean: *** WARNING *** restart is old",
       "0: slurmstepd: error: *** JOB 12345 ON node1 CANCELLED ***",
@@ -1041,13 +1042,13 @@ test "a banner after a colon doesn't fail a healthy run" with scenarios {
       "step -  said       1  0: slurmstepd: error: *** JOB 12345 ON node1 CANCELLED ***",
       "step -  said       1  0: T= 280 K",
     ],
+    patterns: [`T= {150..350}`],
   )
 }
 
 test "nor does a commit id or a checksum" with scenarios {
-  expect_bounded(
+  expect_output(
     "-n 1 -b bounds",
-    [`T= {150..350}`],
     ["0: commit 7e512ab", "0: commit 12e4567", "0: run 550e8400-e29b", "0: T= 280 K"],
     [
       "step -  said       1  0: commit 7e512ab",
@@ -1055,13 +1056,13 @@ test "nor does a commit id or a checksum" with scenarios {
       "step -  said       1  0: run 550e8400-e29b",
       "step -  said       1  0: T= 280 K",
     ],
+    patterns: [`T= {150..350}`],
   )
 }
 
 test "other stars and too-large numbers are still invalid" with scenarios {
-  expect_bounded(
+  expect_output(
     "-n 1 -b bounds",
-    [`T= {150..350}`],
     [
       "0: task: *** of ***",
       "0: ITER: *** RANK: ***",
@@ -1080,6 +1081,7 @@ test "other stars and too-large numbers are still invalid" with scenarios {
       "step -  INVALID    1  0: r 0.1234567E400",
       "step -  INVALID    1  0: s 1234567e+999",
     ],
+    patterns: [`T= {150..350}`],
     exit_code: 1,
   )
 }
@@ -1111,45 +1113,28 @@ test "so is one that can't be read" with scenarios {
   })
 }
 
-// Processes 0 to 3 say 280 to 283, and 4 to 6 the fill value. 7 and 8 speak after a pause.
-fn expect_late_bounded(pattern: Str, late: [Int; 2], output: [Str], exit_code: Int = 0) {
-  with_tool(() => {
-    write_file("bounds", pattern)
-    tool = start_command("-n 9 -w 1s -b bounds")
-    for process, value in [280, 281, 282, 283, -999, -999, -999] {
-      tool.type_text("{process}: step 1 T {value}\n")
-    }
-
-    _ = tasks.sleep(2s)
-    tool.type_text("7: step 1 T {late[0]}\n8: step 1 T {late[1]}\n")
-    tool.close_input()
-    expect tool.wait_for_exit(1s) == exit_code
-    expect tool.stdout().lines().filter(line => line.contains("LATE")) == output
-  })
-}
-
 test "fill values are no part of the range that judges late values" with scenarios {
-  expect_late_bounded(
-    `T {150..350 fill -999}`,
-    [289, 290],
+  expect_late(
+    [sea_and_land, ["289", "290"]],
     ["step 1  LATE       1  7: step 1 T 289", "step 1  LATE,OUTLIER    1  8: step 1 T 290"],
+    pattern: `T {150..350 fill -999}`,
   )
 }
 
 test "late values are checked against the bounds" with scenarios {
-  expect_late_bounded(
-    `T {150..350 fill -999}`,
-    [-999, 351],
+  expect_late(
+    [sea_and_land, ["-999", "351"]],
     ["step 1  LATE,fill    1  7: step 1 T -999", "step 1  LATE,HIGH    1  8: step 1 T 351"],
+    pattern: `T {150..350 fill -999}`,
     exit_code: 1,
   )
 }
 
 test "a late patchy value is no outlier" with scenarios {
-  expect_late_bounded(
-    `T {150..350 fill -999 patchy}`,
-    [289, 340],
+  expect_late(
+    [sea_and_land, ["289", "340"]],
     ["step 1  LATE       2  7-8: step 1 T [289..340]"],
+    pattern: `T {150..350 fill -999 patchy}`,
   )
 }
 
@@ -1253,9 +1238,8 @@ test "a number that's shown alone keeps its digits, and so does an other line" w
 }
 
 test "bounds are judged on all the digits, and a line of any kind is shortened" with scenarios {
-  expect_bounded(
+  expect_output(
     "-n 13 -b bounds -d 4",
-    [`T {150..350 fill 9.96921e36}`],
     [
       "0: step 6 T 281.2345",
       "1: step 6 T 287.8765",
@@ -1277,6 +1261,7 @@ test "bounds are judged on all the digits, and a line of any kind is shortened" 
       "step 6  HIGH       1  3: step 6 T 350.004",
       "step 6  HIGH       9  4-12: step 6 T [900.1..908.6]",
     ],
+    patterns: [`T {150..350 fill 9.96921e36}`],
     exit_code: 1,
   )
 }
@@ -1299,9 +1284,8 @@ test "an outlier is judged on all its digits, and a shortened range stops short 
 }
 
 test "an end keeps more digits if it would reach a value of another kind" with scenarios {
-  expect_bounded(
+  expect_output(
     "-n 5 -d 4 -b bounds",
-    [`p {..349.95}`],
     [
       "0: step 1 T 288.1001",
       "1: step 1 T 288.1002",
@@ -1334,14 +1318,14 @@ test "an end keeps more digits if it would reach a value of another kind" with s
       "step 1  said       4  0-3: p [280.1..349.95]",
       "step 1  HIGH       1  4: p 349.96",
     ],
+    patterns: [`p {..349.95}`],
     exit_code: 1,
   )
 }
 
 test "an end is compared by its digits, and may need more than a double has" with scenarios {
-  expect_bounded(
+  expect_output(
     "-n 3 -d 2 -b bounds",
-    [`a {..1.0}`, `b {..1.0995}`, `c {..1.79765E+308}`, `d {fill 0.1}`],
     [
       "0: a 0.5",
       "1: a 1.000000000000000111022",
@@ -1366,6 +1350,7 @@ test "an end is compared by its digits, and may need more than a double has" wit
       "step -  said       1  2: d 0.102",
       "step -  fill       2  0-1: d [0.1..0.101]",
     ],
+    patterns: [`a {..1.0}`, `b {..1.0995}`, `c {..1.79765E+308}`, `d {fill 0.1}`],
     exit_code: 1,
   )
 }
@@ -1536,9 +1521,8 @@ test "invalid numbers that touch or begin a row are marked, but a banner isn't" 
 }
 
 test "a low end stays as printed if it's that close to a LOW value" with scenarios {
-  expect_bounded(
+  expect_output(
     "-n 4 -d 2 -b bounds",
-    [`q {0.1232..1 fill 0.459}`],
     [
       "0: step 4 q 0.1234",
       "1: step 4 q 0.4567",
@@ -1550,6 +1534,7 @@ test "a low end stays as printed if it's that close to a LOW value" with scenari
       "step 4  LOW        1  2: step 4 q 0.1231",
       "step 4  fill       1  3: step 4 q 0.459",
     ],
+    patterns: [`q {0.1232..1 fill 0.459}`],
     exit_code: 1,
   )
 }
