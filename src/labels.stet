@@ -38,7 +38,7 @@ test "each launcher's label is read" {
 
 expect read("3:") == Labeled { process: 3, text: "" }
 
-test "other lines have no process" {
+test "a line with no well-formed label has no process" {
   line =
     each("", "srun: error", "17:05 up", "17", "-1: a", "2147483648: a", "[x] a", "[1,2] a", "[3")
   expect read(line) is none

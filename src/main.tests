@@ -561,7 +561,7 @@ test "a later stamp comes after an earlier one that's longer" with scenarios {
   )
 }
 
-test "most can be silent for a message that most have said before" with scenarios {
+test "most processes can be silent for a message that most have said before" with scenarios {
   expect_output(
     "",
     [
@@ -625,7 +625,7 @@ test "a host file has to be well formed, and agree with the count" with scenario
   })
 }
 
-test "a file, no input, and mistakes in the command line" with scenarios {
+test "a file or no input is read, and a mistake in the command line is refused" with scenarios {
   with_tool(() => {
     expect run_command("log") == CommandResult { stdout: "step -  said       2  0-1: hello\n" }
     expect run_command("") == CommandResult {}
@@ -1046,7 +1046,7 @@ test "a banner after a colon doesn't fail a healthy run" with scenarios {
   )
 }
 
-test "nor does a commit id or a checksum" with scenarios {
+test "a commit id or a checksum doesn't fail a healthy run" with scenarios {
   expect_output(
     "-n 1 -b bounds",
     ["0: commit 7e512ab", "0: commit 12e4567", "0: run 550e8400-e29b", "0: T= 280 K"],
@@ -1060,7 +1060,7 @@ test "nor does a commit id or a checksum" with scenarios {
   )
 }
 
-test "other stars and too-large numbers are still invalid" with scenarios {
+test "stars that are no banner, and too-large numbers that are no id, are invalid" with scenarios {
   expect_output(
     "-n 1 -b bounds",
     [
@@ -1106,7 +1106,7 @@ test "a bad bounds file is refused before any input is read" with scenarios {
   })
 }
 
-test "so is one that can't be read" with scenarios {
+test "a bounds file that can't be read is refused" with scenarios {
   with_tool(() => {
     expect run_command("-b x log")
       == CommandResult { exit_code: 2, stderr: "chorus: \"x\": no such file or folder\n" }
@@ -1355,7 +1355,7 @@ test "an end is compared by its digits, and may need more than a double has" wit
   )
 }
 
-test "an end may pass a value of its own kind" with scenarios {
+test "a shortened end may pass a value of its own kind" with scenarios {
   expect_output(
     "-n 3 -d 2",
     ["0: q 1.01 5", "1: q 1.02 5", "2: q 1.03 NaN"],

@@ -174,7 +174,7 @@ test "the same lines come out at the same times as in the model" (
   expect_as_in_model(events, known_count)
 }
 
-test "they do too if a job of unknown size begins with one process alone" (
+test "the output is as in the model if a job of unknown size begins with one process alone" (
   first: Who,
   words: List<Word>,
   events: List<Event>,
@@ -187,7 +187,7 @@ type Repeats = Int where 0 <= it <= 3
 
 data Solver { repeats: Repeats, goes_on: Bool, is_slow: Bool }
 
-test "they do too if solvers take different times, and some hang" (
+test "the output is as in the model if solvers take different times, and some hang" (
   solvers: [Solver; process_total],
   events: List<Event>,
   known_count: Bool,

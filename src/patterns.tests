@@ -36,7 +36,7 @@ test "a point that ends a number is padding, in the pattern and in the message" 
   expect starts("u \{}{in_pattern} \{}{in_pattern}\r", "u 1{in_message}-0.5 m") == [0]
 }
 
-test "any other point has to be in both" {
+test "a point that isn't padding has to be in both the pattern and the message" {
   expect starts(`v {}.{}`, "v 1.2.3 v 1.2 3") == [0]
   expect starts(`{}.nc`, "out_17.nc out_17nc") == [0]
   expect starts(`{} . K`, "1 . K 2. K 3 K") == [0]
@@ -49,7 +49,7 @@ test "a pattern may not cut a word" {
   expect starts(`{} m`, "12 m2") == []
 }
 
-test "it may begin or end at any other mark, or at a number" {
+test "a pattern may begin or end at a mark that's no part of a word, or at a number" {
   mark = each("(", "-", "/", " x ", "→")
   expect starts(`T= {} m`, "a{mark}T= 5 m{mark}s") == [0]
   expect starts(`= {}%`, "rh= 5%rel") == [0]
@@ -58,7 +58,7 @@ test "it may begin or end at any other mark, or at a number" {
   expect starts(`step {}`, "step12") == [0]
 }
 
-test "bytes that aren't UTF-8 are compared too" {
+test "a pattern's bytes are compared even if they aren't UTF-8" {
   degrees: [u8; 2] = [0xb0, 'C']
   expect starts(concat([`{} `, degrees]), concat(["5 C, 6", degrees])) == [1]
   expect starts(`C {}`, concat(["T", degrees, " 6"])) == [0]

@@ -53,7 +53,7 @@ fn printed(units: Int, places: Int) -> Text {
   "{if units < 0 { "-" } else { "" }}{text[..text.size - places]}.{text[text.size - places..]}"
 }
 
-test "it agrees with dividing a whole number" (units: i32, precision: Precision, zeros: u8) {
+test "rounding agrees with dividing a whole number" (units: i32, precision: Precision, zeros: u8) {
   scaled = Int(units) * 10.pow(Int(zeros) % 4)
   places = each(1..14)
   extra = if scaled == 0 { places } else { "{scaled.abs()}".size - precision }

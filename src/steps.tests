@@ -29,7 +29,7 @@ test "a step is the whole number after a step word" {
   expect step_of("step [***]") == "***"
 }
 
-test "other uses of the word name no step" {
+test "a step word that gives a rate, a length of time or no number names no step" {
   expect step_of(
     each(
       "step",

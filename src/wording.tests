@@ -21,7 +21,7 @@ test "numbers and their padding aren't part of the wording" {
   expect wording_of(other) == wording_of("T= 10.5 K")
 }
 
-test "anything else is" {
+test "all but numbers and their padding is part of the wording" {
   other = each("no3 at 1", "NO2 at 1", "no2 at", "no2 at 1 2", "no2at 1", "no2 at 1 .", "no2 at #")
   expect wording_of(other) != wording_of("no2 at 1")
 }
@@ -166,7 +166,7 @@ test "after an equals sign, each invalid number may touch each unit" {
   }
 }
 
-test "with another unit, or no equals sign, it's a word" {
+test "a NaN that touches an unlisted unit, or a unit with no equals sign before it, is a word" {
   for invalid in invalid_words {
     for unit in listed_units {
       expect numbers_in("T {invalid}{unit} T:{invalid}{unit} T={invalid}{unit}x") == ""
@@ -216,7 +216,7 @@ test "a point after any number reads as a space would, wherever a field may end"
   }
 }
 
-test "any other point is wording" {
+test "a point that doesn't end a field is wording" {
   (before, after) = each(
     ("1 ", " K"),
     ("1", "K"),
@@ -254,7 +254,7 @@ test "a word of NaNs and infinities is that many numbers, wherever one would be 
   }
 }
 
-test "such a word may touch a unit after an equals sign, but any other letter makes it wording" (
+test "a word of NaNs may touch a unit after an equals sign, but another letter makes it wording" (
   first: u8,
   rest: List<u8>,
 ) {
