@@ -1,8 +1,10 @@
-// These tests run the real main on a simulated machine.
+// These tests run the real main on a simulated machine. They try the command as a whole: its
+// options, input, wait and ending. The files in end_to_end/ each try one subject, with the helpers
+// here.
 import tasks
 import server/scenarios { CommandResult, HostProcess, run_command, start_command, write_file }
 
-fn with_tool(scene: fn()) {
+pub fn with_tool(scene: fn()) {
   scenarios.run(
     main,
     autostart: false,
@@ -12,7 +14,7 @@ fn with_tool(scene: fn()) {
 }
 
 // `patterns` are the lines of the file `bounds`.
-fn expect_output(
+pub fn expect_output(
   arguments: Str,
   input: [Str],
   output: [Str],
@@ -25,6 +27,14 @@ fn expect_output(
     expect run_command(arguments, input: input.join("\n"))
       == CommandResult { stdout: output.map(line => "{line}\n").join(""), exit_code, stderr }
   })
+}
+
+// Types the input, lets the time pass, and returns the lines that were written meanwhile.
+pub fn after(tool: HostProcess, input: Str, time: Duration) -> List<Text> {
+  before = tool.stdout().size
+  tool.type_text(input)
+  _ = tasks.sleep(time)
+  tool.stdout()[before..].lines().map(line => Text(line))
 }
 
 test "each message is written once, with its ranges, outliers and invalid values" with scenarios {
@@ -43,132 +53,6 @@ test "each message is written once, with its ranges, outliers and invalid values
       "step 1  OUTLIER    1  1: step 1 T= 9999.0 K",
       "step 1  INVALID    1  4: step 1 T= NaN K",
       "step -  other      1  -: srun: a warning",
-    ],
-  )
-}
-
-test "a line with no step is in the one that its process named last" with scenarios {
-  expect_output(
-    "",
-    [
-      "0: step 1", "0: dt 5", "0: step 2", "0: dt 7", "1: step 1", "1: dt 6", "1: step 2",
-      "1: dt 7",
-    ],
-    [
-      "step 1  said       2  0-1: step 1",
-      "step 1  said       2  0-1: dt [5..6]",
-      "step 2  said       2  0-1: step 2",
-      "step 2  said       2  0-1: dt 7",
-    ],
-  )
-}
-
-test "steps that are printed with a plus sign stay apart" with scenarios {
-  expect_output(
-    "-n 2",
-    ["0: step +12", "0: step +13", "1: step +13", "1: step +12"],
-    ["step 12  said       2  0-1: step +12", "step 13  said       2  0-1: step +13"],
-  )
-}
-
-test "steps that only differ after a comma, a space, a slash or a point stay apart" with scenarios {
-  (first, second) = each(
-    ("1,000", "1,001"),
-    ("2027-01-08 06:00", "2027-01-08 07:00"),
-    ("2027/01/08", "2027/01/09"),
-    ("06:00:30.25", "06:00:30.50"),
-  )
-  with_tool(() => {
-    lines = run_command("", input: "0: step {first}\n1: step {second}\n").stdout.lines()
-    expect lines.filter_map(line => line.cut_text("said       1  ").1)
-      == ["0: step {first}", "1: step {second}"]
-  })
-}
-
-test "steps in brackets stay apart" with scenarios {
-  expect_output(
-    "-n 2",
-    [
-      "0: step [3] T=1",
-      "1: step [4] T=3",
-      "0: step [4] T=2",
-    ],
-    [
-      "step 3  said       1  0: step [3] T=1",
-      "step 3  SILENT     0  1: 1 process",
-      "step 4  said       2  0-1: step [4] T=[2..3]",
-    ],
-  )
-}
-
-test "a step may follow a bracket or a word for its number, unless it's a rate" with scenarios {
-  expect_output(
-    "-n 1",
-    [
-      "0: time step (60 s)",
-      "0: step(12) go",
-      "0: Step Number: 13 go",
-      "0: ms/step (40)",
-      "0: timestep no. 14 go",
-      "0: cost per step number 7",
-      "0: step [15/90] go",
-      "0: nstep = ( 016 ) go",
-      "0: step [17) go",
-    ],
-    [
-      "step -  said       1  0: time step (60 s)",
-      "step 12  said       1  0: step(12) go",
-      "step 13  said       1  0: Step Number: 13 go",
-      "step 13  said       1  0: ms/step (40)",
-      "step 14  said       1  0: timestep no. 14 go",
-      "step 14  said       1  0: cost per step number 7",
-      "step 15  said       1  0: step [15/90] go",
-      "step 16  said       1  0: nstep = ( 016 ) go",
-      "step 16  said       1  0: step [17) go",
-    ],
-  )
-}
-
-test "a time per step doesn't bring processes in different steps together" with scenarios {
-  rate = each("MS PER STEP 12", "per step 12", "ms (per step 12)", "ms per time step 12")
-  expect_output(
-    "-n 2",
-    ["0: step 1", "1: step 1", "0: {rate}", "0: step 2", "1: step 2", "1: {rate}"],
-    [
-      "step 1  said       2  0-1: step 1",
-      "step 1  said       1  0: {rate}",
-      "step 1  SILENT     0  1: 1 process",
-      "step 2  said       2  0-1: step 2",
-      "step 2  said       1  1: {rate}",
-      "step 2  SILENT     0  0: 1 process",
-    ],
-  )
-}
-
-test "a time per time step or per model step names no step" with scenarios {
-  expect_output(
-    "-n 2",
-    [
-      "0: step 1",
-      "1: step 1",
-      "0: ms/time step: 12",
-      "1: ms/time step: 13",
-      "0: ms per model step: 40",
-      "1: ms per model step: 41",
-      "0: s per model time step 7",
-      "1: s per model time step 7",
-      "0: T= 280",
-      "1: T= 290",
-      "0: u= 3 m/s step 2",
-      "1: u= 4 m/s step 2",
-    ],
-    [
-      "step 1  said       2  0-1: step 1",
-      "step 1  said       2  0-1: ms/time step: [12..13]",
-      "step 1  said       2  0-1: ms per model step: [40..41]",
-      "step 1  said       2  0-1: s per model time step 7",
-      "step 1  said       2  0-1: T= [280..290]",
-      "step 2  said       2  0-1: u= [3..4] m/s step 2",
     ],
   )
 }
@@ -247,256 +131,6 @@ test "a process that skips a message is silent for it, though it goes on" with s
   )
 }
 
-test "numbers don't run together after a line in which they touch" with scenarios {
-  expect_output(
-    "",
-    ["0: u**** 1****", "1: u 3 1 2"],
-    ["step -  said       1  1: u 3 1 2", "step -  INVALID    1  0: u **** 1 ****"],
-  )
-}
-
-test "a negative number that fills its field is an outlier, and not silence" with scenarios {
-  expect_output(
-    "-n 4",
-    [
-      "0: step 1 q= 0.12000E-01 0.10000E-06",
-      "1: step 1 q= 0.13000E-01 0.12000E-06",
-      "2: step 1 q= 0.14000E-01-0.32000E-01",
-      "3: step 1 q= 0.15000E-01 0.11000E-06",
-    ],
-    [
-      "step 1  said       3  0-1,3: step 1 q= [0.12000E-01..0.15000E-01] [0.10000E-06..0.12000E-06]",
-      "step 1  OUTLIER    1  2: step 1 q= 0.14000E-01 -0.32000E-01",
-    ],
-  )
-}
-
-test "a number that has lost both its zero and its E is still one number" with scenarios {
-  expect_output(
-    "-n 5",
-    ["0: q 0.1234E+01", "1: q 0.1235E+01", "2: q -.1234+105", "3: q -.1234+999", "4: q 0.1236E+01"],
-    [
-      "step -  said       3  0-1,4: q [0.1234E+01..0.1236E+01]",
-      "step -  OUTLIER    1  2: q -.1234+105",
-      "step -  INVALID    1  3: q -.1234+999",
-    ],
-  )
-}
-
-test "packed numbers make one message, whatever their signs" with scenarios {
-  expect_output(
-    "-n 4",
-    [
-      "0: step 2 u,v,w= 0.31000E+01-0.42000E+01-0.10000E+00",
-      "1: step 2 u,v,w=-0.25000E+01 0.18000E+01-0.30000E+00",
-      "2: step 2 u,v,w= 0.12000E+01-0.15000E+01 0.20000E+00",
-      "3: step 2 u,v,w=-0.50000E+00 0.36000E+01 0.10000E+00",
-    ],
-    [
-      "step 2  said       4  0-3: step 2 u,v,w= [-0.25000E+01..0.31000E+01] [-0.42000E+01..0.36000E+01] [-0.30000E+00..0.20000E+00]",
-    ],
-  )
-}
-
-test "a sign may touch an invalid number, or begin one" with scenarios {
-  expect_output(
-    "-n 4",
-    [
-      "0: step 3 flux 1.000 0.250",
-      "1: step 3 flux 1.000-Infinity",
-      "2: step 3 flux   NaN-.500",
-      "3: step 3 flux 1.000-0.750",
-    ],
-    [
-      "step 3  said       2  0,3: step 3 flux 1.000 [-0.750..0.250]",
-      "step 3  INVALID    1  1: step 3 flux 1.000 -Infinity",
-      "step 3  INVALID    1  2: step 3 flux NaN -.500",
-    ],
-  )
-}
-
-test "an invalid number may touch its unit" with scenarios {
-  expect_output(
-    "-n 4",
-    [
-      "0: step 1 T=280.1K u=3.5m/s level=info",
-      "1: step 1 T=nanK u=3.6m/s level=info",
-      "2: step 1 T=280.3K u=-infm/s level=info",
-      "3: step 1 T=280.2K u=3.7m/s level=info",
-    ],
-    [
-      "step 1  said       2  0,3: step 1 T=[280.1..280.2]K u=[3.5..3.7]m/s level=info",
-      "step 1  INVALID    1  1: step 1 T=nanK u=3.6m/s level=info",
-      "step 1  INVALID    1  2: step 1 T=280.3K u=-infm/s level=info",
-    ],
-  )
-}
-
-test "NaNS and Microsoft's spellings are invalid numbers" with scenarios {
-  expect_output(
-    "-n 5",
-    [
-      "0: step 2 q 0.5 found 0 NaNs",
-      "1: step 2 q 1.#IND found 0 NaNs",
-      "2: step 2 q -1.#IND found 0 NaNs",
-      "3: step 2 q NaNS found 0 NaNs",
-      "4: step 2 q 1.#INF00e+000 found 0 NaNs",
-    ],
-    [
-      "step 2  said       1  0: step 2 q 0.5 found 0 NaNs",
-      "step 2  INVALID    1  1: step 2 q 1.#IND found 0 NaNs",
-      "step 2  INVALID    1  2: step 2 q -1.#IND found 0 NaNs",
-      "step 2  INVALID    1  3: step 2 q NaNS found 0 NaNs",
-      "step 2  INVALID    1  4: step 2 q 1.#INF00e+000 found 0 NaNs",
-    ],
-  )
-}
-
-test "stars that begin a row of numbers aren't a banner" with scenarios {
-  expect_output(
-    "-n 3",
-    [
-      "0: *** step 3 ***",
-      "1: *** step 3 ***",
-      "2: *** step 3 ***",
-      "0:   1.0 2.0",
-      "1: ***** 2.0",
-      "2:   1.1 2.0",
-      "0: **********",
-      "1: **********",
-      "2: **********",
-    ],
-    [
-      "step 3  said       3  0-2: *** step 3 ***",
-      "step 3  said       2  0,2: [1.0..1.1] 2.0",
-      "step 3  INVALID    1  1: ***** 2.0",
-      "step 3  said       3  0-2: **********",
-    ],
-  )
-}
-
-test "a point after a number is shown where the first line has it" with scenarios {
-  expect_output(
-    "-n 3",
-    [
-      "0: step 2 ps= 101325. Pa",
-      "1: step 2 ps= NaN Pa",
-      "2: step 2 ps= 101300. Pa",
-      "0: q [1.5 2.5]",
-      "1: q [1.  2. ]",
-      "2: q [2. 3.]",
-      "0: took 12.5.",
-      "1: took 12.",
-      "2: took 13.",
-      "0: u,v= 4.5, 7.5",
-      "1: u,v= 4., 7.",
-      "2: u,v= 5., 8.",
-    ],
-    [
-      "step 2  said       2  0,2: step 2 ps= [101300..101325]. Pa",
-      "step 2  INVALID    1  1: step 2 ps= NaN. Pa",
-      "step 2  said       3  0-2: q [[1..2] [2..3]]",
-      "step 2  said       3  0-2: took [12..13].",
-      "step 2  said       3  0-2: u,v= [4..5], [7..8]",
-    ],
-  )
-}
-
-test "stars that begin a row are marked, though a number there ends with its point" with scenarios {
-  expect_output(
-    "-n 2",
-    ["0:   1.0 2.5", "1: ***** 3."],
-    ["step -  said       1  0: 1.0 2.5", "step -  INVALID    1  1: ***** 3"],
-  )
-}
-
-test "a negative number that touches the step isn't part of it" with scenarios {
-  expect_output(
-    "-n 2",
-    [
-      "0: step    12-0.50000E+01",
-      "1: step    12 0.40000E+01",
-      "1: step    13-0.30000E+01",
-      "0: step    13-0.20000E+01",
-    ],
-    [
-      "step 12  said       2  0-1: step 12 [-0.50000E+01..0.40000E+01]",
-      "step 13  said       2  0-1: step 13 [-0.30000E+01..-0.20000E+01]",
-    ],
-  )
-}
-
-test "a negative number that touches a word keeps its sign" with scenarios {
-  expect_output(
-    "-n 4",
-    ["0: step 4 qmin-0.32", "1: step 4 qmin 9.50", "2: step 4 qmin-0.30", "3: step 4 qmin-0.31"],
-    [
-      "step 4  said       3  0,2-3: step 4 qmin [-0.32..-0.30]",
-      "step 4  OUTLIER    1  1: step 4 qmin 9.50",
-    ],
-  )
-}
-
-test "versions, dates and spans come out as they were printed" with scenarios {
-  expect_output(
-    "-n 2",
-    [
-      "0: step 5 netcdf-4.9.2 on 2027-01-08, levels 1-5 at 0.5-1.5 km, L-inf 0.1234-105",
-      "1: step 5 netcdf-4.9.2 on 2027-01-08, levels 1-7 at 0.5-1.5 km, L-inf 0.5678-105",
-    ],
-    [
-      "step 5  said       2  0-1: step 5 netcdf-4.9.2 on 2027-01-08, levels 1-[5..7] at 0.5-1.5 km, L-inf [0.1234-105..0.5678-105]",
-    ],
-  )
-}
-
-test "a sign that touched still does, but a range gets a space" with scenarios {
-  expect_output(
-    "-n 2",
-    ["0: step 6 tend+1.50+2.25-3.00", "1: step 6 tend+1.50-2.25-3.00"],
-    ["step 6  said       2  0-1: step 6 tend+1.50 [-2.25..+2.25]-3.00"],
-  )
-}
-
-test "the first line decides where a sign may touch, and any other value gets a space"
-    with scenarios {
-  expect_output(
-    "",
-    ["0: q-1.5 2.-0.5 t=-1.5 u -1.5", "1: q -Inf 2. 0.5 t= 1.5 u-1.5"],
-    [
-      "step -  said       1  0: q-1.5 2.-0.5 t=-1.5 u -1.5",
-      "step -  INVALID    1  1: q-Inf 2. 0.5 t=1.5 u -1.5",
-    ],
-  )
-}
-
-test "the step word can be chosen" with scenarios {
-  expect_output(
-    "--step-word cycle",
-    ["0: cycle 1 step 5", "1: cycle 1 step 6"],
-    ["step 1  said       2  0-1: cycle 1 step [5..6]"],
-  )
-}
-
-test "a step word counts even if another is its start" with scenarios {
-  expect_output(
-    each("-n 2 -s step -s step_", "-n 2 -s step_ -s step"),
-    [
-      "0: step_1 T= 280",
-      "1: step_2 T= 290",
-      "0: step 3 go",
-      "1: step 3 go",
-    ],
-    [
-      "step 1  said       1  0: step_1 T= 280",
-      "step 1  SILENT     0  1: 1 process",
-      "step 2  said       1  1: step_2 T= 290",
-      "step 2  SILENT     0  0: 1 process",
-      "step 3  said       2  0-1: step 3 go",
-    ],
-  )
-}
-
 test "silent processes are named once in a step, and again when they change" with scenarios {
   expect_output(
     "-n 4",
@@ -533,30 +167,6 @@ test "a rare message only shows up those that haven't reached its step" with sce
       "step 1  said       1  0: saving",
       "step 2  said       1  2: step 2 begins",
       "step 2  SILENT     0  0-1: 2 processes",
-    ],
-  )
-}
-
-test "a step that has overflowed its field comes after those that fit" with scenarios {
-  expect_output(
-    "",
-    ["0: step 999", "1: step 999", "2: step 999", "0: step *** begins"],
-    [
-      "step 999  said       3  0-2: step 999",
-      "step ***  INVALID    1  0: step *** begins",
-      "step ***  SILENT     0  1-2: 2 processes",
-    ],
-  )
-}
-
-test "a later stamp comes after an earlier one that's longer" with scenarios {
-  expect_output(
-    "",
-    ["0: step 1_23:00", "1: step 1_23:00", "2: step 1_23:00", "0: step 2_0:00 begins"],
-    [
-      "step 1_23:00  said       3  0-2: step 1_23:00",
-      "step 2_0:00  said       1  0: step 2_0:00 begins",
-      "step 2_0:00  SILENT     0  1-2: 2 processes",
     ],
   )
 }
@@ -637,14 +247,6 @@ test "a file or no input is read, and a mistake in the command line is refused" 
 
     expect run_command("--help").stdout.contains("usage")
   })
-}
-
-// Types the input, lets the time pass, and returns the lines that were written meanwhile.
-fn after(tool: HostProcess, input: Str, time: Duration) -> List<Text> {
-  before = tool.stdout().size
-  tool.type_text(input)
-  _ = tasks.sleep(time)
-  tool.stdout()[before..].lines().map(line => Text(line))
 }
 
 test "a message is written as soon as everyone has said it" with scenarios {
@@ -985,105 +587,6 @@ test "a signal keeps its exit code, and patterns that matched nothing are still 
     expect tool.stdout() == "step -  LOW        1  0: T -1\n"
     expect tool.stderr() == "chorus: --bounds: line 2 matched nothing\n"
   })
-}
-
-test "a blow-up that ends with its point is marked, and isn't silent" with scenarios {
-  expect_output(
-    "-n 4 -b bounds",
-    [
-      "0: step 1 T= 280.10 K",
-      "1: step 1 T= 91234. K",
-      "2: step 1 T= 280.30 K",
-      "3: step 1 T= 280.20 K",
-    ],
-    [
-      "step 1  said       3  0,2-3: step 1 T= [280.10..280.30] K",
-      "step 1  HIGH       1  1: step 1 T= 91234 K",
-    ],
-    patterns: [`T= {150..350}`],
-    exit_code: 1,
-  )
-}
-
-test "infinities that touch are marked, and aren't silent" with scenarios {
-  expect_output(
-    "-n 4 -b bounds",
-    [
-      "0: step 1 T=  280.10  281.20",
-      "1: step 1 T=InfinityInfinity",
-      "2: step 1 T=     NaNInfinity",
-      "3: step 1 T=  280.30  281.40",
-      "0: info from Nanning",
-      "1: info from Nanning",
-      "2: info from Nanning",
-      "3: info from Nanning",
-    ],
-    [
-      "step 1  said       2  0,3: step 1 T= [280.10..280.30] [281.20..281.40]",
-      "step 1  INVALID    1  1: step 1 T= Infinity Infinity",
-      "step 1  INVALID    1  2: step 1 T= NaN Infinity",
-      "step 1  said       4  0-3: info from Nanning",
-    ],
-    patterns: [`T= {150..350}`],
-    exit_code: 1,
-  )
-}
-
-test "a banner after a colon doesn't fail a healthy run" with scenarios {
-  expect_output(
-    "-n 1 -b bounds",
-    [
-      "0: ocean: *** WARNING *** restart is old",
-      "0: slurmstepd: error: *** JOB 12345 ON node1 CANCELLED ***",
-      "0: T= 280 K",
-    ],
-    [
-      "step -  said       1  0: ocean: *** WARNING *** restart is old",
-      "step -  said       1  0: slurmstepd: error: *** JOB 12345 ON node1 CANCELLED ***",
-      "step -  said       1  0: T= 280 K",
-    ],
-    patterns: [`T= {150..350}`],
-  )
-}
-
-test "a commit id or a checksum doesn't fail a healthy run" with scenarios {
-  expect_output(
-    "-n 1 -b bounds",
-    ["0: commit 7e512ab", "0: commit 12e4567", "0: run 550e8400-e29b", "0: T= 280 K"],
-    [
-      "step -  said       1  0: commit 7e512ab",
-      "step -  said       1  0: commit 12e4567",
-      "step -  said       1  0: run 550e8400-e29b",
-      "step -  said       1  0: T= 280 K",
-    ],
-    patterns: [`T= {150..350}`],
-  )
-}
-
-test "stars that are no banner, and too-large numbers that are no id, are invalid" with scenarios {
-  expect_output(
-    "-n 1 -b bounds",
-    [
-      "0: task: *** of ***",
-      "0: ITER: *** RANK: ***",
-      "0: NX *** NY ***",
-      "0: ocean: *** WARNING *** T= ***** K",
-      "0: q 1e999",
-      "0: r 0.1234567E400",
-      "0: s 1234567e+999",
-    ],
-    [
-      "step -  INVALID    1  0: task: *** of ***",
-      "step -  INVALID    1  0: ITER: *** RANK: ***",
-      "step -  INVALID    1  0: NX *** NY ***",
-      "step -  INVALID    1  0: ocean: *** WARNING *** T= ***** K",
-      "step -  INVALID    1  0: q 1e999",
-      "step -  INVALID    1  0: r 0.1234567E400",
-      "step -  INVALID    1  0: s 1234567e+999",
-    ],
-    patterns: [`T= {150..350}`],
-    exit_code: 1,
-  )
 }
 
 test "a bad bounds file is refused before any input is read" with scenarios {
@@ -1431,30 +934,6 @@ test "a file may mix labels, and a time or a process beyond the job is no label"
   })
 }
 
-test "a step may be a count with commas, a date or stars" with scenarios {
-  expect_output(
-    "-n 1",
-    [
-      "0: step 1,000 go",
-      "0: step 1,001 go",
-      "0: step 2027-01-08 06:00 go",
-      "0: wrote restart",
-      "0: step 2027/01/09 go",
-      "0: step (12.) go",
-      "0: step *** go",
-    ],
-    [
-      "step 1000  said       1  0: step 1,000 go",
-      "step 1001  said       1  0: step 1,001 go",
-      "step 2027-01-08_06:00  said       1  0: step 2027-01-08 06:00 go",
-      "step 2027-01-08_06:00  said       1  0: wrote restart",
-      "step 2027/01/09  said       1  0: step 2027/01/09 go",
-      "step 12  said       1  0: step (12.) go",
-      "step ***  INVALID    1  0: step *** go",
-    ],
-  )
-}
-
 test "a rare message and a routine one in the same step show up different processes"
     with scenarios {
   expect_output(
@@ -1491,31 +970,6 @@ test "a crowd of like outliers shares a line, and one beyond them has its own" w
       "step 3  said      20  0-19: step 3 took [10..12] ms",
       "step 3  OUTLIER    9  20-28: step 3 took [900..908] ms",
       "step 3  OUTLIER    1  29: step 3 took 50000 ms",
-    ],
-  )
-}
-
-test "invalid numbers that touch or begin a row are marked, but a banner isn't" with scenarios {
-  expect_output(
-    "-n 2",
-    [
-      "0: T=280.5 281.5K",
-      "1: T=nannanK",
-      "0: 1.0 2.5",
-      "1: ***** 3.",
-      "0: run: *** AT step 7 ***",
-      "1: run: *** AT step 7 ***",
-      "0: q 1.0 2.0 3.0",
-      "1: q NaN-InfInf",
-    ],
-    [
-      "step -  said       1  0: T=280.5 281.5K",
-      "step -  INVALID    1  1: T=nan nanK",
-      "step -  said       1  0: 1.0 2.5",
-      "step -  INVALID    1  1: ***** 3",
-      "step 7  said       2  0-1: run: *** AT step 7 ***",
-      "step 7  said       1  0: q 1.0 2.0 3.0",
-      "step 7  INVALID    1  1: q NaN -Inf Inf",
     ],
   )
 }
