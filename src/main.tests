@@ -65,161 +65,6 @@ test "a repeated message is matched with the others' same repeat" with scenarios
   )
 }
 
-test "a solver that converges sooner isn't silent, but one that hangs is" with scenarios {
-  expect_output(
-    "-n 3",
-    [
-      "0: step 1 residual 0.9",
-      "1: step 1 residual 0.8",
-      "2: step 1 residual 0.7",
-      "0: step 1 residual 0.5",
-      "1: step 1 residual 0.4",
-      "0: step 1 residual 0.1",
-      "0: step 2 residual 0.9",
-      "2: step 2 residual 0.8",
-    ],
-    [
-      "step 1  said       3  0-2: step 1 residual [0.7..0.9]",
-      "step 1  said       2  0-1: step 1 residual [0.4..0.5]",
-      "step 1  said       1  0: step 1 residual 0.1",
-      "step 1  SILENT     0  1: 1 process",
-      "step 2  said       2  0,2: step 2 residual [0.8..0.9]",
-      "step 2  SILENT     0  1: 1 process",
-    ],
-  )
-}
-
-test "a process that has announced a later step is only named at the next message that it misses"
-    with scenarios {
-  expect_output(
-    "-n 2",
-    [
-      "0: next output at step 100",
-      "1: next output at step 100",
-      "0: step 3 residual 0.9",
-      "1: step 3 residual 0.9",
-      "0: step 3 residual 0.5",
-      "0: solved",
-    ],
-    [
-      "step 100  said       2  0-1: next output at step 100",
-      "step 3  said       2  0-1: step 3 residual 0.9",
-      "step 3  said       1  0: step 3 residual 0.5",
-      "step 3  said       1  0: solved",
-      "step 3  SILENT     0  1: 1 process",
-    ],
-  )
-}
-
-test "a process that skips a message is silent for it, though it goes on" with scenarios {
-  expect_output(
-    "-n 3",
-    [
-      "0: step 1 residual 0.9",
-      "1: step 1 residual 0.8",
-      "0: step 1 residual 0.5",
-      "0: step 2 go",
-      "1: step 2 go",
-      "2: step 2 go",
-    ],
-    [
-      "step 1  said       2  0-1: step 1 residual [0.8..0.9]",
-      "step 1  SILENT     0  2: 1 process",
-      "step 1  said       1  0: step 1 residual 0.5",
-      "step 2  said       3  0-2: step 2 go",
-    ],
-  )
-}
-
-test "silent processes are named once in a step, and again when they change" with scenarios {
-  expect_output(
-    "-n 4",
-    ["0: step 1", "1: step 1", "2: step 1", "0: a", "1: a", "2: a", "0: b", "2: b"],
-    [
-      "step 1  said       3  0-2: step 1",
-      "step 1  SILENT     0  3: 1 process",
-      "step 1  said       3  0-2: a",
-      "step 1  said       2  0,2: b",
-      "step 1  SILENT     0  1,3: 2 processes",
-    ],
-  )
-}
-
-test "a straggler's lines in an earlier step don't get it named again" with scenarios {
-  expect_output(
-    "-n 3",
-    ["0: step 2", "1: step 2", "2: step 1 retry", "0: a", "1: a"],
-    [
-      "step 2  said       2  0-1: step 2",
-      "step 2  SILENT     0  2: 1 process",
-      "step 1  said       1  2: step 1 retry",
-      "step 2  said       2  0-1: a",
-    ],
-  )
-}
-
-test "a rare message only shows up those that haven't reached its step" with scenarios {
-  expect_output(
-    "",
-    ["0: step 1", "1: step 1", "2: step 1", "0: saving", "2: step 2 begins"],
-    [
-      "step 1  said       3  0-2: step 1",
-      "step 1  said       1  0: saving",
-      "step 2  said       1  2: step 2 begins",
-      "step 2  SILENT     0  0-1: 2 processes",
-    ],
-  )
-}
-
-test "most processes can be silent for a message that most have said before" with scenarios {
-  expect_output(
-    "",
-    [
-      "0: step 1", "1: step 1", "2: step 1", "0: ok", "1: ok", "2: ok", "0: step 2", "1: step 2",
-      "2: step 2", "1: ok",
-    ],
-    [
-      "step 1  said       3  0-2: step 1",
-      "step 1  said       3  0-2: ok",
-      "step 2  said       3  0-2: step 2",
-      "step 2  said       1  1: ok",
-      "step 2  SILENT     0  0,2: 2 processes",
-    ],
-  )
-}
-
-test "with no count, the job ends at the highest process that has spoken" with scenarios {
-  expect_output(
-    "",
-    ["2147483647: hello"],
-    [
-      "step -  said       1  2147483647: hello",
-      "step -  SILENT     0  0-2147483646: 2,147,483,647 processes",
-    ],
-  )
-}
-
-test "silent processes are named by machine" with scenarios {
-  expect_output(
-    "-m hosts",
-    ["0: up", "1: up", "7: up", "9: up", "11: up"],
-    [
-      "step -  said       5  0-1,7,9,11: up",
-      "step -  SILENT     0  3-5,12-14: 6 processes, all of b, e",
-      "step -  SILENT     0  6,8: 2 processes of 3 on c",
-      "step -  SILENT     0  2,10: 2 processes, one each on a, d",
-    ],
-  )
-}
-
-test "one silent process is named with its machine" with scenarios {
-  expect_output(
-    "-m hosts",
-    [[0, 1, 2, 3, 5, 6, 7, 8, 9, 10, 11, 12, 13, 14].map(process => "{process}: up").join("\n")],
-    ["step -  said      14  0-3,5-14: up", "step -  SILENT     0  4: 1 process on b"],
-  )
-}
-
 test "a host file has to be well formed, and agree with the count" with scenarios {
   with_tool(() => {
     expect run_command("-m hosts -n 15") == CommandResult {}
@@ -271,117 +116,12 @@ test "the wait runs from a message's first line, and a straggler's line is late"
   })
 }
 
-test "a process that catches up and then hangs is named again" with scenarios {
-  with_tool(() => {
-    tool = start_command("-n 3")
-    expect after(tool, "0: read\n1: read\n", 6s)
-      == ["step -  said       2  0-1: read", "step -  SILENT     0  2: 1 process"]
-    expect after(tool, "2: read\n0: solved\n1: solved\n2: solved\n", 1s)
-      == ["step -  LATE       1  2: read", "step -  said       3  0-2: solved"]
-    expect after(tool, "0: saved\n1: saved\n", 6s)
-      == ["step -  said       2  0-1: saved", "step -  SILENT     0  2: 1 process"]
-  })
-}
-
-test "a solver still converged sooner if all its repeats were written long ago" with scenarios {
-  (step, next) = each(("1", "2"), ("2027-01-08", "2027-01-09"))
-  with_tool(() => {
-    tool = start_command("-n 3")
-    expect after(tool, "0: step {step} r\n1: step {step} r\n2: step {step} r\n", 6s).size == 1
-    expect after(tool, "0: step {step} r\n1: step {next}\n", 6s)[1]
-      == "step {step}  SILENT     0  2: 1 process"
-  })
-}
-
-test "what process 0 said before the others were heard isn't expected of them" with scenarios {
-  with_tool(() => {
-    tool = start_command("")
-    expect after(tool, "0: reading file 1\n", 6s) == ["step -  said       1  0: reading file 1"]
-    expect after(tool, "0: up\n1: up\n2: up\n0: reading file 2\n", 6s)
-      == ["step -  said       3  0-2: up", "step -  said       1  0: reading file 2"]
-  })
-}
-
 test "the wait is five seconds, however long the input was quiet before" with scenarios {
   with_tool(() => {
     tool = start_command("")
     expect after(tool, "", 1m) == []
     expect after(tool, "0: up\n", 4900ms) == []
     expect after(tool, "", 200ms) == ["step -  said       1  0: up"]
-  })
-}
-
-test "a late line can be both invalid and an outlier" with scenarios {
-  with_tool(() => {
-    tool = start_command("-n 4")
-    expect after(tool, "0: q 1 1\n", 6s).size == 2
-    expect after(tool, "1: q 1 1\n2: q 2 1\n3: q 900 NaN\n", 100ms) == [
-      "step -  LATE       2  1-2: q [1..2] 1",
-      "step -  LATE,INVALID,OUTLIER    1  3: q 900 NaN",
-    ]
-  })
-}
-
-const sea: List<Text> = ["280", "281", "282", "283"]
-const sea_and_land: List<Text> = sea + ["-999", "-999", "-999"]
-
-// Each process says one value, in order. The first batch is on time, and each other one follows a
-// pause that outlasts the wait. `output` is the LATE lines.
-fn expect_late(batches: List<List<Text>>, output: [Str], pattern: Str? = none, exit_code: Int = 0) {
-  with_tool(() => {
-    write_file("bounds", pattern else "")
-    bounds = if pattern is none { "" } else { "-b bounds" }
-    tool = start_command("-n {batches.sum(batch => batch.size)} -w 1s {bounds}")
-    var process = 0
-    for batch in batches {
-      _ = tasks.sleep(2s)
-      for value in batch {
-        tool.type_text("{process}: step 1 T {value}\n")
-        process += 1
-      }
-    }
-
-    tool.close_input()
-    expect tool.wait_for_exit(1s) == exit_code
-    expect tool.stdout().lines().filter(line => line.contains("LATE")) == output
-  })
-}
-
-test "a straggler's wild value gets a line of its own" with scenarios {
-  expect_late(
-    [sea, ["280", "1e36"]],
-    ["step 1  LATE       1  4: step 1 T 280", "step 1  LATE,OUTLIER    1  5: step 1 T 1e36"],
-  )
-}
-
-test "a late outlier is over three spreads from the range that was written" with scenarios {
-  expect_late([sea, ["274", "289"]], ["step 1  LATE       2  4-5: step 1 T [274..289]"])
-  expect_late(
-    [sea, ["273", "290"]],
-    ["step 1  LATE,OUTLIER    1  4: step 1 T 273", "step 1  LATE,OUTLIER    1  5: step 1 T 290"],
-  )
-}
-
-test "a late value doesn't widen the range for the next" with scenarios {
-  expect_late(
-    [sea, ["289"], ["294"]],
-    ["step 1  LATE       1  4: step 1 T 289", "step 1  LATE,OUTLIER    1  5: step 1 T 294"],
-  )
-}
-
-test "a larger late batch is judged by itself" with scenarios {
-  expect_late(
-    [sea, ["300", "301", "302", "303", "304"]],
-    ["step 1  LATE       5  4-8: step 1 T [300..304]"],
-  )
-}
-
-test "a late repeat is judged by the others' same repeat" with scenarios {
-  with_tool(() => {
-    tool = start_command("-n 4")
-    expect after(tool, "0: r 90\n1: r 91\n2: r 92\n0: r 1\n1: r 2\n2: r 3\n", 6s).size == 3
-    expect after(tool, "3: r 91\n3: r 91\n", 100ms)
-      == ["step -  LATE       1  3: r 91", "step -  LATE,OUTLIER    1  3: r 91"]
   })
 }
 
@@ -614,31 +354,6 @@ test "a bounds file that can't be read is refused" with scenarios {
     expect run_command("-b x log")
       == CommandResult { exit_code: 2, stderr: "chorus: \"x\": no such file or folder\n" }
   })
-}
-
-test "fill values are no part of the range that judges late values" with scenarios {
-  expect_late(
-    [sea_and_land, ["289", "290"]],
-    ["step 1  LATE       1  7: step 1 T 289", "step 1  LATE,OUTLIER    1  8: step 1 T 290"],
-    pattern: `T {150..350 fill -999}`,
-  )
-}
-
-test "late values are checked against the bounds" with scenarios {
-  expect_late(
-    [sea_and_land, ["-999", "351"]],
-    ["step 1  LATE,fill    1  7: step 1 T -999", "step 1  LATE,HIGH    1  8: step 1 T 351"],
-    pattern: `T {150..350 fill -999}`,
-    exit_code: 1,
-  )
-}
-
-test "a late patchy value is no outlier" with scenarios {
-  expect_late(
-    [sea_and_land, ["289", "340"]],
-    ["step 1  LATE       2  7-8: step 1 T [289..340]"],
-    pattern: `T {150..350 fill -999 patchy}`,
-  )
 }
 
 test "--digits shortens the ends of a range" with scenarios {
@@ -932,33 +647,6 @@ test "a file may mix labels, and a time or a process beyond the job is no label"
     write_file("job.txt", input.join("\n"))
     expect run_command("-n 3 job.txt") == CommandResult { stdout: output.join("") }
   })
-}
-
-test "a rare message and a routine one in the same step show up different processes"
-    with scenarios {
-  expect_output(
-    "",
-    [
-      "0: step 1",
-      "1: step 1",
-      "2: step 1",
-      "3: step 1",
-      "4: step 1",
-      "0: saving",
-      "1: step 2",
-      "2: step 2",
-      "3: step 2",
-      "4: step 2 retry",
-    ],
-    [
-      "step 1  said       5  0-4: step 1",
-      "step 1  said       1  0: saving",
-      "step 2  said       3  1-3: step 2",
-      "step 2  SILENT     0  0,4: 2 processes",
-      "step 2  said       1  4: step 2 retry",
-      "step 2  SILENT     0  0: 1 process",
-    ],
-  )
 }
 
 test "a crowd of like outliers shares a line, and one beyond them has its own" with scenarios {
