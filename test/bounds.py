@@ -5,6 +5,8 @@ import random
 import re
 import subprocess
 
+import output_lines
+
 PROCESSES, STEPS, FILL = 4000, 40, "9.96921e+36"
 LAND, DOWN, DOWN_FROM = range(2500, 4000), range(1125, 1250), 30
 
@@ -47,13 +49,11 @@ for line in checked.stdout.splitlines():
     if line in silent:
         continue
 
-    step, kind, count, ranges, message = re.fullmatch(r"step (\d+) +(\S+) +(\d+)  (\S+): (.*)", line).groups()
-    ends = [[int(end) for end in run.split("-")] for run in ranges.split(",")]
-    listed = [process for run in ends for process in range(run[0], run[-1] + 1)]
+    step, kind, count, listed, message = output_lines.parse(line)
     word, shown = re.search(r"(sst|rain) (\S+)", message).groups()
-    kinds, values = zip(*(said.pop((int(step), word, process)) for process in listed))
+    kinds, values = zip(*(said.pop((step, word, process)) for process in listed))
     low, high = min(values, key=float), max(values, key=float)
-    assert int(count) == len(listed) and set(kinds) == {kind}, line
+    assert count == len(listed) and set(kinds) == {kind}, line
     assert shown == (low if low == high else f"[{low}..{high}]"), line
     assert kind != "fill" or low == high, line
 

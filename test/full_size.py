@@ -5,6 +5,8 @@ import random
 import re
 import subprocess
 
+import output_lines
+
 PROCESSES, STEPS, PER_MACHINE = 4000, 60, 125
 WORDS = ["heat", "wind"]
 DOWN, DOWN_FROM = range(1125, 1250), 50
@@ -39,18 +41,16 @@ output = subprocess.run(command, input=text, capture_output=True, text=True, che
 
 silent_steps = set()
 for line in output.splitlines():
-    step, kind, count, ranges, message = re.fullmatch(r"step (\d+) +(\S+) +(\d+)  (\S+): (.*)", line).groups()
-    ends = [[int(end) for end in run.split("-")] for run in ranges.split(",")]
-    listed = [process for run in ends for process in range(run[0], run[-1] + 1)]
+    step, kind, count, listed, message = output_lines.parse(line)
     if kind == "SILENT":
-        assert (count, listed, message) == ("0", list(DOWN), "125 processes, all of node9"), line
-        silent_steps.add(int(step))
+        assert (count, listed, message) == (0, list(DOWN), "125 processes, all of node9"), line
+        silent_steps.add(step)
         continue
 
     word, shown = re.search(r"(\w+)= ?(\S+)$", message).groups()
-    kinds, values = zip(*(said.pop((int(step), word, process)) for process in listed))
+    kinds, values = zip(*(said.pop((step, word, process)) for process in listed))
     low, high = (min(values, key=float), max(values, key=float)) if kind == "said" else (values[0],) * 2
-    assert int(count) == len(listed) and set(kinds) == {kind}, line
+    assert count == len(listed) and set(kinds) == {kind}, line
     assert shown == (low if low == high else f"[{low}..{high}]"), line
 
 assert not said, f"{len(said)} lines weren't counted"
