@@ -2,22 +2,22 @@
 
 ## Rules that must always hold
 
-Rules 4, 7 and 9 don't reach the lines under README.md's limits. README.md also lists the known faults
-that break a rule.
+Where the program breaks one of these today, README.md lists that under Known faults.
 
 1. Each input line is counted in exactly one output line.
 2. A list of processes names exactly those that said the message.
 3. Messages from different model steps never merge.
-4. An invalid number is never hidden inside a range, and is marked in every form that README.md lists.
-   Neither a point that ends a number nor infinities that touch can hide a bad value.
+4. An invalid number is never hidden inside a range. Apart from README.md's limits, it's marked in every
+   form that's listed there, and no bad value is hidden by a point that ends it or infinities that touch.
 5. A range, as it's shown, holds every number that it stands for, with its sign. A distant outlier stays
    out of it, unless it's `patchy`.
 6. No line is held for longer than the wait, apart from time spent writing earlier output.
 7. A process that said a message is never called silent for it, even if its numbers are invalid, touch
-   each other or end with a point.
+   each other or end with a point. That doesn't reach the wordings under README.md's limits.
 8. A late value that's distant from the larger batch written before it is marked, and never shares a
    range with a usual one, unless it's `patchy`.
-9. A process that hangs partway through a message's repeats is named silent.
+9. A process that hangs partway through a message's repeats is named silent. That doesn't reach one that
+   has announced a later step, as under README.md's limits.
 10. A fill value never shares a range with any other value. Any other valid number outside its bounds is
     marked LOW or HIGH, and never shares a range with one that's inside them or beyond the other end.
 11. Bounds never change a line's step, who is counted for a message, or who is called silent.

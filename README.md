@@ -38,7 +38,7 @@ Without N, every message takes the whole wait, and the job ends at the highest p
 
 Lines are labeled as Slurm (`17: text`), MPICH (`[17] text`) or Open MPI (`[1,17]<stdout>:text`)
 labels them. A line that names no step is in the one that its process named last, so every process has
-to print the step. If only process 0 does, its lines stay apart from the rest. Two lines have the
+to print the step. Two lines have the
 same wording if only their numbers and padding differ. If a process repeats a message within a step,
 its second line merges with the others' second, and so on.
 
@@ -84,10 +84,11 @@ no point or sign. So `7e512ab` and `12e4567` are words, but `1e999` and `1234567
 Each line is `step STEP KIND COUNT PROCESSES: TEXT`, and the counts add up to the input's lines.
 Messages come in the order of their first lines.
 
-Spacing follows a message's first line. Where a sign touched a word or number there, a value shown
-with a sign still touches, and a range or any other value gets a space. So `0.5-1.5 km` and
-`netcdf-4.9.2` come out as printed when all agree. A point that's padding is shown where the first line
-has it, as in `ps= [101300..101325]. Pa` and `ps= NaN. Pa`.
+Spacing mostly follows a message's first line. But a number with no sign that touched a word or a number
+there gets a space before it, even in `run.step0012.nc`. Where a sign touched one, a value shown with a
+sign still touches, and a range or any other value gets a space. So `0.5-1.5 km` and `netcdf-4.9.2` come
+out as printed when all agree. A point that's padding is shown where the first line has it, as in
+`ps= [101300..101325]. Pa` and `ps= NaN. Pa`.
 
 | Kind | Meaning |
 |-|-|
@@ -113,12 +114,20 @@ further repeats. So a solver that converges sooner isn't named, if its next step
 It exits with 0, with 2 for a bad option or unreadable input, and with 3 if output was lost. With `-b`,
 it exits with 1 in place of 0 if any line was INVALID, LOW or HIGH. Ctrl-C writes what's held first.
 
-It reads about two million lines a second. It needs some 45 bytes for each short line that's waiting,
-and keeps some 400 for each message that it doesn't know everyone to have said, plus 50 for each number
-in its wording. A message that everyone has said takes under a byte for each step, or some 70 if the
-step is a stamp, and its wording takes some 300 once. The wait applies to files too, so give a long one
-for a large log that's sorted by process. If every line has its own wording, as with checksums in hex,
-and the steps are interleaved, it slows to some 30,000 a second.
+## Speed and memory
+
+chorus reads from half a million to two million lines a second, depending on the machine. It's far
+slower if every line has its own wording, as with checksums in hex, and the steps are interleaved. That's
+some 30,000 lines a second for 4,000 processes, and it falls further as the job grows: four times as many
+processes can take twenty to thirty times as long.
+
+It needs some 45 bytes for each short line that's waiting. For each message that it doesn't know
+everyone to have said, it keeps at least 400 bytes, plus 50 for each number in the wording, plus the list
+of who said it. That list is small if they're neighbors, but from scattered processes it's large. A
+message from every second process of 4,000 keeps 32 KB. A message that everyone has said takes under a
+byte for each step, or some 70 if the step is a stamp, and its wording takes some 300 once.
+
+The wait applies to files too, so give a long one for a large log that's sorted by process.
 
 ## Digits
 
@@ -194,9 +203,45 @@ or LOW above HIGH.
 Patterns are fitted once for each message that's written, so fifty cost a large job no measurable time.
 They add some 15% for a job of one process, and more if its lines are rows of many numbers.
 
+## Known faults
+
+These are chorus's own faults, and haven't been fixed.
+
+**Faults that can hide trouble**
+
+- When the steps start again, as after a spin-up, a dead process isn't named until they reach the first
+  run's last step.
+- A larger late batch of only fill values replaces the batch that judged late values. After 280 to 283
+  and five late fill values, a late 281 and 340 share a range.
+- A color code hides the word after it, so a bold `step 1` names no step, and a red `NaN` isn't marked.
+- `{"step": 3}`, `step 1e+06` and `step 2027.01.08` name no step. Only the start of the step is read in
+  `step 2027-01-08 06Z`, `step 20270108 06:00` and `step 2027-01-08_06.30.00`. So such steps can merge.
+- If N is too small, the other processes' lines are `other`, and go unchecked with no warning. A host
+  file can cause that, since a bare name counts as one process, and `n[1-2]` as one machine.
+- SIGUSR1 and SIGXCPU, which a scheduler may send before a time limit, lose the lines that are held.
+
+**False alarms**
+
+- `inf` or `nan` beside an accented letter, as in `inférieur`, is marked INVALID, and so is `||r||_inf`.
+- A process that prints `-nan(ind)` is marked INVALID, but is also called silent for the usual wording.
+- Gaps are measured in doubles, so 0.52 is an OUTLIER beside three of 0.55, though its gap is exactly
+  three units.
+- A time of day or a count with commas is judged in pieces. `06:01:00` is an OUTLIER beside three of
+  `06:00:59`, and a process that prints `1,024` beside others' `999` is called silent.
+- A signal can cut a line short, and the `28` of `280.4` is then judged as a value.
+
+**Other faults**
+
+- A step that touches its word gets a space, so `run.step0012.nc` is shown as `run.step 0012.nc`.
+- `--digits` also shortens dotted text that differs. At 2, `1.12.3` and `1.14.3` give `[1.1..1.2].3`.
+- A pattern can't match a literal brace.
+- A step word has to begin with a letter from A to Z, so `-s étape` is refused.
+
 ## Limits
 
 The input can't settle these.
+
+**Steps**
 
 - `step 12,345` is one number, and `step 12:281.5` is step `12:281`.
 - `step 12.0`, `step-3` and `step_3` name no step, so they merge with the next. `-s step-` or
@@ -205,7 +250,12 @@ The input can't settle these.
   `step 08/01/2027` are step 8, and `step 2027-01-08.5` is step `2027-01` with the value -8.5.
 - In `timestep=60 nstep=5`, the first word wins, unless `-s nstep` is given.
 - A rate that isn't listed, such as `ms/model step: 12` or `ms per ocean step: 12`, names step 12.
-- A hyphen can't always be told from a minus: in `0.5-1.5`, the second number counts as negative.
+- A step in a file's name counts, so after `wrote run.step0012.nc` its process is in step 12.
+
+**Numbers**
+
+- A hyphen can't always be told from a minus. In `0.5-1.5`, the second number counts as negative, but in
+  `12-9999` and `w-300` it doesn't.
 - `1.0001234.567`, `1.-2.` and `qmin-Infinity` are wordings of their own, so a process that prints one
   can be called silent for the usual wording. So is `1.0001.#IND`, where no sign parts the two.
 - `91234.K`, `91234.;`, `91234.-Inf` and `91234..` are wordings of their own too, since the point isn't
@@ -220,9 +270,25 @@ The input can't settle these.
   as `7e51abc`, is still a number and a word.
 - A NaN that touches a unit that isn't listed, as in `T=nandeg`, is a word, and `[INF]` is marked
   invalid.
+- `* T= ***** *` and a row that's all stars look like banners, and `T: nanK` is a word. None is marked.
+- `no NaN found` and `Run complete ***` are marked invalid, and nothing can exempt them under `-b`.
+
+**Outliers, where there are no bounds**
+
+- A blow-up has no mark if it's on over a third of the processes, or if it fades with distance and so
+  leaves no wide gap. Nor has a wild value that comes more than a wait before the others.
+
+**Silence**
+
+- When every process hangs together, nothing is said, since that looks like a slow step.
 - After `next output at step 100`, a process counts as having reached step 100, since that can't be told
-  from `step 100` and then `wrote step 3`. So if it hangs partway through its repeats in step 3, it's
-  only named at the next message that it misses. Rule 9 in NOTES.md doesn't reach this.
+  from `step 100` and then `wrote step 3`. So if it hangs partway through its repeats in step 3, it isn't
+  named for them. It's named when it misses a message that it hasn't yet said in that step.
+- A solver that converges sooner in the last step is named silent, since no later step follows.
+- If only process 0 prints the step, the others are called silent in every step, and values from their
+  different steps can share a range.
+- Without N, a script's own line such as `20270108: job starts` is taken for a process, and all those
+  below it are called silent.
 
 ## What's proved, and what's tested
 
@@ -230,7 +296,7 @@ The rules below are proved for every input. Three gaps apply to all of them:
 
 - **They hold of each line as chorus reads it, and reading is only partly proved.** A line that's
   misread can count as another message or step. Then its process can be called silent, and a bad value
-  can go unmarked. A word can also be taken for an invalid number. See Limits, and the bugs in REVIEWS.md.
+  can go unmarked. A word can also be taken for an invalid number. See Known faults and Limits.
 - **They stop short of the printed text.** Putting numbers and ranges back into the wording, writing out
   every line and list, and the exit code are only tested.
 - **It isn't proved that chorus never crashes.**
