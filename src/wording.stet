@@ -44,6 +44,7 @@ pub fn split(text: [u8], step_words: [Text]) -> Parts {
   var parts = Parts { pieces: [], numbers: [], step: none }, piece_start = 0, at = 0
   while at < text.size {
     invariant 0 <= piece_start <= at <= text.size and parts.is_cut_up_to(text, piece_start)
+    invariant every span in parts.spans { not formats.is_banner_side(text, span.start) }
     invariant if are_plain(step_words) { has_every_field(parts.spans, text, at) }
     invariant if step_words == usual_step_words { follows_first_step_word(parts.step, text, at) }
     invariant if step_words == usual_step_words and parts.step is not none {
@@ -97,6 +98,7 @@ fn Parts.add_nonfinite(edit self, text: [u8], piece_start: Int, start: Int, end:
 
   claim @is_cut_up_to(text, end), @step == old @step
   claim every span in old @spans { @spans.has(span) }
+  claim every span in @spans { (old @spans).has(span) or text[span.start] != '*' }
   claim if formats.is_invalid_word(text, start, end) { @spans.has(Span { start, end }) }
 
   var at = start
