@@ -226,20 +226,13 @@ fn kind_of(row: Row, is_late: Bool) -> Text {
   if row.has(:fill) { kinds.push("fill") }
   text: Text = if kinds.is_empty() { "said" } else { kinds.join(",") }
 
-  // With every mark settled, the text is a constant. That saves the prover a long search.
+  // Stating all six marks as one fact saves the prover a long search.
   prove text.contains("LATE") == is_late
-      and text.contains("INVALID") == row.is_invalid()
-      and text.contains("LOW") == row.has(:low)
-      and text.contains("HIGH") == row.has(:high)
-      and text.contains("OUTLIER") == row.has(:outlier)
-      and text.contains("fill") == row.has(:fill) by {
-    cases is_late
-    cases row.is_invalid()
-    cases row.has(:low)
-    cases row.has(:high)
-    cases row.has(:outlier)
-    cases row.has(:fill)
-  }
+    and text.contains("INVALID") == row.is_invalid()
+    and text.contains("LOW") == row.has(:low)
+    and text.contains("HIGH") == row.has(:high)
+    and text.contains("OUTLIER") == row.has(:outlier)
+    and text.contains("fill") == row.has(:fill)
 
   text
 }

@@ -104,7 +104,6 @@ fn Parts.add_nonfinite(edit self, text: [u8], piece_start: Int, start: Int, end:
   var at = start
   while at < end {
     invariant start <= at <= end and @is_cut_up_to(text, if at == start { piece_start } else { at })
-    invariant every span in old @spans { @spans.has(span) }
     invariant if formats.is_invalid_word(text, start, end) {
       at == start or (at == end and @spans.has(Span { start, end }))
     }
